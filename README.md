@@ -1,0 +1,3 @@
+# weather
+
+A Stet package that generates endless, believable daily weather from monthly summaries.
