@@ -1,0 +1,55 @@
+// The Gregorian calendar. A `time.Date` stops at the year 9999, and the weather has to go on.
+
+// `mean_days` is the month's length averaged over leap years and common ones.
+pub table Month | title: Str  | common_days: Int | mean_days: F64 {
+  january       | "January"   | 31               | 31.0
+  february      | "February"  | 28               | 28.2425
+  march         | "March"     | 31               | 31.0
+  april         | "April"     | 30               | 30.0
+  may           | "May"       | 31               | 31.0
+  june          | "June"      | 30               | 30.0
+  july          | "July"      | 31               | 31.0
+  august        | "August"    | 31               | 31.0
+  september     | "September" | 30               | 30.0
+  october       | "October"   | 31               | 31.0
+  november      | "November"  | 30               | 30.0
+  december      | "December"  | 31               | 31.0
+}
+
+pub type MonthNumber = Int where 1 <= it <= 12
+
+pub fn Month.of(number: MonthNumber) -> Month { Month.all[number - 1] }
+
+pub fn Month.days_in(self, year: Int) -> Int {
+  is_leap = year % 4 == 0 and (year % 100 != 0 or year % 400 == 0)
+  if self == :february and is_leap { 29 } else { @common_days }
+}
+
+pub data Date { year: Int, month: MonthNumber, day: Int }
+  where 1 <= day <= Month.of(month).days_in(year)
+
+pub Date is Ordered
+
+Date is Shown {
+  fn text(self) -> Text {
+    "{@year.zero_pad(4)}-{@month.zero_pad(2)}-{@day.zero_pad(2)}"
+  }
+}
+
+// Returns none if there's no such date.
+pub fn Date.of(year: Int, month: Int, day: Int) -> Date? {
+  if not (1 <= month <= 12 and 1 <= day <= Month.of(month).days_in(year)) { return none }
+  Date { year, month, day }
+}
+
+pub fn Date.days_in_month(self) -> Int { Month.of(@month).days_in(@year) }
+
+// Returns the day after this one.
+pub fn Date.next(self) -> Date {
+  claim self < result
+  claim every other: Date { other <= self or result <= other }
+
+  if @day < @days_in_month() { return Date { ..self, day: @day + 1 } }
+  if @month < 12 { return Date { year: @year, month: @month + 1, day: 1 } }
+  Date { year: @year + 1, month: 1, day: 1 }
+}

@@ -1,0 +1,22 @@
+import time
+
+test "400 years of dates agree with the standard library's" {
+  var date = Date { year: 1900, month: 1, day: 1 }, days = [0; 12]
+  first = time.Date { year: 1900, month: 1, day: 1 }
+  for expected in first.through(time.Date { year: 2299, month: 12, day: 31 }) {
+    expect Date.of(expected.year, expected.month, expected.day) == date
+    days[date.month - 1] += 1
+    date = date.next()
+  }
+
+  for month in Month.all { expect F64(days[Int(month)]) / 400.0 == month.mean_days }
+}
+
+test "the calendar goes on after the year 9999" {
+  expect "{Date { year: 9999, month: 12, day: 31 }.next()}" == "10000-01-01"
+}
+
+expect Date.of(2027, 2, 29) is none
+expect Date.of(2027, 13, 1) is none
+expect Date.of(2027, 0, 1) is none
+expect Date.of(2027, 1, 0) is none

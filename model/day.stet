@@ -1,0 +1,68 @@
+// One day's weather at one site. Every Day is made here, so every Day keeps the claims below.
+
+import ./calendar { Date }
+
+const absolute_zero = -273.15
+
+// No figure may be larger than this. It's far beyond any weather, and keeps all sums finite.
+pub const largest_figure = 1e6
+
+// Rain is in millimetres, and temperatures are in degrees Celsius.
+pub type Day {
+  pub readonly date: Date,
+  pub readonly is_wet: Bool,
+  pub readonly rain: F64,
+  pub readonly low: F64,
+  pub readonly high: F64,
+}
+  claim @low <= @high
+  claim if @is_wet { @rain > 0.0 } else { @rain == 0.0 }
+
+pub Day is Equal
+
+Day is Shown {
+  fn text(self) -> Text {
+    sky = if @is_wet { "{@rain.to_fixed(1)} mm" } else { "dry" }
+    "{@date}: {@low.to_fixed(1)} to {@high.to_fixed(1)} °C, {sky}"
+  }
+}
+
+pub type DayFault = rain_out_of_range | temperature_out_of_range | low_above_high
+pub data InvalidDay { date: Date, fault: DayFault }
+
+InvalidDay is Shown {
+  fn text(self) -> Text {
+    match @fault {
+      :rain_out_of_range => "{@date}: the rain must be from 0 to {largest_figure} mm"
+      :temperature_out_of_range =>
+        "{@date}: temperatures must be from {absolute_zero} to {largest_figure} °C"
+      :low_above_high => "{@date}: the low is above the high"
+    }
+  }
+}
+
+// These two refuse NaN, and the -9999 that station records use for a missing reading.
+pub fn is_rainfall(rain: F64) -> Bool { 0.0 <= rain <= largest_figure }
+pub fn is_temperature(degrees: F64) -> Bool { absolute_zero <= degrees <= largest_figure }
+
+// Makes a day to script, or one of a sample record. It's wet if it has any rain at all.
+pub fn Day.new(date: Date, rain: F64, low: F64, high: F64) -> Day fails InvalidDay {
+  claim succeeds == (0.0 <= rain <= 1e6 and -273.15 <= low <= high <= 1e6)
+  claim if succeeds {
+    result.date == date and result.rain == rain and result.low == low and result.high == high
+  }
+
+  if not is_rainfall(rain) { fail InvalidDay { date, fault: :rain_out_of_range } }
+  if not is_temperature(low) or not is_temperature(high) {
+    fail InvalidDay { date, fault: :temperature_out_of_range }
+  }
+
+  if low > high { fail InvalidDay { date, fault: :low_above_high } }
+  Day { date, is_wet: rain > 0.0, rain, low, high }
+}
+
+// The temperature halfway between the low and the high.
+pub fn Day.middle(self) -> F64 { (@low + @high) / 2.0 }
+
+// How far the high is above the low.
+pub fn Day.range(self) -> F64 { @high - @low }
