@@ -4,7 +4,9 @@
 pub module
 
 import ./model/calendar
+import ./model/climate
 import ./model/day
+import ./model/figures
 
 pub type MonthNumber = calendar.MonthNumber
 
@@ -13,3 +15,9 @@ pub type Date = calendar.Date
 pub type Day = day.Day
 pub type InvalidDay = day.InvalidDay
 pub type DayFault = day.DayFault
+
+pub type Figures = figures.Figures
+pub type Climate = climate.Climate
+pub type InvalidMonth = figures.InvalidMonth
+pub type MonthFault = figures.MonthFault
+pub type Figure = figures.Figure

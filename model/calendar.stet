@@ -1,19 +1,19 @@
 // The Gregorian calendar. A `time.Date` stops at the year 9999, and the weather has to go on.
 
 // `mean_days` is the month's length averaged over leap years and common ones.
-pub table Month | title: Str  | common_days: Int | mean_days: F64 {
-  january       | "January"   | 31               | 31.0
-  february      | "February"  | 28               | 28.2425
-  march         | "March"     | 31               | 31.0
-  april         | "April"     | 30               | 30.0
-  may           | "May"       | 31               | 31.0
-  june          | "June"      | 30               | 30.0
-  july          | "July"      | 31               | 31.0
-  august        | "August"    | 31               | 31.0
-  september     | "September" | 30               | 30.0
-  october       | "October"   | 31               | 31.0
-  november      | "November"  | 30               | 30.0
-  december      | "December"  | 31               | 31.0
+pub table Month | title: Str  | common_days: Int | mean_days: F64 | most_days: F64 {
+  january       | "January"   | 31               | 31.0           | 31.0
+  february      | "February"  | 28               | 28.2425        | 29.0
+  march         | "March"     | 31               | 31.0           | 31.0
+  april         | "April"     | 30               | 30.0           | 30.0
+  may           | "May"       | 31               | 31.0           | 31.0
+  june          | "June"      | 30               | 30.0           | 30.0
+  july          | "July"      | 31               | 31.0           | 31.0
+  august        | "August"    | 31               | 31.0           | 31.0
+  september     | "September" | 30               | 30.0           | 30.0
+  october       | "October"   | 31               | 31.0           | 31.0
+  november      | "November"  | 30               | 30.0           | 30.0
+  december      | "December"  | 31               | 31.0           | 31.0
 }
 
 pub type MonthNumber = Int where 1 <= it <= 12

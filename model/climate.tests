@@ -1,0 +1,70 @@
+import ./figures { MonthFault }
+
+const mild = Figures { rain: 60.0, wet_days: 10.0, low: 5.0, high: 15.0 }
+
+fn with_month(month: Month, figures: Figures) -> Climate {
+  var months = [mild; 12]
+  months[Int(month)] = figures
+  Climate(months)
+}
+
+fn refusal(month: Month, figures: Figures) -> Text {
+  _ = with_month(month, figures) catch e { return "{e}" }
+  "accepted"
+}
+
+test "a contradiction is refused in whichever month it's in" {
+  month = each(Month.all)
+  (figures, reason) = each(
+    (Figures { ..mild, wet_days: 0.0 }, "there is rainfall but no wet days"),
+    (Figures { ..mild, rain: 0.0 }, "there are wet days but no rainfall"),
+    (Figures { ..mild, wet_days: 31.5 }, "there are more wet days than the month has days"),
+    (Figures { ..mild, low: 15.1 }, "the low is above the high"),
+    (
+      Figures { ..mild, rain: 0.0, wet_days: 0.0, wet_spell: 2.0 },
+      "there is a wet spell but no wet days",
+    ),
+    (
+      Figures { ..mild, wet_days: 25.0, wet_spell: 2.0 },
+      "there are too few dry days to separate wet spells that short",
+    ),
+  )
+
+  expect refusal(month, figures) == "{month.title}: {reason}"
+}
+
+test "a figure that's out of range is named" {
+  bad = each(-2e6, 2e6, F64.nan(), F64.infinity())
+  (figures, name) = each(
+    (Figures { ..mild, rain: bad }, "rain"),
+    (Figures { ..mild, wet_days: -bad.abs() }, "wet_days"),
+    (Figures { ..mild, low: bad }, "low"),
+    (Figures { ..mild, high: bad }, "high"),
+    (Figures { ..mild, wet_spell: bad }, "wet_spell"),
+    (Figures { ..mild, rain_variation: bad }, "rain_variation"),
+    (Figures { ..mild, drift: bad }, "drift"),
+    (Figures { ..mild, persistence: bad }, "persistence"),
+    (Figures { ..mild, wet_warming: bad }, "wet_warming"),
+    (Figures { ..mild, wet_range_ratio: bad }, "wet_range_ratio"),
+    (Figures { ..mild, wet_days: 1e-320 }, "rain_per_wet_day"),
+    (Figures { ..mild, rain: 5e-324 }, "rain_per_wet_day"),
+  )
+
+  expect refusal(:may, figures).starts_with("May: {name} must be ")
+}
+
+test "the first month with a fault is the one that's named" {
+  expect Climate([Figures { ..mild, wet_days: 30.5 }; 12]) fails InvalidMonth {
+    month: :february,
+    fault: :too_many_wet_days,
+  }
+}
+
+test refusal {
+  :june, Figures { rain: 0.0, wet_days: 0.0, low: 20.0, high: 20.0 } => "accepted"
+  :july, Figures { ..mild, wet_days: 31.0, wet_spell: 31.0 }         => "accepted"
+  :july, Figures { ..mild, wet_days: 16.0, wet_spell: 1.0 }          => "accepted"
+  :july, Figures { ..mild, wet_days: 0.2, wet_spell: 2.0 }           => "accepted"
+  :february, Figures { ..mild, wet_days: 29.0 }                      => "accepted"
+  :july, Figures { ..mild, wet_spell: 0.9 }                          => "July: wet_spell must be from 1 to a million days"
+}

@@ -1,0 +1,118 @@
+// What a user says about one month, and the reasons that it can be refused.
+
+import ./calendar { Month }
+import ./day { is_rainfall, is_temperature, largest_figure }
+
+// One month's weather, averaged over many years. The first four are in any climate table, and the
+// defaults for the rest suit a temperate place.
+pub data Figures {
+  rain: F64,  // The month's total.
+  wet_days: F64,
+  low: F64,
+  high: F64,
+
+  // The mean number of wet days in a row. With none, it's estimated from `wet_days`.
+  wet_spell: F64? = none,
+
+  // The standard deviation of a wet day's rain, as a multiple of its mean. From 0 to 5.
+  rain_variation: F64 = 1.2,
+
+  // The standard deviation of a day's middle temperature around its seasonal course.
+  drift: F64 = 3.0,
+
+  // The share of today's drift that's still there tomorrow. From 0 to 0.99.
+  persistence: F64 = 0.7,
+
+  // How many degrees warmer a wet day's middle temperature is than a dry day's.
+  wet_warming: F64 = -1.0,
+
+  // A wet day's range from low to high, as a multiple of a dry day's. From 0.1 to 10.
+  wet_range_ratio: F64 = 0.7,
+}
+
+pub const max_rain_variation = 5.0
+pub const max_persistence = 0.99
+pub const min_range_ratio = 0.1
+pub const max_range_ratio = 10.0
+
+pub table Figure   | allowed: Str {
+  rain             | "from 0 to a million mm"
+  wet_days         | "0 or more"
+  low              | "from -273.15 to a million °C"
+  high             | "from -273.15 to a million °C"
+  wet_spell        | "from 1 to a million days"
+  rain_variation   | "from 0 to 5"
+  drift            | "from 0 to a million degrees"
+  persistence      | "from 0 to 0.99"
+  wet_warming      | "within a million degrees of 0"
+  wet_range_ratio  | "from 0.1 to 10"
+  rain_per_wet_day | "from a millionth of a mm to a million"
+}
+
+pub type MonthFault =
+  | out_of_range(Figure)
+  | rain_without_wet_days
+  | wet_days_without_rain
+  | too_many_wet_days
+  | low_above_high
+  | wet_spell_without_wet_days
+  | wet_spell_too_short
+
+pub data InvalidMonth { month: Month, fault: MonthFault }
+
+InvalidMonth is Shown {
+  fn text(self) -> Text {
+    reason: Text = match @fault {
+      :out_of_range(figure) => "{figure.name} must be {figure.allowed}"
+      :rain_without_wet_days => "there is rainfall but no wet days"
+      :wet_days_without_rain => "there are wet days but no rainfall"
+      :too_many_wet_days => "there are more wet days than the month has days"
+      :low_above_high => "the low is above the high"
+      :wet_spell_without_wet_days => "there is a wet spell but no wet days"
+      :wet_spell_too_short => "there are too few dry days to separate wet spells that short"
+    }
+
+    "{@month.title}: {reason}"
+  }
+}
+
+// Returns why these can't be the figures for `month`, or none if they can.
+pub fn Figures.fault(self, month: Month) -> MonthFault? {
+  if @out_of_range() is some(figure) { return :out_of_range(figure) }
+  if @low > @high { return :low_above_high }
+  if @wet_days > month.most_days { return :too_many_wet_days }
+
+  if @wet_days == 0.0 {
+    if @rain > 0.0 { return :rain_without_wet_days }
+    if @wet_spell is not none { return :wet_spell_without_wet_days }
+    return none
+  }
+
+  if @rain == 0.0 { return :wet_days_without_rain }
+  if not (1e-6 <= @rain / @wet_days <= largest_figure) { return :out_of_range(:rain_per_wet_day) }
+  if @wet_spell is some(spell) and spell < shortest_wet_spell(@wet_days, month) {
+    return :wet_spell_too_short
+  }
+
+  none
+}
+
+fn Figures.out_of_range(self) -> Figure? {
+  if not is_rainfall(@rain) { return :rain }
+  if not (@wet_days >= 0.0) { return :wet_days }
+  if not is_temperature(@low) { return :low }
+  if not is_temperature(@high) { return :high }
+  if @wet_spell is some(spell) and not (1.0 <= spell <= largest_figure) { return :wet_spell }
+  if not (0.0 <= @rain_variation <= max_rain_variation) { return :rain_variation }
+  if not (0.0 <= @drift <= largest_figure) { return :drift }
+  if not (0.0 <= @persistence <= max_persistence) { return :persistence }
+  if not (@wet_warming.abs() <= largest_figure) { return :wet_warming }
+  if not (min_range_ratio <= @wet_range_ratio <= max_range_ratio) { return :wet_range_ratio }
+  none
+}
+
+// It takes a dry day to separate two wet spells, so a month has at most one more spell than it has
+// dry days.
+pub fn shortest_wet_spell(wet_days: F64, month: Month) -> F64 {
+  wet_days / (month.most_days - wet_days + 1.0)
+}
