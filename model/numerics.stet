@@ -1,0 +1,16 @@
+// The few numerical tools that the model needs.
+
+// Returns the share of a standard normal distribution that lies below `score`.
+pub fn normal_share_below(score: F64) -> F64 { (-score / 2.0.sqrt()).erfc() / 2.0 }
+
+// Returns where a rising function reaches `target`, or the nearer end if it doesn't do so between
+// `from` and `to`.
+pub fn solve(target: F64, from: F64, to: F64, rising: fn(F64) -> F64) -> F64 {
+  var below = from, above = to
+  for _ in 0..50 {
+    middle = (below + above) / 2.0
+    if rising(middle) < target { below = middle } else { above = middle }
+  }
+
+  below
+}

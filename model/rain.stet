@@ -1,0 +1,82 @@
+// One month's rain. Whether a day is wet depends on whether the day before was (a Markov chain),
+// and the amounts follow a Weibull distribution, which has many light days and a few downpours.
+
+import ./calendar { Month }
+import ./figures { Figures }
+import ./numerics
+
+// The usual estimate when only the number of wet days is known (Geng and others, 1986).
+const default_stickiness = 0.25
+
+// The least that a gauge records, in millimetres.
+const lightest_rain = 0.1
+
+pub type Amount = F64 where it > 0.0
+
+pub type Rain {
+  // The share of the month's days that are wet.
+  pub readonly wet_share: F64,
+
+  // How much likelier rain is after a wet day than after a dry one.
+  pub readonly stickiness: F64,
+
+  // A wet day has `least + scale * x.pow(exponent)`, where x is exponentially distributed.
+  least: F64,
+  scale: F64,
+  exponent: F64,
+}
+
+// The figures must have no fault.
+pub fn Rain.new(figures: Figures, month: Month) -> Rain {
+  if figures.wet_days == 0.0 {
+    return Rain { wet_share: 0.0, stickiness: 0.0, least: 0.0, scale: 0.0, exponent: 0.0 }
+  }
+
+  // A February of 29 wet days means that every day is wet, in common years too.
+  wet_days = min(figures.wet_days, month.mean_days)
+  wet_share = wet_days / month.mean_days
+  mean = figures.rain / wet_days
+  least = min(lightest_rain, mean / 2.0)
+  variation = figures.rain_variation * mean / (mean - least)
+  exponent = numerics.solve(1.0 + variation * variation, 0.0, 5.0, power => {
+    (1.0 + 2.0 * power).gamma() / (1.0 + power).gamma().powi(2)
+  })
+
+  Rain {
+    wet_share,
+    stickiness: stickiness_for(wet_share, figures.wet_spell),
+    least,
+    scale: (mean - least) / (1.0 + exponent).gamma(),
+    exponent,
+  }
+}
+
+fn stickiness_for(wet_share: F64, wet_spell: F64?) -> F64 {
+  if wet_share == 1.0 { return 0.0 }
+  spell = wet_spell else return default_stickiness
+  nearest_possible(1.0 - 1.0 / (spell * (1.0 - wet_share)), wet_share, wet_share)
+}
+
+// Returns the nearest stickiness that keeps the chance of rain from 0 to 1 after either kind of
+// day. A division by zero gives infinity, which rightly sets no limit.
+fn nearest_possible(stickiness: F64, share_yesterday: F64, share_today: F64) -> F64 {
+  (wet, dry) = (share_today, 1.0 - share_today)
+  (was_wet, was_dry) = (share_yesterday, 1.0 - share_yesterday)
+  stickiness.clamp(-min(dry / was_wet, wet / was_dry), min(wet / was_wet, dry / was_dry))
+}
+
+// Returns the chance of rain today. `share_yesterday` is the wet share of yesterday's month, and
+// allowing for it keeps a rainy month from spilling into a dry one.
+pub fn Rain.chance(self, share_yesterday: F64, was_wet: Bool) -> F64 {
+  if @wet_share == 0.0 or @wet_share == 1.0 { return @wet_share }
+  surprise = if was_wet { 1.0 - share_yesterday } else { -share_yesterday }
+  @wet_share + nearest_possible(@stickiness, share_yesterday, @wet_share) * surprise
+}
+
+// Returns the day's rain, or none if it's dry, for a `draw` that's uniform between 0 and 1. The
+// lower the draw, the heavier the rain. So sites with similar draws get similar amounts, and one
+// at the edge of the rain gets only a little.
+pub fn Rain.amount(self, chance: F64, draw: F64) -> Amount? {
+  if draw > chance { return none }
+  @least + @scale * (chance / draw).ln().pow(@exponent)
+}

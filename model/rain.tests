@@ -1,0 +1,47 @@
+type Percent = Int where 0 <= it <= 100
+
+fn april(rain: F64, wet_days: F64, wet_spell: F64? = none, rain_variation: F64 = 1.2) -> Rain {
+  Rain(Figures { rain, wet_days, low: 5.0, high: 15.0, wet_spell, rain_variation }, :april)
+}
+
+test "the chance of rain after rain comes from the length of a wet spell" {
+  rain = april(60.0, 10.0, 4.0)
+  expect rain.chance(rain.wet_share, true).is_near(0.75, 1e-12)
+  expect rain.chance(rain.wet_share, false).is_near(0.125, 1e-12)
+}
+
+test "with no spell given, rain follows rain more often than it follows a dry day" {
+  rain = april(60.0, 12.0)
+  expect rain.chance(0.4, true).is_near(0.55, 1e-12)
+  expect rain.chance(0.4, false).is_near(0.3, 1e-12)
+}
+
+test "a month's first day has its own share of rain, whatever the month before had" (
+  before: Percent,
+  share: Percent,
+  spell: u8,
+) {
+  rain = april(F64(share), 30.0 * F64(share) / 100.0, 1.0 + F64(spell) / 4.0)
+  yesterday = F64(before) / 100.0
+  (after_wet, after_dry) = (rain.chance(yesterday, true), rain.chance(yesterday, false))
+  expect [after_wet, after_dry].all(chance => -1e-12 <= chance <= 1.0 + 1e-12)
+  expect (yesterday * after_wet + (1.0 - yesterday) * after_dry).is_near(F64(share) / 100.0, 1e-12)
+}
+
+test "wet days have the mean and the variation that were asked for" {
+  mean = each(0.05, 6.0)
+  variation = each(0.0, 0.6, 1.2)
+  rain = april(10.0 * mean, 10.0, rain_variation: variation)
+  draws = List.filled_by(50_000, i => (F64(i) + 0.5) / 50_000.0)
+  amounts = draws.filter_map(draw => rain.amount(0.4, draw))
+  expect amounts.size == 20_000
+  expect (amounts.sum(x => x) / 20_000.0 / mean).is_near(1.0, 0.002)
+
+  deviation = (amounts.sum(x => (x - mean) * (x - mean)) / 20_000.0).sqrt()
+  expect (deviation / mean).is_near(variation, 0.02)
+}
+
+test "the lightest wet day still has rain" {
+  expect april(60.0, 10.0).amount(0.4, 0.4) == 0.1
+  expect april(60.0, 10.0).amount(0.4, 0.41) is none
+}
