@@ -61,6 +61,26 @@ pub fn Day.new(date: Date, rain: F64, low: F64, high: F64) -> Day fails InvalidD
   Day { date, is_wet: rain > 0.0, rain, low, high }
 }
 
+// A wet day's rain.
+pub type Amount = F64 where it > 0.0
+
+// Makes a generated day. Working out from the middle keeps the low and the high in order, where
+// drawing each and swapping them if they cross would shift their averages.
+internal fn around(date: Date, rain: Amount?, middle: F64, range: F64) -> Day {
+  require middle.is_finite(), range.is_finite()
+  proved require not (range < 0.0)
+  claim result.date == date
+
+  half = range / 2.0
+  Day {
+    date,
+    is_wet: rain is not none,
+    rain: rain else 0.0,
+    low: middle - half,
+    high: middle + half,
+  }
+}
+
 // The temperature halfway between the low and the high.
 pub fn Day.middle(self) -> F64 { (@low + @high) / 2.0 }
 

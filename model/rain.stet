@@ -2,6 +2,7 @@
 // and the amounts follow a Weibull distribution, which has many light days and a few downpours.
 
 import ./calendar { Month }
+import ./day { Amount }
 import ./figures { Figures }
 import ./numerics
 
@@ -10,8 +11,6 @@ const default_stickiness = 0.25
 
 // The least that a gauge records, in millimetres.
 const lightest_rain = 0.1
-
-pub type Amount = F64 where it > 0.0
 
 pub type Rain {
   // The share of the month's days that are wet.

@@ -1,0 +1,34 @@
+import random
+
+const mild = Figures { rain: 60.0, wet_days: 10.0, low: 5.0, high: 15.0, wet_warming: -2.0 }
+const date = Date { year: 2027, month: 4, day: 9 }
+
+test "wet days are cooler and flatter, and dry days make up for them" {
+  april = Temperature([mild; 12], 3, 0.25)
+  expect april.middle(date, true, 0.0) == 8.5
+  expect april.middle(date, false, 0.0) == 10.5
+
+  (wet, dry) = (april.range(date, true, 0.0), april.range(date, false, 0.0))
+  expect (wet / dry).is_near(0.7, 1e-12)
+
+  // Stretching by a standard deviation each way gives the mean over all stretches.
+  mean = [-0.12, 0.12].sum(stretch => {
+    0.25 * april.range(date, true, stretch) + 0.75 * april.range(date, false, stretch)
+  })
+
+  expect (mean / 2.0).is_near(10.0, 1e-12)
+}
+
+test "a wander has the size and the persistence that it was given" {
+  wander = Wander { size: 3.0, persistence: 0.7 }
+  var rng = random.new(1), value = 0.0, squares = 0.0, products = 0.0
+  for _ in 0..100_000 {
+    next = wander.step(value, rng.normal())
+    squares += next * next
+    products += next * value
+    value = next
+  }
+
+  expect (squares / 100_000.0).sqrt().is_near(3.0, 0.05)
+  expect (products / squares).is_near(0.7, 0.01)
+}
