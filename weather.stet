@@ -7,6 +7,7 @@ import ./model/calendar
 import ./model/climate
 import ./model/day
 import ./model/figures
+import ./model/generator
 
 pub type MonthNumber = calendar.MonthNumber
 
@@ -21,3 +22,6 @@ pub type Climate = climate.Climate
 pub type InvalidMonth = figures.InvalidMonth
 pub type MonthFault = figures.MonthFault
 pub type Figure = figures.Figure
+
+pub type Site = generator.Site
+pub type Generator = generator.Generator

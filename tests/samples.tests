@@ -1,0 +1,46 @@
+// Climates and helpers that the tests share.
+import random
+import weather { Climate, Date, Day, Figures, Generator, Site }
+
+pub const new_year = Date { year: 2001, month: 1, day: 1 }
+
+pub const mild = Figures { rain: 60.0, wet_days: 10.0, low: 5.0, high: 15.0 }
+
+// A dry winter and a sudden monsoon, with a month of no rain and a month of nothing else.
+pub const monsoon = [
+  Figures { rain: 4.0, wet_days: 1.0, low: 8.0, high: 22.0 },
+  Figures { rain: 12.0, wet_days: 3.0, low: 10.0, high: 25.0 },
+  Figures { rain: 0.0, wet_days: 0.0, low: 15.0, high: 31.0 },
+  Figures { rain: 15.0, wet_days: 2.0, low: 21.0, high: 37.0, wet_spell: 1.0 },
+  Figures { rain: 30.0, wet_days: 3.0, low: 26.0, high: 41.0, drift: 2.0 },
+  Figures { rain: 300.0, wet_days: 20.0, low: 27.0, high: 36.0, wet_spell: 6.0, drift: 2.0 },
+  Figures { rain: 600.0, wet_days: 31.0, low: 26.0, high: 31.0, drift: 1.0 },
+  Figures { rain: 450.0, wet_days: 25.0, low: 25.0, high: 31.0, wet_spell: 10.0, drift: 1.0 },
+  Figures { rain: 150.0, wet_days: 12.0, low: 24.0, high: 33.0, wet_spell: 4.0, drift: 2.0 },
+  Figures { rain: 20.0, wet_days: 3.0, low: 19.0, high: 33.0 },
+  Figures { rain: 6.0, wet_days: 1.5, low: 13.0, high: 28.0 },
+  Figures { rain: 8.0, wet_days: 2.0, low: 8.0, high: 23.0 },
+]
+
+pub fn one_site(months: [Figures; 12], seed: Int) -> Generator {
+  Generator([Site { climate: Climate(months) }], new_year, random.new(seed))
+}
+
+pub fn years_of(months: [Figures; 12], years: Size, seed: Int) -> List<Day> {
+  var generator = one_site(months, seed)
+  generator.run(years * 146_097 / 400)[0]
+}
+
+pub fn mean(values: [F64]) -> F64 { values.sum(x => x) / F64(values.size) }
+
+pub fn correlation(xs: [F64], ys: [F64]) -> F64 {
+  (mean_x, mean_y) = (mean(xs), mean(ys))
+  var xx = 0.0, yy = 0.0, xy = 0.0
+  for i, x in xs {
+    xx += (x - mean_x) * (x - mean_x)
+    yy += (ys[i] - mean_y) * (ys[i] - mean_y)
+    xy += (x - mean_x) * (ys[i] - mean_y)
+  }
+
+  xy / (xx * yy).sqrt()
+}
