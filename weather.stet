@@ -8,6 +8,7 @@ import ./model/climate
 import ./model/day
 import ./model/figures
 import ./model/generator
+import ./model/neighbors
 
 pub type MonthNumber = calendar.MonthNumber
 
@@ -25,3 +26,6 @@ pub type Figure = figures.Figure
 
 pub type Site = generator.Site
 pub type Generator = generator.Generator
+pub type Place = neighbors.Place
+pub type Reach = neighbors.Reach
+pub type InvalidLayout = generator.InvalidLayout

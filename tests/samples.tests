@@ -1,6 +1,6 @@
 // Climates and helpers that the tests share.
 import random
-import weather { Climate, Date, Day, Figures, Generator, Site }
+import weather { Climate, Date, Day, Figures, Generator, Place, Site }
 
 pub const new_year = Date { year: 2001, month: 1, day: 1 }
 
@@ -24,6 +24,12 @@ pub const monsoon = [
 
 pub fn one_site(months: [Figures; 12], seed: Int) -> Generator {
   Generator([Site { climate: Climate(months) }], new_year, random.new(seed))
+}
+
+// Mild sites along a line, at these distances from its start.
+pub fn mild_sites(kilometres: [F64]) -> List<Site> {
+  climate = Climate([mild; 12])
+  kilometres.map(east => Site { climate, place: Place { east } })
 }
 
 pub fn years_of(months: [Figures; 12], years: Size, seed: Int) -> List<Day> {
