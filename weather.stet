@@ -29,3 +29,5 @@ pub type Generator = generator.Generator
 pub type Place = neighbors.Place
 pub type Reach = neighbors.Reach
 pub type InvalidLayout = generator.InvalidLayout
+pub type InvalidScript = generator.InvalidScript
+pub type ScriptFault = generator.ScriptFault

@@ -21,6 +21,21 @@ InvalidLayout is Shown {
   }
 }
 
+pub type ScriptFault = no_such_site | already_made | already_scripted
+pub data InvalidScript { site: Int, date: Date, fault: ScriptFault }
+
+InvalidScript is Shown {
+  fn text(self) -> Text {
+    reason = match @fault {
+      :no_such_site => "there is no such site"
+      :already_made => "the generator is past that date"
+      :already_scripted => "that day is already scripted"
+    }
+
+    "can't script {@date} at site {@site}: {reason}"
+  }
+}
+
 type Fields { rain: Field, temperature: Field }
 
 fn Fields.draw(self, edit rng: random.Rng) -> List<Scores> {
@@ -42,7 +57,11 @@ pub type Generator {
   stations: List<Station>,
   fields: Fields,
   rng: random.Rng,
+
+  // The scripted days that are still to come, by site and date.
+  scripts: Map<(Int, Date), Day>,
 }
+  claim every key, scripted in @scripts { scripted.date == key.1 }
 
 // The generator keeps its own `rng`, so the caller's other draws don't disturb the weather.
 pub fn Generator.new(
@@ -52,6 +71,9 @@ pub fn Generator.new(
   reach: Reach = Reach {},
 ) -> Generator fails InvalidLayout {
   claim if succeeds { result.date == start and result.site_count() == sites.size }
+  claim if succeeds {
+    every site: Int, date: Date { result.scripted(site, date) is none }
+  }
 
   places = sites.map(site => site.place)
   for site, place in places {
@@ -66,22 +88,69 @@ pub fn Generator.new(
   var own_rng = rng
   scores = fields.draw(edit own_rng)
   stations = List.filled_by(sites.size, i => Station(sites[i].climate, start, scores[i]))
-  Generator { date: start, stations, fields, rng: own_rng }
+  Generator { date: start, stations, fields, rng: own_rng, scripts: Map() }
 }
 
 pub fn Generator.site_count(self) -> Size { @stations.size }
 
+// Returns the day that's scripted for a site and a date, until that day has been made.
+pub fn Generator.scripted(self, site: Int, date: Date) -> Day? { @scripts.get((site, date)) }
+
+// Fixes the weather for one day at one site, which is a position in the list of sites. A second
+// script for that day is refused, since they couldn't both appear.
+pub fn Generator.script(edit self, site: Int, day: Day) fails InvalidScript {
+  claim succeeds
+    == (0 <= site < @site_count()
+      and day.date >= @date
+      and (old self).scripted(site, day.date) is none)
+  claim if succeeds { identical(@scripted(site, day.date), some(day)) }
+  claim if fails { identical(self, old self) }
+  claim @date == old @date and @site_count() == (old self).site_count()
+  claim every other: Int, date: Date {
+    (other == site and date == day.date)
+      or identical(@scripted(other, date), (old self).scripted(other, date))
+  }
+
+  date = day.date
+  if not (0 <= site < @stations.size) { fail InvalidScript { site, date, fault: :no_such_site } }
+  if date < @date { fail InvalidScript { site, date, fault: :already_made } }
+  if @scripts.has((site, date)) { fail InvalidScript { site, date, fault: :already_scripted } }
+  @scripts[(site, date)] = day
+}
+
+// Says that `day` is the scripted one, if this site has a script for its date.
+spec fn Generator.is_honored_by(self, site: Int, day: Day) -> Bool {
+  if @scripted(site, day.date) is some(scripted) { identical(day, scripted) } else { true }
+}
+
+// Says that the days still to come are scripted as they were in `earlier`.
+spec fn Generator.keeps_scripts_of(self, earlier: Generator) -> Bool {
+  every site: Int, date: Date {
+    date < @date or identical(@scripted(site, date), earlier.scripted(site, date))
+  }
+}
+
 // Returns the next day's weather at each site, in the order that the sites were given.
 pub fn Generator.next(edit self) -> List<Day> {
   claim result.size == @site_count() and @site_count() == (old self).site_count()
-  claim every today in result { today.date == old @date }
+  claim every site, today in result {
+    today.date == old @date and (old self).is_honored_by(site, today)
+  }
+
   claim @date == (old @date).next()
+  claim @keeps_scripts_of(old self)
 
   scores = @fields.draw(edit @rng)
   var days = List<Day>()
   for site in 0..@stations.size {
+    invariant days.size == site
+    invariant every i, made in days { made.date == @date and (old self).is_honored_by(i, made) }
+    invariant every key: (Int, Date) {
+      (key.0 < site and key.1 == @date) or identical(@scripts.get(key), (old @scripts).get(key))
+    }
+
     anomaly = @stations[site].drift(@date, scores[site])
-    today = @stations[site].weather(@date, anomaly)
+    today = @scripts.swap_remove((site, @date)) else @stations[site].weather(@date, anomaly)
     @stations[site].remember(today, anomaly)
     days.push(today)
   }
@@ -92,9 +161,31 @@ pub fn Generator.next(edit self) -> List<Day> {
 
 // Returns a record of the next `days` days for each site.
 pub fn Generator.run(edit self, days: Size) -> List<List<Day>> {
+  claim result.size == @site_count() and @site_count() == (old self).site_count()
+  claim every site, record in result {
+    record.size == days and every today in record { (old self).is_honored_by(site, today) }
+  }
+
+  claim @date >= old @date and @keeps_scripts_of(old self)
+
   var records = List.filled(@stations.size, List<Day>())
-  for _ in 0..days {
-    for site, today in @next() { records[site].push(today) }
+  for count in 0..days {
+    invariant records.size == @site_count() and @site_count() == (old self).site_count()
+    invariant @date >= old @date and @keeps_scripts_of(old self)
+    invariant every site, record in records {
+      record.size == count and every today in record { (old self).is_honored_by(site, today) }
+    }
+
+    made = @next()
+    for site, today in made {
+      invariant records.size == made.size
+      invariant every i, record in records {
+        record.size == (if i < site { count + 1 } else { count })
+          and every earlier in record { (old self).is_honored_by(i, earlier) }
+      }
+
+      records[site].push(today)
+    }
   }
 
   records

@@ -1,0 +1,59 @@
+import random
+import weather { Date, Day, Generator, InvalidScript }
+import ./samples { mild_sites, monsoon, new_year, one_site }
+
+type SiteNumber = Int where 0 <= it <= 2
+type January = Int where 1 <= it <= 20
+type Step = script(SiteNumber, January, u8, i8, u8) | next
+
+fn january(day: Int) -> Date { Date { ..new_year, day } }
+
+test "scripts agree with a plain list, whenever they're added" (steps: List<Step>, seed: Int) {
+  var generator = Generator(mild_sites([0.0, 0.0, 20.0]), new_year, random.new(seed))
+  var accepted = List<(Int, Day)>(), made = List<List<Day>>()
+  for step in steps {
+    match step {
+      :next => made.push(generator.next())
+      :script(site, date, rain, low, range) => {
+        day = Day(january(date), F64(rain) / 3.0, F64(low) / 7.0, F64(low) / 7.0 + F64(range))
+        if date <= made.size {
+          expect generator.script(site, day) fails InvalidScript { fault: :already_made, .. }
+        } else if accepted.any(((at, other)) => at == site and other.date == day.date) {
+          expect generator.script(site, day) fails InvalidScript { fault: :already_scripted, .. }
+        } else {
+          generator.script(site, day)
+          accepted.push((site, day))
+        }
+      }
+    }
+  }
+
+  for _ in 0..20 { made.push(generator.next()) }
+  for (site, day) in accepted {
+    expect made[day.date.day - 1][site] == day
+    expect generator.scripted(site, day.date) is none
+  }
+}
+
+test "a script appears even where the climate would never have it" {
+  var generator = one_site(monsoon, 1)
+  blizzard = Day(Date { year: 2001, month: 3, day: 10 }, 80.0, -30.0, -30.0)
+  drought = Day(Date { year: 2001, month: 7, day: 10 }, 0.0, 0.1, 55.3)
+  generator.script(0, drought)
+  generator.script(0, blizzard)
+
+  record = generator.run(365)[0]
+  expect record.filter(day => day.date.month == 3 and day.is_wet) == [blizzard]
+  expect record.filter(day => day.date.month == 7 and not day.is_wet) == [drought]
+}
+
+test "a script for a site that isn't there is refused" {
+  var generator = one_site(monsoon, 1)
+  site = each(-1, 1)
+  generator.script(site, Day(new_year, 0.0, 1.0, 2.0)) catch e {
+    expect "{e}" == "can't script 2001-01-01 at site {site}: there is no such site"
+    return
+  }
+
+  panic("the script was accepted")
+}
