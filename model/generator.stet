@@ -1,11 +1,15 @@
 // Makes the weather for a group of sites, one day after another.
 
 import random
+import ./blending
 import ./calendar { Date }
 import ./climate { Climate }
 import ./day { Day }
 import ./neighbors { Field, Place, Reach }
-import ./station { Scores, Station }
+import ./station { Anomaly, Pulls, Scores, Station }
+
+// The weather starts to lean toward a scripted day this many days before it.
+const lead_in_days = 14
 
 // Sites at the same place share all of their randomness.
 pub data Site { climate: Climate, place: Place = Place {} }
@@ -118,6 +122,39 @@ pub fn Generator.script(edit self, site: Int, day: Day) fails InvalidScript {
   @scripts[(site, date)] = day
 }
 
+// Returns a site's next scripted day and how many days ahead it is, if its lead-in has begun.
+fn Generator.upcoming(self, site: Int) -> (Day, Int)? {
+  var date = @date
+  for days_ahead in 0..=lead_in_days {
+    if @scripted(site, date) is some(scripted) { return (scripted, days_ahead) }
+    date = date.next()
+  }
+
+  none
+}
+
+// Returns today's anomaly at each site, leaning toward the scripted days there and nearby.
+fn Generator.anomalies(self, scores: [Scores]) -> List<Anomaly> {
+  free = List.filled_by(@stations.size, site => @stations[site].drift(@date, scores[site]))
+  if @scripts.is_empty() { return free }
+
+  var pulls = List<(Int, Pulls)>()
+  for site, station in @stations {
+    if @upcoming(site) is some((scripted, days_ahead)) {
+      pulls.push((site, station.pulls(@date, free[site], scripted, days_ahead)))
+    }
+  }
+
+  dryness = pulls.map(((site, all)) => (site, all.dryness))
+  warmth = pulls.map(((site, all)) => (site, all.warmth))
+  stretch = pulls.map(((site, all)) => (site, all.stretch))
+  List.filled_by(free.size, site => Anomaly {
+    dryness: free[site].dryness + blending.shift_at(site, dryness, @fields.rain),
+    warmth: free[site].warmth + blending.shift_at(site, warmth, @fields.temperature),
+    stretch: free[site].stretch + blending.shift_at(site, stretch, @fields.rain),
+  })
+}
+
 // Says that `day` is the scripted one, if this site has a script for its date.
 spec fn Generator.is_honored_by(self, site: Int, day: Day) -> Bool {
   if @scripted(site, day.date) is some(scripted) { identical(day, scripted) } else { true }
@@ -141,6 +178,7 @@ pub fn Generator.next(edit self) -> List<Day> {
   claim @keeps_scripts_of(old self)
 
   scores = @fields.draw(edit @rng)
+  anomalies = @anomalies(scores)
   var days = List<Day>()
   for site in 0..@stations.size {
     invariant days.size == site
@@ -149,7 +187,7 @@ pub fn Generator.next(edit self) -> List<Day> {
       (key.0 < site and key.1 == @date) or identical(@scripts.get(key), (old @scripts).get(key))
     }
 
-    anomaly = @stations[site].drift(@date, scores[site])
+    anomaly = anomalies[site]
     today = @scripts.swap_remove((site, @date)) else @stations[site].weather(@date, anomaly)
     @stations[site].remember(today, anomaly)
     days.push(today)

@@ -3,3 +3,5 @@ expect normal_share_below(-1.959964).is_near(0.025, 1e-8)
 expect solve(2.0, 0.0, 5.0, x => x * x).is_near(1.41421356237, 1e-10)
 expect solve(99.0, 0.0, 5.0, x => x * x).is_near(5.0, 1e-10)
 expect solve(-1.0, 0.0, 5.0, x => x * x) == 0.0
+expect normal_score(0.975).is_near(1.959964, 1e-6)
+expect normal_score(0.0) == -4.0

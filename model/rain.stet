@@ -79,3 +79,22 @@ pub fn Rain.amount(self, chance: F64, draw: F64) -> Amount? {
   if draw > chance { return none }
   @least + @scale * (chance / draw).ln().pow(@exponent)
 }
+
+// Returns the draw for which `amount` gives this much rain, or comes nearest.
+pub fn Rain.draw_for(self, chance: F64, amount: F64) -> F64 {
+  excess = max(amount - @least, 0.0) / @scale
+  chance * (-excess.pow(1.0 / @exponent)).exp()
+}
+
+// Returns the chance of rain today, given that a day which is `days_ahead` will be wet, or dry.
+// This is Bayes' rule, taking the days between to be like this month's.
+pub fn Rain.chance_given(self, chance: F64, days_ahead: Int, will_be_wet: Bool) -> F64 {
+  memory = @stickiness.powi(days_ahead)
+  usual = if will_be_wet { @wet_share } else { 1.0 - @wet_share }
+  lean = if will_be_wet { memory } else { -memory }
+  via_wet = chance * (usual + lean * (1.0 - @wet_share))
+  via_dry = (1.0 - chance) * (usual - lean * @wet_share)
+
+  // If neither kind of day could lead there, then there's nothing to choose between them.
+  if via_wet + via_dry > 0.0 { via_wet / (via_wet + via_dry) } else { chance }
+}

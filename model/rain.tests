@@ -45,3 +45,16 @@ test "the lightest wet day still has rain" {
   expect april(60.0, 10.0).amount(0.4, 0.4) == 0.1
   expect april(60.0, 10.0).amount(0.4, 0.41) is none
 }
+
+test "an amount leads back to its draw" {
+  rain = april(60.0, 10.0)
+  draw = each(0.001, 0.2, 0.4)
+  expect rain.amount(0.4, draw) is some(amount) and rain.draw_for(0.4, amount).is_near(draw, 1e-9)
+}
+
+test "knowing tomorrow's weather changes today's chance" {
+  rain = april(60.0, 10.0, 4.0)  // Rain follows 3 in 4 wet days, and 1 in 8 dry ones.
+  expect rain.chance_given(0.5, 1, true).is_near(0.75 / (0.75 + 0.125), 1e-12)
+  expect rain.chance_given(0.5, 1, false).is_near(0.25 / (0.25 + 0.875), 1e-12)
+  expect april(0.0, 0.0).chance_given(0.0, 1, true) == 0.0
+}

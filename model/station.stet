@@ -1,11 +1,12 @@
 // One site's weather as it goes from day to day.
 
+import ./blending { Pull }
 import ./calendar { Date, Month }
 import ./climate { Climate }
 import ./day { Day }
-import ./numerics { normal_share_below }
+import ./numerics { normal_score, normal_share_below }
 import ./rain { Rain }
-import ./temperature { Temperature, stretch_wander }
+import ./temperature { Temperature, Wander, stretch_wander }
 
 // A day's random numbers for one site, each from the standard normal distribution.
 pub data Scores { dryness: F64, warmth: F64, stretch: F64 }
@@ -13,6 +14,9 @@ pub data Scores { dryness: F64, warmth: F64, stretch: F64 }
 // How a day departs from the usual. `dryness` is a standard normal score, and a low one means
 // rain. `warmth` is in degrees, and `stretch` widens the range from low to high.
 pub data Anomaly { dryness: F64, warmth: F64, stretch: F64 }
+
+// What a site's next scripted day does to each part of today's anomaly.
+pub data Pulls { dryness: Pull, warmth: Pull, stretch: Pull }
 
 type MonthModel { rain: Rain, temperature: Temperature }
 type Yesterday { was_wet: Bool, wet_share: F64, anomaly: Anomaly }
@@ -54,6 +58,52 @@ pub fn Station.drift(self, today: Date, scores: Scores) -> Anomaly {
     warmth: @month(today).temperature.warmth_wander.step(before.warmth, scores.warmth),
     stretch: stretch_wander.step(before.stretch, scores.stretch),
   }
+}
+
+// Works out how today's `free` anomaly should change to lead to a day that's `days_ahead`, which is
+// 0 if it's today.
+pub fn Station.pulls(self, today: Date, free: Anomaly, scripted: Day, days_ahead: Int) -> Pulls {
+  before = @yesterday.anomaly
+  then = @month(scripted.date).temperature
+  warmth_wander = @month(today).temperature.warmth_wander
+  Pulls {
+    dryness: @rain_pull(today, free.dryness, scripted, days_ahead),
+    warmth: pull(warmth_wander, before.warmth, free.warmth, then.warmth_of(scripted), days_ahead),
+    stretch: pull(
+      stretch_wander,
+      before.stretch,
+      free.stretch,
+      then.stretch_of(scripted),
+      days_ahead,
+    ),
+  }
+}
+
+fn pull(wander: Wander, yesterday: F64, free: F64, target: F64, days_ahead: Int) -> Pull {
+  Pull {
+    shift: wander.steer(yesterday, free, target, days_ahead) - free,
+    strength: wander.persistence.powi(days_ahead),
+  }
+}
+
+fn Station.rain_pull(self, today: Date, dryness: F64, scripted: Day, days_ahead: Int) -> Pull {
+  rain = @month(today).rain
+  chance = @rain_chance(today)
+  draw = normal_share_below(dryness)
+  steered = if days_ahead > 0 {
+    rescale(draw, rain.chance_given(chance, days_ahead, scripted.is_wet), chance)
+  } else if scripted.is_wet {
+    rain.draw_for(chance, scripted.rain)
+  } else {
+    rescale(draw, 0.0, chance)
+  }
+
+  Pull { shift: normal_score(steered) - dryness, strength: rain.stickiness.abs().powi(days_ahead) }
+}
+
+// Moves a draw so that those below `from` are spread evenly below `to`, and the rest above it.
+fn rescale(draw: F64, from: F64, to: F64) -> F64 {
+  if draw <= from { draw / from * to } else { to + (draw - from) / (1.0 - from) * (1.0 - to) }
 }
 
 // Returns the weather that an anomaly stands for today.

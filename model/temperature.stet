@@ -3,6 +3,7 @@
 
 import arrays
 import ./calendar { Date }
+import ./day { Day }
 import ./figures { Figures }
 import ./season { Arc }
 
@@ -13,6 +14,17 @@ pub data Wander { size: F64, persistence: F64 }
 // Returns today's value, for a `score` from the standard normal distribution.
 pub fn Wander.step(self, yesterday: F64, score: F64) -> F64 {
   @persistence * yesterday + @size * (1.0 - @persistence * @persistence).sqrt() * score
+}
+
+// Changes the value that `step` gave for today, to allow for reaching `target` in `days_ahead`.
+// Paths that are steered each day are distributed like those that get there by chance.
+pub fn Wander.steer(self, yesterday: F64, today: F64, target: F64, days_ahead: Int) -> F64 {
+  expected = @persistence * yesterday
+  memory = @persistence.powi(days_ahead)
+  uncertainty = 1.0 - (memory * @persistence).powi(2)
+  gain = memory * (1.0 - @persistence * @persistence) / uncertainty
+  freedom = ((1.0 - memory * memory) / uncertainty).sqrt()
+  expected + gain * (target - memory * expected) + freedom * (today - expected)
 }
 
 // A day's range is its usual one times the square of `unstretched + stretch`. A square is never
@@ -66,4 +78,16 @@ pub fn Temperature.range(self, date: Date, is_wet: Bool, stretch: F64) -> F64 {
 
   root = unstretched + stretch
   @range_course.on(date) * @sky(is_wet).range_factor * (root * root)
+}
+
+// Returns how many degrees warmer than usual a day is.
+pub fn Temperature.warmth_of(self, day: Day) -> F64 {
+  day.middle() - @middle(day.date, day.is_wet, 0.0)
+}
+
+// Returns the stretch that gives a day its range. A range of more than three times the usual
+// counts as three times, so that a script in a month with almost no range has a bounded effect.
+pub fn Temperature.stretch_of(self, day: Day) -> F64 {
+  usual = @range_course.on(day.date) * @sky(day.is_wet).range_factor
+  if usual == 0.0 { 0.0 } else { min(day.range() / usual, 3.0).sqrt() - unstretched }
 }
