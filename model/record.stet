@@ -1,0 +1,105 @@
+// Measures a record of days at one site, whether it was generated or observed.
+
+import ./calendar { Date, Month }
+import ./day { Day }
+
+// The averages for a month or a year. `rain` and `wet_days` are its totals. A spell is a run of wet
+// days, or of dry ones, and its mean length is none if no such spell ends.
+pub data Summary { rain: F64, wet_days: F64, wet_spell: F64?, dry_spell: F64?, low: F64, high: F64 }
+
+pub data RepeatedDate { date: Date }
+
+RepeatedDate is Shown {
+  fn text(self) -> Text { "the record has {@date} more than once" }
+}
+
+// The days are in order of date, and there may be gaps.
+pub type Record { pub readonly days: List<Day> }
+
+// A repeated date is refused, since it usually means that two sites' records have been mixed.
+pub fn Record.new(days: [Day]) -> Record fails RepeatedDate {
+  sorted = days.sorted_by(day => day.date)
+  for i in 1..sorted.size {
+    if sorted[i - 1].date == sorted[i].date { fail RepeatedDate { date: sorted[i].date } }
+  }
+
+  Record { days: sorted }
+}
+
+// Says whether the record has the day before the one at `index`.
+pub fn Record.has_eve_of(self, index: Int) -> Bool {
+  index > 0 and @days[index - 1].date.next() == @days[index].date
+}
+
+// A day has two sides, which face yesterday and tomorrow, and two of a spell's sides are its ends.
+// So the mean length is the sides over the ends. Counting that way needs no whole spells, shares a
+// spell between the months that it spans, and takes a gap for neither wet nor dry.
+type Spells { sides: Int = 0, ends: Int = 0 }
+
+fn Spells.mean_length(self) -> F64? {
+  if @ends > 0 { F64(@sides) / F64(@ends) } else { none }
+}
+
+type Totals {
+  days: Int = 0,
+  wet_days: Int = 0,
+  rain: F64 = 0.0,
+  low: F64 = 0.0,
+  high: F64 = 0.0,
+  wet: Spells = Spells {},
+  dry: Spells = Spells {},
+}
+
+fn Totals.add_day(edit self, day: Day) {
+  @days += 1
+  if day.is_wet { @wet_days += 1 }
+  @rain += day.rain
+  @low += day.low
+  @high += day.high
+}
+
+fn Totals.add_side(edit self, day: Day, neighbor: Day) {
+  edit spells = if day.is_wet { @wet } else { @dry }
+  spells.sides += 1
+  if neighbor.is_wet != day.is_wet { spells.ends += 1 }
+}
+
+// The totals are scaled to one whole month, however many of its days the record has.
+fn Totals.summary(self, month: Month) -> Summary? {
+  if @days == 0 { return none }
+  days = F64(@days)
+  Summary {
+    rain: @rain / days * month.mean_days,
+    wet_days: F64(@wet_days) / days * month.mean_days,
+    wet_spell: @wet.mean_length(),
+    dry_spell: @dry.mean_length(),
+    low: @low / days,
+    high: @high / days,
+  }
+}
+
+// Returns the summaries for January to December, with none for a month that has no days.
+pub fn Record.summaries(self) -> List<Summary?> {
+  var totals = [Totals {}; 12]
+  for i, day in @days {
+    totals[day.date.month - 1].add_day(day)
+    if @has_eve_of(i) {
+      eve = @days[i - 1]
+      totals[day.date.month - 1].add_side(day, eve)
+      totals[eve.date.month - 1].add_side(eve, day)
+    }
+  }
+
+  List.filled_by(12, index => totals[index].summary(Month.all[index]))
+}
+
+// Returns the most wet days in a row, or the most dry ones.
+pub fn Record.longest_spell(self, is_wet: Bool) -> Int {
+  var longest = 0, length = 0
+  for i, day in @days {
+    length = if day.is_wet != is_wet { 0 } else if @has_eve_of(i) { length + 1 } else { 1 }
+    longest = max(longest, length)
+  }
+
+  longest
+}
