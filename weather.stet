@@ -5,10 +5,12 @@ pub module
 
 import ./model/calendar
 import ./model/climate
+import ./model/comparison
 import ./model/day
 import ./model/figures
 import ./model/generator
 import ./model/neighbors
+import ./model/record
 
 pub type MonthNumber = calendar.MonthNumber
 
@@ -31,3 +33,14 @@ pub type Reach = neighbors.Reach
 pub type InvalidLayout = generator.InvalidLayout
 pub type InvalidScript = generator.InvalidScript
 pub type ScriptFault = generator.ScriptFault
+
+pub type Comparison = comparison.Comparison
+pub type Row = comparison.Row
+pub type Summary = record.Summary
+pub type RepeatedDate = record.RepeatedDate
+
+// Compares the spells and averages of one site's days with those that its climate asks for. The
+// days may be in any order, and have gaps.
+pub fn compare(requested: Climate, days: [Day]) -> Comparison fails RepeatedDate {
+  comparison.of(requested, record.Record(days))
+}

@@ -64,6 +64,13 @@ fn nearest_possible(stickiness: F64, share_yesterday: F64, share_today: F64) -> 
   stickiness.clamp(-min(dry / was_wet, wet / was_dry), min(wet / was_wet, dry / was_dry))
 }
 
+// Returns the mean length of a wet spell, or of a dry one, or none if every day is alike.
+pub fn Rain.mean_spell(self, is_wet: Bool) -> F64? {
+  if @wet_share == 0.0 or @wet_share == 1.0 { return none }
+  other_share = if is_wet { 1.0 - @wet_share } else { @wet_share }
+  1.0 / ((1.0 - @stickiness) * other_share)
+}
+
 // Returns the chance of rain today. `share_yesterday` is the wet share of yesterday's month, and
 // allowing for it keeps a rainy month from spilling into a dry one.
 pub fn Rain.chance(self, share_yesterday: F64, was_wet: Bool) -> F64 {

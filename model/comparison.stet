@@ -1,0 +1,98 @@
+// Sets a record's spells and averages beside those that were requested.
+
+import unicode
+import ./calendar { Month }
+import ./climate { Climate }
+import ./figures { Figures }
+import ./rain { Rain }
+import ./record { Record, Summary }
+
+// `actual` is none for a month that has no days in the record, and then for the year too.
+pub data Row { requested: Summary, actual: Summary? }
+
+// As text, it's a table.
+pub data Comparison {
+  months: List<Row>,  // January to December.
+  year: Row,
+  longest_wet_spell: Int,
+  longest_dry_spell: Int,
+}
+
+pub fn of(climate: Climate, record: Record) -> Comparison {
+  requested = List.filled_by(12, i => asked_for(climate.months[i], Month.all[i]))
+  actual = record.summaries()
+  present = actual.filter_map(month => month)
+  Comparison {
+    months: List.filled_by(12, i => Row { requested: requested[i], actual: actual[i] }),
+    year: Row {
+      requested: whole_year(requested),
+      actual: if present.size == 12 { whole_year(present) } else { none },
+    },
+    longest_wet_spell: record.longest_spell(true),
+    longest_dry_spell: record.longest_spell(false),
+  }
+}
+
+// A spell that the figures don't give is the one that they imply.
+fn asked_for(figures: Figures, month: Month) -> Summary {
+  rain = Rain(figures, month)
+  Summary {
+    rain: figures.rain,
+    wet_days: figures.wet_days,
+    wet_spell: figures.wet_spell else rain.mean_spell(true),
+    dry_spell: rain.mean_spell(false),
+    low: figures.low,
+    high: figures.high,
+  }
+}
+
+fn whole_year(months: [Summary]) -> Summary {
+  var days = 0.0, wet_spells = 0.0, dry_spells = 0.0, lows = 0.0, highs = 0.0
+  for i, month in months {
+    length = Month.all[i].mean_days
+    days += length
+    lows += month.low * length
+    highs += month.high * length
+    if month.wet_spell is some(spell) { wet_spells += month.wet_days / spell }
+    if month.dry_spell is some(spell) { dry_spells += (length - month.wet_days) / spell }
+  }
+
+  wet_days = months.sum(month => month.wet_days)
+  Summary {
+    rain: months.sum(month => month.rain),
+    wet_days,
+    wet_spell: if wet_spells > 0.0 { wet_days / wet_spells } else { none },
+    dry_spell: if dry_spells > 0.0 { (days - wet_days) / dry_spells } else { none },
+    low: lows / days,
+    high: highs / days,
+  }
+}
+
+Comparison is Shown {
+  fn text(self) -> Text {
+    var rows: List<List<Text>> = [
+      ["got (asked)", "rain mm", "wet days", "wet spell", "dry spell", "low °C", "high °C"],
+    ]
+    for i, row in @months { rows.push(row.cells(Month.all[i].title)) }
+    rows.push(@year.cells("Year"))
+
+    unicode.format_table(rows, [:left, :right, :right, :right, :right, :right, :right])
+      + "Longest spells, in days: {@longest_wet_spell} wet, {@longest_dry_spell} dry"
+  }
+}
+
+fn Row.cells(self, title: Str) -> List<Text> {
+  [
+    title,
+    cell(@actual?.rain, @requested.rain),
+    cell(@actual?.wet_days, @requested.wet_days),
+    cell(@actual?.wet_spell, @requested.wet_spell),
+    cell(@actual?.dry_spell, @requested.dry_spell),
+    cell(@actual?.low, @requested.low),
+    cell(@actual?.high, @requested.high),
+  ]
+}
+
+fn cell(actual: F64?, requested: F64?) -> Text { "{number(actual)} ({number(requested)})" }
+
+fn number(value: F64?) -> Text { value.map(known => known.to_fixed(1)) else "-" }

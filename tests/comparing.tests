@@ -1,0 +1,66 @@
+import weather { Climate, Day, Figures }
+import ./samples { mild, monsoon, new_year, years_of }
+
+fn is_within(actual: F64?, requested: F64?, share: F64) -> Bool {
+  actual is some(a) and requested is some(r) and a.is_near(r, share * r)
+}
+
+// Cuts a record into spells the obvious way, and returns their lengths.
+fn spells(record: [Day], is_wet: Bool) -> List<Int> {
+  var lengths = List<Int>()
+  for i, day in record {
+    if day.is_wet != is_wet { continue }
+    if i == 0 or record[i - 1].is_wet != is_wet { lengths.push(0) }
+    lengths[lengths.size - 1] += 1
+  }
+
+  lengths
+}
+
+test "spells come out as long as was asked" {
+  months = [Figures { ..mild, wet_spell: each(none, 1.0, 1.2, 5.0) }; 12]
+  comparison = weather.compare(Climate(months), years_of(months, 200, 3))
+  for row in comparison.months {
+    expect is_within(row.actual?.wet_spell, row.requested.wet_spell, 0.15)
+    expect is_within(row.actual?.dry_spell, row.requested.dry_spell, 0.15)
+  }
+
+  expect is_within(comparison.year.actual?.wet_spell, comparison.year.requested.wet_spell, 0.04)
+  expect is_within(comparison.year.actual?.dry_spell, comparison.year.requested.dry_spell, 0.04)
+}
+
+test "the year's figures agree with a plain count" {
+  record = years_of(monsoon, 400, 4)
+  comparison = weather.compare(Climate(monsoon), record)
+  year = comparison.year.actual else panic("the record has every month")
+  expect year.rain.is_near(record.sum(day => day.rain) / 400.0, 1e-6)
+  expect year.wet_days.is_near(F64(record.count(day => day.is_wet)) / 400.0, 1e-6)
+  expect year.low.is_near(record.sum(day => day.low) / F64(record.size), 1e-6)
+  expect year.high.is_near(record.sum(day => day.high) / F64(record.size), 1e-6)
+
+  (wet, dry) = (spells(record, true), spells(record, false))
+  expect is_within(year.wet_spell, F64(wet.sum()) / F64(wet.size), 1e-3)
+  expect is_within(year.dry_spell, F64(dry.sum()) / F64(dry.size), 1e-3)
+  expect comparison.longest_wet_spell == wet.max() and comparison.longest_dry_spell == dry.max()
+}
+
+test "a comparison prints as a table, with a dash for what isn't known" {
+  text = "{weather.compare(Climate(monsoon), [Day(new_year, 0.0, 7.0, 20.5)])}"
+  lines = text.lines()
+  expect lines[..4] == [
+    "got (asked)     rain mm   wet days  wet spell  dry spell     low °C      high °C",
+    "January       0.0 (4.0)  0.0 (1.0)    - (1.4)   - (41.3)  7.0 (8.0)  20.5 (22.0)",
+    "February       - (12.0)    - (3.0)    - (1.5)   - (12.6)   - (10.0)     - (25.0)",
+    "March           - (0.0)    - (0.0)      - (-)      - (-)   - (15.0)     - (31.0)",
+  ]
+  expect lines[13..] == [
+    "Year         - (1595.0)  - (103.5)    - (5.1)   - (13.0)   - (18.5)     - (30.9)",
+    "Longest spells, in days: 0 wet, 1 dry",
+  ]
+}
+
+test "an empty record has no actual figures" {
+  comparison = weather.compare(Climate(monsoon), [])
+  expect comparison.months.all(row => row.actual is none) and comparison.year.actual is none
+  expect comparison.year.requested.rain == 1595.0 and comparison.longest_dry_spell == 0
+}
