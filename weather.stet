@@ -8,6 +8,7 @@ import ./model/climate
 import ./model/comparison
 import ./model/day
 import ./model/figures
+import ./model/fitting
 import ./model/generator
 import ./model/neighbors
 import ./model/record
@@ -38,6 +39,13 @@ pub type Comparison = comparison.Comparison
 pub type Row = comparison.Row
 pub type Summary = record.Summary
 pub type RepeatedDate = record.RepeatedDate
+pub type MissingMonth = fitting.MissingMonth
+
+// Works out a climate from days that were observed at one site. They may be in any order, and have
+// gaps, but must cover each of the twelve months.
+pub fn fit(days: [Day]) -> Climate fails RepeatedDate | MissingMonth | InvalidMonth {
+  fitting.fit(record.Record(days))
+}
 
 // Compares the spells and averages of one site's days with those that its climate asks for. The
 // days may be in any order, and have gaps.

@@ -1,0 +1,101 @@
+// Works out a climate from a sample record.
+
+import ./calendar { Month }
+import ./climate { Climate }
+import ./day { Day }
+import ./figures {
+  Figures, InvalidMonth, max_persistence, max_rain_variation, max_range_ratio, min_range_ratio,
+  shortest_wet_spell,
+}
+import ./record { Record, Summary }
+import ./temperature { Temperature }
+
+// A figure for variety keeps its default unless it has this many days to go on. Otherwise a month
+// with one wet day in the sample would have that very amount on every wet day for ever.
+const enough_days = 5
+
+pub data MissingMonth { month: Month }
+
+MissingMonth is Shown {
+  fn text(self) -> Text { "{@month.title}: the record has no days in this month" }
+}
+
+// Each pass needs the one before: the averages give the seasonal course, the effect of rain is
+// measured from that course, and the drift is what's left after both.
+pub fn fit(record: Record) -> Climate fails MissingMonth | InvalidMonth {
+  var months = [Figures { rain: 0.0, wet_days: 0.0, low: 0.0, high: 0.0 }; 12]
+  for i, summary in record.summaries() {
+    month = Month.all[i]
+    months[i] = averages(summary else fail MissingMonth { month }, month)
+  }
+
+  for i in 0..12 {
+    days = record.days.filter(day => day.date.month == i + 1)
+    (wet, dry) = (days.filter(day => day.is_wet), days.filter(day => not day.is_wet))
+    if wet.size >= enough_days { months[i].rain_variation = rain_variation(wet) }
+    if min(wet.size, dry.size) >= enough_days {
+      fit_rain_effect(edit months[i], wet, dry, temperature_of(months, i))
+    }
+  }
+
+  temperatures = List.filled_by(12, i => temperature_of(months, i))
+  warmths = record.days.map(day => temperatures[day.date.month - 1].warmth_of(day))
+  for i in 0..12 { fit_drift(edit months[i], i + 1, record, warmths) }
+  Climate(months)
+}
+
+fn averages(summary: Summary, month: Month) -> Figures {
+  // In a record with gaps, the spells that can be seen may be too short to hold all the wet days.
+  shortest = shortest_wet_spell(summary.wet_days, month)
+  Figures {
+    rain: summary.rain,
+    wet_days: summary.wet_days,
+    low: summary.low,
+    high: summary.high,
+    wet_spell: summary.wet_spell.map(spell => max(spell, shortest)),
+  }
+}
+
+fn temperature_of(months: [Figures; 12], index: Int) -> Temperature {
+  Temperature(months, index, months[index].wet_days / Month.all[index].mean_days)
+}
+
+fn mean(days: [Day], measure: fn(Day) -> F64) -> F64 { days.sum(measure) / F64(days.size) }
+
+fn rain_variation(wet: [Day]) -> F64 {
+  usual = mean(wet, day => day.rain)
+  squares = wet.sum(day => (day.rain / usual - 1.0).powi(2))
+  min((squares / F64(wet.size - 1)).sqrt(), max_rain_variation)
+}
+
+// `temperature` has the old `wet_warming`, so the difference that's left is a correction to it.
+fn fit_rain_effect(edit figures: Figures, wet: [Day], dry: [Day], temperature: Temperature) {
+  wet_warmth = mean(wet, day => temperature.warmth_of(day))
+  dry_warmth = mean(dry, day => temperature.warmth_of(day))
+  figures.wet_warming += wet_warmth - dry_warmth
+
+  (wet_range, dry_range) = (mean(wet, day => day.range()), mean(dry, day => day.range()))
+  if wet_range + dry_range > 0.0 {
+    figures.wet_range_ratio = (wet_range / dry_range).clamp(min_range_ratio, max_range_ratio)
+  }
+}
+
+// `warmths` has how much warmer than usual each of the record's days is.
+fn fit_drift(edit figures: Figures, month: Int, record: Record, warmths: [F64]) {
+  var all = List<F64>(), pairs = List<(F64, F64)>()
+  for i, day in record.days {
+    if day.date.month != month { continue }
+    all.push(warmths[i])
+    if record.has_eve_of(i) { pairs.push((warmths[i - 1], warmths[i])) }
+  }
+
+  if all.size >= enough_days {
+    figures.drift = (all.sum(x => x * x) / F64(all.size - 1)).sqrt()
+  }
+
+  spread = (pairs.sum(((eve, _)) => eve * eve) * pairs.sum(((_, today)) => today * today)).sqrt()
+  if pairs.size >= enough_days and spread > 0.0 {
+    correlation = pairs.sum(((eve, today)) => eve * today) / spread
+    figures.persistence = correlation.clamp(0.0, max_persistence)
+  }
+}
