@@ -44,10 +44,14 @@ pub fn Date.of(year: Int, month: Int, day: Int) -> Date? {
 
 pub fn Date.days_in_month(self) -> Int { Month.of(@month).days_in(@year) }
 
+// Says that this date is later than `eve`, with no date between them.
+pub spec fn Date.is_day_after(self, eve: Date) -> Bool {
+  eve < self and every other: Date { other <= eve or self <= other }
+}
+
 // Returns the day after this one.
 pub fn Date.next(self) -> Date {
-  claim self < result
-  claim every other: Date { other <= self or result <= other }
+  claim result.is_day_after(self)
 
   if @day < @days_in_month() { return Date { ..self, day: @day + 1 } }
   if @month < 12 { return Date { year: @year, month: @month + 1, day: 1 } }

@@ -174,7 +174,7 @@ pub fn Generator.next(edit self) -> List<Day> {
     today.date == old @date and (old self).is_honored_by(site, today)
   }
 
-  claim @date == (old @date).next()
+  claim @date.is_day_after(old @date)
   claim @keeps_scripts_of(old self)
 
   scores = @fields.draw(edit @rng)
@@ -197,11 +197,19 @@ pub fn Generator.next(edit self) -> List<Day> {
   days
 }
 
+// Says that a site's record has each day from this generator's date up to `end`, in order, and has
+// the scripted ones as they were given.
+spec fn Generator.leads_to(self, site: Int, record: [Day], end: Date) -> Bool {
+  (record.first()?.date else end) == @date
+    and (every i, day in record { (record.get(i + 1)?.date else end).is_day_after(day.date) })
+    and every day in record { @is_honored_by(site, day) }
+}
+
 // Returns a record of the next `days` days for each site.
 pub fn Generator.run(edit self, days: Size) -> List<List<Day>> {
   claim result.size == @site_count() and @site_count() == (old self).site_count()
   claim every site, record in result {
-    record.size == days and every today in record { (old self).is_honored_by(site, today) }
+    record.size == days and (old self).leads_to(site, record, @date)
   }
 
   claim @date >= old @date and @keeps_scripts_of(old self)
@@ -211,15 +219,18 @@ pub fn Generator.run(edit self, days: Size) -> List<List<Day>> {
     invariant records.size == @site_count() and @site_count() == (old self).site_count()
     invariant @date >= old @date and @keeps_scripts_of(old self)
     invariant every site, record in records {
-      record.size == count and every today in record { (old self).is_honored_by(site, today) }
+      record.size == count and (old self).leads_to(site, record, @date)
     }
 
     made = @next()
     for site, today in made {
       invariant records.size == made.size
       invariant every i, record in records {
-        record.size == (if i < site { count + 1 } else { count })
-          and every earlier in record { (old self).is_honored_by(i, earlier) }
+        if i < site {
+          record.size == count + 1 and (old self).leads_to(i, record, @date)
+        } else {
+          record.size == count and (old self).leads_to(i, record, made[i].date)
+        }
       }
 
       records[site].push(today)
