@@ -9,7 +9,11 @@ test "400 years of dates agree with the standard library's" {
     date = date.next()
   }
 
-  for month in Month.all { expect F64(days[Int(month)]) / 400.0 == month.mean_days }
+  for i, month in Month.all {
+    expect month.mean_days == F64(days[i]) / 400.0
+    expect month.most_days == F64(time.days_in_month(2000, i + 1))
+    expect month.title.lower_ascii() == month.name
+  }
 }
 
 test "the calendar goes on after the year 9999" {
