@@ -4,6 +4,7 @@ import unicode
 import ./calendar { Month }
 import ./climate { Climate }
 import ./figures { Figures }
+import ./numerics { one_place }
 import ./rain { Rain }
 import ./record { Record, Summary }
 
@@ -95,4 +96,4 @@ fn Row.cells(self, title: Str) -> List<Text> {
 
 fn cell(actual: F64?, requested: F64?) -> Text { "{number(actual)} ({number(requested)})" }
 
-fn number(value: F64?) -> Text { value.map(known => known.to_fixed(1)) else "-" }
+fn number(value: F64?) -> Text { value.map(one_place) else "-" }

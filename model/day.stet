@@ -1,6 +1,7 @@
 // One day's weather at one site. Every Day is made here, so every Day keeps the claims below.
 
 import ./calendar { Date }
+import ./numerics { one_place }
 
 const absolute_zero = -273.15
 
@@ -22,8 +23,8 @@ pub Day is Equal
 
 Day is Shown {
   fn text(self) -> Text {
-    sky = if @is_wet { "{@rain.to_fixed(1)} mm" } else { "dry" }
-    "{@date}: {@low.to_fixed(1)} to {@high.to_fixed(1)} °C, {sky}"
+    sky = if @is_wet { "{one_place(@rain)} mm" } else { "dry" }
+    "{@date}: {one_place(@low)} to {one_place(@high)} °C, {sky}"
   }
 }
 

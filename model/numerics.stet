@@ -17,3 +17,8 @@ pub fn solve(target: F64, from: F64, to: F64, rising: fn(F64) -> F64) -> F64 {
 
 // Undoes `normal_share_below`, but stops at a score of 4 either way, which is about one in 30,000.
 pub fn normal_score(share: F64) -> F64 { solve(share, -4.0, 4.0, normal_share_below) }
+
+// Writes a number to one decimal place, and never as -0.0.
+pub fn one_place(number: F64) -> Text {
+  if number.abs() < 0.05 { "0.0" } else { number.to_fixed(1) }
+}
