@@ -15,3 +15,26 @@
 5. Over many years, each month's weather averages out to what I asked for.
 6. The same sites, scripts and random numbers give the same weather, with no date skipped or
    repeated.
+
+## Other rules
+- Any rain above zero makes a day wet, so a trace in a sample record counts. A generated wet day has
+  at least 0.1 mm, or half the month's mean for a wet day if that's less.
+- A month with no wet days never has rain, and one that's all wet days has it daily, unless a script
+  says otherwise.
+- February is averaged over leap years, so it has 28.2425 days. From that up to 29 wet days means
+  that every day is wet.
+- A wet spell is refused if the month has too few dry days to separate its spells. One that only
+  just fits in a single month comes out a little longer than requested.
+- Rain and temperatures above a million, and temperatures below absolute zero, are refused as input.
+  Generated days aren't held to those limits.
+- A day's range from low to high varies by about a quarter, even with a `drift` of 0.
+- Scripted days aren't made up for elsewhere, so they move the averages in a comparison.
+- A script that's added less than 14 days ahead has a shorter lead-in. A site leans toward one
+  script at a time: the one that says most about it, by distance and by date.
+- Sites with no place are all at the same one, and share all of their randomness.
+- A fit or a comparison refuses a repeated date, and a fit refuses a record that lacks a month.
+- In a fit, an optional figure other than `wet_spell` keeps its default if it has fewer than five
+  days to go on, and is brought into its allowed range if it's outside. The seasonal course is
+  taken from the record, but how much sites share is not.
+- In a comparison, a spell that spans two months counts for both. So next to a very different month,
+  a month's spells differ somewhat from those requested.
