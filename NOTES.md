@@ -3,8 +3,8 @@
 ## Open questions
 - The spec mentions solar planners, but its only quantities are rain and temperature. So there's no
   sunshine figure. Should there be one?
-- The spec gives no calendar. This uses the Gregorian one with no last year, so a game with four
-  short seasons has to map its days onto that.
+- The spec gives no calendar. This uses the Gregorian one, for as many years as an Int can count, so a
+  game with four short seasons has to map its days onto that.
 
 ## Rules that must always hold
 1. A day's low is never above its high.

@@ -65,9 +65,9 @@ grows with the square of the number of sites, and is about ten times as much nea
 - Each site's days follow one another with no date skipped or repeated. The lengths of the months
   are only tested.
 - A climate is never accepted with rainfall but no wet days, wet days but no rainfall, more wet days
-  than the month can have, or a low above its high. The month that a refusal names has the fault
-  that it gives. A month of just the four main figures, free of those faults and of an earthly
-  size, is never the one refused.
+  than the month can have, or a low above its high. A refusal names a month that failed the check.
+  That's never a month of just the four main figures, free of those faults and of an earthly size.
+  That it gives the right reason is only tested.
 
 The proofs cover the calls that return. That generated temperatures are finite, that a month's
 usual range isn't negative and that a wet day's rain is above zero are checked at run time, and a
