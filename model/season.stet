@@ -7,14 +7,19 @@ import ./calendar { Date }
 // mean of the three, and it stays between the least and the greatest of them.
 pub data Arc { start: F64, bend: F64, end: F64 }
 
+pub type MonthIndex = Int where 0 <= it < 12
+
 // Returns the arc for the month at `index`, given the means for January to December.
-pub fn arc(means: [F64; 12], index: Int) -> Arc {
+pub fn arc(means: [F64], index: MonthIndex) -> Arc {
+  require means.size == 12
+
   (start, end) = (at_start_of(means, index), at_start_of(means, index + 1))
   Arc { start, bend: 3.0 * means[index] - start - end, end }
 }
 
 // The same, for a quantity that can't go below zero, however sharply the months differ.
-pub fn nonnegative_arc(means: [F64; 12], index: Int) -> Arc {
+pub fn nonnegative_arc(means: [F64], index: MonthIndex) -> Arc {
+  require means.size == 12
   require means.all(mean => mean >= 0.0)
   claim result.never_dips()
 
@@ -27,10 +32,10 @@ pub fn nonnegative_arc(means: [F64; 12], index: Int) -> Arc {
 
 pub spec fn Arc.never_dips(self) -> Bool { not (@start < 0.0 or @bend < 0.0 or @end < 0.0) }
 
-fn in_month(means: [F64; 12], index: Int) -> F64 { means[index.floor_mod(12)] }
+fn in_month(means: [F64], index: Int) -> F64 { means[index.floor_mod(12)] }
 
 // Estimates the course where a month begins, from the cubic that fits the four nearest months.
-fn at_start_of(means: [F64; 12], index: Int) -> F64 {
+fn at_start_of(means: [F64], index: Int) -> F64 {
   inner = in_month(means, index - 1) + in_month(means, index)
   outer = in_month(means, index - 2) + in_month(means, index + 1)
   (7.0 * inner - outer) / 12.0

@@ -1,4 +1,3 @@
-import arrays
 import math { tau }
 
 fn days_of(arc: Arc, year: Int, month: Int) -> List<F64> {
@@ -7,7 +6,7 @@ fn days_of(arc: Arc, year: Int, month: Int) -> List<F64> {
 }
 
 test "every month has exactly its mean, in leap years too" (figures: [u8; 12], is_leap: Bool) {
-  means = arrays.map(figures, figure => F64(figure))
+  means = figures.map(figure => F64(figure))
   for index in 0..12 {
     for curve in [arc(means, index), nonnegative_arc(means, index)] {
       days = days_of(curve, if is_leap { 2028 } else { 2027 }, index + 1)
@@ -17,7 +16,7 @@ test "every month has exactly its mean, in leap years too" (figures: [u8; 12], i
 }
 
 test "each month starts where the one before ended" (figures: [u8; 12]) {
-  means = arrays.map(figures, figure => F64(figure))
+  means = figures.map(figure => F64(figure))
   for index in 0..12 {
     expect arc(means, index).end == arc(means, (index + 1) % 12).start
     expect nonnegative_arc(means, index).end == nonnegative_arc(means, (index + 1) % 12).start

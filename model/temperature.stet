@@ -1,7 +1,6 @@
 // One month's temperatures. A day has a middle temperature and a range from low to high. Each has
 // a usual value for the date and the sky, and wanders around that from day to day.
 
-import arrays
 import ./calendar { Date }
 import ./day { Day }
 import ./figures { Figures }
@@ -51,11 +50,8 @@ pub fn Temperature.new(months: [Figures; 12], index: Int, wet_share: F64) -> Tem
   dry_factor = 1.0 / (wet_share * figures.wet_range_ratio + dry_share)
   Temperature {
     warmth_wander: Wander { size: figures.drift, persistence: figures.persistence },
-    middle_course: season.arc(arrays.map(months, month => (month.low + month.high) / 2.0), index),
-    range_course: season.nonnegative_arc(
-      arrays.map(months, month => month.high - month.low),
-      index,
-    ),
+    middle_course: season.arc(months.map(month => (month.low + month.high) / 2.0), index),
+    range_course: season.nonnegative_arc(months.map(month => month.high - month.low), index),
     wet: Sky {
       warming: figures.wet_warming * dry_share,
       range_factor: figures.wet_range_ratio * dry_factor,

@@ -1,5 +1,4 @@
 // Tries the ends of every range together, where a division by zero or an overflow would be.
-import arrays
 import random
 import weather { Climate, Date, Day, Figures, Generator, Place, Site }
 
@@ -39,8 +38,12 @@ test "any figures and scripts that are accepted give sound days" (
   seed: Int,
 ) {
   // The two sites have the same months, one month apart.
-  months = arrays.map([0, 1, 2, 3, 0, 1, 2, 3, 0, 1, 2, 3], i => figures(levels[i]))
-  shifted = arrays.map([1, 2, 3, 0, 1, 2, 3, 0, 1, 2, 3, 0], i => figures(levels[i]))
+  var months = [figures(levels[0]); 12], shifted = [figures(levels[0]); 12]
+  for i in 0..12 {
+    months[i] = figures(levels[i % 4])
+    shifted[i] = figures(levels[(i + 1) % 4])
+  }
+
   sites = [
     Site { climate: Climate(months) },
     Site { climate: Climate(shifted), place: Place { north: 1.0 } },
