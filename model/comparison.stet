@@ -17,7 +17,7 @@ pub data Comparison {
   year: Row,
   longest_wet_spell: Int,
   longest_dry_spell: Int,
-}
+} where months.size == 12
 
 pub fn of(climate: Climate, record: Record) -> Comparison {
   requested = List.filled_by(12, i => asked_for(climate.months[i], Month.all[i]))
