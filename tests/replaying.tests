@@ -1,0 +1,21 @@
+// A game restores its weather by replaying a seed, so a change to these numbers would change the
+// weather in games that have been saved.
+import random
+import weather { Generator }
+import ./samples { mild_sites, monsoon, new_year, years_of }
+
+test "a seed gives the weather that it always has" {
+  expect "{years_of(monsoon, 1, 1)[190]}" == "2001-07-10: 25.7 to 33.0 °C, 8.3 mm"
+
+  var generator = Generator(mild_sites([0.0, 30.0, 400.0]), new_year, random.new(1))
+  totals = generator.run(365).map(record => {
+    (rain, low, high) = (record.sum(d => d.rain), record.sum(d => d.low), record.sum(d => d.high))
+    "{rain.to_fixed(6)} {low.to_fixed(6)} {high.to_fixed(6)}"
+  })
+
+  expect totals == [
+    "731.055127 1700.765371 5440.676016",
+    "679.066945 1832.945030 5576.225970",
+    "783.717738 1774.507086 5383.222304",
+  ]
+}
