@@ -29,8 +29,12 @@
   Generated days aren't held to those limits.
 - A day's range from low to high varies by about a quarter, even with a `drift` of 0.
 - Scripted days aren't made up for elsewhere, so they move the averages in a comparison.
-- A script that's added less than 14 days ahead has a shorter lead-in. A site leans toward one
-  script at a time: the one that says most about it, by distance and by date.
+- A script that's added less than 14 days ahead has a shorter lead-in, and so does one that follows
+  another script at its site.
+- A site leans toward the next script of every site at once, each for what it says that the others
+  don't. So an ordinary day scripted on the eve of a hot one weakens the lead-in by about a third
+  from 200 km off, and all but replaces it from next door. A site midway between opposite scripts
+  follows neither.
 - Sites with no place are all at the same one, and share all of their randomness.
 - A fit or a comparison refuses a repeated date, and a fit refuses a record that lacks a month.
 - In a fit, an optional figure other than `wet_spell` keeps its default if it has fewer than five

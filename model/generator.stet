@@ -145,13 +145,13 @@ fn Generator.anomalies(self, scores: [Scores]) -> List<Anomaly> {
     }
   }
 
-  dryness = pulls.map(((site, all)) => (site, all.dryness))
-  warmth = pulls.map(((site, all)) => (site, all.warmth))
-  stretch = pulls.map(((site, all)) => (site, all.stretch))
+  dryness = blending.spread(pulls.map(((site, all)) => (site, all.dryness)), @fields.rain)
+  warmth = blending.spread(pulls.map(((site, all)) => (site, all.warmth)), @fields.temperature)
+  stretch = blending.spread(pulls.map(((site, all)) => (site, all.stretch)), @fields.rain)
   List.filled_by(free.size, site => Anomaly {
-    dryness: free[site].dryness + blending.shift_at(site, dryness, @fields.rain),
-    warmth: free[site].warmth + blending.shift_at(site, warmth, @fields.temperature),
-    stretch: free[site].stretch + blending.shift_at(site, stretch, @fields.rain),
+    dryness: free[site].dryness + dryness[site],
+    warmth: free[site].warmth + warmth[site],
+    stretch: free[site].stretch + stretch[site],
   })
 }
 

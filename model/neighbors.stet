@@ -47,6 +47,8 @@ fn dot(weights: [F64], values: [F64]) -> F64 {
   total
 }
 
+pub fn Field.site_count(self) -> Size { @places.size }
+
 pub fn Field.correlation(self, site: Int, other: Int) -> F64 {
   (here, there) = (@places[site], @places[other])
   (-(here.east - there.east).hypot(here.north - there.north) / @reach).exp()

@@ -82,7 +82,7 @@ pub fn Station.pulls(self, today: Date, free: Anomaly, scripted: Day, days_ahead
 fn pull(wander: Wander, yesterday: F64, free: F64, target: F64, days_ahead: Int) -> Pull {
   Pull {
     shift: wander.steer(yesterday, free, target, days_ahead) - free,
-    strength: wander.persistence.powi(days_ahead),
+    strength: wander.settled_share(days_ahead),
   }
 }
 
@@ -98,7 +98,10 @@ fn Station.rain_pull(self, today: Date, dryness: F64, scripted: Day, days_ahead:
     rescale(draw, 0.0, chance)
   }
 
-  Pull { shift: normal_score(steered) - dryness, strength: rain.stickiness.abs().powi(days_ahead) }
+  Pull {
+    shift: normal_score(steered) - dryness,
+    strength: rain.stickiness.powi(days_ahead).powi(2),
+  }
 }
 
 // Moves a draw so that those below `from` are spread evenly below `to`, and the rest above it.

@@ -26,6 +26,12 @@ pub fn Wander.steer(self, yesterday: F64, today: F64, target: F64, days_ahead: I
   expected + gain * (target - memory * expected) + freedom * (today - expected)
 }
 
+// Returns the share of the variance of today's step that's settled by a target in `days_ahead`.
+pub fn Wander.settled_share(self, days_ahead: Int) -> F64 {
+  (memory, kept) = (@persistence.powi(days_ahead).powi(2), @persistence * @persistence)
+  memory * (1.0 - kept) / (1.0 - memory * kept)
+}
+
 // A day's range is its usual one times the square of `unstretched + stretch`. A square is never
 // negative, and this one averages 1. The range varies by about a quarter.
 pub const stretch_wander = Wander { size: 0.12, persistence: 0.35 }

@@ -5,6 +5,7 @@ import weather { Climate, Date, Day, Figures, Generator, Place, Site }
 pub const new_year = Date { year: 2001, month: 1, day: 1 }
 
 pub const mild = Figures { rain: 60.0, wet_days: 10.0, low: 5.0, high: 15.0 }
+pub const summer = Figures { rain: 15.0, wet_days: 5.0, low: 14.0, high: 25.0 }
 
 // A dry winter and a sudden monsoon, with a month of no rain and a month of nothing else.
 pub const monsoon = [
@@ -26,10 +27,23 @@ pub fn one_site(months: [Figures; 12], seed: Int) -> Generator {
   Generator([Site { climate: Climate(months) }], new_year, random.new(seed))
 }
 
-// Mild sites along a line, at these distances from its start.
-pub fn mild_sites(kilometres: [F64]) -> List<Site> {
-  climate = Climate([mild; 12])
+// Sites along a line, at these distances from its start, with the same figures all year.
+pub fn sites_along(kilometres: [F64], figures: Figures) -> List<Site> {
+  climate = Climate([figures; 12])
   kilometres.map(east => Site { climate, place: Place { east } })
+}
+
+pub fn mild_sites(kilometres: [F64]) -> List<Site> { sites_along(kilometres, mild) }
+
+pub fn july(day: Int) -> Date { Date { year: 2027, month: 7, day } }
+
+// Returns the first three weeks of July at each site, for each of `count` seeds.
+pub fn july_runs(sites: [Site], scripts: [(Int, Day)], count: Size) -> List<List<List<Day>>> {
+  List.filled_by(count, seed => {
+    var generator = Generator(sites, july(1), random.new(seed))
+    for (site, day) in scripts { generator.script(site, day) }
+    generator.run(21)
+  })
 }
 
 pub fn years_of(months: [Figures; 12], years: Size, seed: Int) -> List<Day> {
