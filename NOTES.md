@@ -5,6 +5,8 @@
   sunshine figure. Should there be one?
 - The spec gives no calendar. This uses the Gregorian one, for as many years as an Int can count, so a
   game with four short seasons has to map its days onto that.
+- The spec doesn't say whether a script or a neighbor's own figures should win. Here scripted rain
+  reaches a nearby site even in a month that has no wet days there. Should such a site stay dry?
 
 ## Rules that must always hold
 1. A day's low is never above its high.
@@ -20,7 +22,11 @@
 - Any rain above zero makes a day wet, so a trace in a sample record counts. A generated wet day has
   at least 0.1 mm, or half the month's mean for a wet day if that's less.
 - A month with no wet days never has rain, and one that's all wet days has it daily, unless a script
-  says otherwise.
+  says otherwise. Rain that's scripted at a site nearby counts, on that day alone.
+- The part of a scripted storm that's too large for a neighbor's month reaches it in millimetres.
+  Both its size and its chance fall with distance, to about a third at the rain's reach.
+- Rain that's scripted where the site's month rules it out is as rare, to its neighbors, as it would
+  be in a month of 60 mm on 10 wet days.
 - February is averaged over leap years, so it has 28.2425 days. From that up to 29 wet days means
   that every day is wet.
 - A wet spell is refused if the month has too few dry days to separate its spells. One that only

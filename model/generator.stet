@@ -1,11 +1,13 @@
 // Makes the weather for a group of sites, one day after another.
 
 import random
-import ./blending
+import ./blending { Pull }
 import ./calendar { Date }
 import ./climate { Climate }
 import ./day { Day }
 import ./neighbors { Field, Place, Reach }
+import ./numerics { normal_share_below }
+import ./rain { Storm }
 import ./station { Anomaly, Pulls, Scores, Station }
 
 // The weather starts to lean toward a scripted day this many days before it.
@@ -155,6 +157,26 @@ fn Generator.anomalies(self, scores: [Scores]) -> List<Anomaly> {
   })
 }
 
+// Returns what reaches each site of today's scripted rain, or an empty list if there's none. A
+// site's share is also its chance of being under the storm, or a distant one would always drizzle.
+fn Generator.storms(self, scores: [Scores]) -> List<Storm?> {
+  if @scripts.is_empty() { return [] }
+
+  var rain = List<(Int, Pull)>(), wetness = List<(Int, Pull)>()
+  for site in 0..@stations.size {
+    today = @scripted(site, @date) else continue
+    rain.push((site, Pull { shift: today.rain, strength: 1.0 }))
+    wetness.push((site, Pull { shift: if today.is_wet { 1.0 } else { 0.0 }, strength: 1.0 }))
+  }
+
+  if rain.all(((_, pull)) => pull.shift == 0.0) { return [] }
+  (amounts, shares) = (blending.spread(rain, @fields.rain), blending.spread(wetness, @fields.rain))
+  List.filled_by(@stations.size, site => {
+    is_under = normal_share_below(scores[site].dryness) < shares[site]
+    if is_under { Storm { share: shares[site], rain: amounts[site] } } else { none }
+  })
+}
+
 // Says that `day` is the scripted one, if this site has a script for its date.
 spec fn Generator.is_honored_by(self, site: Int, day: Day) -> Bool {
   if @scripted(site, day.date) is some(scripted) { identical(day, scripted) } else { true }
@@ -179,6 +201,7 @@ pub fn Generator.next(edit self) -> List<Day> {
 
   scores = @fields.draw(edit @rng)
   anomalies = @anomalies(scores)
+  storms = @storms(scores)
   var days = List<Day>()
   for site in 0..@stations.size {
     invariant days.size == site
@@ -188,7 +211,8 @@ pub fn Generator.next(edit self) -> List<Day> {
     }
 
     anomaly = anomalies[site]
-    today = @scripts.swap_remove((site, @date)) else @stations[site].weather(@date, anomaly)
+    storm = if storms.is_empty() { none } else { storms[site] }
+    today = @scripts.swap_remove((site, @date)) else @stations[site].weather(@date, anomaly, storm)
     @stations[site].remember(today, anomaly)
     days.push(today)
   }

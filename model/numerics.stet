@@ -15,8 +15,13 @@ pub fn solve(target: F64, from: F64, to: F64, rising: fn(F64) -> F64) -> F64 {
   below
 }
 
-// Undoes `normal_share_below`, but stops at a score of 4 either way, which is about one in 30,000.
-pub fn normal_score(share: F64) -> F64 { solve(share, -4.0, 4.0, normal_share_below) }
+// About one day in 30,000 has a score above this.
+pub const rarest_score = 4.0
+
+// Undoes `normal_share_below`, but stops at `rarest_score` either way.
+pub fn normal_score(share: F64) -> F64 {
+  solve(share, -rarest_score, rarest_score, normal_share_below)
+}
 
 // Writes a number to one decimal place, and never as -0.0.
 pub fn one_place(number: F64) -> Text {

@@ -12,6 +12,17 @@ const default_stickiness = 0.25
 // The least that a gauge records, in millimetres.
 const lightest_rain = 0.1
 
+// A script never pulls a draw below this. Going further wouldn't carry a large storm, since some
+// months have no draw for it, and in a wetter climate next door it would be a far larger one.
+const rarest_draw = numerics.normal_share_below(-numerics.rarest_score)
+
+// Says how rare a scripted day's rain is, where the site's own month rules rain out.
+const temperate = Rain(Figures { rain: 60.0, wet_days: 10.0, low: 5.0, high: 15.0 }, :april)
+
+// What reaches a site of the rain that's scripted for today: its `share` of that, and the
+// millimetres that this comes to.
+pub data Storm { share: F64, rain: F64 }
+
 pub type Rain {
   // The share of the month's days that are wet.
   pub readonly wet_share: F64,
@@ -87,8 +98,21 @@ pub fn Rain.amount(self, chance: F64, draw: F64) -> Amount? {
   @least + @scale * (chance / draw).ln().pow(@exponent)
 }
 
+// Adds to a day's `amount` the part of a storm that's beyond what this month's draws can give.
+pub fn Rain.with_storm(self, chance: F64, amount: Amount?, storm: Storm) -> Amount? {
+  beyond = storm.rain - storm.share * (@amount(chance, rarest_draw) else 0.0)
+  if beyond >= lightest_rain { (amount else 0.0) + beyond } else { amount }
+}
+
+// Returns the draw that a scripted wet day passes on to the sites around it. In a month with no
+// chance of rain, even a shower would otherwise count as the rarest of storms.
+pub fn Rain.draw_for_script(self, chance: F64, amount: F64) -> F64 {
+  if chance < rarest_draw { return temperate.draw_for(temperate.wet_share, amount) }
+  @draw_for(chance, amount)
+}
+
 // Returns the draw for which `amount` gives this much rain, or comes nearest.
-pub fn Rain.draw_for(self, chance: F64, amount: F64) -> F64 {
+fn Rain.draw_for(self, chance: F64, amount: F64) -> F64 {
   excess = max(amount - @least, 0.0) / @scale
   chance * (-excess.pow(1.0 / @exponent)).exp()
 }

@@ -5,7 +5,7 @@ import ./calendar { Date, Month }
 import ./climate { Climate }
 import ./day { Day }
 import ./numerics { normal_score, normal_share_below }
-import ./rain { Rain }
+import ./rain { Rain, Storm }
 import ./temperature { Temperature, Wander, stretch_wander }
 
 // A day's random numbers for one site, each from the standard normal distribution.
@@ -93,7 +93,7 @@ fn Station.rain_pull(self, today: Date, dryness: F64, scripted: Day, days_ahead:
   steered = if days_ahead > 0 {
     rescale(draw, rain.chance_given(chance, days_ahead, scripted.is_wet), chance)
   } else if scripted.is_wet {
-    rain.draw_for(chance, scripted.rain)
+    rain.draw_for_script(chance, scripted.rain)
   } else {
     rescale(draw, 0.0, chance)
   }
@@ -109,12 +109,14 @@ fn rescale(draw: F64, from: F64, to: F64) -> F64 {
   if draw <= from { draw / from * to } else { to + (draw - from) / (1.0 - from) * (1.0 - to) }
 }
 
-// Returns the weather that an anomaly stands for today.
-pub fn Station.weather(self, today: Date, anomaly: Anomaly) -> Day {
+// Returns the weather that an anomaly stands for today, under a scripted storm if there is one.
+pub fn Station.weather(self, today: Date, anomaly: Anomaly, storm: Storm?) -> Day {
   claim result.date == today
 
   month = @month(today)
-  amount = month.rain.amount(@rain_chance(today), normal_share_below(anomaly.dryness))
+  chance = @rain_chance(today)
+  var amount = month.rain.amount(chance, normal_share_below(anomaly.dryness))
+  if storm is some(overhead) { amount = month.rain.with_storm(chance, amount, overhead) }
   is_wet = amount is not none
   middle = month.temperature.middle(today, is_wet, anomaly.warmth)
   day.around(today, amount, middle, month.temperature.range(today, is_wet, anomaly.stretch))

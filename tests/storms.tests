@@ -1,0 +1,75 @@
+// How much of a scripted day's rain reaches the sites around it.
+import weather { Day, Figures, Site }
+import ./samples { july, july_runs, mean, mild, sites_along, summer }
+
+const rainless = Figures { ..summer, rain: 0.0, wet_days: 0.0 }
+
+fn rainfall(day: Int, rain: F64) -> Day { Day(july(day), rain, 14.0, 20.0) }
+
+// Returns each site's mean rain on 16 July.
+fn mean_rain(sites: [Site], scripts: [(Int, Day)]) -> List<F64> {
+  all = july_runs(sites, scripts, 200)
+  List.filled_by(sites.size, site => mean(all.map(records => records[site][15].rain)))
+}
+
+test "a site 2 km off gets nearly all of a storm, however unlike the month it is" {
+  figures = each(
+    summer,
+    mild,
+    rainless,
+    Figures { ..summer, rain: 0.1, wet_days: 0.1 },
+    Figures { ..summer, rain_variation: 0.0 },
+  )
+  rain = each(10.0, 80.0, 1000.0)
+  got = mean_rain(sites_along([0.0, 2.0], figures), [(0, rainfall(16, rain))])
+  expect 0.9 * rain < got[1] < 1.02 * rain
+}
+
+test "a storm thins out with distance" {
+  sites = sites_along([0.0, 20.0, 60.0, 150.0, 600.0], each(summer, rainless))
+  got = mean_rain(sites, [(0, rainfall(16, 80.0))])
+  expect 55.0 < got[1] < 70.0 and 28.0 < got[2] < 42.0 and 7.0 < got[3] < 15.0 and got[4] < 1.0
+}
+
+test "a storm leaves a rainless month dry on other days, and far away" {
+  for records in july_runs(
+    sites_along([0.0, 2.0, 1500.0], rainless),
+    [(0, rainfall(16, 80.0))],
+    200,
+  ) {
+    expect records[1].all(day => day.date == july(16) or not day.is_wet)
+    expect records[2].all(day => not day.is_wet)
+  }
+}
+
+test "a storm crosses into another climate at about its own size" {
+  sites = sites_along([0.0], each(mild, summer, rainless))
+    + sites_along([2.0], each(mild, summer, rainless))
+  expect 72.0 < mean_rain(sites, [(0, rainfall(16, 80.0))])[1] < 82.0
+}
+
+test "a shower in a rainless month isn't a downpour in the wetter climate next door" {
+  sites = sites_along([0.0], rainless) + sites_along([2.0], mild)
+  expect 1.0 < mean_rain(sites, [(0, rainfall(16, 2.0))])[1] < 3.0
+}
+
+test "a storm's second day is felt where rain never follows rain" {
+  sites = sites_along([0.0, 2.0], Figures { ..summer, wet_spell: 1.0 })
+  expect 27.0 < mean_rain(sites, [(0, rainfall(15, 30.0)), (0, rainfall(16, 30.0))])[1] < 31.0
+}
+
+test "a storm that's scripted on both sides of a site doesn't count double" {
+  sites = sites_along([0.0, 2.0, 4.0], each(summer, rainless))
+  expect 76.0 < mean_rain(sites, [(0, rainfall(16, 80.0)), (2, rainfall(16, 80.0))])[1] < 82.0
+}
+
+test "a scripted dry day shelters the site next to it from a storm" {
+  sites = sites_along([0.0, 1.0, 30.0, 31.0], each(summer, rainless))
+  got = mean_rain(sites, [(0, rainfall(16, 80.0)), (2, rainfall(16, 0.0))])
+  expect got[1] > 65.0 and got[3] < 1.0
+}
+
+test "a trace of scripted rain doesn't make a wet day next door" {
+  sites = sites_along([0.0, 2.0], rainless)
+  expect mean_rain(sites, [(0, rainfall(16, 0.05))])[1] == 0.0
+}
