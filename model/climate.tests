@@ -68,3 +68,28 @@ test refusal {
   :february, Figures { ..mild, wet_days: 29.0 }                      => "accepted"
   :july, Figures { ..mild, wet_spell: 0.9 }                          => "July: wet_spell must be from 1 to a million days"
 }
+
+// The claims share their formula with the code, so this lays the days out instead.
+test "whole wet spells are accepted exactly when they fit in the month" {
+  for month in Month.all {
+    length = month.days_in(2000)
+    for wet_days in 1..=length {
+      for spells in 1..=wet_days {
+        tightest = "#.".repeat(spells - 1) + "#".repeat(wet_days - (spells - 1))
+        figures = Figures {
+          ..mild,
+          wet_days: F64(wet_days),
+          wet_spell: F64(wet_days) / F64(spells),
+        }
+
+        expected: Text = if tightest.size <= length {
+          "accepted"
+        } else {
+          "{month.title}: there are too few dry days to separate wet spells that short"
+        }
+
+        expect refusal(month, figures) == expected
+      }
+    }
+  }
+}
