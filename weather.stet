@@ -11,7 +11,7 @@ import ./model/figures
 import ./model/fitting
 import ./model/generator
 import ./model/neighbors
-import ./model/record
+import ./model/record { has_month, has_repeat, repeats }
 
 pub type MonthNumber = calendar.MonthNumber
 
@@ -44,11 +44,30 @@ pub type MissingMonth = fitting.MissingMonth
 // Works out a climate from days that were observed at one site. They may be in any order, and have
 // gaps, but must cover each of the twelve months.
 pub fn fit(days: [Day]) -> Climate fails RepeatedDate | MissingMonth | InvalidMonth {
+  claim (fails RepeatedDate) == has_repeat(days)
+  claim if fails RepeatedDate { date } { repeats(days, date) }
+  claim (fails MissingMonth) == (not has_repeat(days) and any i in 0..12 { not has_month(days, i) })
+  claim if fails MissingMonth { month } {
+    not has_month(days, Int(month)) and every i in 0..Int(month) { has_month(days, i) }
+  }
+
   fitting.fit(record.Record(days))
 }
 
 // Compares the spells and averages of one site's days with those that its climate asks for. The
 // days may be in any order, and have gaps.
 pub fn compare(requested: Climate, days: [Day]) -> Comparison fails RepeatedDate {
+  claim fails == has_repeat(days)
+  claim if fails RepeatedDate { date } { repeats(days, date) }
+  claim if succeeds {
+    every i, row in result.months {
+      row.asks_for(requested.months[i]) and (row.actual is not none) == has_month(days, i)
+    }
+  }
+
+  claim if succeeds {
+    (result.year.actual is not none) == every i in 0..12 { has_month(days, i) }
+  }
+
   comparison.of(requested, record.Record(days))
 }

@@ -6,10 +6,18 @@ import ./climate { Climate }
 import ./figures { Figures }
 import ./numerics { one_place }
 import ./rain { Rain }
-import ./record { Record, Summary }
+import ./record { Record, Summary, has_month }
 
 // `actual` is none for a month that has no days in the record, and then for the year too.
 pub data Row { requested: Summary, actual: Summary? }
+
+// Says that the requested figures are the ones that were given.
+pub spec fn Row.asks_for(self, figures: Figures) -> Bool {
+  identical(
+    (@requested.rain, @requested.wet_days, @requested.low, @requested.high),
+    (figures.rain, figures.wet_days, figures.low, figures.high),
+  ) and (figures.wet_spell is none or identical(@requested.wet_spell, figures.wet_spell))
+}
 
 // As text, it's a table.
 pub data Comparison {
@@ -20,6 +28,12 @@ pub data Comparison {
 } where months.size == 12
 
 pub fn of(climate: Climate, record: Record) -> Comparison {
+  claim every i, row in result.months {
+    row.asks_for(climate.months[i]) and (row.actual is not none) == has_month(record.days, i)
+  }
+
+  claim (result.year.actual is not none) == every i in 0..12 { has_month(record.days, i) }
+
   requested = List.filled_by(12, i => asked_for(climate.months[i], Month.all[i]))
   actual = record.summaries()
   present = actual.filter_map(month => month)

@@ -7,7 +7,7 @@ import ./figures {
   Figures, InvalidMonth, max_persistence, max_rain_variation, max_range_ratio, min_range_ratio,
   shortest_wet_spell,
 }
-import ./record { Record, Summary }
+import ./record { Record, Summary, has_month }
 import ./temperature { Temperature }
 
 // A figure for variety keeps its default unless it has this many days to go on. Otherwise a month
@@ -23,6 +23,12 @@ MissingMonth is Shown {
 // Each pass needs the one before: the averages give the seasonal course, the effect of rain is
 // measured from that course, and the drift is what's left after both.
 pub fn fit(record: Record) -> Climate fails MissingMonth | InvalidMonth {
+  claim (fails MissingMonth) == any i in 0..12 { not has_month(record.days, i) }
+  claim if fails MissingMonth { month } {
+    not has_month(record.days, Int(month))
+      and every i in 0..Int(month) { has_month(record.days, i) }
+  }
+
   var months = [Figures { rain: 0.0, wet_days: 0.0, low: 0.0, high: 0.0 }; 12]
   for i, summary in record.summaries() {
     month = Month.all[i]

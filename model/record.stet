@@ -13,11 +13,28 @@ RepeatedDate is Shown {
   fn text(self) -> Text { "the record has {@date} more than once" }
 }
 
+// Says that two of the days have this date.
+pub spec fn repeats(days: [Day], date: Date) -> Bool { days.count(day => day.date == date) >= 2 }
+
+pub spec fn has_repeat(days: [Day]) -> Bool {
+  any day in days { repeats(days, day.date) }
+}
+
+// Says that one of the days is in the month at `index`, which is 0 for January.
+pub spec fn has_month(days: [Day], index: Int) -> Bool {
+  any day in days { day.date.month == index + 1 }
+}
+
 // The days are in order of date, and there may be gaps.
 pub type Record { pub readonly days: List<Day> }
+  claim every i in 1..@days.size { @days[i - 1].date < @days[i].date }
 
 // A repeated date is refused, since it usually means that two sites' records have been mixed.
 pub fn Record.new(days: [Day]) -> Record fails RepeatedDate {
+  claim fails == has_repeat(days)
+  claim if fails RepeatedDate { date } { repeats(days, date) }
+  claim if succeeds { is_permutation(result.days, days) }
+
   sorted = days.sorted_by(day => day.date)
   for i in 1..sorted.size {
     if sorted[i - 1].date == sorted[i].date { fail RepeatedDate { date: sorted[i].date } }
@@ -80,8 +97,15 @@ fn Totals.summary(self, month: Month) -> Summary? {
 
 // Returns the summaries for January to December, with none for a month that has no days.
 pub fn Record.summaries(self) -> List<Summary?> {
+  claim result.size == 12
+  claim every index, summary in result { (summary is not none) == has_month(@days, index) }
+
   var totals = [Totals {}; 12]
   for i, day in @days {
+    invariant every index in 0..12 {
+      totals[index].days == @days[..i].count(done => done.date.month == index + 1)
+    }
+
     totals[day.date.month - 1].add_day(day)
     if @has_eve_of(i) {
       eve = @days[i - 1]
