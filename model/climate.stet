@@ -4,6 +4,7 @@ import ./calendar { Month }
 import ./figures { Figure, Figures, InvalidMonth, MonthFault }
 
 pub type Climate { pub readonly months: [Figures; 12] }
+  claim every i in 0..12 { @months[i].fault(Month.all[i]) is none }
 
 // Takes the figures for January to December, and refuses the first month that has a fault.
 pub fn Climate.new(months: [Figures; 12]) -> Climate fails InvalidMonth {

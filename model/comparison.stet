@@ -50,6 +50,8 @@ pub fn of(climate: Climate, record: Record) -> Comparison {
 
 // A spell that the figures don't give is the one that they imply.
 fn asked_for(figures: Figures, month: Month) -> Summary {
+  proved require figures.fault(month) is none
+
   rain = Rain(figures, month)
   Summary {
     rain: figures.rain,

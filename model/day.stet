@@ -18,6 +18,7 @@ pub type Day {
 }
   claim @low <= @high
   claim if @is_wet { @rain > 0.0 } else { @rain == 0.0 }
+  claim @rain.is_finite()
 
 pub Day is Equal
 
@@ -69,6 +70,7 @@ pub type Amount = F64 where it > 0.0
 // drawing each and swapping them if they cross would shift their averages.
 internal fn around(date: Date, rain: Amount?, middle: F64, range: F64) -> Day {
   require middle.is_finite(), range.is_finite()
+  proved require (rain else 0.0).is_finite()
   proved require not (range < 0.0)
   claim result.date == date
 

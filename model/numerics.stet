@@ -23,6 +23,19 @@ pub fn normal_score(share: F64) -> F64 {
   solve(share, -rarest_score, rarest_score, normal_share_below)
 }
 
+// No accepted figures or scripts take a day this far from its usual rain or temperature.
+pub const wildest = 1e20
+
+// Returns a random departure from the usual, or zero if it's NaN or beyond `wildest`. Such a value
+// comes through logarithms and powers, which the prover can't bound. Tests check that none is ever
+// replaced, and if one were, a game would get a dull day and not a panic.
+pub fn tamed(departure: F64) -> F64 {
+  claim -wildest <= result <= wildest
+  claim if departure.abs() <= wildest { result == departure }
+
+  if departure.abs() <= wildest { departure } else { 0.0 }
+}
+
 // Writes a number to one decimal place, and never as -0.0.
 pub fn one_place(number: F64) -> Text {
   if number.abs() < 0.05 { "0.0" } else { number.to_fixed(1) }

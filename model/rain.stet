@@ -4,7 +4,7 @@
 import ./calendar { Month }
 import ./day { Amount }
 import ./figures { Figures }
-import ./numerics
+import ./numerics { tamed, wildest }
 
 // The usual estimate when only the number of wet days is known (Geng and others, 1986).
 const default_stickiness = 0.25
@@ -35,9 +35,11 @@ pub type Rain {
   scale: F64,
   exponent: F64,
 }
+  claim @wet_share == 0.0 or 0.0 < @least <= lightest_rain
 
-// The figures must have no fault.
 pub fn Rain.new(figures: Figures, month: Month) -> Rain {
+  proved require figures.fault(month) is none
+
   if figures.wet_days == 0.0 {
     return Rain { wet_share: 0.0, stickiness: 0.0, least: 0.0, scale: 0.0, exponent: 0.0 }
   }
@@ -46,6 +48,11 @@ pub fn Rain.new(figures: Figures, month: Month) -> Rain {
   wet_days = min(figures.wet_days, month.mean_days)
   wet_share = wet_days / month.mean_days
   mean = figures.rain / wet_days
+  prove 0.0 < figures.wet_days <= 31.0 and 0.0 < figures.rain <= 1e6
+  prove figures.rain / figures.wet_days >= 1e-6
+  prove 28.0 <= month.mean_days <= 31.0
+  proof mean_is_not_tiny(figures.rain, figures.wet_days, month.mean_days)
+  prove mean >= 1e-7
   least = min(lightest_rain, mean / 2.0)
   variation = figures.rain_variation * mean / (mean - least)
   exponent = numerics.solve(1.0 + variation * variation, 0.0, 5.0, power => {
@@ -58,6 +65,18 @@ pub fn Rain.new(figures: Figures, month: Month) -> Rain {
     least,
     scale: (mean - least) / (1.0 + exponent).gamma(),
     exponent,
+  }
+}
+
+proof fn mean_is_not_tiny(rain: F64, wet_days: F64, length: F64) {
+  require 0.0 < wet_days <= 31.0, 0.0 < rain <= 1e6, 28.0 <= length <= 31.0
+  require rain / wet_days >= 1e-6
+  claim rain / min(wet_days, length) >= 1e-7
+
+  if wet_days < length {
+    prove identical(min(wet_days, length), wet_days)
+  } else {
+    prove rain >= 1e-5
   }
 }
 
@@ -94,13 +113,24 @@ pub fn Rain.chance(self, share_yesterday: F64, was_wet: Bool) -> F64 {
 // lower the draw, the heavier the rain. So sites with similar draws get similar amounts, and one
 // at the edge of the rain gets only a little.
 pub fn Rain.amount(self, chance: F64, draw: F64) -> Amount? {
-  if draw > chance { return none }
-  @least + @scale * (chance / draw).ln().pow(@exponent)
+  claim never panics
+  claim if result is some(rain) { 0.0 < rain <= 2.0 * wildest }
+
+  if draw > chance or @wet_share == 0.0 { return none }
+  @least + max(tamed(@above_least(chance, draw)), 0.0)
+}
+
+fn Rain.above_least(self, chance: F64, draw: F64) -> F64 {
+  @scale * (chance / draw).ln().pow(@exponent)
 }
 
 // Adds to a day's `amount` the part of a storm that's beyond what this month's draws can give.
 pub fn Rain.with_storm(self, chance: F64, amount: Amount?, storm: Storm) -> Amount? {
-  beyond = storm.rain - storm.share * (@amount(chance, rarest_draw) else 0.0)
+  proved require (amount else 0.0) <= 2.0 * wildest
+  claim never panics
+  claim if result is some(rain) { rain > 0.0 and rain.is_finite() }
+
+  beyond = tamed(storm.rain - storm.share * (@amount(chance, rarest_draw) else 0.0))
   if beyond >= lightest_rain { (amount else 0.0) + beyond } else { amount }
 }
 

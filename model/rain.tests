@@ -58,3 +58,14 @@ test "knowing tomorrow's weather changes today's chance" {
   expect rain.chance_given(0.5, 1, false).is_near(0.25 / (0.25 + 0.875), 1e-12)
   expect april(0.0, 0.0).chance_given(0.0, 1, true) == 0.0
 }
+
+test "a month with no wet days is dry even on a draw of exactly zero" {
+  expect april(0.0, 0.0).amount(0.0, 0.0) is none
+}
+
+test "no amount has to be tamed" {
+  rain = april(each(1e-6, 6.0, 1e6), 1.0, rain_variation: each(0.0, 1.2, 5.0))
+  chance = each(1e-300, 0.3, 1.0)
+  draw = each(1e-305, chance / 2.0, chance)
+  expect 0.0 <= rain.above_least(chance, draw) <= wildest
+}
