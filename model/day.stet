@@ -18,7 +18,7 @@ pub type Day {
 }
   claim @low <= @high
   claim if @is_wet { @rain > 0.0 } else { @rain == 0.0 }
-  claim @rain.is_finite()
+  claim @rain.is_finite() and @low.is_finite() and @high.is_finite()
 
 pub Day is Equal
 
@@ -69,9 +69,8 @@ pub type Amount = F64 where it > 0.0
 // Makes a generated day. Working out from the middle keeps the low and the high in order, where
 // drawing each and swapping them if they cross would shift their averages.
 internal fn around(date: Date, rain: Amount?, middle: F64, range: F64) -> Day {
-  require middle.is_finite(), range.is_finite()
   proved require (rain else 0.0).is_finite()
-  proved require not (range < 0.0)
+  proved require -1e58 <= middle <= 1e58 and 0.0 <= range <= 1e58
   claim result.date == date
 
   half = range / 2.0

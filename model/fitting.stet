@@ -7,6 +7,7 @@ import ./figures {
   Figures, InvalidMonth, max_persistence, max_rain_variation, max_range_ratio, min_range_ratio,
   shortest_wet_spell,
 }
+import ./rain { Rain }
 import ./record { Record, Summary, has_month }
 import ./temperature { Temperature }
 
@@ -63,7 +64,8 @@ fn averages(summary: Summary, month: Month) -> Figures {
 }
 
 fn temperature_of(months: [Figures; 12], index: Int) -> Temperature {
-  Temperature(months, index, months[index].wet_days / Month.all[index].mean_days)
+  climate = Climate(months)
+  Temperature(climate, index, Rain(climate.months[index], Month.all[index]).wet_share)
 }
 
 fn mean(days: [Day], measure: fn(Day) -> F64) -> F64 { days.sum(measure) / F64(days.size) }

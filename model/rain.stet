@@ -35,6 +35,7 @@ pub type Rain {
   scale: F64,
   exponent: F64,
 }
+  claim 0.0 <= @wet_share <= 1.0
   claim @wet_share == 0.0 or 0.0 < @least <= lightest_rain
 
 pub fn Rain.new(figures: Figures, month: Month) -> Rain {

@@ -27,7 +27,7 @@ pub type Station { months: List<MonthModel>, yesterday: Yesterday } where months
 pub fn Station.new(climate: Climate, start: Date, scores: Scores) -> Station {
   months = List.filled_by(12, index => {
     rain = Rain(climate.months[index], Month.all[index])
-    MonthModel { rain, temperature: Temperature(climate.months, index, rain.wet_share) }
+    MonthModel { rain, temperature: Temperature(climate, index, rain.wet_share) }
   })
 
   month = months[start.month - 1]
@@ -111,6 +111,7 @@ fn rescale(draw: F64, from: F64, to: F64) -> F64 {
 
 // Returns the weather that an anomaly stands for today, under a scripted storm if there is one.
 pub fn Station.weather(self, today: Date, anomaly: Anomaly, storm: Storm?) -> Day {
+  claim never panics
   claim result.date == today
 
   month = @month(today)

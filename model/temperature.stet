@@ -2,8 +2,9 @@
 // a usual value for the date and the sky, and wanders around that from day to day.
 
 import ./calendar { Date }
+import ./climate { Climate }
 import ./day { Day }
-import ./figures { Figures }
+import ./numerics { tamed }
 import ./season { Arc }
 
 // A quantity that keeps a share of yesterday's value and adds some noise, so that it stays near
@@ -44,14 +45,20 @@ pub type Temperature {
   wet: Sky,
   dry: Sky,
 }
-  claim @range_course.never_dips()
+  claim @middle_course.is_bounded() and @range_course.is_bounded() and @range_course.never_dips()
 
 // What being wet, or dry, does to a day. Over the month, the two cancel out.
-type Sky { warming: F64, range_factor: F64 } where range_factor >= 0.0
+type Sky { warming: F64, range_factor: F64 }
+  claim -2e6 <= @warming <= 2e6 and 0.0 <= @range_factor <= 1000.0
 
-// Takes a year of figures that have no fault, and the month's position and share of wet days.
-pub fn Temperature.new(months: [Figures; 12], index: Int, wet_share: F64) -> Temperature {
+// Takes the month's position in the year, and its share of wet days.
+pub fn Temperature.new(climate: Climate, index: Int, wet_share: F64) -> Temperature {
+  proved require 0.0 <= wet_share <= 1.0
+
+  months = climate.months
+  prove every i in 0..12 { -273.15 <= months[i].low <= months[i].high <= 1e6 }
   figures = months[index]
+  prove -1e6 <= figures.wet_warming <= 1e6 and 0.1 <= figures.wet_range_ratio <= 10.0
   dry_share = 1.0 - wet_share
   dry_factor = 1.0 / (wet_share * figures.wet_range_ratio + dry_share)
   Temperature {
@@ -72,13 +79,15 @@ fn Temperature.sky(self, is_wet: Bool) -> Sky {
 
 // Returns the middle temperature of a day that's `warmth` degrees warmer than usual.
 pub fn Temperature.middle(self, date: Date, is_wet: Bool, warmth: F64) -> F64 {
-  @middle_course.on(date) + @sky(is_wet).warming + warmth
+  claim -1e21 <= result <= 1e21
+
+  @middle_course.on(date) + @sky(is_wet).warming + tamed(warmth)
 }
 
 pub fn Temperature.range(self, date: Date, is_wet: Bool, stretch: F64) -> F64 {
-  claim not (result < 0.0)
+  claim 0.0 <= result <= 1e53
 
-  root = unstretched + stretch
+  root = unstretched + tamed(stretch)
   @range_course.on(date) * @sky(is_wet).range_factor * (root * root)
 }
 

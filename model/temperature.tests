@@ -1,10 +1,11 @@
 import random
+import ./figures { Figures }
 
 const mild = Figures { rain: 60.0, wet_days: 10.0, low: 5.0, high: 15.0, wet_warming: -2.0 }
 const date = Date { year: 2027, month: 4, day: 9 }
 
 test "wet days are cooler and flatter, and dry days make up for them" {
-  april = Temperature([mild; 12], 3, 0.25)
+  april = Temperature(Climate([mild; 12]), 3, 0.25)
   expect april.middle(date, true, 0.0) == 8.5
   expect april.middle(date, false, 0.0) == 10.5
 

@@ -2,16 +2,16 @@
 import random
 import weather { Climate, Date, Day, Figures, Generator, Place, Site }
 
-type Level = Int where 0 <= it <= 3
-type Levels = [Level; 10]
-type DayNumber = Int where 1 <= it <= 28
+pub type Level = Int where 0 <= it <= 3
+pub type Levels = [Level; 10]
+pub type DayNumber = Int where 1 <= it <= 28
 
-fn temperatures(a: Level, b: Level) -> (F64, F64) {
+pub fn temperatures(a: Level, b: Level) -> (F64, F64) {
   degrees = [10.0, 10.000_000_000_000_002, -273.15, 1e6]
   (min(degrees[a], degrees[b]), max(degrees[a], degrees[b]))
 }
 
-fn figures(levels: Levels) -> Figures {
+pub fn figures(levels: Levels) -> Figures {
   wet_days = [0.0, 1e-300, 14.0, 29.0][levels[0]]
   (low, high) = temperatures(levels[1], levels[2])
   Figures {

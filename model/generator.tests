@@ -1,0 +1,43 @@
+import /tests/extremes { DayNumber, Level, Levels, figures, temperatures }
+
+// From outside, a NaN that's been tamed looks like an ordinary day, so this looks before that.
+test "nothing has to be tamed, however extreme the figures and the scripts are" (
+  levels: [Levels; 4],
+  distances: [Level; 4],
+  scripts: List<(Level, DayNumber, Level, Level, Level)>,
+  seed: Int,
+) {
+  sites = List.filled_by(4, site => {
+    var months = [figures(levels[0]); 12]
+    for i in 0..12 { months[i] = figures(levels[(i + site) % 4]) }
+    Site {
+      climate: Climate(months),
+      place: Place { east: [0.0, 1e-9, 50.0, 1e308][distances[site]] },
+    }
+  })
+
+  var generator = Generator(sites, Date { year: 2028, month: 1, day: 15 }, random.new(seed))
+  for (site, day, rain, a, b) in scripts {
+    date = Date { year: 2028, month: 2, day }
+    (low, high) = temperatures(a, b)
+    if generator.scripted(site, date) is none {
+      generator.script(site, Day(date, [0.0, 5e-324, 5.0, 1e6][rain], low, high))
+    }
+  }
+
+  for _ in 0..60 {
+    var rng = copy generator.rng
+    scores = generator.fields.draw(edit rng)
+    for anomaly in generator.anomalies(scores) {
+      // A dryness below -37 would be a draw of zero, and endless rain.
+      expect anomaly.dryness.abs() < 37.0
+      expect anomaly.warmth.abs() < 1e8 and anomaly.stretch.abs() < 10.0
+    }
+
+    for storm in generator.storms(scores).filter_map(storm => storm) {
+      expect storm.rain.abs() < 2e6 and 0.0 < storm.share < 2.0
+    }
+
+    _ = generator.next()
+  }
+}
