@@ -19,6 +19,10 @@ const unshared = 1e-6
 // storm twice if it were scripted at two sites, and following just the strongest would let an
 // ordinary day far off hide a heat wave.
 pub fn spread(pulls: [(Int, Pull)], field: Field) -> List<F64> {
+  proved require every pull in pulls { 0 <= pull.0 < field.site_count() }
+  claim never panics
+  claim result.size == field.site_count()
+
   felt = pulls.filter(((_, pull)) => pull.strength >= faintest)
   weights = equations.solve(felt.map(((_, pull)) => pull.shift), (i, j) => {
     likeness(field, felt[i].0, felt[j].0) * min(felt[i].1.strength, felt[j].1.strength)

@@ -55,5 +55,9 @@ pub fn Date.next(self) -> Date {
 
   if @day < @days_in_month() { return Date { ..self, day: @day + 1 } }
   if @month < 12 { return Date { year: @year, month: @month + 1, day: 1 } }
-  Date { year: @year + 1, month: 1, day: 1 }
+  Date { year: @year.checked_add(1) else out_of_years(), month: 1, day: 1 }
+}
+
+pub fn out_of_years() -> never {
+  panic("the calendar has reached the last year that an Int holds")
 }

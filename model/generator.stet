@@ -2,7 +2,7 @@
 
 import random
 import ./blending { Pull }
-import ./calendar { Date }
+import ./calendar { Date, out_of_years }
 import ./climate { Climate }
 import ./day { Day }
 import ./neighbors { Field, Place, Reach }
@@ -43,8 +43,12 @@ InvalidScript is Shown {
 }
 
 type Fields { rain: Field, temperature: Field }
+  claim @rain.site_count() == @temperature.site_count()
 
 fn Fields.draw(self, edit rng: random.Rng) -> List<Scores> {
+  claim never panics
+  claim result.size == @rain.site_count()
+
   dryness = @rain.draw(edit rng)
   warmth = @temperature.draw(edit rng)
 
@@ -67,6 +71,7 @@ pub type Generator {
   // The scripted days that are still to come, by site and date.
   scripts: Map<(Int, Date), Day>,
 }
+  claim @fields.rain.site_count() == @stations.size
   claim every key, scripted in @scripts { scripted.date == key.1 }
 
 // The generator keeps its own `rng`, so the caller's other draws don't disturb the weather.
@@ -76,6 +81,13 @@ pub fn Generator.new(
   take rng: random.Rng,
   reach: Reach = Reach {},
 ) -> Generator fails InvalidLayout {
+  claim never panics
+  claim succeeds == (reach.is_valid() and every site in sites { site.place.is_valid() })
+  claim if fails :place_not_finite(site) {
+    0 <= site < sites.size and not sites[site].place.is_valid()
+  }
+
+  claim if fails :reach_out_of_range { not reach.is_valid() }
   claim if succeeds { result.date == start and result.site_count() == sites.size }
   claim if succeeds {
     every site: Int, date: Date { result.scripted(site, date) is none }
@@ -105,6 +117,7 @@ pub fn Generator.scripted(self, site: Int, date: Date) -> Day? { @scripts.get((s
 // Fixes the weather for one day at one site, which is a position in the list of sites. A second
 // script for that day is refused, since they couldn't both appear.
 pub fn Generator.script(edit self, site: Int, day: Day) fails InvalidScript {
+  claim never panics
   claim succeeds
     == (0 <= site < @site_count()
       and day.date >= @date
@@ -137,11 +150,17 @@ fn Generator.upcoming(self, site: Int) -> (Day, Int)? {
 
 // Returns today's anomaly at each site, leaning toward the scripted days there and nearby.
 fn Generator.anomalies(self, scores: [Scores]) -> List<Anomaly> {
+  proved require scores.size == @site_count()
+  claim never panics except [out_of_years]
+  claim result.size == @site_count()
+
   free = List.filled_by(@stations.size, site => @stations[site].drift(@date, scores[site]))
   if @scripts.is_empty() { return free }
 
   var pulls = List<(Int, Pulls)>()
   for site, station in @stations {
+    invariant every pull in pulls { 0 <= pull.0 < site }
+
     if @upcoming(site) is some((scripted, days_ahead)) {
       pulls.push((site, station.pulls(@date, free[site], scripted, days_ahead)))
     }
@@ -160,10 +179,17 @@ fn Generator.anomalies(self, scores: [Scores]) -> List<Anomaly> {
 // Returns what reaches each site of today's scripted rain, or an empty list if there's none. A
 // site's share is also its chance of being under the storm, or a distant one would always drizzle.
 fn Generator.storms(self, scores: [Scores]) -> List<Storm?> {
+  proved require scores.size == @site_count()
+  claim never panics
+  claim result.is_empty() or result.size == @site_count()
+
   if @scripts.is_empty() { return [] }
 
   var rain = List<(Int, Pull)>(), wetness = List<(Int, Pull)>()
   for site in 0..@stations.size {
+    invariant every pull in rain { 0 <= pull.0 < site }
+    invariant every pull in wetness { 0 <= pull.0 < site }
+
     today = @scripted(site, @date) else continue
     rain.push((site, Pull { shift: today.rain, strength: 1.0 }))
     wetness.push((site, Pull { shift: if today.is_wet { 1.0 } else { 0.0 }, strength: 1.0 }))
@@ -191,6 +217,7 @@ spec fn Generator.keeps_scripts_of(self, earlier: Generator) -> Bool {
 
 // Returns the next day's weather at each site, in the order that the sites were given.
 pub fn Generator.next(edit self) -> List<Day> {
+  claim never panics except [out_of_years]
   claim result.size == @site_count() and @site_count() == (old self).site_count()
   claim every site, today in result {
     today.date == old @date and (old self).is_honored_by(site, today)
@@ -231,6 +258,7 @@ spec fn Generator.leads_to(self, site: Int, record: [Day], end: Date) -> Bool {
 
 // Returns a record of the next `days` days for each site.
 pub fn Generator.run(edit self, days: Size) -> List<List<Day>> {
+  claim never panics except [out_of_years]
   claim result.size == @site_count() and @site_count() == (old self).site_count()
   claim every site, record in result {
     record.size == days and (old self).leads_to(site, record, @date)

@@ -8,6 +8,12 @@ pub data Place { east: F64 = 0.0, north: F64 = 0.0 }
 // The distances, in kilometres, at which two sites share about a third (1/e) of their randomness.
 pub data Reach { rain: F64 = 150.0, temperature: F64 = 600.0 }
 
+pub spec fn Place.is_valid(self) -> Bool { @east.is_finite() and @north.is_finite() }
+
+pub spec fn Reach.is_valid(self) -> Bool {
+  0.0 < @rain < F64.infinity() and 0.0 < @temperature < F64.infinity()
+}
+
 // The random numbers for one kind of weather, at all of the sites.
 pub type Field {
   places: List<Place>,
@@ -17,6 +23,7 @@ pub type Field {
   // the Cholesky factor of the sites' correlations.
   weights: List<List<F64>>,
 }
+  claim @weights.size == @places.size and every i, row in @weights { row.size == i + 1 }
 
 // A site whose own share of the variance is below this is at the same place as an earlier one, and
 // only rounding has left it any.
@@ -24,20 +31,24 @@ const no_variance = 1e-12
 
 // The places must be finite, and the reach must be finite and positive.
 pub fn Field.new(places: [Place], reach: F64) -> Field {
-  var field = Field { places, reach, weights: [] }
-  for site in 0..places.size {
+  claim result.site_count() == places.size
+
+  var weights = List<List<F64>>()
+  for site, place in places {
+    invariant weights.size == site and every i, row in weights { row.size == i + 1 }
+
     var row = List<F64>()
-    for other, others_row in field.weights {
-      unexplained = field.correlation(site, other) - dot(row, others_row)
+    for other, others_row in weights {
+      unexplained = place.correlation(places[other], reach) - dot(row, others_row)
       row.push(if others_row[other] > 0.0 { unexplained / others_row[other] } else { 0.0 })
     }
 
     own_variance = 1.0 - dot(row, row)
     row.push(if own_variance > no_variance { own_variance.sqrt() } else { 0.0 })
-    field.weights.push(row)
+    weights.push(row)
   }
 
-  field
+  Field { places, reach, weights }
 }
 
 // Multiplies `weights` by as many of `values`, and adds up the products.
@@ -50,8 +61,11 @@ fn dot(weights: [F64], values: [F64]) -> F64 {
 pub fn Field.site_count(self) -> Size { @places.size }
 
 pub fn Field.correlation(self, site: Int, other: Int) -> F64 {
-  (here, there) = (@places[site], @places[other])
-  (-(here.east - there.east).hypot(here.north - there.north) / @reach).exp()
+  @places[site].correlation(@places[other], @reach)
+}
+
+fn Place.correlation(self, other: Place, reach: F64) -> F64 {
+  (-(@east - other.east).hypot(@north - other.north) / reach).exp()
 }
 
 // Returns a standard normal score for each site.

@@ -5,7 +5,7 @@ import ./calendar { Date }
 import ./climate { Climate }
 import ./day { Day }
 import ./numerics { tamed }
-import ./season { Arc }
+import ./season { Arc, MonthIndex }
 
 // A quantity that keeps a share of yesterday's value and adds some noise, so that it stays near
 // zero, with a standard deviation of `size`.
@@ -52,11 +52,13 @@ type Sky { warming: F64, range_factor: F64 }
   claim -2e6 <= @warming <= 2e6 and 0.0 <= @range_factor <= 1000.0
 
 // Takes the month's position in the year, and its share of wet days.
-pub fn Temperature.new(climate: Climate, index: Int, wet_share: F64) -> Temperature {
+pub fn Temperature.new(climate: Climate, index: MonthIndex, wet_share: F64) -> Temperature {
   proved require 0.0 <= wet_share <= 1.0
+  claim never panics
 
   months = climate.months
   prove every i in 0..12 { -273.15 <= months[i].low <= months[i].high <= 1e6 }
+  prove every i in 0..12 { months[i].high - months[i].low >= 0.0 }
   figures = months[index]
   prove -1e6 <= figures.wet_warming <= 1e6 and 0.1 <= figures.wet_range_ratio <= 10.0
   dry_share = 1.0 - wet_share
