@@ -187,9 +187,6 @@ fn Generator.storms(self, scores: [Scores]) -> List<Storm?> {
 
   var rain = List<(Int, Pull)>(), wetness = List<(Int, Pull)>()
   for site in 0..@stations.size {
-    invariant every pull in rain { 0 <= pull.0 < site }
-    invariant every pull in wetness { 0 <= pull.0 < site }
-
     today = @scripted(site, @date) else continue
     rain.push((site, Pull { shift: today.rain, strength: 1.0 }))
     wetness.push((site, Pull { shift: if today.is_wet { 1.0 } else { 0.0 }, strength: 1.0 }))

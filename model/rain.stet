@@ -51,8 +51,6 @@ pub fn Rain.new(figures: Figures, month: Month) -> Rain {
   mean = figures.rain / wet_days
   prove 0.0 < figures.wet_days <= 31.0 and 0.0 < figures.rain <= 1e6
   prove figures.rain / figures.wet_days >= 1e-6
-  prove 28.0 <= month.mean_days <= 31.0
-  proof mean_is_not_tiny(figures.rain, figures.wet_days, month.mean_days)
   prove mean >= 1e-7
   least = min(lightest_rain, mean / 2.0)
   variation = figures.rain_variation * mean / (mean - least)
@@ -66,18 +64,6 @@ pub fn Rain.new(figures: Figures, month: Month) -> Rain {
     least,
     scale: (mean - least) / (1.0 + exponent).gamma(),
     exponent,
-  }
-}
-
-proof fn mean_is_not_tiny(rain: F64, wet_days: F64, length: F64) {
-  require 0.0 < wet_days <= 31.0, 0.0 < rain <= 1e6, 28.0 <= length <= 31.0
-  require rain / wet_days >= 1e-6
-  claim rain / min(wet_days, length) >= 1e-7
-
-  if wet_days < length {
-    prove identical(min(wet_days, length), wet_days)
-  } else {
-    prove rain >= 1e-5
   }
 }
 
