@@ -1,4 +1,4 @@
-import ./figures { MonthFault }
+import ./figures { max_persistence, max_rain_variation, max_range_ratio, min_range_ratio }
 
 const mild = Figures { rain: 60.0, wet_days: 10.0, low: 5.0, high: 15.0 }
 
@@ -92,4 +92,20 @@ test "whole wet spells are accepted exactly when they fit in the month" {
       }
     }
   }
+}
+
+test "a refusal gives the range that's enforced" {
+  expect Figure.all.map(figure => "{figure.name}: {figure.allowed}") == [
+    "rain: from 0 to a million mm",
+    "wet_days: 0 or more",
+    "low: from -273.15 to a million °C",
+    "high: from -273.15 to a million °C",
+    "wet_spell: from 1 to a million days",
+    "rain_variation: from 0 to {max_rain_variation}",
+    "drift: from 0 to a million degrees",
+    "persistence: from 0 to {max_persistence}",
+    "wet_warming: within a million degrees of 0",
+    "wet_range_ratio: from {min_range_ratio} to {max_range_ratio}",
+    "rain_per_wet_day: from a millionth of a mm to a million",
+  ]
 }

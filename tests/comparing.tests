@@ -1,4 +1,4 @@
-import weather { Climate, Day, Figures }
+import weather { Climate, Comparison, Day, Figures, Row, Summary }
 import ./samples { mild, monsoon, new_year, years_of }
 
 fn is_within(actual: F64?, requested: F64?, share: F64) -> Bool {
@@ -63,4 +63,36 @@ test "an empty record has no actual figures" {
   comparison = weather.compare(Climate(monsoon), [])
   expect comparison.months.all(row => row.actual is none) and comparison.year.actual is none
   expect comparison.year.requested.rain == 1595.0 and comparison.longest_dry_spell == 0
+}
+
+test "each figure is printed in its own column" {
+  row = Row {
+    requested: Summary {
+      rain: 1.0,
+      wet_days: 2.0,
+      wet_spell: 3.0,
+      dry_spell: 4.0,
+      low: 5.0,
+      high: 6.0,
+    },
+    actual: Summary {
+      rain: 1.5,
+      wet_days: 2.5,
+      wet_spell: 3.5,
+      dry_spell: 4.5,
+      low: 5.5,
+      high: 6.5,
+    },
+  }
+
+  comparison = Comparison {
+    months: List.filled(12, row),
+    year: row,
+    longest_wet_spell: 7,
+    longest_dry_spell: 8,
+  }
+
+  text = "{comparison}"
+  expect text.lines()[1].words().list().join(" ")
+    == "January 1.5 (1.0) 2.5 (2.0) 3.5 (3.0) 4.5 (4.0) 5.5 (5.0) 6.5 (6.0)"
 }

@@ -90,3 +90,48 @@ test "a record that lacks a month, or repeats a date, is refused" {
   expect weather.fit([]) fails MissingMonth { month: :january }
   expect weather.fit(record + [record[40]]) fails RepeatedDate { .. }
 }
+
+// Fits a mild year whose May has just these days, each given as its rain, middle and range.
+fn fit_may(readings: [(F64, F64, F64)]) -> Figures {
+  var days = years_of([mild; 12], 1, 1).filter(day => day.date.month != 5)
+  for i, (rain, middle, range) in readings {
+    date = Date { year: 2010, month: 5, day: i + 1 }
+    days.push(Day(date, rain, middle - range / 2.0, middle + range / 2.0))
+  }
+
+  weather.fit(days).months[4]
+}
+
+test "an optional figure is fitted exactly when it has five days to go on" {
+  (wet, dry) = (each(0, 1, 4, 5), each(4, 5))
+  may = fit_may(List.filled_by(wet + dry, i => {
+    (if i < wet { F64(i + 1) } else { 0.0 }, F64(i), F64(i + 1))
+  }))
+
+  expect (may.rain_variation != mild.rain_variation) == (wet >= 5)
+  expect (may.wet_warming != mild.wet_warming) == (wet >= 5 and dry >= 5)
+  expect (may.wet_range_ratio != mild.wet_range_ratio) == (wet >= 5 and dry >= 5)
+  expect (may.drift != mild.drift) == (wet + dry >= 5)
+
+  // The first day has no eve to be compared with.
+  expect (may.persistence != mild.persistence) == (wet + dry - 1 >= 5)
+}
+
+test "a fitted figure that's outside its range is brought into it" {
+  one_flood = List.filled_by(31, i => (if i == 0 { 900.0 } else { 0.1 }, 10.0, 10.0))
+  expect fit_may(one_flood).rain_variation == 5.0
+
+  (wet, dry) = ([(1.0, 10.0, 10.0); 5], [(0.0, 10.0, 10.0); 5])
+  expect fit_may(wet[..] + [(0.0, 10.0, 0.0); 5]).wet_range_ratio == 10.0
+  expect fit_may(dry[..] + [(1.0, 10.0, 0.0); 5]).wet_range_ratio == 0.1
+
+  expect fit_may(List.filled_by(31, i => (0.0, F64(i), 10.0))).persistence == 0.99
+  expect fit_may(List.filled_by(31, i => (0.0, F64(i % 2 * 20), 10.0))).persistence == 0.0
+}
+
+test "a month whose only rain is too slight to generate is refused by name" {
+  expect fit_may([(1e-9, 10.0, 10.0)]) fails weather.InvalidMonth {
+    month: :may,
+    fault: :out_of_range(:rain_per_wet_day),
+  }
+}
