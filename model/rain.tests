@@ -43,6 +43,7 @@ test "wet days have the mean and the variation that were asked for" {
 
 test "the lightest wet day still has rain" {
   expect april(60.0, 10.0).amount(0.4, 0.4) == 0.1
+  expect april(0.5, 10.0).amount(0.4, 0.4) == 0.025
   expect april(60.0, 10.0).amount(0.4, 0.41) is none
 }
 
@@ -68,4 +69,10 @@ test "no amount has to be tamed" {
   chance = each(1e-300, 0.3, 1.0)
   draw = each(1e-305, chance / 2.0, chance)
   expect 0.0 <= rain.above_least(chance, draw) <= wildest
+}
+
+test "a February of 29 wet days has its rain over an average February" {
+  figures = Figures { rain: 100.0, wet_days: 29.0, low: 5.0, high: 15.0, rain_variation: 0.0 }
+  expect Rain(figures, :february).amount(1.0, 0.5) is some(daily)
+    and (daily * 28.2425).is_near(100.0, 1e-4)
 }

@@ -1,6 +1,6 @@
 import random
 import weather { Date, Day, Generator }
-import ./samples { mean, mild_sites, new_year }
+import ./samples { mean, mild_sites, monsoon, new_year, one_site }
 
 // The usual middle temperature is 10.
 const hot_day = Day(Date { ..new_year, day: 20 }, 0.0, 20.0, 30.0)
@@ -87,4 +87,16 @@ test "a script changes nothing before its lead-in, and wears off" {
       expect scripted[seed][site][59].high.is_near(record[59].high, 1e-4)
     }
   }
+}
+
+test "a script in the next month is judged by that month's usual weather" {
+  // An ordinary 1 June in the monsoon, which is far hotter than 1 May.
+  ordinary = Day(Date { ..new_year, month: 6 }, 0.0, 27.5, 39.5)
+  shifts = List.filled_by(100, seed => {
+    var plain = one_site(monsoon, seed), scripted = one_site(monsoon, seed)
+    scripted.script(0, ordinary)
+    scripted.run(151)[0][150].middle() - plain.run(151)[0][150].middle()
+  })
+
+  expect mean(shifts).abs() < 0.7
 }
