@@ -10,13 +10,16 @@
 
 ## Rules that must always hold
 1. A day's low is never above its high.
-2. A dry day has exactly zero rain, and a wet day has some.
+2. A dry day has exactly zero rain, and a wet day has some. Rain and temperatures are finite.
 3. A day that I scripted appears exactly as I gave it, at its site and on its date.
 4. Monthly figures that contradict each other are refused, and the refusal names the month. Figures
    that make sense are accepted.
 5. Over many years, each month's weather averages out to what I asked for.
 6. The same sites, scripts and random numbers give the same weather, with no date skipped or
    repeated.
+7. Making weather never panics in the middle of my game, whatever figures and scripts were accepted.
+8. A fit or a comparison refuses a repeated date, and a fit refuses a record that lacks a month. The
+   refusal names that date, or the first such month.
 
 ## Other rules
 - Any rain above zero makes a day wet, so a trace in a sample record counts. A generated wet day has
@@ -42,9 +45,10 @@
   from 200 km off, and all but replaces it from next door. A site midway between opposite scripts
   follows neither.
 - Sites with no place are all at the same one, and share all of their randomness.
-- A fit or a comparison refuses a repeated date, and a fit refuses a record that lacks a month.
+- A fit names a repeated date before a missing month. It also refuses a month whose figures come out
+  of range, such as one whose wet days average under a millionth of a mm.
 - In a fit, an optional figure other than `wet_spell` keeps its default if it has fewer than five
-  days to go on, and is brought into its allowed range if it's outside. The seasonal course is
-  taken from the record, but how much sites share is not.
+  days to go on. `rain_variation`, `persistence` and `wet_range_ratio` are brought into their allowed
+  ranges. The seasonal course is taken from the record, but how much sites share is not.
 - In a comparison, a spell that spans two months counts for both. So next to a very different month,
   a month's spells differ somewhat from those requested.

@@ -55,27 +55,56 @@ The chance of rain depends on whether yesterday was wet, and amounts follow a We
 A day's middle temperature and its range each drift around a smooth seasonal course, and shift on
 wet days. Sites share more of their random numbers the nearer they are.
 
+Scripts at different sites are weighed together, each for what it says that the others don't. So a
+storm that's scripted twice doesn't count double, and an ordinary day 200 km off doesn't hide a heat
+wave. A site 2 km from a scripted storm gets nearly all of it, even in a month with no wet days.
+
 Ten thousand years at one site, or a century at 100 sites, takes about half a second. A day's work
-grows with the square of the number of sites, and is about ten times as much near a scripted day.
+grows with the square of the number of sites, and with the cube of the number that have a script in
+the next two weeks. At 1,000 sites a day takes about 1 ms, or 4 ms with 100 of them scripted, or
+130 ms with all of them.
 
 ## What's proved
-- No day has its low above its high, and a dry day has exactly zero rain.
+Generating:
+- No day has its low above its high. A dry day has exactly zero rain, and a wet day has more. Rain
+  and temperatures are always finite.
+- Making a generator, scripting it and running it never panic, until the calendar runs out at the
+  end of the last year that an Int holds. A generator is refused exactly when a place isn't finite,
+  or a reach isn't finite and positive.
 - A script is accepted exactly when its site exists and its day is neither past nor already
   scripted. It then appears exactly as given when its date comes, whatever else is scripted.
 - Each site's days follow one another with no date skipped or repeated. The lengths of the months
   are only tested.
-- A climate is never accepted with rainfall but no wet days, wet days but no rainfall, more wet days
-  than the month can have, or a low above its high. A refusal names a month that failed the check.
-  That's never a month of just the four main figures, free of those faults and of an earthly size.
-  That it gives the right reason is only tested.
 
-The proofs cover the calls that return. That generated temperatures are finite, that a month's
-usual range isn't negative and that a wet day's rain is above zero are checked at run time, and a
-failure would be a panic.
+The prover can't bound logarithms and powers. So the first two rest on a fallback: a random
+departure from the usual that's NaN or beyond 10²⁰ counts as zero. That the fallback is never needed
+is only tested. A slip there would give dull weather, and not a panic.
+
+Monthly figures:
+- A climate is refused exactly when a month has rainfall but no wet days, wet days but no rainfall,
+  more wet days than it can have, a low above its high, a wet spell but no wet days, wet spells too
+  short for its dry days to separate, or a figure out of range.
+- The refusal names a month, and gives a reason that's true of it. No earlier month contradicts
+  itself.
+
+Fitting and comparing:
+- A record is refused for a repeated date exactly when it has one, and the date that's named is one
+  that's repeated. A comparison refuses nothing else.
+- Otherwise, a fit is refused for a missing month exactly when it lacks one, and names the first. It
+  can also be refused for the figures that it finds. That ordinary records aren't is only tested.
+- Each month of a comparison has the rain, wet days, low, high and wet spell that were requested. It
+  has actual figures exactly when the record has a day in that month, and the year has them exactly
+  when all twelve do. What those figures come to is only tested.
+
+The proofs don't cover running out of memory, and those about making a climate, fitting and
+comparing cover just the calls that return.
 
 ## What's only tested
 - Over centuries, averages and spells come out as requested.
-- Temperatures are linked from day to day, neighbors are alike, and scripts blend in.
-- Fitting recovers the figures that made a record, and the comparison agrees with a plain count.
-- Wet spells that contradict the wet days are refused, and so are figures that are out of range.
-- The same random numbers give the same weather, and extreme figures and scripts cause no panic.
+- Temperatures are linked from day to day, and neighbors are alike.
+- Scripts blend in. With two, the temperatures around them average what they would if both days had
+  come by chance. A storm reaches its neighbors, and thins out with distance.
+- Fitting recovers the figures that made a record, and the comparison agrees with a plain count, even
+  on records that are unsorted and have gaps. The records are generated, and not from real stations.
+- The same random numbers give the same weather, and a seed's unscripted weather hasn't changed.
+- The wording of refusals, and the printed table.
