@@ -1,5 +1,6 @@
 // How a script's temperatures reach a site whose figures differ from those of the script's own.
-import weather { Day, Figures }
+import random
+import weather { Climate, Day, Figures, Generator, Place, Site }
 import ./samples { july, july_runs, mean, sites_along }
 
 // With no rain, the usual middle temperature is exactly 20.
@@ -10,4 +11,51 @@ test "a heat wave doesn't pile up at a more persistent site next door" {
     + sites_along([2.0], Figures { ..rainless, persistence: 0.8 })
   wave = List.filled_by(10, i => (0, Day(july(12 + i), 0.0, 25.0, 35.0)))
   expect mean(july_runs(sites, wave, 100).map(records => records[1][20].high)).is_near(35.0, 0.5)
+}
+
+type Percent = Int where 0 <= it <= 99
+type Degrees = Int where -10 <= it <= 10
+
+// A site with one month's figures up to July, and another's after that.
+fn changing_site(east: F64, early: Figures, late: Figures) -> Site {
+  var months = [early; 12]
+  for i in 7..12 { months[i] = late }
+  Site { climate: Climate(months), place: Place { east } }
+}
+
+// With no drift, all of a day's warmth comes from the scripts.
+fn steady(persistence: Percent) -> Figures {
+  Figures { ..rainless, drift: 0.0, persistence: F64(persistence) / 100.0 }
+}
+
+test "whatever their persistence, sites follow a script as closely as they're near, and never pass it" (
+  persistences: [(Percent, Percent); 5],
+  warmths: [Degrees?; 30],
+  is_last_minute: Bool,
+) {
+  kilometres = [0.0, 2.0, 50.0, 400.0, 2000.0]
+  sites = List.filled_by(5, i => {
+    changing_site(kilometres[i], steady(persistences[i].0), steady(persistences[i].1))
+  })
+
+  var generator = Generator(sites, july(15), random.new(1)), made = List<List<Day>>()
+  var date = july(15)
+  for warmth in warmths {
+    if warmth is some(degrees) {
+      generator.script(0, Day(date, 0.0, 15.0 + F64(degrees), 25.0 + F64(degrees)))
+    }
+
+    if is_last_minute { made.push(generator.next()) }
+    date = date.next()
+  }
+
+  while made.size < 40 { made.push(generator.next()) }
+  for days in made {
+    for site, day in days {
+      share = (-kilometres[site] / 600.0).exp()
+      followed = 20.0 + share * (days[0].middle() - 20.0)
+      expect day.middle().is_near(followed, 10.0 * (1.0 - share) + 0.001)
+      expect day.middle().is_near(20.0, 10.001)
+    }
+  }
 }
