@@ -44,6 +44,8 @@
   don't. So an ordinary day scripted on the eve of a hot one weakens the lead-in by about a third
   from 200 km off, and all but replaces it from next door. A site midway between opposite scripts
   follows neither.
+- A script's warmth builds and fades by its site's `persistence`, but nearby sites keep in step: they
+  all go at about the pace of the least persistent. So a heat wave never piles up at a neighbor.
 - Sites with no place are all at the same one, and share all of their randomness.
 - A fit names a repeated date before a missing month. It also refuses a month whose figures come out
   of range, such as one whose wet days average under a millionth of a mm.

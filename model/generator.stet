@@ -9,6 +9,7 @@ import ./neighbors { Field, Place, Reach }
 import ./numerics { normal_share_below }
 import ./rain { Storm }
 import ./station { Anomaly, Pulls, Scores, Station }
+import ./warmth { Warmth }
 
 // The weather starts to lean toward a scripted day this many days before it.
 const lead_in_days = 14
@@ -105,8 +106,29 @@ pub fn Generator.new(
   fields = Fields { rain: Field(places, reach.rain), temperature: Field(places, reach.temperature) }
   var own_rng = rng
   scores = fields.draw(edit own_rng)
-  stations = List.filled_by(sites.size, i => Station(sites[i].climate, start, scores[i]))
+  stations = List.filled_by(sites.size, i => {
+    Station(sites[i].climate, lingering(sites, i, fields.temperature), start, scores[i])
+  })
+
   Generator { date: start, stations, fields, rng: own_rng, scripts: Map() }
+}
+
+// Returns the share of a script's warmth that a site keeps from day to day, in each month. That's
+// its persistence, unless a neighbor's is much lower. A script there has to add heat anew each day
+// to keep up a heat wave, and it would pile up at a site that shared the heat but not its loss.
+fn lingering(sites: [Site], site: Int, field: Field) -> [F64; 12] {
+  proved require 0 <= site < sites.size and sites.size == field.site_count()
+  claim never panics
+
+  var shares = [1.0; 12]
+  for other, neighbor in sites {
+    shared = field.correlation(site, other)
+    for i, month in neighbor.climate.months {
+      shares[i] = min(shares[i], 1.0 - shared * (1.0 - month.persistence))
+    }
+  }
+
+  shares
 }
 
 pub fn Generator.site_count(self) -> Size { @stations.size }
@@ -171,7 +193,7 @@ fn Generator.anomalies(self, scores: [Scores]) -> List<Anomaly> {
   stretch = blending.spread(pulls.map(((site, all)) => (site, all.stretch)), @fields.rain)
   List.filled_by(free.size, site => Anomaly {
     dryness: free[site].dryness + dryness[site],
-    warmth: free[site].warmth + warmth[site],
+    warmth: Warmth { ..free[site].warmth, lean: free[site].warmth.lean + warmth[site] },
     stretch: free[site].stretch + stretch[site],
   })
 }

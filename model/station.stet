@@ -7,27 +7,30 @@ import ./day { Day }
 import ./numerics { normal_score, normal_share_below }
 import ./rain { Rain, Storm }
 import ./temperature { Temperature, Wander, stretch_wander }
+import ./warmth { Warmth }
 
 // A day's random numbers for one site, each from the standard normal distribution.
 pub data Scores { dryness: F64, warmth: F64, stretch: F64 }
 
 // How a day departs from the usual. `dryness` is a standard normal score, and a low one means
-// rain. `warmth` is in degrees, and `stretch` widens the range from low to high.
-pub data Anomaly { dryness: F64, warmth: F64, stretch: F64 }
+// rain. `stretch` widens the range from low to high.
+pub data Anomaly { dryness: F64, warmth: Warmth, stretch: F64 }
 
 // What a site's next scripted day does to each part of today's anomaly.
 pub data Pulls { dryness: Pull, warmth: Pull, stretch: Pull }
 
-type MonthModel { rain: Rain, temperature: Temperature }
+type MonthModel { rain: Rain, temperature: Temperature, lingering: F64 }
 type Yesterday { was_wet: Bool, wet_share: F64, anomaly: Anomaly }
 
 pub type Station { months: List<MonthModel>, yesterday: Yesterday } where months.size == 12
 
+// `lingering` has the share of a script's warmth that's still there the next day, for each month.
 // The scores make up a typical day before `start`, so that the first day is as varied as any.
-pub fn Station.new(climate: Climate, start: Date, scores: Scores) -> Station {
+pub fn Station.new(climate: Climate, lingering: [F64; 12], start: Date, scores: Scores) -> Station {
   months = List.filled_by(12, index => {
     rain = Rain(climate.months[index], Month.all[index])
-    MonthModel { rain, temperature: Temperature(climate, index, rain.wet_share) }
+    temperature = Temperature(climate, index, rain.wet_share)
+    MonthModel { rain, temperature, lingering: lingering[index] }
   })
 
   month = months[start.month - 1]
@@ -36,7 +39,7 @@ pub fn Station.new(climate: Climate, start: Date, scores: Scores) -> Station {
     wet_share: month.rain.wet_share,
     anomaly: Anomaly {
       dryness: scores.dryness,
-      warmth: month.temperature.warmth_wander.size * scores.warmth,
+      warmth: Warmth { free: month.temperature.warmth_wander.size * scores.warmth },
       stretch: stretch_wander.size * scores.stretch,
     },
   }
@@ -53,9 +56,10 @@ fn Station.rain_chance(self, today: Date) -> F64 {
 // Returns the anomaly that follows from yesterday's by chance alone.
 pub fn Station.drift(self, today: Date, scores: Scores) -> Anomaly {
   before = @yesterday.anomaly
+  month = @month(today)
   Anomaly {
     dryness: scores.dryness,
-    warmth: @month(today).temperature.warmth_wander.step(before.warmth, scores.warmth),
+    warmth: before.warmth.step(month.temperature.warmth_wander, month.lingering, scores.warmth),
     stretch: stretch_wander.step(before.stretch, scores.stretch),
   }
 }
@@ -65,10 +69,17 @@ pub fn Station.drift(self, today: Date, scores: Scores) -> Anomaly {
 pub fn Station.pulls(self, today: Date, free: Anomaly, scripted: Day, days_ahead: Int) -> Pulls {
   before = @yesterday.anomaly
   then = @month(scripted.date).temperature
-  warmth_wander = @month(today).temperature.warmth_wander
+  month = @month(today)
+  warmth_wander = Wander { ..month.temperature.warmth_wander, persistence: month.lingering }
   Pulls {
     dryness: @rain_pull(today, free.dryness, scripted, days_ahead),
-    warmth: pull(warmth_wander, before.warmth, free.warmth, then.warmth_of(scripted), days_ahead),
+    warmth: pull(
+      warmth_wander,
+      before.warmth.degrees(),
+      free.warmth.degrees(),
+      then.warmth_of(scripted),
+      days_ahead,
+    ),
     stretch: pull(
       stretch_wander,
       before.stretch,
@@ -119,7 +130,7 @@ pub fn Station.weather(self, today: Date, anomaly: Anomaly, storm: Storm?) -> Da
   var amount = month.rain.amount(chance, normal_share_below(anomaly.dryness))
   if storm is some(overhead) { amount = month.rain.with_storm(chance, amount, overhead) }
   is_wet = amount is not none
-  middle = month.temperature.middle(today, is_wet, anomaly.warmth)
+  middle = month.temperature.middle(today, is_wet, anomaly.warmth.degrees())
   day.around(today, amount, middle, month.temperature.range(today, is_wet, anomaly.stretch))
 }
 
