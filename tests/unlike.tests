@@ -59,3 +59,14 @@ test "whatever their persistence, sites follow a script as closely as they're ne
     }
   }
 }
+
+// Returns how far a site's middle temperature typically is from the usual 20, on a day of July.
+fn scatter(all: [List<List<Day>>], site: Int, day: Int) -> F64 {
+  mean(all.map(records => (records[site][day - 1].middle() - 20.0).powi(2))).sqrt()
+}
+
+test "an ordinary scripted day doesn't unsettle a calmer site next door" {
+  sites = sites_along([0.0], Figures { ..rainless, drift: 5.0 })
+    + sites_along([2.0], Figures { ..rainless, drift: 1.5 })
+  expect scatter(july_runs(sites, [(0, Day(july(16), 0.0, 15.0, 25.0))], 100), 1, 16) < 0.3
+}
