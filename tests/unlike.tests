@@ -70,3 +70,34 @@ test "an ordinary scripted day doesn't unsettle a calmer site next door" {
     + sites_along([2.0], Figures { ..rainless, drift: 1.5 })
   expect scatter(july_runs(sites, [(0, Day(july(16), 0.0, 15.0, 25.0))], 100), 1, 16) < 0.3
 }
+
+type Level = Int where 0 <= it <= 4
+
+const drifts = [0.001, 1.0, 3.0, 6.0, 1000.0]
+
+test "whatever their drift, ordinary scripted days calm each site by the same share" (
+  levels: [Level; 4],
+  persistence: Percent,
+  is_scripted: [(Bool, Bool); 21],
+) {
+  kilometres = [0.0, 300.0, 2.0, 100.0]
+  figures = Figures { ..steady(persistence), drift: 1.0 }
+  sites = List.filled_by(4, i => {
+    sites_along([kilometres[i]], Figures { ..figures, drift: drifts[levels[i]] })[0]
+  })
+
+  var scripts = List<(Int, Day)>()
+  for i, (at_first, at_second) in is_scripted {
+    ordinary = Day(july(i + 1), 0.0, 15.0, 25.0)
+    if at_first { scripts.push((0, ordinary)) }
+    if at_second { scripts.push((1, ordinary)) }
+  }
+
+  alike = july_runs(sites_along(kilometres, figures), scripts, 1)[0]
+  for site, record in july_runs(sites, scripts, 1)[0] {
+    for i, day in record {
+      in_drifts = (day.middle() - 20.0) / drifts[levels[site]]
+      expect in_drifts.is_near(alike[site][i].middle() - 20.0, 1e-6)
+    }
+  }
+}
