@@ -46,6 +46,7 @@
   follows neither.
 - A script's warmth builds and fades by its site's `persistence`, but nearby sites keep in step: they
   all go at about the pace of the least persistent. So a heat wave never piles up at a neighbor.
+- A script's warmth reaches a neighbor in degrees above or below the usual, even one with no `drift`.
 - Sites with no place are all at the same one, and share all of their randomness.
 - A fit names a repeated date before a missing month. It also refuses a month whose figures come out
   of range, such as one whose wet days average under a millionth of a mm.

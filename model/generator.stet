@@ -9,7 +9,6 @@ import ./neighbors { Field, Place, Reach }
 import ./numerics { normal_share_below }
 import ./rain { Storm }
 import ./station { Anomaly, Pulls, Scores, Station }
-import ./warmth { Warmth }
 
 // The weather starts to lean toward a scripted day this many days before it.
 const lead_in_days = 14
@@ -189,11 +188,12 @@ fn Generator.anomalies(self, scores: [Scores]) -> List<Anomaly> {
   }
 
   dryness = blending.spread(pulls.map(((site, all)) => (site, all.dryness)), @fields.rain)
-  warmth = blending.spread(pulls.map(((site, all)) => (site, all.warmth)), @fields.temperature)
+  calm = blending.spread(pulls.map(((site, all)) => (site, all.calm)), @fields.temperature)
+  lean = blending.spread(pulls.map(((site, all)) => (site, all.lean)), @fields.temperature)
   stretch = blending.spread(pulls.map(((site, all)) => (site, all.stretch)), @fields.rain)
   List.filled_by(free.size, site => Anomaly {
     dryness: free[site].dryness + dryness[site],
-    warmth: Warmth { ..free[site].warmth, lean: free[site].warmth.lean + warmth[site] },
+    warmth: free[site].warmth.shifted(calm[site], lean[site]),
     stretch: free[site].stretch + stretch[site],
   })
 }

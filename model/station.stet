@@ -17,7 +17,7 @@ pub data Scores { dryness: F64, warmth: F64, stretch: F64 }
 pub data Anomaly { dryness: F64, warmth: Warmth, stretch: F64 }
 
 // What a site's next scripted day does to each part of today's anomaly.
-pub data Pulls { dryness: Pull, warmth: Pull, stretch: Pull }
+pub data Pulls { dryness: Pull, calm: Pull, lean: Pull, stretch: Pull }
 
 type MonthModel { rain: Rain, temperature: Temperature, lingering: F64 }
 type Yesterday { was_wet: Bool, wet_share: F64, anomaly: Anomaly }
@@ -34,12 +34,13 @@ pub fn Station.new(climate: Climate, lingering: [F64; 12], start: Date, scores: 
   })
 
   month = months[start.month - 1]
+  size = month.temperature.warmth_wander.size
   yesterday = Yesterday {
     was_wet: normal_share_below(scores.dryness) < month.rain.wet_share,
     wet_share: month.rain.wet_share,
     anomaly: Anomaly {
       dryness: scores.dryness,
-      warmth: Warmth { free: month.temperature.warmth_wander.size * scores.warmth },
+      warmth: Warmth { free: size * scores.warmth, size },
       stretch: stretch_wander.size * scores.stretch,
     },
   }
@@ -70,16 +71,12 @@ pub fn Station.pulls(self, today: Date, free: Anomaly, scripted: Day, days_ahead
   before = @yesterday.anomaly
   then = @month(scripted.date).temperature
   month = @month(today)
-  warmth_wander = Wander { ..month.temperature.warmth_wander, persistence: month.lingering }
+  wander = Wander { ..month.temperature.warmth_wander, persistence: month.lingering }
+  calm = pull(wander, before.warmth.by_chance(), free.warmth.by_chance(), 0.0, days_ahead)
   Pulls {
     dryness: @rain_pull(today, free.dryness, scripted, days_ahead),
-    warmth: pull(
-      warmth_wander,
-      before.warmth.degrees(),
-      free.warmth.degrees(),
-      then.warmth_of(scripted),
-      days_ahead,
-    ),
+    calm: Pull { ..calm, shift: free.warmth.in_sizes(calm.shift) },
+    lean: pull(wander, before.warmth.lean, free.warmth.lean, then.warmth_of(scripted), days_ahead),
     stretch: pull(
       stretch_wander,
       before.stretch,

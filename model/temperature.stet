@@ -16,6 +16,11 @@ pub fn Wander.step(self, yesterday: F64, score: F64) -> F64 {
   @persistence * yesterday + @size * (1.0 - @persistence * @persistence).sqrt() * score
 }
 
+// Returns the standard deviation of today's value, given that of yesterday's.
+pub fn Wander.size_after(self, yesterday: F64) -> F64 {
+  @step(yesterday, 0.0).hypot(@step(0.0, 1.0))
+}
+
 // Changes the value that `step` gave for today, to allow for reaching `target` in `days_ahead`.
 // Paths that are steered each day are distributed like those that get there by chance.
 pub fn Wander.steer(self, yesterday: F64, today: F64, target: F64, days_ahead: Int) -> F64 {

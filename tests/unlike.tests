@@ -101,3 +101,26 @@ test "whatever their drift, ordinary scripted days calm each site by the same sh
     }
   }
 }
+
+test "ordinary scripted days give no site a freak day, even as the figures change with the month" (
+  months: [(Level, Percent); 2],
+  persistence: Percent,
+  is_scripted: [Bool; 20],
+) {
+  [early, late] = months.map(((level, kept)) => Figures { ..steady(kept), drift: drifts[level] })
+    else panic("there are two")
+  neighbor = Figures { ..steady(persistence), drift: 1.0 }
+  sites = [changing_site(0.0, early, late), changing_site(2.0, neighbor, neighbor)]
+  var generator = Generator(sites, july(22), random.new(1))
+  for has_script in is_scripted {
+    if has_script { generator.script(0, Day(generator.date, 0.0, 15.0, 25.0)) }
+    expect generator.next()[1].middle().is_near(20.0, 4.0)
+  }
+}
+
+test "a scripted hot day reaches the site next door in degrees, whatever their drift" {
+  sites = sites_along([0.0], Figures { ..rainless, drift: each(0.0, 1.0, 6.0) })
+    + sites_along([2.0], Figures { ..rainless, drift: each(0.0, 1.0, 3.0) })
+  all = july_runs(sites, [(0, Day(july(16), 0.0, 25.0, 35.0))], 200)
+  expect mean(all.map(records => records[1][15].middle())).is_near(30.0, 0.7)
+}
