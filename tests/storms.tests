@@ -73,3 +73,16 @@ test "a trace of scripted rain doesn't make a wet day next door" {
   sites = sites_along([0.0, 2.0], rainless)
   expect mean_rain(sites, [(0, rainfall(16, 0.05))])[1] == 0.0
 }
+
+const desert = Figures { ..summer, rain: 0.5, wet_days: 1.0 }
+const drenched = Figures { ..summer, rain: 450.0, wet_days: 25.0 }
+
+test "a shower in a desert isn't a flood in the wetter climate next door" {
+  sites = sites_along([0.0], desert) + sites_along([2.0], mild)
+  expect 5.0 < mean_rain(sites, [(0, rainfall(16, 6.0))])[1] < 7.0
+}
+
+test "a storm in a monsoon isn't lost on the drier climate next door" {
+  sites = sites_along([0.0], drenched) + sites_along([2.0], mild)
+  expect 72.0 < mean_rain(sites, [(0, rainfall(16, 80.0))])[1] < 82.0
+}
