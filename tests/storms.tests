@@ -86,3 +86,30 @@ test "a storm in a monsoon isn't lost on the drier climate next door" {
   sites = sites_along([0.0], drenched) + sites_along([2.0], mild)
   expect 72.0 < mean_rain(sites, [(0, rainfall(16, 80.0))])[1] < 82.0
 }
+
+type WetDays = Int where 0 <= it <= 28
+type Level = Int where 0 <= it <= 3
+
+fn rainy(wet_days: WetDays, heaviness: Level, variation: Level) -> Figures {
+  Figures {
+    ..summer,
+    rain: F64(wet_days) * [0.5, 3.0, 6.0, 20.0][heaviness],
+    wet_days: F64(wet_days),
+    rain_variation: [0.3, 0.6, 1.2, 2.0][variation],
+  }
+}
+
+test "whatever the two climates, the site next door gets about the rain that's scripted" (
+  months: [(WetDays, Level, Level); 2],
+  size: Level,
+) {
+  sites = List.filled_by(2, i => {
+    (wet_days, heaviness, variation) = months[i]
+    sites_along([0.1 * F64(i)], rainy(wet_days, heaviness, variation))[0]
+  })
+
+  rain = [2.0, 8.0, 30.0, 120.0][size]
+  got = july_runs(sites, [(0, rainfall(16, rain))], 9).map(records => records[1][15].rain)
+  median = got.sorted_by(amount => amount)[4]
+  expect median.is_near(rain, 0.1 * rain + 1.0)
+}
