@@ -1,6 +1,7 @@
 // How much of a scripted day's rain reaches the sites around it.
-import weather { Day, Figures, Site }
-import ./samples { july, july_runs, mean, mild, sites_along, summer }
+import random
+import weather { Day, Figures, Generator, Site }
+import ./samples { july, july_runs, mean, mild, new_year, sites_along, summer, years_of }
 
 const rainless = Figures { ..summer, rain: 0.0, wet_days: 0.0 }
 
@@ -82,24 +83,34 @@ test "a shower in a desert isn't a flood in the wetter climate next door" {
   expect 5.0 < mean_rain(sites, [(0, rainfall(16, 6.0))])[1] < 7.0
 }
 
-test "a storm in a monsoon isn't lost on the drier climate next door" {
-  sites = sites_along([0.0], drenched) + sites_along([2.0], mild)
-  expect 72.0 < mean_rain(sites, [(0, rainfall(16, 80.0))])[1] < 82.0
+test "scripting a site's own kind of weather leaves its neighbor's averages as they were" {
+  lasting = Figures { ..mild, wet_spell: 6.0 }
+  (own, other) = each((mild, summer), (summer, mild), (lasting, lasting))
+  sites = sites_along([0.0], own) + sites_along([20.0], other)
+  var generator = Generator(sites, new_year, random.new(2))
+  record = years_of([own; 12], 100, 1)
+  for day in record { generator.script(0, day) }
+
+  days = generator.run(record.size)[1]
+  expect (days.sum(day => day.rain) / 1200.0).is_near(other.rain, 0.1 * other.rain)
+  expect (F64(days.count(day => day.is_wet)) / 1200.0).is_near(other.wet_days, 0.4)
 }
 
 type WetDays = Int where 0 <= it <= 28
 type Level = Int where 0 <= it <= 3
 
+const wet_day_means = [0.5, 3.0, 6.0, 20.0]
+
 fn rainy(wet_days: WetDays, heaviness: Level, variation: Level) -> Figures {
   Figures {
     ..summer,
-    rain: F64(wet_days) * [0.5, 3.0, 6.0, 20.0][heaviness],
+    rain: F64(wet_days) * wet_day_means[heaviness],
     wet_days: F64(wet_days),
     rain_variation: [0.3, 0.6, 1.2, 2.0][variation],
   }
 }
 
-test "whatever the two climates, the site next door gets about the rain that's scripted" (
+test "whatever the two climates, a freak rain reaches the site next door at about its own size" (
   months: [(WetDays, Level, Level); 2],
   size: Level,
 ) {
@@ -108,7 +119,7 @@ test "whatever the two climates, the site next door gets about the rain that's s
     sites_along([0.1 * F64(i)], rainy(wet_days, heaviness, variation))[0]
   })
 
-  rain = [2.0, 8.0, 30.0, 120.0][size]
+  rain = [30.0, 40.0, 60.0, 100.0][size] * wet_day_means[months[0].1]
   got = july_runs(sites, [(0, rainfall(16, rain))], 9).map(records => records[1][15].rain)
   median = got.sorted_by(amount => amount)[4]
   expect median.is_near(rain, 0.1 * rain + 1.0)
