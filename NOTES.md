@@ -28,8 +28,9 @@
   says otherwise. Rain that's scripted at a site nearby counts, on that day alone.
 - The part of a scripted storm that's too large for a neighbor's month reaches it in millimetres.
   Both its size and its chance fall with distance, to about a third at the rain's reach.
-- Rain that's scripted where the site's month rules it out is as rare, to its neighbors, as it would
-  be in a month of 60 mm on 10 wet days.
+- Scripted rain that's ordinary for its site gives a neighbor a day that's as rare in its own
+  climate, so a drier one gets less. Freak rain reaches it in millimetres. The one rule gives way to
+  the other between one day in 160 and one in 4,300.
 - February is averaged over leap years, so it has 28.2425 days. From that up to 29 wet days means
   that every day is wet.
 - A wet spell is refused if the month has too few dry days to separate its spells. One that only

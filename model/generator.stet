@@ -207,18 +207,22 @@ fn Generator.storms(self, scores: [Scores]) -> List<Storm?> {
 
   if @scripts.is_empty() { return [] }
 
-  var rain = List<(Int, Pull)>(), wetness = List<(Int, Pull)>()
+  var rain = List<(Int, Pull)>(), wetness = List<(Int, Pull)>(), freaks = List<(Int, Pull)>()
   for site in 0..@stations.size {
     today = @scripted(site, @date) else continue
     rain.push((site, Pull { shift: today.rain, strength: 1.0 }))
     wetness.push((site, Pull { shift: if today.is_wet { 1.0 } else { 0.0 }, strength: 1.0 }))
+    freaks.push((site, Pull { shift: @stations[site].freakishness_of(today), strength: 1.0 }))
   }
 
   if rain.all(((_, pull)) => pull.shift == 0.0) { return [] }
   (amounts, shares) = (blending.spread(rain, @fields.rain), blending.spread(wetness, @fields.rain))
+  freak_shares = blending.spread(freaks, @fields.rain)
   List.filled_by(@stations.size, site => {
-    is_under = normal_share_below(scores[site].dryness) < shares[site]
-    if is_under { Storm { share: shares[site], rain: amounts[site] } } else { none }
+    share = shares[site]
+    if share <= 0.0 { return none }
+    is_overhead = normal_share_below(scores[site].dryness) < share
+    Storm { share, rain: amounts[site], freak_share: freak_shares[site], is_overhead }
   })
 }
 

@@ -35,7 +35,7 @@ test "nothing has to be tamed, however extreme the figures and the scripts are" 
     }
 
     for storm in generator.storms(scores).filter_map(storm => storm) {
-      expect storm.rain.abs() < 2e6 and 0.0 < storm.share < 2.0
+      expect storm.rain.abs() < 2e6 and 0.0 < storm.share < 2.0 and storm.freak_share.abs() < 2.0
     }
 
     _ = generator.next()

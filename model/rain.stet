@@ -13,15 +13,16 @@ const default_stickiness = 0.25
 const lightest_rain = 0.1
 
 // A script never pulls a draw below this. Going further wouldn't carry a large storm, since some
-// months have no draw for it, and in a wetter climate next door it would be a far larger one.
+// months have no draw for it.
 const rarest_draw = numerics.normal_share_below(-numerics.rarest_score)
 
-// Says how rare a scripted day's rain is, where the site's own month rules rain out.
-const temperate = Rain(Figures { rain: 60.0, wet_days: 10.0, low: 5.0, high: 15.0 }, :april)
-
-// What reaches a site of the rain that's scripted for today: its `share` of that, and the
-// millimetres that this comes to.
-pub data Storm { share: F64, rain: F64 }
+// What reaches a site of the rain that's scripted for today.
+pub data Storm {
+  share: F64,
+  rain: F64,          // The millimetres that the share comes to.
+  freak_share: F64,   // The part of the share that's a freak where it's scripted.
+  is_overhead: Bool,  // Only then can it give more than the site's own draws do.
+}
 
 pub type Rain {
   // The share of the month's days that are wet.
@@ -117,16 +118,21 @@ pub fn Rain.with_storm(self, chance: F64, amount: Amount?, storm: Storm) -> Amou
   claim never panics
   claim if result is some(rain) { rain > 0.0 and rain.is_finite() }
 
+  if not storm.is_overhead { return amount }
   beyond = tamed(storm.rain - storm.share * (@amount(chance, rarest_draw) else 0.0))
   if beyond >= lightest_rain { (amount else 0.0) + beyond } else { amount }
 }
 
-// Returns the draw that a scripted wet day passes on to the sites around it. In a month with no
-// chance of rain, even a shower would otherwise count as the rarest of storms.
-pub fn Rain.draw_for_script(self, chance: F64, amount: F64) -> F64 {
-  if chance < rarest_draw { return temperate.draw_for(temperate.wet_share, amount) }
-  @draw_for(chance, amount)
+// Returns the dryness that gives this much rain, or comes nearest.
+pub fn Rain.dryness_of(self, chance: F64, amount: F64) -> F64 {
+  numerics.normal_score(if @wet_share == 0.0 { 0.0 } else { @draw_for(chance, amount) })
 }
+
+// Says how far scripted rain of this dryness is a freak at its own site: 0 up to one day in 160,
+// and 1 from one in 4,300. Ordinary rain is as rare next door as it is there, which keeps each
+// site's averages. A freak is judged by each site's own month, or a shower in a desert would be a
+// flood.
+pub fn freakishness(dryness: F64) -> F64 { (-dryness - 2.5).clamp(0.0, 1.0) }
 
 // Returns the draw for which `amount` gives this much rain, or comes nearest.
 fn Rain.draw_for(self, chance: F64, amount: F64) -> F64 {

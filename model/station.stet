@@ -5,7 +5,7 @@ import ./calendar { Date, Month }
 import ./climate { Climate }
 import ./day { Day }
 import ./numerics { normal_score, normal_share_below }
-import ./rain { Rain, Storm }
+import ./rain { Rain, Storm, freakishness }
 import ./temperature { Temperature, Wander, stretch_wander }
 import ./warmth { Warmth }
 
@@ -99,17 +99,21 @@ fn Station.rain_pull(self, today: Date, dryness: F64, scripted: Day, days_ahead:
   chance = @rain_chance(today)
   draw = normal_share_below(dryness)
   steered = if days_ahead > 0 {
-    rescale(draw, rain.chance_given(chance, days_ahead, scripted.is_wet), chance)
+    normal_score(rescale(draw, rain.chance_given(chance, days_ahead, scripted.is_wet), chance))
   } else if scripted.is_wet {
-    rain.draw_for_script(chance, scripted.rain)
+    // The rest comes with the Storm.
+    (1.0 - @freakishness_of(scripted)) * rain.dryness_of(chance, scripted.rain)
   } else {
-    rescale(draw, 0.0, chance)
+    normal_score(rescale(draw, 0.0, chance))
   }
 
-  Pull {
-    shift: normal_score(steered) - dryness,
-    strength: rain.stickiness.powi(days_ahead).powi(2),
-  }
+  Pull { shift: steered - dryness, strength: rain.stickiness.powi(days_ahead).powi(2) }
+}
+
+// Says how far the rain that's scripted for today is a freak here, from 0 to 1.
+pub fn Station.freakishness_of(self, today: Day) -> F64 {
+  if not today.is_wet { return 0.0 }
+  freakishness(@month(today.date).rain.dryness_of(@rain_chance(today.date), today.rain))
 }
 
 // Moves a draw so that those below `from` are spread evenly below `to`, and the rest above it.
@@ -117,15 +121,20 @@ fn rescale(draw: F64, from: F64, to: F64) -> F64 {
   if draw <= from { draw / from * to } else { to + (draw - from) / (1.0 - from) * (1.0 - to) }
 }
 
-// Returns the weather that an anomaly stands for today, under a scripted storm if there is one.
+// Returns the weather that an anomaly stands for today, with a scripted storm if one reaches it.
 pub fn Station.weather(self, today: Date, anomaly: Anomaly, storm: Storm?) -> Day {
   claim never panics
   claim result.date == today
 
   month = @month(today)
   chance = @rain_chance(today)
-  var amount = month.rain.amount(chance, normal_share_below(anomaly.dryness))
-  if storm is some(overhead) { amount = month.rain.with_storm(chance, amount, overhead) }
+  var dryness = anomaly.dryness
+  if storm is some(near) {
+    dryness += near.freak_share * month.rain.dryness_of(chance, near.rain / near.share)
+  }
+
+  var amount = month.rain.amount(chance, normal_share_below(dryness))
+  if storm is some(near) { amount = month.rain.with_storm(chance, amount, near) }
   is_wet = amount is not none
   middle = month.temperature.middle(today, is_wet, anomaly.warmth.degrees())
   day.around(today, amount, middle, month.temperature.range(today, is_wet, anomaly.stretch))

@@ -76,7 +76,6 @@ test "a trace of scripted rain doesn't make a wet day next door" {
 }
 
 const desert = Figures { ..summer, rain: 0.5, wet_days: 1.0 }
-const drenched = Figures { ..summer, rain: 450.0, wet_days: 25.0 }
 
 test "a shower in a desert isn't a flood in the wetter climate next door" {
   sites = sites_along([0.0], desert) + sites_along([2.0], mild)
