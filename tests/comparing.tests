@@ -96,3 +96,10 @@ test "each figure is printed in its own column" {
   expect text.lines()[1].words().list().join(" ")
     == "January 1.5 (1.0) 2.5 (2.0) 3.5 (3.0) 4.5 (4.0) 5.5 (5.0) 6.5 (6.0)"
 }
+
+test "months of weekly readings don't lengthen the year's spells" {
+  record = years_of([mild; 12], 50, 1).filter(day => day.date.month > 6 or day.date.day % 7 == 4)
+  year = weather.compare(Climate([mild; 12]), record).year
+  expect is_within(year.actual?.wet_spell, year.requested.wet_spell, 0.05)
+  expect is_within(year.actual?.dry_spell, year.requested.dry_spell, 0.05)
+}
