@@ -1,16 +1,16 @@
 // Checks fitting and comparing against a plain count, on records that are unsorted and have gaps.
 import random
 import time
-import weather { Climate, Date, Day, RepeatedDate }
-import ./samples { mean, monsoon, years_of }
+import weather { Climate, Date, Day, Figures, RepeatedDate }
+import ./samples { mean, mild, monsoon, years_of }
 
 type Tenths = Int where 0 <= it <= 6
 
 const mean_lengths = [31.0, 28.2425, 31.0, 30.0, 31.0, 30.0, 31.0, 31.0, 30.0, 31.0, 30.0, 31.0]
 
 // Four years in any order, with about this many tenths of their days missing.
-fn ragged(missing: Tenths, seed: Int) -> List<Day> {
-  var rng = random.new(seed), days = years_of(monsoon, 4, seed)
+fn ragged(missing: Tenths, seed: Int, months: [Figures; 12] = monsoon) -> List<Day> {
+  var rng = random.new(seed), days = years_of(months, 4, seed)
   rng.shuffle(edit days)
   days.truncate(days.size * (10 - missing) / 10)
   days
@@ -86,3 +86,35 @@ test "a date is repeated even if its two days differ, and that's named before a 
   expect weather.compare(Climate(monsoon), mixed) fails RepeatedDate { date: named }
     and named == date
 }
+
+// Says whether any of these days is of that kind, and has a known day beside it.
+fn shows_spells(days: [Day], is_wet: Bool, known: Map<Int, Bool>) -> Bool {
+  days.any(day => day.is_wet == is_wet and [-1, 1].any(step => known.has(number(day.date) + step)))
+}
+
+test "the year's spells end no more or less often than those of the months that show any" (
+  is_thinned: [Bool; 12],
+  missing: Tenths,
+  seed: Int,
+) {
+  record = ragged(missing, seed, each(monsoon, [mild; 12]))
+    .filter(day => not is_thinned[day.date.month - 1] or number(day.date) % 2 == 0)
+  (comparison, known) = (weather.compare(Climate(monsoon), record), wetness(record))
+  for is_wet in [true, false] {
+    var chances = List<F64>()
+    for month in 1..=12 {
+      days = record.filter(day => day.date.month == month)
+      if shows_spells(days, is_wet, known) {
+        chances.push(chance_of_ending(mean_spell(days, is_wet, known)))
+      }
+    }
+
+    year = comparison.year.actual else panic("the record has every month")
+    chance = chance_of_ending(if is_wet { year.wet_spell } else { year.dry_spell })
+    expect (chances.min_by(x => x) else 0.0) - 1e-9
+      <= chance
+      <= (chances.max_by(x => x) else 0.0) + 1e-9
+  }
+}
+
+fn chance_of_ending(spell: F64?) -> F64 { spell.map(length => 1.0 / length) else 0.0 }
