@@ -56,3 +56,4 @@
   ranges. The seasonal course is taken from the record, but how much sites share is not.
 - In a comparison, a spell that spans two months counts for both. So next to a very different month,
   a month's spells differ somewhat from those requested.
+- In a comparison, the year's spells leave out a month that has no two days in a row to show them.

@@ -40,8 +40,12 @@ pub fn of(climate: Climate, record: Record) -> Comparison {
   Comparison {
     months: List.filled_by(12, i => Row { requested: requested[i], actual: actual[i] }),
     year: Row {
-      requested: whole_year(requested),
-      actual: if present.size == 12 { whole_year(present) } else { none },
+      requested: whole_year(requested, (_, _) => true),
+      actual: if present.size == 12 {
+        whole_year(present, (i, is_wet) => record.shows_spells(i, is_wet))
+      } else {
+        none
+      },
     },
     longest_wet_spell: record.longest_spell(true),
     longest_dry_spell: record.longest_spell(false),
@@ -63,26 +67,38 @@ fn asked_for(figures: Figures, month: Month) -> Summary {
   }
 }
 
-fn whole_year(months: [Summary]) -> Summary {
-  var days = 0.0, wet_spells = 0.0, dry_spells = 0.0, lows = 0.0, highs = 0.0
+// `shows_spells` says whether the length of a month's wet spells, or of its dry ones, is known.
+fn whole_year(months: [Summary], shows_spells: fn(Int, Bool) -> Bool) -> Summary {
+  var days = 0.0, lows = 0.0, highs = 0.0
   for i, month in months {
     length = Month.all[i].mean_days
     days += length
     lows += month.low * length
     highs += month.high * length
-    if month.wet_spell is some(spell) { wet_spells += month.wet_days / spell }
-    if month.dry_spell is some(spell) { dry_spells += (length - month.wet_days) / spell }
   }
 
-  wet_days = months.sum(month => month.wet_days)
   Summary {
     rain: months.sum(month => month.rain),
-    wet_days,
-    wet_spell: if wet_spells > 0.0 { wet_days / wet_spells } else { none },
-    dry_spell: if dry_spells > 0.0 { (days - wet_days) / dry_spells } else { none },
+    wet_days: months.sum(month => month.wet_days),
+    wet_spell: mean_spell(months, true, shows_spells),
+    dry_spell: mean_spell(months, false, shows_spells),
     low: lows / days,
     high: highs / days,
   }
+}
+
+// A month in which no spell ends still counts, since its days lengthen the spells around it.
+fn mean_spell(months: [Summary], is_wet: Bool, shows_spells: fn(Int, Bool) -> Bool) -> F64? {
+  var days = 0.0, spells = 0.0
+  for i, month in months {
+    if not shows_spells(i, is_wet) { continue }
+    own_days = if is_wet { month.wet_days } else { Month.all[i].mean_days - month.wet_days }
+    spell = if is_wet { month.wet_spell } else { month.dry_spell }
+    days += own_days
+    if spell is some(length) { spells += own_days / length }
+  }
+
+  if spells > 0.0 { days / spells } else { none }
 }
 
 Comparison is Shown {

@@ -48,6 +48,19 @@ pub fn Record.has_eve_of(self, index: Int) -> Bool {
   index > 0 and @days[index - 1].date.next() == @days[index].date
 }
 
+// Says whether a month has a wet day, or a dry one, with a known day beside it. If it has none, it
+// says nothing about how long such spells are. `index` is 0 for January.
+pub fn Record.shows_spells(self, index: Int, is_wet: Bool) -> Bool {
+  for i in 1..@days.size {
+    if not @has_eve_of(i) { continue }
+    if @days[i - 1..i + 1].any(day => day.date.month - 1 == index and day.is_wet == is_wet) {
+      return true
+    }
+  }
+
+  false
+}
+
 // A day has two sides, which face yesterday and tomorrow, and two of a spell's sides are its ends.
 // So the mean length is the sides over the ends. Counting that way needs no whole spells, shares a
 // spell between the months that it spans, and takes a gap for neither wet nor dry.
