@@ -103,3 +103,20 @@ test "months of weekly readings don't lengthen the year's spells" {
   expect is_within(year.actual?.wet_spell, year.requested.wet_spell, 0.05)
   expect is_within(year.actual?.dry_spell, year.requested.dry_spell, 0.05)
 }
+
+// A year in which it rains every day, apart from this many in July.
+fn sodden(dry_days: F64) -> [Figures; 12] {
+  var months = [mild; 12]
+  for i, month in weather.Month.all { months[i].wet_days = month.most_days }
+  months[6].wet_days -= dry_days
+  months
+}
+
+test "a February of 29 wet days takes no dry days from the rest of the year" {
+  comparison = weather.compare(Climate(sodden(0.5)), [])
+  expect is_within(
+    comparison.year.requested.dry_spell,
+    comparison.months[6].requested.dry_spell,
+    1e-9,
+  )
+}
