@@ -120,3 +120,25 @@ test "a February of 29 wet days takes no dry days from the rest of the year" {
     1e-9,
   )
 }
+
+type Level = Int where 0 <= it <= 3
+
+test "the year asks for no shorter spells than any of its months" (levels: [Level; 12]) {
+  var months = [mild; 12]
+  for i, month in weather.Month.all {
+    wet_days = month.most_days * [1.0, 0.99, 0.5, 0.0][levels[i]]
+    months[i] = Figures { ..mild, rain: wet_days, wet_days }
+  }
+
+  comparison = weather.compare(Climate(months), [])
+  for is_wet in [true, false] {
+    spells = (comparison.months + [comparison.year]).map(row => if is_wet {
+      row.requested.wet_spell
+    } else {
+      row.requested.dry_spell
+    })
+
+    shortest = spells[..12].filter_map(spell => spell).min_by(spell => spell) else continue
+    expect spells[12] is some(yearly) and yearly >= shortest - 1e-9
+  }
+}
