@@ -92,7 +92,11 @@ fn mean_spell(months: [Summary], is_wet: Bool, shows_spells: fn(Int, Bool) -> Bo
   var days = 0.0, spells = 0.0
   for i, month in months {
     if not shows_spells(i, is_wet) { continue }
-    own_days = if is_wet { month.wet_days } else { Month.all[i].mean_days - month.wet_days }
+
+    // A February may ask for 29 wet days, which is more than it has on average.
+    all_days = Month.all[i].mean_days
+    wet_days = min(month.wet_days, all_days)
+    own_days = if is_wet { wet_days } else { all_days - wet_days }
     spell = if is_wet { month.wet_spell } else { month.dry_spell }
     days += own_days
     if spell is some(length) { spells += own_days / length }
