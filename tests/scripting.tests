@@ -57,3 +57,11 @@ test "a script for a site that isn't there is refused" {
 
   panic("the script was accepted")
 }
+
+test "a script in the calendar's last two weeks appears" {
+  start = Date { year: Int.max_value(), month: 12, day: 10 }
+  var generator = Generator(mild_sites([0.0, 2.0]), start, random.new(1))
+  christmas = Day(Date { ..start, day: 25 }, 0.0, 1.0, 2.0)
+  generator.script(0, christmas)
+  expect generator.run(21)[0][15] == christmas
+}
