@@ -49,9 +49,13 @@ pub spec fn Date.is_day_after(self, eve: Date) -> Bool {
   eve < self and every other: Date { other <= eve or self <= other }
 }
 
+// The one date that has no day after it.
+pub const last_date = Date { year: Int.max_value(), month: 12, day: 31 }
+
 // Returns the day after this one.
 pub fn Date.next(self) -> Date {
   claim result.is_day_after(self)
+  claim before out_of_years { self == last_date }
 
   if @day < @days_in_month() { return Date { ..self, day: @day + 1 } }
   if @month < 12 { return Date { year: @year, month: @month + 1, day: 1 } }

@@ -2,7 +2,7 @@
 
 import random
 import ./blending { Pull }
-import ./calendar { Date, out_of_years }
+import ./calendar { Date, last_date, out_of_years }
 import ./climate { Climate }
 import ./day { Day }
 import ./neighbors { Field, Place, Reach }
@@ -241,6 +241,7 @@ spec fn Generator.keeps_scripts_of(self, earlier: Generator) -> Bool {
 // Returns the next day's weather at each site, in the order that the sites were given.
 pub fn Generator.next(edit self) -> List<Day> {
   claim never panics except [out_of_years]
+  claim before out_of_years { old @date == last_date }
   claim result.size == @site_count() and @site_count() == (old self).site_count()
   claim every site, today in result {
     today.date == old @date and (old self).is_honored_by(site, today)
