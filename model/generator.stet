@@ -163,6 +163,7 @@ fn Generator.upcoming(self, site: Int) -> (Day, Int)? {
   var date = @date
   for days_ahead in 0..=lead_in_days {
     if @scripted(site, date) is some(scripted) { return (scripted, days_ahead) }
+    if date == last_date { break }
     date = date.next()
   }
 
@@ -172,7 +173,7 @@ fn Generator.upcoming(self, site: Int) -> (Day, Int)? {
 // Returns today's anomaly at each site, leaning toward the scripted days there and nearby.
 fn Generator.anomalies(self, scores: [Scores]) -> List<Anomaly> {
   proved require scores.size == @site_count()
-  claim never panics except [out_of_years]
+  claim never panics
   claim result.size == @site_count()
 
   free = List.filled_by(@stations.size, site => @stations[site].drift(@date, scores[site]))
