@@ -118,8 +118,13 @@ test "whatever the two climates, a freak rain reaches the site next door at abou
     sites_along([0.1 * F64(i)], rainy(wet_days, heaviness, variation))[0]
   })
 
-  rain = [30.0, 40.0, 60.0, 100.0][size] * wet_day_means[months[0].1]
+  rain = [35.0, 40.0, 60.0, 100.0][size] * wet_day_means[months[0].1]
   got = july_runs(sites, [(0, rainfall(16, rain))], 9).map(records => records[1][15].rain)
   median = got.sorted_by(amount => amount)[4]
   expect median.is_near(rain, 0.1 * rain + 1.0)
+}
+
+test "rain that's nearly a freak is only a little heavier at a site of heavier days" {
+  sites = sites_along([0.0], rainy(20, 0, 3)) + sites_along([0.1], rainy(1, 3, 1))
+  expect 15.5 < mean_rain(sites, [(0, rainfall(16, 15.0))])[1] < 18.0
 }
