@@ -145,6 +145,14 @@ pub fn Generator.script(edit self, site: Int, day: Day) fails InvalidScript {
       and (old self).scripted(site, day.date) is none)
   claim if succeeds { identical(@scripted(site, day.date), some(day)) }
   claim if fails { identical(self, old self) }
+  claim if fails InvalidScript { site: named, date, fault } {
+    named == site and date == day.date and match fault {
+      :no_such_site => not (0 <= site < @site_count())
+      :already_made => date < @date
+      :already_scripted => @scripted(site, date) is not none
+    }
+  }
+
   claim @date == old @date and @site_count() == (old self).site_count()
   claim every other: Int, date: Date {
     (other == site and date == day.date)
