@@ -7,6 +7,14 @@
   game with four short seasons has to map its days onto that.
 - The spec doesn't say whether a script or a neighbor's own figures should win. Here scripted rain
   reaches a nearby site even in a month that has no wet days there. Should such a site stay dry?
+- Should all scripted rain reach a neighbor in millimetres? Here only freak rain does. So 80 mm in a
+  monsoon gives a temperate site 2 km off 21 mm, and 1 mm in a desert gives it 20, though 6 mm gives
+  it 6. The other way, a site that's scripted daily would pull its neighbors off their averages: one
+  with a quarter of its rain, 20 km off, went from 15 mm a month to 49.
+- Should a wet spell be refused if the months around it rule it out? Each month is checked alone.
+  So one dry day a month with spells of 15 days is accepted all year round, and the spells come out
+  at about 30. Refusing that for a single month would also refuse figures from a real one.
+- Should a fit need more than one day of each month? If that one is wet, the month is always wet.
 
 ## Rules that must always hold
 1. A day's low is never above its high.
@@ -34,9 +42,11 @@
 - February is averaged over leap years, so it has 28.2425 days. From that up to 29 wet days means
   that every day is wet.
 - A wet spell is refused if the month has too few dry days to separate its spells. One that only
-  just fits in a single month comes out a little longer than requested.
+  just fits in a single month comes out longer than requested: up to about double, and more in
+  February.
 - Rain and temperatures above a million, and temperatures below absolute zero, are refused as input.
   Generated days aren't held to those limits.
+- A new month's `drift` takes hold at the pace of its `persistence`, and not on its first day.
 - A day's range from low to high varies by about a quarter, even with a `drift` of 0.
 - Scripted days aren't made up for elsewhere, so they move the averages in a comparison.
 - A script that's added less than 14 days ahead has a shorter lead-in, and so does one that follows
@@ -55,5 +65,8 @@
   days to go on. `rain_variation`, `persistence` and `wet_range_ratio` are brought into their allowed
   ranges. The seasonal course is taken from the record, but how much sites share is not.
 - In a comparison, a spell that spans two months counts for both. So next to a very different month,
-  a month's spells differ somewhat from those requested.
+  a month's spells differ from those requested.
+- A record's mean spell is its days for each spell that's seen to end. Where few end, as in a short
+  record or a month that's all wet, it can be longer than the longest spell.
+- A record's rain and wet days are scaled to a whole month, however few of its days there are.
 - In a comparison, the year's spells leave out a month that has no two days in a row to show them.

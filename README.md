@@ -57,22 +57,26 @@ wet days. Sites share more of their random numbers the nearer they are.
 
 Scripts at different sites are weighed together, each for what it says that the others don't. So a
 storm that's scripted twice doesn't count double, and an ordinary day 200 km off doesn't hide a heat
-wave. A site 2 km from a scripted storm gets nearly all of it, even in a month with no wet days.
+wave. A site 2 km from a scripted storm gets nearly all of it if their climates are alike, if it has
+no wet days that month, or if the storm is a freak where it's scripted. Otherwise it gets a day
+that's about as rare in its own climate, which may be much more rain or much less.
 
-Ten thousand years at one site, or a century at 100 sites, takes about half a second. A day's work
-grows with the square of the number of sites, and with the cube of the number that have a script in
-the next two weeks. At 1,000 sites a day takes about 1 ms, or 4 ms with 100 of them scripted, or
-130 ms with all of them.
+Ten thousand years at one site takes about a second. A day's work grows with the square of the
+number of sites, and with the cube of the number that have a script in the next two weeks. At 1,000
+sites a day takes about 3 ms, or 9 ms with 100 of them scripted, or 330 ms with all of them. Making
+the generator grows with the cube too: 0.6 s for 1,000 sites, and 17 s for 3,000.
 
 ## What's proved
 Generating:
 - No day has its low above its high. A dry day has exactly zero rain, and a wet day has more. Rain
   and temperatures are always finite.
-- Making a generator, scripting it and running it never panic, until the calendar runs out at the
-  end of the last year that an Int holds. A generator is refused exactly when a place isn't finite,
-  or a reach isn't finite and positive.
+- Making a generator, scripting it and running it never panic, except when the calendar runs out.
+  In `next`, which `run` calls for each day, that happens only on 31 December of the last year that
+  an Int holds. A generator is refused exactly when a place isn't finite, or a reach isn't finite
+  and positive.
 - A script is accepted exactly when its site exists and its day is neither past nor already
-  scripted. It then appears exactly as given when its date comes, whatever else is scripted.
+  scripted. It then appears exactly as given when its date comes, whatever else is scripted. A
+  refusal names its site and date, and gives a true reason.
 - Each site's days follow one another with no date skipped or repeated. The lengths of the months
   are only tested.
 
@@ -104,6 +108,9 @@ comparing cover just the calls that return.
 - Temperatures are linked from day to day, and neighbors are alike.
 - Scripts blend in. With two, the temperatures around them average what they would if both days had
   come by chance. A storm reaches its neighbors, and thins out with distance.
+- Between unlike climates, a heat wave doesn't pile up, an ordinary scripted day brings no freak
+  one, and freak rain keeps its size. Scripting a site's own kind of weather leaves a neighbor's
+  rain close to its averages.
 - Fitting recovers the figures that made a record, and the comparison agrees with a plain count, even
   on records that are unsorted and have gaps. The records are generated, and not from real stations.
 - The same random numbers give the same weather, and a seed's unscripted weather hasn't changed.
