@@ -264,6 +264,7 @@ pub fn Generator.next(edit self) -> List<Day> {
   storms = @storms(scores)
   var days = List<Day>()
   for site in 0..@stations.size {
+    // Each site so far has today's day, which is its script if it had one.
     invariant days.size == site
     invariant every i, made in days { made.date == @date and (old self).is_honored_by(i, made) }
     invariant every key: (Int, Date) {
