@@ -11,7 +11,7 @@ import ./model/figures
 import ./model/fitting
 import ./model/generator
 import ./model/neighbors
-import ./model/record { has_month, has_repeat, repeats }
+import ./model/record { count_in_month, has_month, has_repeat, repeats }
 
 pub type MonthNumber = calendar.MonthNumber
 
@@ -49,6 +49,11 @@ pub fn fit(days: [Day]) -> Climate fails RepeatedDate | MissingMonth | InvalidMo
   claim (fails MissingMonth) == (not has_repeat(days) and any i in 0..12 { not has_month(days, i) })
   claim if fails MissingMonth { month } {
     not has_month(days, Int(month)) and every i in 0..Int(month) { has_month(days, i) }
+  }
+
+  // No month of a climate is decided by just a few days.
+  claim if succeeds {
+    every i in 0..12 { count_in_month(days, i) >= 10 }
   }
 
   fitting.fit(record.Record(days))

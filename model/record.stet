@@ -25,6 +25,11 @@ pub spec fn has_month(days: [Day], index: Int) -> Bool {
   any day in days { day.date.month == index + 1 }
 }
 
+// Counts the days that are in the month at `index`, over all years.
+pub spec fn count_in_month(days: [Day], index: Int) -> Int {
+  days.count(day => day.date.month == index + 1)
+}
+
 // The days are in order of date, and there may be gaps.
 pub type Record { pub readonly days: List<Day> }
   claim every i in 1..@days.size { @days[i - 1].date < @days[i].date }
