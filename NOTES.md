@@ -14,7 +14,6 @@
 - Should a wet spell be refused if the months around it rule it out? Each month is checked alone.
   So one dry day a month with spells of 15 days is accepted all year round, and the spells come out
   at about 30. Refusing that for a single month would also refuse figures from a real one.
-- Should a fit need more than one day of each month? If that one is wet, the month is always wet.
 
 ## Rules that must always hold
 1. A day's low is never above its high.
@@ -28,6 +27,8 @@
 7. Making weather never panics in the middle of my game, whatever figures and scripts were accepted.
 8. A fit or a comparison refuses a repeated date, and a fit refuses a record that lacks a month. The
    refusal names that date, or the first such month.
+9. A fit is refused for too few days exactly when no date is repeated, no month is missing, and some
+   month has fewer than 10 days. It names the first such month.
 
 ## Other rules
 - Any rain above zero makes a day wet, so a trace in a sample record counts. A generated wet day has
@@ -59,8 +60,8 @@
   all go at about the pace of the least persistent. So a heat wave never piles up at a neighbor.
 - A script's warmth reaches a neighbor in degrees above or below the usual, even one with no `drift`.
 - Sites with no place are all at the same one, and share all of their randomness.
-- A fit names a repeated date before a missing month. It also refuses a month whose figures come out
-  of range, such as one whose wet days average under a millionth of a mm.
+- A fit refuses a month whose figures come out of range, such as one whose wet days average under a
+  millionth of a mm.
 - In a fit, an optional figure other than `wet_spell` keeps its default if it has fewer than five
   days to go on. `rain_variation`, `persistence` and `wet_range_ratio` are brought into their allowed
   ranges. The seasonal course is taken from the record, but how much sites share is not.

@@ -38,7 +38,7 @@ fn main() {
 | Call | What it does |
 |-|-|
 | `Climate(months)` | Checks twelve `Figures`. It fails with a message such as "March: there is rainfall but no wet days". |
-| `weather.fit(days)` | Works out a Climate from a sample record, which may be in any order and have gaps. |
+| `weather.fit(days)` | Works out a Climate from a sample record, which may be in any order and have gaps. It needs at least 10 days in each month. |
 | `Day(date, rain, low, high)` | Makes a day for a script or a sample record. |
 | `Generator(sites, start, rng, reach)` | Starts the weather. `reach` is optional, and says how far rain and temperature are shared. |
 | `generator.next()` | Returns the next day at each site. It keeps no history, so it can go on for ever. |
@@ -49,6 +49,12 @@ fn main() {
 A month needs only `rain`, `wet_days`, `low` and `high`. [model/figures.stet](model/figures.stet)
 describes the optional figures, such as the length of a wet spell and how far temperatures drift.
 A copy of a generator makes the same weather as the original, so it can serve as a forecast.
+
+A fit counts a month's days over all of the record's years, and they needn't be in a row. It refuses
+a `RepeatedDate` first, then a `MissingMonth`, then a month with `TooFewDays` ("December: the record
+has fewer than 10 days in this month"), and last an `InvalidMonth` among the figures that it finds.
+A short record still gives rough figures: ten days can all be wet by chance, and that month is then
+always wet. A comparison takes a month with any number of days.
 
 ## How it works
 The chance of rain depends on whether yesterday was wet, and amounts follow a Weibull distribution.
@@ -94,8 +100,11 @@ Monthly figures:
 Fitting and comparing:
 - A record is refused for a repeated date exactly when it has one, and the date that's named is one
   that's repeated. A comparison refuses nothing else.
-- Otherwise, a fit is refused for a missing month exactly when it lacks one, and names the first. It
-  can also be refused for the figures that it finds. That ordinary records aren't is only tested.
+- Otherwise, a fit is refused for a missing month exactly when it lacks one, and names the first.
+- Otherwise, it's refused for too few days exactly when a month has fewer than 10, and names the
+  first. So no fitted month rests on fewer.
+- A fit can also be refused for the figures that it finds. That ordinary records aren't is only
+  tested.
 - Each month of a comparison has the rain, wet days, low, high and wet spell that were requested. It
   has actual figures exactly when the record has a day in that month, and the year has them exactly
   when all twelve do. What those figures come to is only tested.

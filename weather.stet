@@ -40,15 +40,25 @@ pub type Row = comparison.Row
 pub type Summary = record.Summary
 pub type RepeatedDate = record.RepeatedDate
 pub type MissingMonth = fitting.MissingMonth
+pub type TooFewDays = fitting.TooFewDays
 
 // Works out a climate from days that were observed at one site. They may be in any order, and have
-// gaps, but must cover each of the twelve months.
-pub fn fit(days: [Day]) -> Climate fails RepeatedDate | MissingMonth | InvalidMonth {
+// gaps, but must have at least 10 days in each of the twelve months, over all years together.
+pub fn fit(days: [Day]) -> Climate fails RepeatedDate | MissingMonth | TooFewDays | InvalidMonth {
   claim (fails RepeatedDate) == has_repeat(days)
   claim if fails RepeatedDate { date } { repeats(days, date) }
   claim (fails MissingMonth) == (not has_repeat(days) and any i in 0..12 { not has_month(days, i) })
   claim if fails MissingMonth { month } {
     not has_month(days, Int(month)) and every i in 0..Int(month) { has_month(days, i) }
+  }
+
+  claim (fails TooFewDays)
+    == (not has_repeat(days)
+      and every i in 0..12 { has_month(days, i) }
+      and any i in 0..12 { count_in_month(days, i) < 10 })
+  claim if fails TooFewDays { month } {
+    count_in_month(days, Int(month)) < 10
+      and every i in 0..Int(month) { count_in_month(days, i) >= 10 }
   }
 
   // No month of a climate is decided by just a few days.

@@ -8,8 +8,12 @@ import ./figures {
   shortest_wet_spell,
 }
 import ./rain { Rain }
-import ./record { Record, Summary, has_month }
+import ./record { Record, Summary, count_in_month, has_month }
 import ./temperature { Temperature }
+
+// A month needs this many days, over all of the record's years. With fewer, they're too often all
+// wet or all dry by chance, and the month would then be so for ever.
+const fewest_days_in_month = 10
 
 // A figure for variety keeps its default unless it has this many days to go on. Otherwise a month
 // with one wet day in the sample would have that very amount on every wet day for ever.
@@ -21,19 +25,38 @@ MissingMonth is Shown {
   fn text(self) -> Text { "{@month.title}: the record has no days in this month" }
 }
 
+pub data TooFewDays { month: Month }
+
+TooFewDays is Shown {
+  fn text(self) -> Text {
+    "{@month.title}: the record has fewer than {fewest_days_in_month} days in this month"
+  }
+}
+
 // Each pass needs the one before: the averages give the seasonal course, the effect of rain is
 // measured from that course, and the drift is what's left after both.
-pub fn fit(record: Record) -> Climate fails MissingMonth | InvalidMonth {
+pub fn fit(record: Record) -> Climate fails MissingMonth | TooFewDays | InvalidMonth {
   claim (fails MissingMonth) == any i in 0..12 { not has_month(record.days, i) }
   claim if fails MissingMonth { month } {
     not has_month(record.days, Int(month))
       and every i in 0..Int(month) { has_month(record.days, i) }
   }
 
+  claim (fails TooFewDays)
+    == (not (fails MissingMonth) and any i in 0..12 { count_in_month(record.days, i) < 10 })
+  claim if fails TooFewDays { month } {
+    count_in_month(record.days, Int(month)) < 10
+      and every i in 0..Int(month) { count_in_month(record.days, i) >= 10 }
+  }
+
   var months = [Figures { rain: 0.0, wet_days: 0.0, low: 0.0, high: 0.0 }; 12]
   for i, summary in record.summaries() {
     month = Month.all[i]
     months[i] = averages(summary else fail MissingMonth { month }, month)
+  }
+
+  for i, count in record.day_counts() {
+    if count < fewest_days_in_month { fail TooFewDays { month: Month.all[i] } }
   }
 
   for i in 0..12 {
@@ -97,9 +120,7 @@ fn fit_drift(edit figures: Figures, month: Int, record: Record, warmths: [F64]) 
     if record.has_eve_of(i) { pairs.push((warmths[i - 1], warmths[i])) }
   }
 
-  if all.size >= enough_days {
-    figures.drift = (all.sum(x => x * x) / F64(all.size - 1)).sqrt()
-  }
+  figures.drift = (all.sum(x => x * x) / F64(all.size - 1)).sqrt()
 
   spread = (pairs.sum(((eve, _)) => eve * eve) * pairs.sum(((_, today)) => today * today)).sqrt()
   if pairs.size >= enough_days and spread > 0.0 {

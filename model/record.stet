@@ -48,6 +48,15 @@ pub fn Record.new(days: [Day]) -> Record fails RepeatedDate {
   Record { days: sorted }
 }
 
+// Returns how many days the record has in each month, from January to December.
+pub fn Record.day_counts(self) -> [Int; 12] {
+  claim every index in 0..12 { result[index] == count_in_month(@days, index) }
+
+  var counts = [0; 12]
+  for day in @days { counts[day.date.month - 1] += 1 }
+  counts
+}
+
 // Says whether the record has the day before the one at `index`.
 pub fn Record.has_eve_of(self, index: Int) -> Bool {
   index > 0 and @days[index - 1].date.next() == @days[index].date

@@ -46,12 +46,15 @@ type DayNumber = Int where 1 <= it <= 28
 
 test "a ragged record is never found to contradict itself" (
   readings: List<(MonthNumber, DayNumber, Bool, u16, i8, u8)>,
+  is_wet_otherwise: Bool,
   seed: Int,
 ) {
   var days = Map<Date, Day>()
   for month in 1..=12 {
-    date = Date { year: 2000, month, day: 28 }
-    days[date] = Day(date, 0.0, 0.0, 0.0)
+    for year in 1991..=2000 {
+      date = Date { year, month, day: 28 }
+      days[date] = Day(date, if is_wet_otherwise { 1.0 } else { 0.0 }, 0.0, 0.0)
+    }
   }
 
   for (month, day, is_wet, rain, low, range) in readings {
@@ -91,11 +94,12 @@ test "a record that lacks a month, or repeats a date, is refused" {
   expect weather.fit(record + [record[40]]) fails RepeatedDate { .. }
 }
 
-// Fits a mild year whose May has just these days, each given as its rain, middle and range.
-fn fit_may(readings: [(F64, F64, F64)]) -> Figures {
+// Fits a mild year whose May has just these days, each given as its rain, middle and range. The
+// first `in_a_row` follow one another, and the rest are each in a year of their own.
+fn fit_may(readings: [(F64, F64, F64)], in_a_row: Int = 31) -> Figures {
   var days = years_of([mild; 12], 1, 1).filter(day => day.date.month != 5)
   for i, (rain, middle, range) in readings {
-    date = Date { year: 2010, month: 5, day: i + 1 }
+    date = Date { year: if i < in_a_row { 2010 } else { 2010 + i }, month: 5, day: i + 1 }
     days.push(Day(date, rain, middle - range / 2.0, middle + range / 2.0))
   }
 
@@ -103,18 +107,18 @@ fn fit_may(readings: [(F64, F64, F64)]) -> Figures {
 }
 
 test "an optional figure is fitted exactly when it has five days to go on" {
-  (wet, dry) = (each(0, 1, 4, 5), each(4, 5))
-  may = fit_may(List.filled_by(wet + dry, i => {
-    (if i < wet { F64(i + 1) } else { 0.0 }, F64(i), F64(i + 1))
-  }))
+  (wet, in_a_row) = (each(0, 1, 4, 5, 6), each(4, 5, 6, 10))
+  dry = 10 - wet
+  readings = List.filled_by(10, i => (if i < wet { F64(i + 1) } else { 0.0 }, F64(i), F64(i + 1)))
+  may = fit_may(readings, in_a_row)
 
   expect (may.rain_variation != mild.rain_variation) == (wet >= 5)
   expect (may.wet_warming != mild.wet_warming) == (wet >= 5 and dry >= 5)
   expect (may.wet_range_ratio != mild.wet_range_ratio) == (wet >= 5 and dry >= 5)
-  expect (may.drift != mild.drift) == (wet + dry >= 5)
+  expect may.drift != mild.drift
 
   // The first day has no eve to be compared with.
-  expect (may.persistence != mild.persistence) == (wet + dry - 1 >= 5)
+  expect (may.persistence != mild.persistence) == (in_a_row - 1 >= 5)
 }
 
 test "a fitted figure that's outside its range is brought into it" {
@@ -130,7 +134,7 @@ test "a fitted figure that's outside its range is brought into it" {
 }
 
 test "a month whose only rain is too slight to generate is refused by name" {
-  expect fit_may([(1e-9, 10.0, 10.0)]) fails weather.InvalidMonth {
+  expect fit_may([(1e-9, 10.0, 10.0); 10]) fails weather.InvalidMonth {
     month: :may,
     fault: :out_of_range(:rain_per_wet_day),
   }

@@ -1,5 +1,7 @@
 // Records that have few days in some month.
-import weather { Date, Day }
+import random
+import weather { Climate, Date, Day, MissingMonth, Month, TooFewDays }
+import ./samples { mild }
 
 // The days from 1 January 2027 to `last`, `step` apart. Each has 6 mm if it's the 1st, 4th, 7th and
 // so on of its month.
@@ -23,4 +25,61 @@ fn refusal(days: [Day]) -> Text? {
 test "a record that stops before 10 December is refused" {
   expect refusal(days_until(december(each(1, 9))))
     == "December: the record has fewer than 10 days in this month"
+}
+
+test "ten days of December are enough" {
+  fitted = weather.fit(days_until(december(10))).months[11]
+  expect fitted.rain.is_near(74.4, 1e-9) and fitted.wet_days.is_near(12.4, 1e-9)
+}
+
+test "a month's days count over all years, and needn't be in a row" {
+  expect weather.fit(days_until(december(31), step: 7)) fails TooFewDays { month: :january }
+  expect refusal(days_until(december(31, 2029), step: 7)) is none
+}
+
+test "a missing month is named before an earlier one with too few days" {
+  days = days_until(december(31))
+    .filter(day => day.date.month != 8 and (day.date.month != 3 or day.date.day <= 3))
+  expect refusal(days) == "August: the record has no days in this month"
+}
+
+test "a repeated date is named before a month with too few days" {
+  again = Day(Date { year: 2027, month: 6, day: 5 }, 0.0, 5.0, 15.0)
+  expect refusal(days_until(december(1)) + [again]) == "the record has 2027-06-05 more than once"
+}
+
+test "too few days are named before an earlier month's figures" {
+  days = days_until(december(9)).map(day => Day(day.date, 1e-9, day.low, day.high))
+  expect weather.fit(days) fails TooFewDays { month: :december }
+}
+
+test "a comparison takes a month of one day" {
+  row = weather.compare(Climate([mild; 12]), days_until(december(1))).months[11]
+  expect row.actual?.rain == 186.0 and row.actual?.wet_days == 31.0
+}
+
+type DayCount = Int where 0 <= it <= 11
+
+test "an unsorted record is refused for its first missing month, or else its first short one" (
+  cuts: List<(Month, DayCount)>,
+  seed: Int,
+) {
+  var counts = [10; 12], rng = random.new(seed), all = days_until(december(31, 2029))
+  for (month, count) in cuts.first_items(3) { counts[Int(month)] = count }
+  rng.shuffle(edit all)
+
+  var days = List<Day>()
+  for i, count in counts {
+    days.extend(all.filter(day => day.date.month == i + 1)[..count])
+  }
+
+  rng.shuffle(edit days)
+
+  if counts.find(0) is some(i) {
+    expect weather.fit(days) fails MissingMonth { month } and Int(month) == i
+  } else if counts.find_where(count => count < 10) is some(i) {
+    expect weather.fit(days) fails TooFewDays { month } and Int(month) == i
+  } else {
+    expect refusal(days) is none
+  }
 }
