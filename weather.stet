@@ -11,7 +11,7 @@ import ./model/figures
 import ./model/fitting
 import ./model/generator
 import ./model/neighbors
-import ./model/record { count_in_month, has_month, has_repeat, repeats }
+import ./model/record { count_in_month, has_month, has_repeat, has_temperatures_in_range, repeats }
 
 pub type MonthNumber = calendar.MonthNumber
 
@@ -64,6 +64,11 @@ pub fn fit(days: [Day]) -> Climate fails RepeatedDate | MissingMonth | TooFewDay
   // No month of a climate is decided by just a few days.
   claim if succeeds {
     every i in 0..12 { count_in_month(days, i) >= 10 }
+  }
+
+  // A low or a high is never refused unless some day's is out of range.
+  claim if fails InvalidMonth { fault: :out_of_range(:low | :high), .. } {
+    not has_temperatures_in_range(days)
   }
 
   fitting.fit(record.Record(days))

@@ -30,6 +30,11 @@ pub spec fn count_in_month(days: [Day], index: Int) -> Int {
   days.count(day => day.date.month == index + 1)
 }
 
+// Says that every low and high is one that `Day.new` accepts. A generated day's needn't be.
+pub spec fn has_temperatures_in_range(days: [Day]) -> Bool {
+  every day in days { -273.15 <= day.low <= day.high <= 1e6 }
+}
+
 // The days are in order of date, and there may be gaps.
 pub type Record { pub readonly days: List<Day> }
   claim every i in 1..@days.size { @days[i - 1].date < @days[i].date }

@@ -1,5 +1,6 @@
 // Records whose days are at the end of a range, where rounding could take an average past it.
-import weather { Date, Day }
+import weather { Climate, Date, Day }
+import ./samples { mild }
 
 // Returns `count` dates in a row, from 1 January 2027.
 fn dates(count: Size) -> List<Date> {
@@ -15,5 +16,21 @@ fn dates(count: Size) -> List<Date> {
 test "three years at absolute zero are fitted" {
   for month in weather.fit(dates(1096).map(date => Day(date, 0.0, -273.15, -273.15))).months {
     expect month.low.is_near(-273.15, 1e-6) and month.high.is_near(-273.15, 1e-6)
+  }
+}
+
+type DayCount = Int where 365 <= it <= 4000
+type Hundredths = Int where -27_315 <= it <= 100_000_000
+
+test "a low and a high that never change are their own averages" (
+  count: DayCount,
+  a: Hundredths,
+  b: Hundredths,
+) {
+  (low, high) = (F64(min(a, b)) / 100.0, F64(max(a, b)) / 100.0)
+  days = dates(count).map(date => Day(date, 0.0, low, high))
+  expect weather.fit(days).months.all(month => month.low == low and month.high == high)
+  for row in weather.compare(Climate([mild; 12]), days).months {
+    expect row.actual?.low == low and row.actual?.high == high
   }
 }
