@@ -29,6 +29,7 @@
    refusal names that date, or the first such month.
 9. A fit is refused for too few days exactly when no date is repeated, no month is missing, and some
    month has fewer than 10 days. It names the first such month.
+10. A fit never refuses a low or a high as out of range when every day's is in range.
 
 ## Other rules
 - Any rain above zero makes a day wet, so a trace in a sample record counts. A generated wet day has

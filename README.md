@@ -103,8 +103,8 @@ Fitting and comparing:
 - Otherwise, a fit is refused for a missing month exactly when it lacks one, and names the first.
 - Otherwise, it's refused for too few days exactly when a month has fewer than 10, and names the
   first. So no fitted month rests on fewer.
-- A fit can also be refused for the figures that it finds. That ordinary records aren't is only
-  tested.
+- A fit can also be refused for the figures that it finds, but never for a low or a high out of
+  range when every day's is in range. That ordinary records pass the other checks is only tested.
 - Each month of a comparison has the rain, wet days, low, high and wet spell that were requested. It
   has actual figures exactly when the record has a day in that month, and the year has them exactly
   when all twelve do. What those figures come to is only tested.

@@ -8,7 +8,7 @@ import ./figures {
   shortest_wet_spell,
 }
 import ./rain { Rain }
-import ./record { Record, Summary, count_in_month, has_month }
+import ./record { Record, Summary, count_in_month, has_month, has_temperatures_in_range }
 import ./temperature { Temperature }
 
 // A month needs this many days, over all of the record's years. With fewer, they're too often all
@@ -47,6 +47,10 @@ pub fn fit(record: Record) -> Climate fails MissingMonth | TooFewDays | InvalidM
   claim if fails TooFewDays { month } {
     count_in_month(record.days, Int(month)) < 10
       and every i in 0..Int(month) { count_in_month(record.days, i) >= 10 }
+  }
+
+  claim if fails InvalidMonth { fault: :out_of_range(:low | :high), .. } {
+    not has_temperatures_in_range(record.days)
   }
 
   var months = [Figures { rain: 0.0, wet_days: 0.0, low: 0.0, high: 0.0 }; 12]

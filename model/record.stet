@@ -1,7 +1,7 @@
 // Measures a record of days at one site, whether it was generated or observed.
 
 import ./calendar { Date, Month }
-import ./day { Day }
+import ./day { Day, is_temperature }
 
 // The averages for a month or a year. `rain` and `wet_days` are its totals. A spell is a run of wet
 // days, or of dry ones, and its mean length is none if no such spell ends.
@@ -89,12 +89,43 @@ fn Spells.mean_length(self) -> F64? {
   if @ends > 0 { F64(@sides) / F64(@ends) } else { none }
 }
 
+// The mean of the numbers that have been added.
+type Mean {
+  count: Int = 0,
+  total: F64 = 0.0,
+  least: F64 = F64.infinity(),
+  greatest: F64 = -F64.infinity(),
+}
+
+fn Mean.add(edit self, number: F64) {
+  @count += 1
+  @total += number
+  @least = min(@least, number)
+  @greatest = max(@greatest, number)
+}
+
+// Rounding in the total can take the quotient past all of the numbers, and so out of their range.
+fn Mean.value(self) -> F64 {
+  claim if @count > 0 and @is_of_temperatures(@count) { is_temperature(result) }
+
+  (@total / F64(@count)).clamp(@least, @greatest)
+}
+
+// Says that `count` numbers have been added, and that each was a temperature in range.
+spec fn Mean.is_of_temperatures(self, count: Int) -> Bool {
+  @count == count
+    and not @total.is_nan()
+    and -273.15 <= @least
+    and @greatest <= 1e6
+    and (count == 0 or @least <= @greatest)
+}
+
 type Totals {
   days: Int = 0,
   wet_days: Int = 0,
   rain: F64 = 0.0,
-  low: F64 = 0.0,
-  high: F64 = 0.0,
+  low: Mean = Mean {},
+  high: Mean = Mean {},
   wet: Spells = Spells {},
   dry: Spells = Spells {},
 }
@@ -103,8 +134,8 @@ fn Totals.add_day(edit self, day: Day) {
   @days += 1
   if day.is_wet { @wet_days += 1 }
   @rain += day.rain
-  @low += day.low
-  @high += day.high
+  @low.add(day.low)
+  @high.add(day.high)
 }
 
 fn Totals.add_side(edit self, day: Day, neighbor: Day) {
@@ -122,8 +153,8 @@ fn Totals.summary(self, month: Month) -> Summary? {
     wet_days: F64(@wet_days) / days * month.mean_days,
     wet_spell: @wet.mean_length(),
     dry_spell: @dry.mean_length(),
-    low: @low / days,
-    high: @high / days,
+    low: @low.value(),
+    high: @high.value(),
   }
 }
 
@@ -131,11 +162,22 @@ fn Totals.summary(self, month: Month) -> Summary? {
 pub fn Record.summaries(self) -> List<Summary?> {
   claim result.size == 12
   claim every index, summary in result { (summary is not none) == has_month(@days, index) }
+  claim if has_temperatures_in_range(@days) {
+    every summary in result {
+      if summary is some(month) { is_temperature(month.low) and is_temperature(month.high) }
+    }
+  }
 
   var totals = [Totals {}; 12]
   for i, day in @days {
     invariant every index in 0..12 {
       totals[index].days == @days[..i].count(done => done.date.month == index + 1)
+    }
+
+    invariant if has_temperatures_in_range(@days) {
+      every month in totals {
+        month.low.is_of_temperatures(month.days) and month.high.is_of_temperatures(month.days)
+      }
     }
 
     totals[day.date.month - 1].add_day(day)

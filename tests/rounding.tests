@@ -1,6 +1,6 @@
 // Records whose days are at the end of a range, where rounding could take an average past it.
-import weather { Climate, Date, Day }
-import ./samples { mild }
+import weather { Climate, Date, Day, Figures, InvalidMonth }
+import ./samples { mild, years_of }
 
 // Returns `count` dates in a row, from 1 January 2027.
 fn dates(count: Size) -> List<Date> {
@@ -33,4 +33,10 @@ test "a low and a high that never change are their own averages" (
   for row in weather.compare(Climate([mild; 12]), days).months {
     expect row.actual?.low == low and row.actual?.high == high
   }
+}
+
+test "generated days that are below absolute zero are still refused" {
+  frozen = Figures { ..mild, low: -273.15, high: -273.15 }
+  days = years_of([frozen; 12], 10, 1).filter(day => day.low < -273.15)
+  expect weather.fit(days) fails InvalidMonth { month: :january, fault: :out_of_range(:low) }
 }
