@@ -40,3 +40,16 @@ test "generated days that are below absolute zero are still refused" {
   days = years_of([frozen; 12], 10, 1).filter(day => day.low < -273.15)
   expect weather.fit(days) fails InvalidMonth { month: :january, fault: :out_of_range(:low) }
 }
+
+test "two years of a millionth of a mm a day are fitted" {
+  for month in weather.fit(dates(731).map(date => Day(date, 1e-6, 5.0, 15.0))).months {
+    expect (month.rain / month.wet_days).is_near(1e-6, 1e-15)
+  }
+}
+
+test "a record whose one wet day has a million mm is fitted" {
+  (years, month) = each((7, 1), (1, 4))
+  flood = Date { year: 2027, month, day: 1 }
+  days = dates(years * 365).map(date => Day(date, if date == flood { 1e6 } else { 0.0 }, 5.0, 15.0))
+  expect weather.fit(days).months[month - 1].rain.is_near(1e6 / F64(years), 1e-6)
+}
