@@ -62,7 +62,7 @@
 - A script's warmth reaches a neighbor in degrees above or below the usual, even one with no `drift`.
 - Sites with no place are all at the same one, and share all of their randomness.
 - A fit refuses a month whose figures come out of range, such as one whose wet days average under a
-  millionth of a mm.
+  millionth of a mm. Rain that's within a billionth of a limit is taken as rounding, and accepted.
 - In a fit, an optional figure other than `wet_spell` keeps its default if it has fewer than five
   days to go on. `rain_variation`, `persistence` and `wet_range_ratio` are brought into their allowed
   ranges. The seasonal course is taken from the record, but how much sites share is not.

@@ -122,5 +122,6 @@ comparing cover just the calls that return.
   rain close to its averages.
 - Fitting recovers the figures that made a record, and the comparison agrees with a plain count, even
   on records that are unsorted and have gaps. The records are generated, and not from real stations.
+- Rounding doesn't make a fit refuse rain that only reaches a limit.
 - The same random numbers give the same weather, and a seed's unscripted weather hasn't changed.
 - The wording of refusals, and the printed table.

@@ -30,6 +30,7 @@ pub data Figures {
   wet_range_ratio: F64 = 0.7,
 }
 
+pub const min_rain_per_wet_day = 1e-6
 pub const max_rain_variation = 5.0
 pub const max_persistence = 0.99
 pub const min_range_ratio = 0.1
@@ -89,7 +90,10 @@ pub fn Figures.fault(self, month: Month) -> MonthFault? {
   }
 
   if @rain == 0.0 { return :wet_days_without_rain }
-  if not (1e-6 <= @rain / @wet_days <= largest_figure) { return :out_of_range(:rain_per_wet_day) }
+  if not (min_rain_per_wet_day <= @rain / @wet_days <= largest_figure) {
+    return :out_of_range(:rain_per_wet_day)
+  }
+
   if @wet_spell is some(spell) and spell < shortest_wet_spell(@wet_days, month) {
     return :wet_spell_too_short
   }

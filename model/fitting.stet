@@ -2,10 +2,10 @@
 
 import ./calendar { Month }
 import ./climate { Climate }
-import ./day { Day }
+import ./day { Day, is_temperature, largest_figure }
 import ./figures {
-  Figures, InvalidMonth, max_persistence, max_rain_variation, max_range_ratio, min_range_ratio,
-  shortest_wet_spell,
+  Figures, InvalidMonth, max_persistence, max_rain_variation, max_range_ratio, min_rain_per_wet_day,
+  min_range_ratio, shortest_wet_spell,
 }
 import ./rain { Rain }
 import ./record { Record, Summary, count_in_month, has_month, has_temperatures_in_range }
@@ -55,6 +55,8 @@ pub fn fit(record: Record) -> Climate fails MissingMonth | TooFewDays | InvalidM
 
   var months = [Figures { rain: 0.0, wet_days: 0.0, low: 0.0, high: 0.0 }; 12]
   for i, summary in record.summaries() {
+    invariant if has_temperatures_in_range(record.days) { are_in_range(months) }
+
     month = Month.all[i]
     months[i] = averages(summary else fail MissingMonth { month }, month)
   }
@@ -64,6 +66,8 @@ pub fn fit(record: Record) -> Climate fails MissingMonth | TooFewDays | InvalidM
   }
 
   for i in 0..12 {
+    invariant if has_temperatures_in_range(record.days) { are_in_range(months) }
+
     days = record.days.filter(day => day.date.month == i + 1)
     (wet, dry) = (days.filter(day => day.is_wet), days.filter(day => not day.is_wet))
     if wet.size >= enough_days { months[i].rain_variation = rain_variation(wet) }
@@ -74,15 +78,27 @@ pub fn fit(record: Record) -> Climate fails MissingMonth | TooFewDays | InvalidM
 
   temperatures = List.filled_by(12, i => temperature_of(months, i))
   warmths = record.days.map(day => temperatures[day.date.month - 1].warmth_of(day))
-  for i in 0..12 { fit_drift(edit months[i], i + 1, record, warmths) }
+  for i in 0..12 {
+    invariant if has_temperatures_in_range(record.days) { are_in_range(months) }
+
+    fit_drift(edit months[i], i + 1, record, warmths)
+  }
+
   Climate(months)
+}
+
+// Says that no month's low or high would be refused.
+spec fn are_in_range(months: [Figures; 12]) -> Bool {
+  every i in 0..12 {
+    is_temperature(months[i].low) and is_temperature(months[i].high)
+  }
 }
 
 fn averages(summary: Summary, month: Month) -> Figures {
   // In a record with gaps, the spells that can be seen may be too short to hold all the wet days.
   shortest = shortest_wet_spell(summary.wet_days, month)
   Figures {
-    rain: summary.rain,
+    rain: rain_of(summary),
     wet_days: summary.wet_days,
     low: summary.low,
     high: summary.high,
@@ -90,7 +106,22 @@ fn averages(summary: Summary, month: Month) -> Figures {
   }
 }
 
+// Rounding can take a month's rain just past a limit that its days only reach, so rain that's
+// within a billionth of one is brought back. Any further out, it's left to be refused.
+fn rain_of(summary: Summary) -> F64 {
+  // The check divides by the wet days, which rounds again.
+  margin = 1.0 + 4.0 * F64.epsilon()
+  least = min_rain_per_wet_day * summary.wet_days * margin
+  most = largest_figure * min(summary.wet_days / margin, 1.0)
+  nearest = summary.rain.clamp(least, most)
+  if nearest.is_near(summary.rain, 1e-9 * nearest) { nearest } else { summary.rain }
+}
+
 fn temperature_of(months: [Figures; 12], index: Int) -> Temperature {
+  claim if fails InvalidMonth { fault: :out_of_range(:low | :high), .. } {
+    not are_in_range(months)
+  }
+
   climate = Climate(months)
   Temperature(climate, index, Rain(climate.months[index], Month.all[index]).wet_share)
 }
