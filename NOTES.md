@@ -1,19 +1,7 @@
 # Notes
 
 ## Open questions
-- The spec mentions solar planners, but its only quantities are rain and temperature. So there's no
-  sunshine figure. Should there be one?
-- The spec gives no calendar. This uses the Gregorian one, for as many years as an Int can count, so a
-  game with four short seasons has to map its days onto that.
-- The spec doesn't say whether a script or a neighbor's own figures should win. Here scripted rain
-  reaches a nearby site even in a month that has no wet days there. Should such a site stay dry?
-- Should all scripted rain reach a neighbor in millimetres? Here only freak rain does. So 80 mm in a
-  monsoon gives a temperate site 2 km off 21 mm, and 1 mm in a desert gives it 20, though 6 mm gives
-  it 6. The other way, a site that's scripted daily would pull its neighbors off their averages: one
-  with a quarter of its rain, 20 km off, went from 15 mm a month to 49.
-- Should a wet spell be refused if the months around it rule it out? Each month is checked alone.
-  So one dry day a month with spells of 15 days is accepted all year round, and the spells come out
-  at about 30. Refusing that for a single month would also refuse figures from a real one.
+None.
 
 ## Rules that must always hold
 1. A day's low is never above its high.
@@ -43,9 +31,7 @@
   the other between one day in 160 and one in 4,300.
 - February is averaged over leap years, so it has 28.2425 days. From that up to 29 wet days means
   that every day is wet.
-- A wet spell is refused if the month has too few dry days to separate its spells. One that only
-  just fits in a single month comes out longer than requested: up to about double, and more in
-  February.
+- A wet spell is refused if the month has too few dry days to separate its spells.
 - Rain and temperatures above a million, and temperatures below absolute zero, are refused as input.
   Generated days aren't held to those limits.
 - A new month's `drift` takes hold at the pace of its `persistence`, and not on its first day.

@@ -72,6 +72,18 @@ number of sites, and with the cube of the number that have a script in the next 
 sites a day takes about 3 ms, or 9 ms with 100 of them scripted, or 330 ms with all of them. Making
 the generator grows with the cube too: 0.6 s for 1,000 sites, and 17 s for 3,000.
 
+## Limits
+- Scripted rain reaches a nearby site even in a month that has no wet days there.
+- Only freak rain crosses to another climate in millimetres, so that neighbors keep their averages.
+  80 mm in a monsoon gives a temperate site 2 km off 21 mm, and 1 mm in a desert gives it 20.
+- A wet spell is checked against its own month alone, so one that only just fits can come out longer
+  than requested: up to about double, and more in February. One dry day a month with spells of 15
+  days is accepted all year round, and gives spells of about 30.
+- With two scripts close together, the chance of rain in a lead-in is an approximation. Where spells
+  are long, a dry script next door weighs too much.
+- The calendar is Gregorian, so a game with four short seasons has to map its days onto that.
+- There's no sunshine figure, only rain and temperature.
+
 ## What's proved
 Generating:
 - No day has its low above its high. A dry day has exactly zero rain, and a wet day has more. Rain
