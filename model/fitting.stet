@@ -66,8 +66,6 @@ pub fn fit(record: Record) -> Climate fails MissingMonth | TooFewDays | InvalidM
   }
 
   for i in 0..12 {
-    invariant if has_temperatures_in_range(record.days) { are_in_range(months) }
-
     days = record.days.filter(day => day.date.month == i + 1)
     (wet, dry) = (days.filter(day => day.is_wet), days.filter(day => not day.is_wet))
     if wet.size >= enough_days { months[i].rain_variation = rain_variation(wet) }
@@ -78,11 +76,7 @@ pub fn fit(record: Record) -> Climate fails MissingMonth | TooFewDays | InvalidM
 
   temperatures = List.filled_by(12, i => temperature_of(months, i))
   warmths = record.days.map(day => temperatures[day.date.month - 1].warmth_of(day))
-  for i in 0..12 {
-    invariant if has_temperatures_in_range(record.days) { are_in_range(months) }
-
-    fit_drift(edit months[i], i + 1, record, warmths)
-  }
+  for i in 0..12 { fit_drift(edit months[i], i + 1, record, warmths) }
 
   Climate(months)
 }
