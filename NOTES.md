@@ -1,15 +1,19 @@
 # Notes
 
 ## Open questions
-None.
+- Should a month's most sunshine allow for leap years? It's the mean ceiling in a 365-day year, but a
+  leap year's ceilings are lower from July on. So for a figure right at that most, rules 5 and 11
+  clash. The figure is accepted and the ceiling wins: the month falls short by up to 0.4% in London,
+  3% in October at latitude 78, and 24% in a month whose only sun is on its first day.
 
 ## Rules that must always hold
 1. A day's low is never above its high.
 2. A dry day has exactly zero rain, and a wet day has some. Rain and temperatures are finite.
-3. A day that I scripted appears exactly as I gave it, at its site and on its date.
+3. A day that I scripted appears exactly as I gave it, at its site and on its date. If I gave it no
+   sunshine and its site has some, that alone is added.
 4. Monthly figures that contradict each other are refused, and the refusal names the month. Figures
    that make sense are accepted.
-5. Over many years, each month's weather averages out to what I asked for.
+5. Over many years, each month's weather, sunshine included, averages out to what I asked for.
 6. The same sites, scripts and random numbers give the same weather, with no date skipped or
    repeated.
 7. Making weather never panics in the middle of my game, whatever figures and scripts were accepted.
@@ -18,6 +22,13 @@ None.
 9. A fit is refused for too few days exactly when no date is repeated, no month is missing, and some
    month has fewer than 10 days. It names the first such month.
 10. A fit never refuses a low or a high as out of range when every day's is in range.
+11. Every day at a site with sunshine, scripted or not, has from zero up to that day's ceiling. In
+    polar night that's exactly zero. A day at any other site has none, which isn't zero.
+12. Sunshine, in figures or in scripts, never changes the rain or temperatures that the same random
+    numbers give.
+13. A script is refused if its sunshine is above that day's ceiling, or its site has no sunshine.
+14. Given a latitude, a fit needs 10 readings of sunshine in each month, and names the first month
+    with fewer. That refusal follows the one for too few days.
 
 ## Other rules
 - Any rain above zero makes a day wet, so a trace in a sample record counts. A generated wet day has
@@ -58,3 +69,17 @@ None.
   record or a month that's all wet, it can be longer than the longest spell.
 - A record's rain and wet days are scaled to a whole month, however few of its days there are.
 - In a comparison, the year's spells leave out a month that has no two days in a row to show them.
+- A climate's latitude is checked before its months. A fit checks it after counting days and
+  readings, so that rule 9 holds. Sunshine without a latitude is refused by naming its first month.
+- A month's most sunshine is given to the nearest hundredth, which may be just too much, and then
+  rounded down to four places. Fitted sunshine within a billionth of it is taken as rounding.
+- Near the ceiling, sunshine varies less, and wet days brighten so that dry ones keep at least a
+  tenth of the usual cloud.
+- A new month's `sunshine_variation` takes hold at the pace of its `sunshine_persistence`.
+- Scripted sunshine makes the days and sites around it duller or brighter than their own usual, by
+  how it compares with a usual wet or dry day at its site. It builds and fades as warmth does, but by
+  `sunshine_persistence`. A month whose figure is 0 stays at 0, and a script in polar night has no
+  effect.
+- The sunshine that's added to a script goes by its being wet or dry, and not by its temperatures.
+- In a comparison, the year has actual sunshine only if every month has a reading. Weeks whose totals
+  differ only by rounding, which is a trillionth, tie for the darkest.
