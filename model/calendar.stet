@@ -44,6 +44,17 @@ pub fn Date.of(year: Int, month: Int, day: Int) -> Date? {
 
 pub fn Date.days_in_month(self) -> Int { Month.of(@month).days_in(@year) }
 
+// Counts from 1, on 1 January.
+pub fn Date.day_of_year(self) -> Int {
+  var days = @day
+  for month in 1..@month { days += Month.of(month).days_in(@year) }
+  days
+}
+
+pub fn Month.dates_in(self, year: Int) -> List<Date> {
+  List.filled_by(@days_in(year), i => Date { year, month: Int(self) + 1, day: i + 1 })
+}
+
 // Says that this date is later than `eve`, with no date between them.
 pub spec fn Date.is_day_after(self, eve: Date) -> Bool {
   eve < self and every other: Date { other <= eve or self <= other }

@@ -16,6 +16,12 @@ test "400 years of dates agree with the standard library's" {
   }
 }
 
+test "a year's dates are numbered from 1, with or without a leap day" {
+  (year, length) = each((2027, 365), (2028, 366), (2100, 365))
+  dates = Month.all.flat_map(month => month.dates_in(year))
+  expect dates.map(date => date.day_of_year()) == List.filled_by(length, i => i + 1)
+}
+
 test "the calendar goes on after the year 9999" {
   expect "{Date { year: 9999, month: 12, day: 31 }.next()}" == "10000-01-01"
 }
