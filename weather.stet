@@ -23,6 +23,7 @@ pub type DayFault = day.DayFault
 
 pub type Figures = figures.Figures
 pub type Climate = climate.Climate
+pub type InvalidLatitude = climate.InvalidLatitude
 pub type InvalidMonth = figures.InvalidMonth
 pub type MonthFault = figures.MonthFault
 pub type Figure = figures.Figure
@@ -44,7 +45,8 @@ pub type TooFewDays = fitting.TooFewDays
 
 // Works out a climate from days that were observed at one site. They may be in any order, and have
 // gaps, but must have at least 10 days in each of the twelve months, over all years together.
-pub fn fit(days: [Day]) -> Climate fails RepeatedDate | MissingMonth | TooFewDays | InvalidMonth {
+pub fn fit(days: [Day]) -> Climate
+    fails RepeatedDate | MissingMonth | TooFewDays | InvalidLatitude | InvalidMonth {
   claim (fails RepeatedDate) == has_repeat(days)
   claim if fails RepeatedDate { date } { repeats(days, date) }
   claim (fails MissingMonth) == (not has_repeat(days) and any i in 0..12 { not has_month(days, i) })

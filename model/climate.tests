@@ -1,4 +1,7 @@
-import ./figures { max_persistence, max_rain_variation, max_range_ratio, min_range_ratio }
+import ./figures {
+  max_persistence, max_rain_variation, max_range_ratio, max_sunshine_variation, min_range_ratio,
+  min_sunshine_ratio,
+}
 
 const mild = Figures { rain: 60.0, wet_days: 10.0, low: 5.0, high: 15.0 }
 
@@ -48,6 +51,9 @@ test "a figure that's out of range is named" {
     (Figures { ..mild, wet_range_ratio: bad }, "wet_range_ratio"),
     (Figures { ..mild, wet_days: 1e-320 }, "rain_per_wet_day"),
     (Figures { ..mild, rain: 5e-324 }, "rain_per_wet_day"),
+    (Figures { ..mild, wet_sunshine_ratio: bad }, "wet_sunshine_ratio"),
+    (Figures { ..mild, sunshine_variation: bad }, "sunshine_variation"),
+    (Figures { ..mild, sunshine_persistence: bad }, "sunshine_persistence"),
   )
 
   expect refusal(:may, figures).starts_with("May: {name} must be ")
@@ -107,5 +113,8 @@ test "a refusal gives the range that's enforced" {
     "wet_warming: within a million degrees of 0",
     "wet_range_ratio: from {min_range_ratio} to {max_range_ratio}",
     "rain_per_wet_day: from a millionth of a mm to a million",
+    "wet_sunshine_ratio: from {min_sunshine_ratio} to 1",
+    "sunshine_variation: from 0 to {max_sunshine_variation}",
+    "sunshine_persistence: from 0 to {max_persistence}",
   ]
 }

@@ -2,6 +2,8 @@
 
 import ./calendar { Month }
 import ./day { is_rainfall, is_temperature, largest_figure }
+import ./daylight { mean_ceiling }
+import ./numerics { rounded_down }
 
 // One month's weather, averaged over many years. The first four are in any climate table, and the
 // defaults for the rest suit a temperate place.
@@ -28,6 +30,22 @@ pub data Figures {
 
   // A wet day's range from low to high, as a multiple of a dry day's. From 0.1 to 10.
   wet_range_ratio: F64 = 0.7,
+
+  // The mean energy that reaches level ground in a day, in kWh/m². Every month needs it if the
+  // climate has a latitude, and none may have it otherwise.
+  sunshine: F64? = none,
+
+  // A wet day's sunshine, as a multiple of a dry day's. From 0.1 to 1.
+  wet_sunshine_ratio: F64 = 0.6,
+
+  // The standard deviation of a day's sunshine as a share of its ceiling, among dry days or among
+  // wet ones, if they average half of it. Days that average nearer to zero or to the ceiling vary
+  // less. From 0 to 0.4.
+  sunshine_variation: F64 = 0.17,
+
+  // The share of today's dullness or brightness that's still there tomorrow, apart from what rain
+  // explains. From 0 to 0.99.
+  sunshine_persistence: F64 = 0.4,
 }
 
 pub const min_rain_per_wet_day = 1e-6
@@ -35,19 +53,24 @@ pub const max_rain_variation = 5.0
 pub const max_persistence = 0.99
 pub const min_range_ratio = 0.1
 pub const max_range_ratio = 10.0
+pub const min_sunshine_ratio = 0.1
+pub const max_sunshine_variation = 0.4
 
-pub table Figure   | allowed: Str {
-  rain             | "from 0 to a million mm"
-  wet_days         | "0 or more"
-  low              | "from -273.15 to a million °C"
-  high             | "from -273.15 to a million °C"
-  wet_spell        | "from 1 to a million days"
-  rain_variation   | "from 0 to 5"
-  drift            | "from 0 to a million degrees"
-  persistence      | "from 0 to 0.99"
-  wet_warming      | "within a million degrees of 0"
-  wet_range_ratio  | "from 0.1 to 10"
-  rain_per_wet_day | "from a millionth of a mm to a million"
+pub table Figure       | allowed: Str {
+  rain                 | "from 0 to a million mm"
+  wet_days             | "0 or more"
+  low                  | "from -273.15 to a million °C"
+  high                 | "from -273.15 to a million °C"
+  wet_spell            | "from 1 to a million days"
+  rain_variation       | "from 0 to 5"
+  drift                | "from 0 to a million degrees"
+  persistence          | "from 0 to 0.99"
+  wet_warming          | "within a million degrees of 0"
+  wet_range_ratio      | "from 0.1 to 10"
+  rain_per_wet_day     | "from a millionth of a mm to a million"
+  wet_sunshine_ratio   | "from 0.1 to 1"
+  sunshine_variation   | "from 0 to 0.4"
+  sunshine_persistence | "from 0 to 0.99"
 }
 
 pub type MonthFault =
@@ -58,6 +81,10 @@ pub type MonthFault =
   | low_above_high
   | wet_spell_without_wet_days
   | wet_spell_too_short
+  | sunshine_without_latitude
+  // These two hold the most that the month can have.
+  | sunshine_missing(F64)
+  | sunshine_out_of_range(F64)
 
 pub data InvalidMonth { month: Month, fault: MonthFault }
 
@@ -71,13 +98,32 @@ InvalidMonth is Shown {
       :low_above_high => "the low is above the high"
       :wet_spell_without_wet_days => "there is a wet spell but no wet days"
       :wet_spell_too_short => "there are too few dry days to separate wet spells that short"
+      :sunshine_without_latitude => "there is sunshine but no latitude"
+      :sunshine_missing(most) => "sunshine is missing, and must be {sunshine_allowed(most)}"
+      :sunshine_out_of_range(most) => "sunshine must be {sunshine_allowed(most)}"
     }
 
     "{@month.title}: {reason}"
   }
 }
 
-// Returns why these can't be the figures for `month`, or none if they can.
+// The nearest hundredth may itself be too much, so a figure that's sure to pass follows it.
+fn sunshine_allowed(most: F64) -> Text {
+  if most == 0.0 { return "0, as the sun doesn't rise" }
+  "from 0 to about {most.to_fixed(2)} kWh/m² ({rounded_down(most)} at this latitude)"
+}
+
+// Returns why these can't be the figures for `month` at `latitude`, or none if they can.
+pub fn Figures.fault_at(self, month: Month, latitude: F64?) -> MonthFault? {
+  if @fault(month) is some(fault) { return fault }
+  degrees = latitude else return @sunshine.map(_ => MonthFault.sunshine_without_latitude)
+
+  most = mean_ceiling(degrees, month)
+  sunshine = @sunshine else return :sunshine_missing(most)
+  if 0.0 <= sunshine <= most { none } else { :sunshine_out_of_range(most) }
+}
+
+// The same, for the faults that don't depend on the latitude.
 pub fn Figures.fault(self, month: Month) -> MonthFault? {
   if @out_of_range() is some(figure) { return :out_of_range(figure) }
   if @low > @high { return :low_above_high }
@@ -112,6 +158,9 @@ fn Figures.out_of_range(self) -> Figure? {
   if not (0.0 <= @persistence <= max_persistence) { return :persistence }
   if not (@wet_warming.abs() <= largest_figure) { return :wet_warming }
   if not (min_range_ratio <= @wet_range_ratio <= max_range_ratio) { return :wet_range_ratio }
+  if not (min_sunshine_ratio <= @wet_sunshine_ratio <= 1.0) { return :wet_sunshine_ratio }
+  if not (0.0 <= @sunshine_variation <= max_sunshine_variation) { return :sunshine_variation }
+  if not (0.0 <= @sunshine_persistence <= max_persistence) { return :sunshine_persistence }
   none
 }
 

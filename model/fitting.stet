@@ -1,7 +1,7 @@
 // Works out a climate from a sample record.
 
 import ./calendar { Month }
-import ./climate { Climate }
+import ./climate { Climate, InvalidLatitude }
 import ./day { Day, is_temperature, largest_figure }
 import ./figures {
   Figures, InvalidMonth, max_persistence, max_rain_variation, max_range_ratio, min_rain_per_wet_day,
@@ -35,7 +35,8 @@ TooFewDays is Shown {
 
 // Each pass needs the one before: the averages give the seasonal course, the effect of rain is
 // measured from that course, and the drift is what's left after both.
-pub fn fit(record: Record) -> Climate fails MissingMonth | TooFewDays | InvalidMonth {
+pub fn fit(record: Record) -> Climate
+    fails MissingMonth | TooFewDays | InvalidLatitude | InvalidMonth {
   claim (fails MissingMonth) == any i in 0..12 { not has_month(record.days, i) }
   claim if fails MissingMonth { month } {
     not has_month(record.days, Int(month))

@@ -40,3 +40,6 @@ pub fn tamed(departure: F64) -> F64 {
 pub fn one_place(number: F64) -> Text {
   if number.abs() < 0.05 { "0.0" } else { number.to_fixed(1) }
 }
+
+// Writes an upper limit to four decimal places, so that a user who copies it is within the limit.
+pub fn rounded_down(limit: F64) -> Text { ((limit * 1e4).floor() / 1e4).to_fixed(4) }

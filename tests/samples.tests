@@ -1,4 +1,5 @@
 // Climates and helpers that the tests share.
+import arrays
 import random
 import weather { Climate, Date, Day, Figures, Generator, Place, Site }
 
@@ -22,6 +23,22 @@ pub const monsoon = [
   Figures { rain: 6.0, wet_days: 1.5, low: 13.0, high: 28.0 },
   Figures { rain: 8.0, wet_days: 2.0, low: 8.0, high: 23.0 },
 ]
+
+// The rain and temperatures of every month in `london` and `arctic`.
+pub const temperate = Figures { rain: 50.0, wet_days: 10.0, low: 7.0, high: 15.0 }
+
+pub fn with_sunshine(sunshine: [F64; 12], figures: Figures = temperate) -> [Figures; 12] {
+  arrays.map(sunshine, mean => Figures { ..figures, sunshine: mean })
+}
+
+pub const london_sunshine = [0.75, 1.35, 2.4, 3.8, 4.7, 5.1, 4.9, 4.1, 3.0, 1.8, 0.95, 0.6]
+pub const arctic_sunshine = [0.0, 0.02, 0.7, 2.6, 4.8, 5.3, 4.3, 2.6, 1.0, 0.1, 0.0, 0.0]
+
+pub fn london(figures: Figures = temperate) -> Climate {
+  Climate(with_sunshine(london_sunshine, figures), 51.5)
+}
+
+pub fn arctic() -> Climate { Climate(with_sunshine(arctic_sunshine), 78.0) }
 
 pub fn one_site(months: [Figures; 12], seed: Int) -> Generator {
   Generator([Site { climate: Climate(months) }], new_year, random.new(seed))
