@@ -1,12 +1,14 @@
 // One day's weather at one site. Every Day is made here, so every Day keeps the claims below.
 
 import ./calendar { Date }
-import ./numerics { one_place }
+import ./numerics { one_place, two_places }
 
 const absolute_zero = -273.15
 
 // No figure may be larger than this. It's far beyond any weather, and keeps all sums finite.
 pub const largest_figure = 1e6
+
+const most_sunshine = 15.0
 
 // Rain is in millimetres, and temperatures are in degrees Celsius.
 pub type Day {
@@ -15,21 +17,31 @@ pub type Day {
   pub readonly rain: F64,
   pub readonly low: F64,
   pub readonly high: F64,
+
+  // The energy that reaches level ground, in kWh/m². None means that it isn't known.
+  pub readonly sunshine: F64?,
 }
   claim @low <= @high
   claim if @is_wet { @rain > 0.0 } else { @rain == 0.0 }
   claim @rain.is_finite() and @low.is_finite() and @high.is_finite()
+  claim (@sunshine else 0.0) >= 0.0
 
 pub Day is Equal
 
 Day is Shown {
   fn text(self) -> Text {
     sky = if @is_wet { "{one_place(@rain)} mm" } else { "dry" }
-    "{@date}: {one_place(@low)} to {one_place(@high)} °C, {sky}"
+    sun = @sunshine.map(energy => ", {two_places(energy)} kWh/m²") else ""
+    "{@date}: {one_place(@low)} to {one_place(@high)} °C, {sky}{sun}"
   }
 }
 
-pub type DayFault = rain_out_of_range | temperature_out_of_range | low_above_high
+pub type DayFault =
+  | rain_out_of_range
+  | temperature_out_of_range
+  | low_above_high
+  | sunshine_out_of_range
+
 pub data InvalidDay { date: Date, fault: DayFault }
 
 InvalidDay is Shown {
@@ -39,6 +51,7 @@ InvalidDay is Shown {
       :temperature_out_of_range =>
         "{@date}: temperatures must be from {absolute_zero} to {largest_figure} °C"
       :low_above_high => "{@date}: the low is above the high"
+      :sunshine_out_of_range => "{@date}: the sunshine must be from 0 to {most_sunshine} kWh/m²"
     }
   }
 }
@@ -48,11 +61,15 @@ pub fn is_rainfall(rain: F64) -> Bool { 0.0 <= rain <= largest_figure }
 pub fn is_temperature(degrees: F64) -> Bool { absolute_zero <= degrees <= largest_figure }
 
 // Makes a day to script, or one of a sample record. It's wet if it has any rain at all.
-pub fn Day.new(date: Date, rain: F64, low: F64, high: F64) -> Day fails InvalidDay {
-  claim succeeds == (0.0 <= rain <= 1e6 and -273.15 <= low <= high <= 1e6)
+pub fn Day.new(date: Date, rain: F64, low: F64, high: F64, sunshine: F64? = none) -> Day
+    fails InvalidDay {
+  claim succeeds
+    == (0.0 <= rain <= 1e6 and -273.15 <= low <= high <= 1e6 and 0.0 <= (sunshine else 0.0) <= 15.0)
   claim if succeeds {
     result.date == date and result.rain == rain and result.low == low and result.high == high
   }
+
+  claim if succeeds { identical(result.sunshine, sunshine) }
 
   if not is_rainfall(rain) { fail InvalidDay { date, fault: :rain_out_of_range } }
   if not is_temperature(low) or not is_temperature(high) {
@@ -60,7 +77,11 @@ pub fn Day.new(date: Date, rain: F64, low: F64, high: F64) -> Day fails InvalidD
   }
 
   if low > high { fail InvalidDay { date, fault: :low_above_high } }
-  Day { date, is_wet: rain > 0.0, rain, low, high }
+  if sunshine is some(energy) and not (0.0 <= energy <= most_sunshine) {
+    fail InvalidDay { date, fault: :sunshine_out_of_range }
+  }
+
+  Day { date, is_wet: rain > 0.0, rain, low, high, sunshine }
 }
 
 // A wet day's rain.
@@ -80,6 +101,7 @@ internal fn around(date: Date, rain: Amount?, middle: F64, range: F64) -> Day {
     rain: rain else 0.0,
     low: middle - half,
     high: middle + half,
+    sunshine: none,
   }
 }
 

@@ -41,5 +41,10 @@ pub fn one_place(number: F64) -> Text {
   if number.abs() < 0.05 { "0.0" } else { number.to_fixed(1) }
 }
 
+// The same, to two places.
+pub fn two_places(number: F64) -> Text {
+  if number.abs() < 0.005 { "0.00" } else { number.to_fixed(2) }
+}
+
 // Writes an upper limit to four decimal places, so that a user who copies it is within the limit.
 pub fn rounded_down(limit: F64) -> Text { ((limit * 1e4).floor() / 1e4).to_fixed(4) }
