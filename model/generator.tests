@@ -31,7 +31,7 @@ test "nothing has to be tamed, however extreme the figures and the scripts are" 
     for anomaly in generator.anomalies(scores) {
       // A dryness below -37 would be a draw of zero, and endless rain.
       expect anomaly.dryness.abs() < 37.0
-      expect anomaly.warmth.degrees().abs() < 1e8 and anomaly.stretch.abs() < 10.0
+      expect anomaly.warmth.total().abs() < 1e8 and anomaly.stretch.abs() < 10.0
     }
 
     for storm in generator.storms(scores).filter_map(storm => storm) {

@@ -4,17 +4,17 @@ import ./blending { Pull }
 import ./calendar { Date, Month }
 import ./climate { Climate }
 import ./day { Day }
+import ./departure { Departure, pull }
 import ./numerics { normal_score, normal_share_below }
 import ./rain { Rain, Storm, freakishness }
 import ./temperature { Temperature, Wander, stretch_wander }
-import ./warmth { Warmth }
 
 // A day's random numbers for one site, each from the standard normal distribution.
 pub data Scores { dryness: F64, warmth: F64, stretch: F64 }
 
 // How a day departs from the usual. `dryness` is a standard normal score, and a low one means
 // rain. `stretch` widens the range from low to high.
-pub data Anomaly { dryness: F64, warmth: Warmth, stretch: F64 }
+pub data Anomaly { dryness: F64, warmth: Departure, stretch: F64 }
 
 // What a site's next scripted day does to each part of today's anomaly.
 pub data Pulls { dryness: Pull, calm: Pull, lean: Pull, stretch: Pull }
@@ -40,7 +40,7 @@ pub fn Station.new(climate: Climate, lingering: [F64; 12], start: Date, scores: 
     wet_share: month.rain.wet_share,
     anomaly: Anomaly {
       dryness: scores.dryness,
-      warmth: Warmth { free: size * scores.warmth, size },
+      warmth: Departure { free: size * scores.warmth, size },
       stretch: stretch_wander.size * scores.stretch,
     },
   }
@@ -72,11 +72,11 @@ pub fn Station.pulls(self, today: Date, free: Anomaly, scripted: Day, days_ahead
   then = @month(scripted.date).temperature
   month = @month(today)
   wander = Wander { ..month.temperature.warmth_wander, persistence: month.lingering }
-  calm = pull(wander, before.warmth.by_chance(), free.warmth.by_chance(), 0.0, days_ahead)
+  (calm, lean) = free.warmth.pulls(before.warmth, wander, then.warmth_of(scripted), days_ahead)
   Pulls {
     dryness: @rain_pull(today, free.dryness, scripted, days_ahead),
-    calm: Pull { ..calm, shift: free.warmth.in_sizes(calm.shift) },
-    lean: pull(wander, before.warmth.lean, free.warmth.lean, then.warmth_of(scripted), days_ahead),
+    calm,
+    lean,
     stretch: pull(
       stretch_wander,
       before.stretch,
@@ -84,13 +84,6 @@ pub fn Station.pulls(self, today: Date, free: Anomaly, scripted: Day, days_ahead
       then.stretch_of(scripted),
       days_ahead,
     ),
-  }
-}
-
-fn pull(wander: Wander, yesterday: F64, free: F64, target: F64, days_ahead: Int) -> Pull {
-  Pull {
-    shift: wander.steer(yesterday, free, target, days_ahead) - free,
-    strength: wander.settled_share(days_ahead),
   }
 }
 
@@ -136,7 +129,7 @@ pub fn Station.weather(self, today: Date, anomaly: Anomaly, storm: Storm?) -> Da
   var amount = month.rain.amount(chance, normal_share_below(dryness))
   if storm is some(near) { amount = month.rain.with_storm(chance, amount, near) }
   is_wet = amount is not none
-  middle = month.temperature.middle(today, is_wet, anomaly.warmth.degrees())
+  middle = month.temperature.middle(today, is_wet, anomaly.warmth.total())
   day.around(today, amount, middle, month.temperature.range(today, is_wet, anomaly.stretch))
 }
 
