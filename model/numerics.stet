@@ -1,5 +1,7 @@
 // The few numerical tools that the model needs.
 
+import math { tau }
+
 // Returns the share of a standard normal distribution that lies below `score`.
 pub fn normal_share_below(score: F64) -> F64 { (-score / 2.0.sqrt()).erfc() / 2.0 }
 
@@ -21,6 +23,17 @@ pub const rarest_score = 4.0
 // Undoes `normal_share_below`, but stops at `rarest_score` either way.
 pub fn normal_score(share: F64) -> F64 {
   solve(share, -rarest_score, rarest_score, normal_share_below)
+}
+
+// The same, but fast enough for every day, and only for a share from 0.0001 to 0.9999. It starts
+// from Tukey's estimate, and improves that by Newton's method.
+pub fn quick_normal_score(share: F64) -> F64 {
+  var score = 4.91 * (share.pow(0.14) - (1.0 - share).pow(0.14))
+  for _ in 0..3 {
+    score -= (normal_share_below(score) - share) * tau.sqrt() * (score * score / 2.0).exp()
+  }
+
+  score
 }
 
 // No accepted figures or scripts take a day this far from its usual rain or temperature.

@@ -7,3 +7,10 @@ expect normal_score(0.975).is_near(1.959964, 1e-6)
 expect normal_score(0.0) == -4.0
 expect [-0.04, -0.06, 12.34].map(one_place) == ["0.0", "-0.1", "12.3"]
 expect [-2.5, 1e20, F64.nan(), -F64.infinity()].map(tamed) == [-2.5, 1e20, 0.0, 0.0]
+
+test "the quick score gives back its share, to a millionth" {
+  for i in 1..10_000 {
+    share = F64(i) / 10_000.0
+    expect normal_share_below(quick_normal_score(share)).is_near(share, 1e-6)
+  }
+}

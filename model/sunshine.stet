@@ -1,0 +1,139 @@
+// A climate's sunshine. A day gets a share of its ceiling, and has a usual share for its date and
+// for being wet or dry. Its brightness moves that along the normal distribution's S-shaped curve,
+// which never leaves 0 to 1, and whose mean over all brightnesses is known exactly.
+
+import math { tau }
+import ./calendar { Date, Month }
+import ./climate { Climate }
+import ./daylight { ceiling }
+import ./departure { Departure }
+import ./numerics { normal_share_below, quick_normal_score }
+import ./rain { Rain }
+import ./season { Arc }
+import ./temperature { Wander }
+
+// However dull wet days are asked to be, dry ones keep this much of the usual cloud. Otherwise
+// they could all be pinned at the ceiling, with no variety.
+const least_dry_cloud = 0.1
+
+// The curve never reaches 0 or 1, so a share beyond these is placed on it as if it were one of
+// them. That also limits how far a script can pull the days around it.
+const dullest = 0.01
+const brightest = 0.9999
+
+// The share of its ceiling that a month's days average is `base + scale * course`.
+type MonthModel {
+  course: Arc,
+  base: F64,
+  scale: F64,
+  wet_share: F64,
+  wet_ratio: F64,
+  wander: Wander,
+}
+
+pub type Sunshine { pub readonly latitude: F64, months: List<MonthModel> } where months.size == 12
+
+// Returns none for a climate that has no sunshine.
+pub fn Sunshine.of(climate: Climate) -> Sunshine? {
+  claim never panics
+  claim identical(result?.latitude, climate.latitude)
+
+  latitude = try climate.latitude
+  ceilings = List.filled_by(12, i => over_years(Month.all[i], date => ceiling(latitude, date)))
+
+  // A month of polar night has no share. From July on, leap years lower the mean ceiling a little,
+  // so a figure that was accepted can be just out of reach.
+  shares = List.filled_by(12, i => {
+    if ceilings[i] > 0.0 {
+      climate.months[i].sunshine.map(mean => min(mean / ceilings[i], 1.0))
+    } else {
+      none
+    }
+  })
+
+  months = List.filled_by(12, i => {
+    (figures, month, share) = (climate.months[i], Month.all[i], shares[i] else 0.0)
+    course = season.arc(shares.map(other => other else share), i)
+    reached = over_years(month, date => ceiling(latitude, date) * share_on(course, date))
+    (base, scale) = correction(if ceilings[i] > 0.0 { reached / ceilings[i] } else { 0.0 }, share)
+    MonthModel {
+      course,
+      base,
+      scale,
+      wet_share: Rain(figures, month).wet_share,
+      wet_ratio: figures.wet_sunshine_ratio,
+      wander: Wander {
+        size: size_for(figures.sunshine_variation),
+        persistence: figures.sunshine_persistence,
+      },
+    }
+  })
+
+  Sunshine { latitude, months }
+}
+
+// Returns the mean over a month's days in 400 years, of which 97 are leap years.
+fn over_years(month: Month, measure: fn(Date) -> F64) -> F64 {
+  (common, leap) = (month.dates_in(2001).sum(measure), month.dates_in(2004).sum(measure))
+  (303.0 * common + 97.0 * leap) / (400.0 * month.mean_days)
+}
+
+fn share_on(course: Arc, date: Date) -> F64 { course.on(date).clamp(0.0, 1.0) }
+
+// A course misses its month's mean a little, since long days count for more than short ones. This
+// returns the base and the scale that shrink it toward 0 or toward 1, until it has the `wanted`
+// one.
+fn correction(reached: F64, wanted: F64) -> (F64, F64) {
+  if reached == wanted { return (0.0, 1.0) }
+  if reached > wanted { return (0.0, wanted / reached) }
+  scale = (1.0 - wanted) / (1.0 - reached)
+  (1.0 - scale, scale)
+}
+
+// Returns the standard deviation of brightness that gives this one to shares that average a half.
+fn size_for(variation: F64) -> F64 {
+  weight = (tau * variation * variation).sin()
+  (weight / (1.0 - weight)).sqrt()
+}
+
+fn Sunshine.month(self, date: Date) -> read MonthModel { @months[date.month - 1] }
+
+// How brightness goes from day to day.
+pub fn Sunshine.wander(self, date: Date) -> Wander { @month(date).wander }
+
+// Returns the mean share for wet days on this date, or for dry ones.
+fn Sunshine.usual_share(self, date: Date, is_wet: Bool) -> F64 {
+  month = @month(date)
+  all = month.base + month.scale * share_on(month.course, date)
+  dry_share = 1.0 - month.wet_share
+  dry = all / (dry_share + month.wet_share * month.wet_ratio)
+  clearest = 1.0 - least_dry_cloud * (1.0 - all)
+  if dry <= clearest {
+    return if is_wet { dry * month.wet_ratio } else { dry }
+  }
+
+  // Wet days make up for what dry ones can't have.
+  if is_wet { clearest - (clearest - all) / month.wet_share } else { clearest }
+}
+
+// Returns a day's share of its ceiling. If chance alone gave `brightness`, it averages the usual.
+fn Sunshine.share(self, date: Date, is_wet: Bool, brightness: Departure) -> F64 {
+  usual = @usual_share(date, is_wet)
+  min(usual / dullest, 1.0)
+    * normal_share_below(middle(usual, brightness.size) + brightness.total())
+}
+
+// Returns the score around which a brightness of this size gives shares that average `usual`.
+fn middle(usual: F64, size: F64) -> F64 { score_of(usual) * (1.0 + size * size).sqrt() }
+
+fn score_of(share: F64) -> F64 { quick_normal_score(share.clamp(dullest, brightest)) }
+
+// Returns a day's sunshine.
+pub fn Sunshine.on(self, date: Date, is_wet: Bool, brightness: Departure) -> F64 {
+  claim never panics
+  claim 0.0 <= result <= ceiling(@latitude, date)
+
+  // The prover can't bound the curve. Tests check that a share never needs these limits.
+  most = ceiling(@latitude, date)
+  (most * @share(date, is_wet, brightness)).max_ignoring_nan(0.0).min_ignoring_nan(most)
+}
