@@ -105,6 +105,20 @@ internal fn around(date: Date, rain: Amount?, middle: F64, range: F64) -> Day {
   }
 }
 
+internal fn Day.with_sunshine(self, sunshine: F64) -> Day {
+  proved require sunshine >= 0.0
+
+  Day { ..self, sunshine }
+}
+
+// Says that this day has all that `given` has, exactly. Only sunshine can have been added.
+pub spec fn Day.keeps(self, given: Day) -> Bool {
+  identical(
+    (@date, @is_wet, @rain, @low, @high),
+    (given.date, given.is_wet, given.rain, given.low, given.high),
+  ) and (given.sunshine is none or identical(@sunshine, given.sunshine))
+}
+
 // The temperature halfway between the low and the high.
 pub fn Day.middle(self) -> F64 { (@low + @high) / 2.0 }
 

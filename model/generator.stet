@@ -8,7 +8,9 @@ import ./day { Day }
 import ./neighbors { Field, Place, Reach }
 import ./numerics { normal_share_below }
 import ./rain { Storm }
+import ./skies { Skies }
 import ./station { Anomaly, Pulls, Scores, Station }
+import ./sunshine { Sunshine }
 
 // The weather starts to lean toward a scripted day this many days before it.
 const lead_in_days = 14
@@ -65,13 +67,14 @@ pub type Generator {
   // The date of the next day that will be made.
   pub readonly date: Date,
   stations: List<Station>,
+  skies: Skies,
   fields: Fields,
   rng: random.Rng,
 
   // The scripted days that are still to come, by site and date.
   scripts: Map<(Int, Date), Day>,
 }
-  claim @fields.rain.site_count() == @stations.size
+  claim @fields.rain.site_count() == @stations.size and @skies.sites.size == @stations.size
   claim every key, scripted in @scripts { scripted.date == key.1 }
 
 // The generator keeps its own `rng`, so the caller's other draws don't disturb the weather.
@@ -109,7 +112,11 @@ pub fn Generator.new(
     Station(sites[i].climate, lingering(sites, i, fields.temperature), start, scores[i])
   })
 
-  Generator { date: start, stations, fields, rng: own_rng, scripts: Map() }
+  // The seed comes from a copy, since a draw from `own_rng` would change the rain that follows.
+  var spare_rng = copy own_rng
+  sunshine = sites.map(site => Sunshine.of(site.climate))
+  skies = Skies(sunshine, start, spare_rng.next(), fields.rain, scores)
+  Generator { date: start, stations, skies, fields, rng: own_rng, scripts: Map() }
 }
 
 // Returns the share of a script's warmth that a site keeps from day to day, in each month. That's
@@ -235,9 +242,9 @@ fn Generator.storms(self, scores: [Scores]) -> List<Storm?> {
   })
 }
 
-// Says that `day` is the scripted one, if this site has a script for its date.
+// Says that `day` has all that was scripted, if this site has a script for its date.
 spec fn Generator.is_honored_by(self, site: Int, day: Day) -> Bool {
-  if @scripted(site, day.date) is some(scripted) { identical(day, scripted) } else { true }
+  if @scripted(site, day.date) is some(scripted) { day.keeps(scripted) } else { true }
 }
 
 // Says that the days still to come are scripted as they were in `earlier`.
@@ -262,6 +269,8 @@ pub fn Generator.next(edit self) -> List<Day> {
   scores = @fields.draw(edit @rng)
   anomalies = @anomalies(scores)
   storms = @storms(scores)
+  if @skies.have_sunshine() { @skies.advance(@date, @fields.rain, scores) }
+
   var days = List<Day>()
   for site in 0..@stations.size {
     // Each site so far has today's day, which is its script if it had one.
@@ -275,7 +284,7 @@ pub fn Generator.next(edit self) -> List<Day> {
     storm = if storms.is_empty() { none } else { storms[site] }
     today = @scripts.swap_remove((site, @date)) else @stations[site].weather(@date, anomaly, storm)
     @stations[site].remember(today, anomaly)
-    days.push(today)
+    days.push(@skies.light(site, today))
   }
 
   @date = @date.next()

@@ -1,6 +1,8 @@
 // Climates and helpers that the tests share.
 import arrays
+import math { pi }
 import random
+import time
 import weather { Climate, Date, Day, Figures, Generator, Place, Site }
 
 pub const new_year = Date { year: 2001, month: 1, day: 1 }
@@ -64,9 +66,44 @@ pub fn july_runs(sites: [Site], scripts: [(Int, Day)], count: Size) -> List<List
 }
 
 pub fn years_of(months: [Figures; 12], years: Size, seed: Int) -> List<Day> {
-  var generator = one_site(months, seed)
+  years_in(Climate(months), years, seed)
+}
+
+pub fn years_in(climate: Climate, years: Size, seed: Int) -> List<Day> {
+  var generator = Generator([Site { climate }], new_year, random.new(seed))
   generator.run(years * 146_097 / 400)[0]
 }
+
+pub fn sunshine_of(day: Day) -> F64 { day.sunshine else panic("{day} has no sunshine") }
+
+// The owner's formula, written apart from the package's own.
+pub fn ceiling_at(latitude: F64, date: Date) -> F64 {
+  var number = date.day
+  for month in 1..date.month { number += time.days_in_month(date.year, month) }
+  (p, a) = (latitude * pi / 180.0, 2.0 * pi * F64(number) / 365.0)
+  d = 0.409 * (a - 1.39).sin()
+  w = max(-1.0, min(1.0, -p.tan() * d.tan())).acos()
+  8.88 * (1.0 + 0.033 * a.cos()) * (w * p.sin() * d.sin() + p.cos() * d.cos() * w.sin())
+}
+
+pub fn london_share(day: Day) -> F64 { sunshine_of(day) / ceiling_at(51.5, day.date) }
+
+pub fn mean_sunshine(days: [Day]) -> F64 { mean(days.map(sunshine_of)) }
+
+pub fn in_month(days: [Day], index: Int) -> List<Day> {
+  days.filter(day => day.date.month == index + 1)
+}
+
+pub fn deviation(values: [F64]) -> F64 {
+  usual = mean(values)
+  mean(values.map(x => (x - usual).powi(2))).sqrt()
+}
+
+pub fn correlation_with_eve(values: [F64]) -> F64 {
+  correlation(values[1..], values[..values.size - 1])
+}
+
+pub fn without_sunshine(day: Day) -> Day { Day(day.date, day.rain, day.low, day.high) }
 
 pub fn mean(values: [F64]) -> F64 { values.sum(x => x) / F64(values.size) }
 
