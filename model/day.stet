@@ -1,6 +1,7 @@
 // One day's weather at one site. Every Day is made here, so every Day keeps the claims below.
 
 import ./calendar { Date }
+import ./daylight { ceiling }
 import ./numerics { one_place, two_places }
 
 const absolute_zero = -273.15
@@ -92,7 +93,7 @@ pub type Amount = F64 where it > 0.0
 internal fn around(date: Date, rain: Amount?, middle: F64, range: F64) -> Day {
   proved require (rain else 0.0).is_finite()
   proved require -1e58 <= middle <= 1e58 and 0.0 <= range <= 1e58
-  claim result.date == date
+  claim result.date == date and result.sunshine is none
 
   half = range / 2.0
   Day {
@@ -117,6 +118,13 @@ pub spec fn Day.keeps(self, given: Day) -> Bool {
     (@date, @is_wet, @rain, @low, @high),
     (given.date, given.is_wet, given.rain, given.low, given.high),
   ) and (given.sunshine is none or identical(@sunshine, given.sunshine))
+}
+
+// Says that a day at a site with this latitude has from zero to its ceiling, and that one at a site
+// with no latitude has no sunshine.
+pub spec fn Day.is_lit_for(self, latitude: F64?) -> Bool {
+  degrees = latitude else return @sunshine is none
+  @sunshine is some(sunshine) and 0.0 <= sunshine <= ceiling(degrees, @date)
 }
 
 // The temperature halfway between the low and the high.

@@ -5,8 +5,9 @@ import ./blending { Pull }
 import ./calendar { Date, last_date, out_of_years }
 import ./climate { Climate }
 import ./day { Day }
+import ./daylight { ceiling }
 import ./neighbors { Field, Place, Reach }
-import ./numerics { normal_share_below }
+import ./numerics { normal_share_below, rounded_down }
 import ./rain { Storm }
 import ./skies { Skies }
 import ./station { Anomaly, Pulls, Scores, Station }
@@ -29,15 +30,24 @@ InvalidLayout is Shown {
   }
 }
 
-pub type ScriptFault = no_such_site | already_made | already_scripted
+pub type ScriptFault =
+  | no_such_site
+  | already_made
+  | already_scripted
+  | site_without_sunshine
+  | sunshine_above_ceiling(F64)  // It holds the ceiling.
+
 pub data InvalidScript { site: Int, date: Date, fault: ScriptFault }
 
 InvalidScript is Shown {
   fn text(self) -> Text {
-    reason = match @fault {
+    reason: Text = match @fault {
       :no_such_site => "there is no such site"
       :already_made => "the generator is past that date"
       :already_scripted => "that day is already scripted"
+      :site_without_sunshine => "the site has no sunshine"
+      :sunshine_above_ceiling(most) =>
+        "the sunshine is above that day's ceiling of {rounded_down(most)} kWh/m²"
     }
 
     "can't script {@date} at site {@site}: {reason}"
@@ -76,6 +86,9 @@ pub type Generator {
 }
   claim @fields.rain.site_count() == @stations.size and @skies.sites.size == @stations.size
   claim every key, scripted in @scripts { scripted.date == key.1 }
+  claim every key, scripted in @scripts {
+    scripted.sunshine is none or scripted.is_lit_for(@skies.latitude(key.0))
+  }
 
 // The generator keeps its own `rng`, so the caller's other draws don't disturb the weather.
 pub fn Generator.new(
@@ -94,6 +107,10 @@ pub fn Generator.new(
   claim if succeeds { result.date == start and result.site_count() == sites.size }
   claim if succeeds {
     every site: Int, date: Date { result.scripted(site, date) is none }
+  }
+
+  claim if succeeds {
+    every i, site in sites { identical(result.skies.latitude(i), site.climate.latitude) }
   }
 
   places = sites.map(site => site.place)
@@ -149,7 +166,8 @@ pub fn Generator.script(edit self, site: Int, day: Day) fails InvalidScript {
   claim succeeds
     == (0 <= site < @site_count()
       and day.date >= @date
-      and (old self).scripted(site, day.date) is none)
+      and (old self).scripted(site, day.date) is none
+      and (day.sunshine is none or day.is_lit_for(@skies.latitude(site))))
   claim if succeeds { identical(@scripted(site, day.date), some(day)) }
   claim if fails { identical(self, old self) }
   claim if fails InvalidScript { site: named, date, fault } {
@@ -157,9 +175,18 @@ pub fn Generator.script(edit self, site: Int, day: Day) fails InvalidScript {
       :no_such_site => not (0 <= site < @site_count())
       :already_made => date < @date
       :already_scripted => @scripted(site, date) is not none
+      :site_without_sunshine => day.sunshine is not none and @skies.latitude(site) is none
+      :sunshine_above_ceiling(most) => @skies.latitude(site) is some(latitude)
+        and most == ceiling(latitude, date)
+        and (day.sunshine else 0.0) > most
     }
   }
 
+  claim if fails InvalidScript { fault: :site_without_sunshine | :sunshine_above_ceiling(_), .. } {
+    0 <= site < @site_count() and day.date >= @date and @scripted(site, day.date) is none
+  }
+
+  claim identical(@skies.sites, old @skies.sites)
   claim @date == old @date and @site_count() == (old self).site_count()
   claim every other: Int, date: Date {
     (other == site and date == day.date)
@@ -170,6 +197,15 @@ pub fn Generator.script(edit self, site: Int, day: Day) fails InvalidScript {
   if not (0 <= site < @stations.size) { fail InvalidScript { site, date, fault: :no_such_site } }
   if date < @date { fail InvalidScript { site, date, fault: :already_made } }
   if @scripts.has((site, date)) { fail InvalidScript { site, date, fault: :already_scripted } }
+  if day.sunshine is some(sunshine) {
+    latitude = @skies.latitude(site)
+      else fail InvalidScript { site, date, fault: :site_without_sunshine }
+    most = ceiling(latitude, date)
+    if sunshine > most {
+      fail InvalidScript { site, date, fault: :sunshine_above_ceiling(most) }
+    }
+  }
+
   @scripts[(site, date)] = day
 }
 
@@ -263,6 +299,8 @@ pub fn Generator.next(edit self) -> List<Day> {
     today.date == old @date and (old self).is_honored_by(site, today)
   }
 
+  claim every site, today in result { today.is_lit_for(@skies.latitude(site)) }
+  claim identical(@skies.sites, old @skies.sites)
   claim @date.is_day_after(old @date)
   claim @keeps_scripts_of(old self)
 
@@ -276,6 +314,7 @@ pub fn Generator.next(edit self) -> List<Day> {
     // Each site so far has today's day, which is its script if it had one.
     invariant days.size == site
     invariant every i, made in days { made.date == @date and (old self).is_honored_by(i, made) }
+    invariant every i, made in days { made.is_lit_for(@skies.latitude(i)) }
     invariant every key: (Int, Date) {
       (key.0 < site and key.1 == @date) or identical(@scripts.get(key), (old @scripts).get(key))
     }
@@ -292,11 +331,13 @@ pub fn Generator.next(edit self) -> List<Day> {
 }
 
 // Says that a site's record has each day from this generator's date up to `end`, in order, and has
-// the scripted ones as they were given.
+// the scripted ones as they were given, and sunshine within the ceiling if the site has any.
 spec fn Generator.leads_to(self, site: Int, record: [Day], end: Date) -> Bool {
   (record.first()?.date else end) == @date
     and (every i, day in record { (record.get(i + 1)?.date else end).is_day_after(day.date) })
-    and every day in record { @is_honored_by(site, day) }
+    and every day in record {
+      @is_honored_by(site, day) and day.is_lit_for(@skies.latitude(site))
+    }
 }
 
 // Returns a record of the next `days` days for each site.
@@ -307,11 +348,13 @@ pub fn Generator.run(edit self, days: Size) -> List<List<Day>> {
     record.size == days and (old self).leads_to(site, record, @date)
   }
 
+  claim identical(@skies.sites, old @skies.sites)
   claim @date >= old @date and @keeps_scripts_of(old self)
 
   var records = List.filled(@stations.size, List<Day>())
   for count in 0..days {
     invariant records.size == @site_count() and @site_count() == (old self).site_count()
+    invariant identical(@skies.sites, old @skies.sites)
     invariant @date >= old @date and @keeps_scripts_of(old self)
     invariant every site, record in records {
       record.size == count and (old self).leads_to(site, record, @date)

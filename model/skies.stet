@@ -53,6 +53,11 @@ fn draw(field: Field, scores: [Scores], edit rng: random.Rng) -> List<F64> {
   })
 }
 
+// Returns none if the site has no sunshine, or there's no such site.
+pub fn Skies.latitude(self, site: Int) -> F64? {
+  if 0 <= site < @sites.size { @sites[site]?.latitude } else { none }
+}
+
 pub fn Skies.have_sunshine(self) -> Bool { @sites.any(site => site is not none) }
 
 // Moves each site's brightness on to `today`, whose random numbers are `scores`.
@@ -73,6 +78,10 @@ pub fn Skies.advance(edit self, today: Date, field: Field, scores: [Scores]) {
 pub fn Skies.light(self, site: Int, day: Day) -> Day {
   proved require 0 <= site < @sites.size
   claim never panics
+  claim result.keeps(day)
+  claim if day.sunshine is none or day.is_lit_for(@latitude(site)) {
+    result.is_lit_for(@latitude(site))
+  }
 
   if day.sunshine is not none { return day }
   sunshine = @sites[site] else return day

@@ -117,7 +117,7 @@ fn rescale(draw: F64, from: F64, to: F64) -> F64 {
 // Returns the weather that an anomaly stands for today, with a scripted storm if one reaches it.
 pub fn Station.weather(self, today: Date, anomaly: Anomaly, storm: Storm?) -> Day {
   claim never panics
-  claim result.date == today
+  claim result.date == today and result.sunshine is none
 
   month = @month(today)
   chance = @rain_chance(today)
