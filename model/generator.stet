@@ -6,10 +6,11 @@ import ./calendar { Date, last_date, out_of_years }
 import ./climate { Climate }
 import ./day { Day }
 import ./daylight { ceiling }
+import ./figures { Figures }
 import ./neighbors { Field, Place, Reach }
 import ./numerics { normal_share_below, rounded_down }
 import ./rain { Storm }
-import ./skies { Skies }
+import ./skies { Lead, Skies, Sky }
 import ./station { Anomaly, Pulls, Scores, Station }
 import ./sunshine { Sunshine }
 
@@ -126,20 +127,39 @@ pub fn Generator.new(
   var own_rng = rng
   scores = fields.draw(edit own_rng)
   stations = List.filled_by(sites.size, i => {
-    Station(sites[i].climate, lingering(sites, i, fields.temperature), start, scores[i])
+    shares = lingering(sites, i, fields.temperature, month => month.persistence)
+    Station(sites[i].climate, shares, start, scores[i])
   })
 
   // The seed comes from a copy, since a draw from `own_rng` would change the rain that follows.
   var spare_rng = copy own_rng
-  sunshine = sites.map(site => Sunshine.of(site.climate))
-  skies = Skies(sunshine, start, spare_rng.next(), fields.rain, scores)
+  each_sky = List.filled_by(sites.size, i => sky_at(sites, i, fields.rain))
+  skies = Skies(each_sky, start, spare_rng.next(), fields.rain, scores)
   Generator { date: start, stations, skies, fields, rng: own_rng, scripts: Map() }
+}
+
+fn sky_at(sites: [Site], site: Int, field: Field) -> Sky? {
+  proved require 0 <= site < sites.size and sites.size == field.site_count()
+  claim never panics
+  claim identical(result?.sunshine.latitude, sites[site].climate.latitude)
+
+  sunshine = try Sunshine.of(sites[site].climate)
+
+  // A neighbor with no sunshine has none to script, so it sets no limit.
+  shares = lingering(sites, site, field, month => if month.sunshine is none {
+    1.0
+  } else {
+    month.sunshine_persistence
+  })
+
+  Sky { sunshine, lingering: shares }
 }
 
 // Returns the share of a script's warmth that a site keeps from day to day, in each month. That's
 // its persistence, unless a neighbor's is much lower. A script there has to add heat anew each day
 // to keep up a heat wave, and it would pile up at a site that shared the heat but not its loss.
-fn lingering(sites: [Site], site: Int, field: Field) -> [F64; 12] {
+// The same goes for brightness.
+fn lingering(sites: [Site], site: Int, field: Field, persistence: fn(Figures) -> F64) -> [F64; 12] {
   proved require 0 <= site < sites.size and sites.size == field.site_count()
   claim never panics
 
@@ -147,7 +167,7 @@ fn lingering(sites: [Site], site: Int, field: Field) -> [F64; 12] {
   for other, neighbor in sites {
     shared = field.correlation(site, other)
     for i, month in neighbor.climate.months {
-      shares[i] = min(shares[i], 1.0 - shared * (1.0 - month.persistence))
+      shares[i] = min(shares[i], 1.0 - shared * (1.0 - persistence(month)))
     }
   }
 
@@ -209,11 +229,15 @@ pub fn Generator.script(edit self, site: Int, day: Day) fails InvalidScript {
   @scripts[(site, date)] = day
 }
 
-// Returns a site's next scripted day and how many days ahead it is, if its lead-in has begun.
-fn Generator.upcoming(self, site: Int) -> (Day, Int)? {
+// Returns a site's next script that `counts`, and how many days ahead it is, if its lead-in has
+// begun.
+fn Generator.upcoming(self, site: Int, counts: fn(Day) -> Bool) -> (Day, Int)? {
   var date = @date
   for days_ahead in 0..=lead_in_days {
-    if @scripted(site, date) is some(scripted) { return (scripted, days_ahead) }
+    if @scripted(site, date) is some(scripted) and counts(scripted) {
+      return (scripted, days_ahead)
+    }
+
     if date == last_date { break }
     date = date.next()
   }
@@ -234,7 +258,7 @@ fn Generator.anomalies(self, scores: [Scores]) -> List<Anomaly> {
   for site, station in @stations {
     invariant every pull in pulls { 0 <= pull.0 < site }
 
-    if @upcoming(site) is some((scripted, days_ahead)) {
+    if @upcoming(site, _ => true) is some((scripted, days_ahead)) {
       pulls.push((site, station.pulls(@date, free[site], scripted, days_ahead)))
     }
   }
@@ -248,6 +272,24 @@ fn Generator.anomalies(self, scores: [Scores]) -> List<Anomaly> {
     warmth: free[site].warmth.shifted(calm[site], lean[site]),
     stretch: free[site].stretch + stretch[site],
   })
+}
+
+// Returns the scripts that today's sunshine leans toward. One that gives no sunshine doesn't hide a
+// later one that does.
+fn Generator.leads(self) -> List<Lead> {
+  claim never panics
+  claim every lead in result { 0 <= lead.site < @site_count() }
+
+  var leads = List<Lead>()
+  if @scripts.is_empty() { return leads }
+
+  for site in 0..@stations.size {
+    if @upcoming(site, day => @skies.is_led_by(site, day)) is some((scripted, days_ahead)) {
+      leads.push(Lead { site, scripted, days_ahead })
+    }
+  }
+
+  leads
 }
 
 // Returns what reaches each site of today's scripted rain, or an empty list if there's none. A
@@ -307,7 +349,7 @@ pub fn Generator.next(edit self) -> List<Day> {
   scores = @fields.draw(edit @rng)
   anomalies = @anomalies(scores)
   storms = @storms(scores)
-  if @skies.have_sunshine() { @skies.advance(@date, @fields.rain, scores) }
+  if @skies.have_sunshine() { @skies.advance(@date, @fields.rain, scores, @leads()) }
 
   var days = List<Day>()
   for site in 0..@stations.size {

@@ -2,19 +2,29 @@
 // temperatures are settled, and has its own random numbers, so that it can't change those.
 
 import random
+import ./blending { Pull }
 import ./calendar { Date }
 import ./day { Day }
+import ./daylight { ceiling }
 import ./departure { Departure }
 import ./neighbors { Field }
 import ./station { Scores }
 import ./sunshine { Sunshine }
+import ./temperature { Wander }
 
 // The correlation between a day's random numbers for brightness and for its range from low to high.
 const range_link = 0.6
 
+// `lingering` has the share of a script's brightness that's still there the next day, for each
+// month.
+pub data Sky { sunshine: Sunshine, lingering: [F64; 12] }
+
+// A site's next script that tells how bright its day is.
+pub data Lead { site: Int, scripted: Day, days_ahead: Int }
+
 pub type Skies {
-  // Each site's sunshine, or none if it has none.
-  pub readonly sites: List<Sunshine?>,
+  // A site with no sunshine has none here.
+  pub readonly sites: List<Sky?>,
   brightness: List<Departure>,
   rng: random.Rng,
 }
@@ -22,7 +32,7 @@ pub type Skies {
 
 // `field` is the rain's, and the scores make up a typical day before `start`.
 pub fn Skies.new(
-  take sites: List<Sunshine?>,
+  take sites: List<Sky?>,
   start: Date,
   seed: u64,
   field: Field,
@@ -35,7 +45,7 @@ pub fn Skies.new(
   var rng = random.new(seed)
   clearness = draw(field, scores, edit rng)
   brightness = List.filled_by(sites.size, site => {
-    size = sites[site].map(sunshine => sunshine.wander(start).size) else 0.0
+    size = sites[site].map(sky => sky.sunshine.wander(start).size) else 0.0
     Departure { free: size * clearness[site], size }
   })
 
@@ -55,22 +65,55 @@ fn draw(field: Field, scores: [Scores], edit rng: random.Rng) -> List<F64> {
 
 // Returns none if the site has no sunshine, or there's no such site.
 pub fn Skies.latitude(self, site: Int) -> F64? {
-  if 0 <= site < @sites.size { @sites[site]?.latitude } else { none }
+  if 0 <= site < @sites.size { @sites[site]?.sunshine.latitude } else { none }
 }
 
 pub fn Skies.have_sunshine(self) -> Bool { @sites.any(site => site is not none) }
 
-// Moves each site's brightness on to `today`, whose random numbers are `scores`.
-pub fn Skies.advance(edit self, today: Date, field: Field, scores: [Scores]) {
+// Says whether a script tells how bright its day is. In polar night, zero tells nothing.
+pub fn Skies.is_led_by(self, site: Int, scripted: Day) -> Bool {
+  scripted.sunshine is not none
+    and @latitude(site) is some(latitude)
+    and ceiling(latitude, scripted.date) > 0.0
+}
+
+// Moves each site's brightness on to `today`, whose random numbers are `scores`, leaning toward
+// the leads there and nearby.
+pub fn Skies.advance(edit self, today: Date, field: Field, scores: [Scores], leads: [Lead]) {
   proved require @sites.size == scores.size and @sites.size == field.site_count()
+  proved require every lead in leads { 0 <= lead.site < @sites.size }
   claim never panics
   claim identical(@sites, old @sites)
 
   clearness = draw(field, scores, edit @rng)
-  @brightness = List.filled_by(@sites.size, site => {
-    sunshine = @sites[site] else return @brightness[site]
-    wander = sunshine.wander(today)
-    @brightness[site].step(wander, wander.persistence, clearness[site])
+  free = List.filled_by(@sites.size, site => {
+    sky = @sites[site] else return @brightness[site]
+    @brightness[site].step(
+      sky.sunshine.wander(today),
+      sky.lingering[today.month - 1],
+      clearness[site],
+    )
+  })
+
+  if leads.is_empty() {
+    @brightness = free
+    return
+  }
+
+  var calms = List<(Int, Pull)>(), leans = List<(Int, Pull)>()
+  for lead in leads {
+    site = lead.site
+    sky = @sites[site] else continue
+    target = sky.sunshine.brightness_of(lead.scripted, free[site].size) else continue
+    wander = Wander { ..sky.sunshine.wander(today), persistence: sky.lingering[today.month - 1] }
+    (calm, lean) = free[site].pulls(@brightness[site], wander, target, lead.days_ahead)
+    calms.push((site, calm))
+    leans.push((site, lean))
+  }
+
+  (calm, lean) = (blending.spread(calms, field), blending.spread(leans, field))
+  @brightness = List.filled_by(free.size, site => {
+    if @sites[site] is none { free[site] } else { free[site].shifted(calm[site], lean[site]) }
   })
 }
 
@@ -84,6 +127,6 @@ pub fn Skies.light(self, site: Int, day: Day) -> Day {
   }
 
   if day.sunshine is not none { return day }
-  sunshine = @sites[site] else return day
-  day.with_sunshine(sunshine.on(day.date, day.is_wet, @brightness[site]))
+  sky = @sites[site] else return day
+  day.with_sunshine(sky.sunshine.on(day.date, day.is_wet, @brightness[site]))
 }

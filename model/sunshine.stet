@@ -5,6 +5,7 @@
 import math { tau }
 import ./calendar { Date, Month }
 import ./climate { Climate }
+import ./day { Day }
 import ./daylight { ceiling }
 import ./departure { Departure }
 import ./numerics { normal_share_below, quick_normal_score }
@@ -136,4 +137,11 @@ pub fn Sunshine.on(self, date: Date, is_wet: Bool, brightness: Departure) -> F64
   // The prover can't bound the curve. Tests check that a share never needs these limits.
   most = ceiling(@latitude, date)
   (most * @share(date, is_wet, brightness)).max_ignoring_nan(0.0).min_ignoring_nan(most)
+}
+
+// Returns the brightness that gives a day its sunshine, where `size` is the standard deviation of
+// those that come by chance. The day mustn't be in polar night.
+pub fn Sunshine.brightness_of(self, day: Day, size: F64) -> F64? {
+  share = (try day.sunshine) / ceiling(@latitude, day.date)
+  score_of(share) - middle(@usual_share(day.date, day.is_wet), size)
 }

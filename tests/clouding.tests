@@ -1,7 +1,10 @@
 // Scripts at sites that have sunshine.
 import random
 import weather { Climate, Date, Day, Figures, Generator, InvalidScript, Place, Site }
-import ./samples { arctic, london, mean_sunshine, sunshine_of, temperate, without_sunshine }
+import ./samples {
+  arctic, in_month, london, london_sunshine, mean_sunshine, new_year, sunshine_of, temperate,
+  without_sunshine, years_in,
+}
 
 fn june(day: Int) -> Date { Date { year: 2027, month: 6, day } }
 
@@ -70,4 +73,70 @@ test "a script without sunshine gets some that suits its being wet or dry" {
   // A third of June's days are wet, so its 5.1 is 3.55 on those and 5.9 on the rest.
   fine = on(runs(londons([0.0]), [(0, Day(june(21), 0.0, 12.0, 16.0))]), 0, 21)
   expect mean_sunshine(wet).is_near(3.55, 0.35) and mean_sunshine(fine).is_near(5.9, 0.35)
+}
+
+test "the days around a dull script are duller, and those around a bright one are brighter" {
+  sites = londons([0.0])
+  (plain, dull, bright) = (
+    runs(sites, [(0, dry(21))]),
+    runs(sites, [(0, dry(21, 0.5))]),
+    runs(sites, [(0, dry(21, 9.5))]),
+  )
+  for day in [20, 22] {
+    usual = mean_sunshine(on(plain, 0, day))
+    expect mean_sunshine(on(dull, 0, day)) < usual - 1.5
+    expect mean_sunshine(on(bright, 0, day)) > usual + 1.5
+  }
+
+  for day in [11, 30] {
+    expect mean_sunshine(on(dull, 0, day)).is_near(mean_sunshine(on(plain, 0, day)), 0.02)
+  }
+}
+
+test "scripted cloud reaches nearby sites, and thins out with distance" {
+  all = runs(londons([0.0, 2.0, 150.0, 9000.0]), [(0, dry(21, 0.5))])
+  expect mean_sunshine(on(all, 1, 21)) < 0.7 and on(all, 1, 21).all(day => sunshine_of(day) < 2.0)
+  expect 2.5 < mean_sunshine(on(all, 2, 21)) < 3.7
+  expect mean_sunshine(on(all, 3, 21)).is_near(5.1, 0.4)
+}
+
+test "scripted cloud reaches a neighbor whose sunshine doesn't vary" {
+  steady = Figures { ..temperate, sunshine_variation: 0.0 }
+  all = runs(londons([0.0, 2.0], steady), [(0, dry(21, 0.5))])
+  expect mean_sunshine(on(all, 1, 21)) < 0.7 and mean_sunshine(on(all, 0, 20)) < 3.5
+}
+
+test "a script without sunshine doesn't hide the next one that has it" {
+  sites = londons([0.0])
+  (plain, dull) =
+    (runs(sites, [(0, dry(20)), (0, dry(21))]), runs(sites, [(0, dry(20)), (0, dry(21, 0.5))]))
+  expect mean_sunshine(on(dull, 0, 20)) < mean_sunshine(on(plain, 0, 20)) - 1.5
+}
+
+test "a dull week doesn't pile up at a neighbor where dullness persists" {
+  sites = londons([0.0], Figures { ..temperate, sunshine_persistence: 0.0 })
+    + londons([2.0], Figures { ..temperate, sunshine_persistence: 0.99 })
+  all = runs(sites, List.filled_by(7, i => (0, dry(15 + i, 3.0))))
+  expect mean_sunshine(on(all, 1, 21)).is_near(3.0, 0.7)
+}
+
+test "a script in polar night doesn't darken a site that has daylight" {
+  sites = [Site { climate: arctic() }, Site { climate: london() }]
+  midwinter = Date { year: 2027, month: 12, day: 21 }
+  records = [none, some(0.0)].map(sunshine => {
+    var generator = Generator(sites, Date { ..midwinter, day: 10 }, random.new(1))
+    generator.script(0, Day(midwinter, 0.0, -20.0, -10.0, sunshine))
+    generator.run(20)
+  })
+
+  expect records[0] == records[1]
+}
+
+test "scripting a site's own kind of sunshine leaves a neighbor with its average" {
+  var generator = Generator(londons([0.0, 50.0]), new_year, random.new(1))
+  for day in years_in(london(), 100, 2) { generator.script(0, day) }
+  record = generator.run(36_524)[1]
+  for i, figure in london_sunshine {
+    expect mean_sunshine(in_month(record, i)).is_near(figure, 0.05 * figure)
+  }
 }
