@@ -1,4 +1,4 @@
-import /tests/extremes { DayNumber, Level, Levels, figures, temperatures }
+import /tests/extremes { DayNumber, Level, Levels, figures, sunlit, sunshine_for, temperatures }
 
 // From outside, a NaN that's been tamed looks like an ordinary day, so this looks before that.
 test "nothing has to be tamed, however extreme the figures and the scripts are" (
@@ -39,5 +39,33 @@ test "nothing has to be tamed, however extreme the figures and the scripts are" 
     }
 
     _ = generator.next()
+  }
+}
+
+// A NaN would come out as a day of no sunshine, which looks ordinary too.
+test "brightness stays finite, however extreme the figures and the scripts are" (
+  levels: [Levels; 4],
+  places: [Level; 4],
+  distances: [Level; 4],
+  scripts: List<(Level, DayNumber, Bool, Level)>,
+  seed: Int,
+) {
+  sites = List.filled_by(4, site => Site {
+    climate: sunlit([figures(levels[site]); 12], places[site], levels),
+    place: Place { east: [0.0, 1e-9, 50.0, 1e308][distances[site]] },
+  })
+
+  var generator = Generator(sites, Date { year: 2028, month: 1, day: 15 }, random.new(seed))
+  for (site, day, is_wet, level) in scripts {
+    date = Date { year: 2028, month: 2, day }
+    sunshine = sunshine_for(sites[site].climate, date, level)
+    if generator.scripted(site, date) is none {
+      generator.script(site, Day(date, if is_wet { 5.0 } else { 0.0 }, 1.0, 9.0, sunshine))
+    }
+  }
+
+  for _ in 0..60 {
+    _ = generator.next()
+    expect generator.skies.brightness.all(brightness => brightness.total().abs() < 100.0)
   }
 }

@@ -25,7 +25,7 @@ pub data Lead { site: Int, scripted: Day, days_ahead: Int }
 pub type Skies {
   // A site with no sunshine has none here.
   pub readonly sites: List<Sky?>,
-  brightness: List<Departure>,
+  pub readonly brightness: List<Departure>,
   rng: random.Rng,
 }
   claim @brightness.size == @sites.size

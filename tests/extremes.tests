@@ -1,6 +1,8 @@
 // Tries the ends of every range together, where a division by zero or an overflow would be.
 import random
-import weather { Climate, Date, Day, Figures, Generator, Place, Site }
+import weather { Climate, Date, Day, Figures, Generator, Month, Place, Site }
+import /model/daylight { ceiling, mean_ceiling }
+import ./samples { ceiling_at }
 
 pub type Level = Int where 0 <= it <= 3
 pub type Levels = [Level; 10]
@@ -29,6 +31,73 @@ pub fn figures(levels: Levels) -> Figures {
     persistence: [0.0, 1e-300, 0.5, 0.99][levels[7]],
     wet_warming: [0.0, 1.0, -1e6, 1e6][levels[8]],
     wet_range_ratio: [1.0, 0.5, 0.1, 10.0][levels[9]],
+  }
+}
+
+// Adds sunshine at one of three latitudes, or leaves the climate with none.
+pub fn sunlit(months: [Figures; 12], place: Level, levels: [Levels; 4]) -> Climate {
+  if place == 0 { return Climate(months) }
+  latitude = [51.5, 72.0, -90.0][place - 1]
+  var lit = months
+  for i, month in Month.all {
+    chosen = levels[(i + place) % 4]
+    lit[i].sunshine = [0.5, 0.0, 1e-300, 1.0][chosen[9]] * mean_ceiling(latitude, month)
+    lit[i].wet_sunshine_ratio = [0.6, 0.1, 0.99, 1.0][chosen[8]]
+    lit[i].sunshine_variation = [0.17, 0.0, 1e-150, 0.4][chosen[7]]
+    lit[i].sunshine_persistence = [0.4, 0.0, 1e-300, 0.99][chosen[6]]
+  }
+
+  Climate(lit, latitude)
+}
+
+// Returns sunshine that can be scripted in this climate.
+pub fn sunshine_for(climate: Climate, date: Date, level: Level) -> F64? {
+  if level == 0 { return none }
+  [0.0, 0.3, 1.0][level - 1] * ceiling(try climate.latitude, date)
+}
+
+test "any sunshine that's accepted stays under its ceiling, and changes no rain or temperature" (
+  levels: [Levels; 4],
+  places: [Level; 3],
+  scripts: List<(Bool, DayNumber, Level, Level)>,
+  seed: Int,
+) {
+  var months = [figures(levels[0]); 12]
+  for i in 0..12 { months[i] = figures(levels[i % 4]) }
+  sites = List.filled_by(3, i => Site {
+    climate: sunlit(months, places[i], levels),
+    place: Place { east: F64(i * i) },
+  })
+
+  start = Date { year: 2028, month: 1, day: 1 }
+  var lit = Generator(sites, start, random.new(seed))
+  var plain =
+    Generator(sites.map(site => Site { ..site, climate: Climate(months) }), start, random.new(seed))
+  var given = List<(Int, Day)>()
+  for (is_first, day, rain, sunshine) in scripts {
+    (site, date) = (if is_first { 0 } else { 1 }, Date { year: 2028, month: 2, day })
+    if lit.scripted(site, date) is not none { continue }
+    amount = [0.0, 5e-324, 5.0, 1e6][rain]
+    scripted = Day(date, amount, 1.0, 9.0, sunshine_for(sites[site].climate, date, sunshine))
+    lit.script(site, scripted)
+    plain.script(site, Day(date, amount, 1.0, 9.0))
+    if scripted.sunshine is not none { given.push((site, scripted)) }
+  }
+
+  (records, expected) = (lit.run(121), plain.run(121))
+  for (site, scripted) in given { expect records[site].has(scripted) }
+  for site, record in records {
+    expect record.map(day => (day.rain, day.low, day.high))
+      == expected[site].map(day => (day.rain, day.low, day.high))
+
+    for day in record {
+      if sites[site].climate.latitude is some(latitude) {
+        most = ceiling_at(latitude, day.date)
+        expect day.sunshine is some(sunshine) and 0.0 <= sunshine <= most * (1.0 + 1e-9)
+      } else {
+        expect day.sunshine is none
+      }
+    }
   }
 }
 
