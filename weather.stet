@@ -39,6 +39,7 @@ pub type ScriptFault = generator.ScriptFault
 pub type Comparison = comparison.Comparison
 pub type Row = comparison.Row
 pub type Summary = record.Summary
+pub type Week = record.Week
 pub type RepeatedDate = record.RepeatedDate
 pub type MissingMonth = fitting.MissingMonth
 pub type TooFewDays = fitting.TooFewDays
@@ -76,8 +77,8 @@ pub fn fit(days: [Day]) -> Climate
   fitting.fit(record.Record(days))
 }
 
-// Compares the spells and averages of one site's days with those that its climate asks for. The
-// days may be in any order, and have gaps.
+// Compares the spells and averages of one site's days with those that its climate asks for, and
+// finds their darkest week. The days may be in any order, and have gaps.
 pub fn compare(requested: Climate, days: [Day]) -> Comparison fails RepeatedDate {
   claim fails == has_repeat(days)
   claim if fails RepeatedDate { date } { repeats(days, date) }

@@ -4,9 +4,9 @@ import unicode
 import ./calendar { Month }
 import ./climate { Climate }
 import ./figures { Figures }
-import ./numerics { one_place }
+import ./numerics { one_place, two_places }
 import ./rain { Rain }
-import ./record { Record, Summary, has_month }
+import ./record { Record, Summary, Week, has_month }
 
 // `actual` is none for a month that has no days in the record, and then for the year too.
 pub data Row { requested: Summary, actual: Summary? }
@@ -16,7 +16,9 @@ pub spec fn Row.asks_for(self, figures: Figures) -> Bool {
   identical(
     (@requested.rain, @requested.wet_days, @requested.low, @requested.high),
     (figures.rain, figures.wet_days, figures.low, figures.high),
-  ) and (figures.wet_spell is none or identical(@requested.wet_spell, figures.wet_spell))
+  )
+    and identical(@requested.sunshine, figures.sunshine)
+    and (figures.wet_spell is none or identical(@requested.wet_spell, figures.wet_spell))
 }
 
 // As text, it's a table.
@@ -25,6 +27,9 @@ pub data Comparison {
   year: Row,
   longest_wet_spell: Int,
   longest_dry_spell: Int,
+
+  // None unless the record has sunshine on seven dates in a row.
+  darkest_week: Week? = none,
 } where months.size == 12
 
 pub fn of(climate: Climate, record: Record) -> Comparison {
@@ -49,6 +54,7 @@ pub fn of(climate: Climate, record: Record) -> Comparison {
     },
     longest_wet_spell: record.longest_spell(true),
     longest_dry_spell: record.longest_spell(false),
+    darkest_week: record.darkest_week(),
   }
 }
 
@@ -64,17 +70,23 @@ fn asked_for(figures: Figures, month: Month) -> Summary {
     dry_spell: rain.mean_spell(false),
     low: figures.low,
     high: figures.high,
+    sunshine: figures.sunshine,
   }
 }
 
 // `shows_spells` says whether the length of a month's wet spells, or of its dry ones, is known.
 fn whole_year(months: [Summary], shows_spells: fn(Int, Bool) -> Bool) -> Summary {
-  var days = 0.0, lows = 0.0, highs = 0.0
+  var days = 0.0, lows = 0.0, highs = 0.0, sunshine: F64? = 0.0
   for i, month in months {
     length = Month.all[i].mean_days
     days += length
     lows += month.low * length
     highs += month.high * length
+    sunshine = if sunshine is some(total) and month.sunshine is some(mean) {
+      total + mean * length
+    } else {
+      none
+    }
   }
 
   Summary {
@@ -84,6 +96,7 @@ fn whole_year(months: [Summary], shows_spells: fn(Int, Bool) -> Bool) -> Summary
     dry_spell: mean_spell(months, false, shows_spells),
     low: lows / days,
     high: highs / days,
+    sunshine: sunshine.map(total => total / days),
   }
 }
 
@@ -113,9 +126,21 @@ Comparison is Shown {
     for i, row in @months { rows.push(row.cells(Month.all[i].title)) }
     rows.push(@year.cells("Year"))
 
-    unicode.format_table(rows, [:left, :right, :right, :right, :right, :right, :right])
-      + "Longest spells, in days: {@longest_wet_spell} wet, {@longest_dry_spell} dry"
+    var footer = "Longest spells, in days: {@longest_wet_spell} wet, {@longest_dry_spell} dry"
+    if @months.any(row => row.requested.sunshine is not none or row.actual?.sunshine is not none) {
+      rows[0].push("sunshine kWh/m²")
+      for i, row in @months + [@year] { rows[i + 1].push(row.sunshine_cell()) }
+      week = @darkest_week.map(week => "{two_places(week.sunshine)} kWh/m², from {week.start}")
+      footer.add("\nDarkest week: {week else "-"}")
+    }
+
+    unicode.format_table(rows, [:left, :right, :right, :right, :right, :right, :right, :right])
+      + footer
   }
+}
+
+fn Row.sunshine_cell(self) -> Text {
+  "{(@actual?.sunshine).map(two_places) else "-"} ({@requested.sunshine.map(two_places) else "-"})"
 }
 
 fn Row.cells(self, title: Str) -> List<Text> {

@@ -4,8 +4,20 @@ import ./calendar { Date, Month }
 import ./day { Day, is_temperature }
 
 // The averages for a month or a year. `rain` and `wet_days` are its totals. A spell is a run of wet
-// days, or of dry ones, and its mean length is none if no such spell ends.
-pub data Summary { rain: F64, wet_days: F64, wet_spell: F64?, dry_spell: F64?, low: F64, high: F64 }
+// days, or of dry ones, and its mean length is none if no such spell ends. `sunshine` is the mean
+// for a day, over those that have any reading of it.
+pub data Summary {
+  rain: F64,
+  wet_days: F64,
+  wet_spell: F64?,
+  dry_spell: F64?,
+  low: F64,
+  high: F64,
+  sunshine: F64? = none,
+}
+
+// Seven consecutive dates, and their total sunshine.
+pub data Week { start: Date, sunshine: F64 }
 
 pub data RepeatedDate { date: Date }
 
@@ -126,6 +138,7 @@ type Totals {
   rain: F64 = 0.0,
   low: Mean = Mean {},
   high: Mean = Mean {},
+  sunshine: Mean = Mean {},
   wet: Spells = Spells {},
   dry: Spells = Spells {},
 }
@@ -136,6 +149,7 @@ fn Totals.add_day(edit self, day: Day) {
   @rain += day.rain
   @low.add(day.low)
   @high.add(day.high)
+  if day.sunshine is some(reading) { @sunshine.add(reading) }
 }
 
 fn Totals.add_side(edit self, day: Day, neighbor: Day) {
@@ -155,6 +169,7 @@ fn Totals.summary(self, month: Month) -> Summary? {
     dry_spell: @dry.mean_length(),
     low: @low.value(),
     high: @high.value(),
+    sunshine: if @sunshine.count > 0 { @sunshine.value() } else { none },
   }
 }
 
@@ -200,4 +215,24 @@ pub fn Record.longest_spell(self, is_wet: Bool) -> Int {
   }
 
   longest
+}
+
+// Returns the week with the least sunshine, among those that have a reading on every day. On a tie,
+// it's the earliest.
+pub fn Record.darkest_week(self) -> Week? {
+  var weeks = List<Week>(), in_a_row = 0
+  for i, day in @days {
+    in_a_row = if day.sunshine is none { 0 } else if @has_eve_of(i) { in_a_row + 1 } else { 1 }
+    if in_a_row >= 7 {
+      days = @days[i - 6..i + 1]
+      weeks.push(Week {
+        start: days[0].date,
+        sunshine: days.sum(each => each.sunshine else panic("each has a reading")),
+      })
+    }
+  }
+
+  // Rounding mustn't break a tie, as between 0.1 + 0.2 and 0.3.
+  least = try weeks.map(week => week.sunshine).min()
+  weeks.first_where(week => week.sunshine <= least * (1.0 + 1e-12))
 }

@@ -3,7 +3,7 @@ import arrays
 import math { pi }
 import random
 import time
-import weather { Climate, Date, Day, Figures, Generator, Place, Site }
+import weather { Climate, Date, Day, Figures, Generator, Month, Place, Site }
 
 pub const new_year = Date { year: 2001, month: 1, day: 1 }
 
@@ -117,4 +117,17 @@ pub fn correlation(xs: [F64], ys: [F64]) -> F64 {
   }
 
   xy / (xx * yy).sqrt()
+}
+
+// Every day of 2027, dry and from 5 to 15 °C, with the sunshine that's given for its date.
+pub fn readings(sunshine: fn(Date) -> F64?) -> List<Day> {
+  Month.all
+    .flat_map(month => month.dates_in(2027))
+    .map(date => Day(date, 0.0, 5.0, 15.0, sunshine(date)))
+}
+
+// It's 1, except in a week of March and a week of November.
+pub fn two_dull_weeks(date: Date) -> F64? {
+  is_dull = (date.month == 3 and date.day is 10..=16) or (date.month == 11 and date.day <= 7)
+  if is_dull { 0.25 } else { 1.0 }
 }
