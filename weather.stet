@@ -11,7 +11,9 @@ import ./model/figures
 import ./model/fitting
 import ./model/generator
 import ./model/neighbors
-import ./model/record { count_in_month, has_month, has_repeat, has_temperatures_in_range, repeats }
+import ./model/record {
+  count_in_month, has_month, has_repeat, has_temperatures_in_range, readings_in_month, repeats,
+}
 
 pub type MonthNumber = calendar.MonthNumber
 
@@ -43,11 +45,13 @@ pub type Week = record.Week
 pub type RepeatedDate = record.RepeatedDate
 pub type MissingMonth = fitting.MissingMonth
 pub type TooFewDays = fitting.TooFewDays
+pub type TooFewReadings = fitting.TooFewReadings
 
 // Works out a climate from days that were observed at one site. They may be in any order, and have
 // gaps, but must have at least 10 days in each of the twelve months, over all years together.
-pub fn fit(days: [Day]) -> Climate
-    fails RepeatedDate | MissingMonth | TooFewDays | InvalidLatitude | InvalidMonth {
+// Given a latitude, it finds the sunshine too, and needs as many readings of that.
+pub fn fit(days: [Day], latitude: F64? = none) -> Climate
+    fails RepeatedDate | MissingMonth | TooFewDays | TooFewReadings | InvalidLatitude | InvalidMonth {
   claim (fails RepeatedDate) == has_repeat(days)
   claim if fails RepeatedDate { date } { repeats(days, date) }
   claim (fails MissingMonth) == (not has_repeat(days) and any i in 0..12 { not has_month(days, i) })
@@ -64,6 +68,19 @@ pub fn fit(days: [Day]) -> Climate
       and every i in 0..Int(month) { count_in_month(days, i) >= 10 }
   }
 
+  claim (fails TooFewReadings)
+    == (not has_repeat(days)
+      and every i in 0..12 { count_in_month(days, i) >= 10 }
+      and latitude is not none
+      and any i in 0..12 { readings_in_month(days, i) < 10 })
+  claim if fails TooFewReadings { month } {
+    readings_in_month(days, Int(month)) < 10
+      and every i in 0..Int(month) { readings_in_month(days, i) >= 10 }
+  }
+
+  claim if fails InvalidLatitude(_) { not (-90.0 <= (latitude else 0.0) <= 90.0) }
+  claim if succeeds { identical(result.latitude, latitude) }
+
   // No month of a climate is decided by just a few days.
   claim if succeeds {
     every i in 0..12 { count_in_month(days, i) >= 10 }
@@ -74,7 +91,7 @@ pub fn fit(days: [Day]) -> Climate
     not has_temperatures_in_range(days)
   }
 
-  fitting.fit(record.Record(days))
+  fitting.fit(record.Record(days), latitude)
 }
 
 // Compares the spells and averages of one site's days with those that its climate asks for, and

@@ -3,16 +3,20 @@
 import ./calendar { Month }
 import ./climate { Climate, InvalidLatitude }
 import ./day { Day, is_temperature, largest_figure }
+import ./daylight { mean_ceiling }
 import ./figures {
   Figures, InvalidMonth, max_persistence, max_rain_variation, max_range_ratio, min_rain_per_wet_day,
   min_range_ratio, shortest_wet_spell,
 }
 import ./rain { Rain }
-import ./record { Record, Summary, count_in_month, has_month, has_temperatures_in_range }
+import ./record {
+  Record, Summary, count_in_month, has_month, has_temperatures_in_range, readings_in_month,
+}
 import ./temperature { Temperature }
 
 // A month needs this many days, over all of the record's years. With fewer, they're too often all
-// wet or all dry by chance, and the month would then be so for ever.
+// wet or all dry by chance, and the month would then be so for ever. Sunshine needs as many
+// readings.
 const fewest_days_in_month = 10
 
 // A figure for variety keeps its default unless it has this many days to go on. Otherwise a month
@@ -33,10 +37,18 @@ TooFewDays is Shown {
   }
 }
 
+pub data TooFewReadings { month: Month }
+
+TooFewReadings is Shown {
+  fn text(self) -> Text {
+    "{@month.title}: the record has fewer than {fewest_days_in_month} readings of sunshine in this month"
+  }
+}
+
 // Each pass needs the one before: the averages give the seasonal course, the effect of rain is
 // measured from that course, and the drift is what's left after both.
-pub fn fit(record: Record) -> Climate
-    fails MissingMonth | TooFewDays | InvalidLatitude | InvalidMonth {
+pub fn fit(record: Record, latitude: F64?) -> Climate
+    fails MissingMonth | TooFewDays | TooFewReadings | InvalidLatitude | InvalidMonth {
   claim (fails MissingMonth) == any i in 0..12 { not has_month(record.days, i) }
   claim if fails MissingMonth { month } {
     not has_month(record.days, Int(month))
@@ -50,6 +62,18 @@ pub fn fit(record: Record) -> Climate
       and every i in 0..Int(month) { count_in_month(record.days, i) >= 10 }
   }
 
+  claim (fails TooFewReadings)
+    == (not (fails MissingMonth)
+      and not (fails TooFewDays)
+      and latitude is not none
+      and any i in 0..12 { readings_in_month(record.days, i) < 10 })
+  claim if fails TooFewReadings { month } {
+    readings_in_month(record.days, Int(month)) < 10
+      and every i in 0..Int(month) { readings_in_month(record.days, i) >= 10 }
+  }
+
+  claim if fails InvalidLatitude(_) { not (-90.0 <= (latitude else 0.0) <= 90.0) }
+  claim if succeeds { identical(result.latitude, latitude) }
   claim if fails InvalidMonth { fault: :out_of_range(:low | :high), .. } {
     not has_temperatures_in_range(record.days)
   }
@@ -59,11 +83,17 @@ pub fn fit(record: Record) -> Climate
     invariant if has_temperatures_in_range(record.days) { are_in_range(months) }
 
     month = Month.all[i]
-    months[i] = averages(summary else fail MissingMonth { month }, month)
+    months[i] = averages(summary else fail MissingMonth { month }, month, latitude)
   }
 
   for i, count in record.day_counts() {
     if count < fewest_days_in_month { fail TooFewDays { month: Month.all[i] } }
+  }
+
+  if latitude is not none {
+    for i, count in record.reading_counts() {
+      if count < fewest_days_in_month { fail TooFewReadings { month: Month.all[i] } }
+    }
   }
 
   for i in 0..12 {
@@ -71,15 +101,15 @@ pub fn fit(record: Record) -> Climate
     (wet, dry) = (days.filter(day => day.is_wet), days.filter(day => not day.is_wet))
     if wet.size >= enough_days { months[i].rain_variation = rain_variation(wet) }
     if min(wet.size, dry.size) >= enough_days {
-      fit_rain_effect(edit months[i], wet, dry, temperature_of(months, i))
+      fit_rain_effect(edit months[i], wet, dry, temperature_of(months, latitude, i))
     }
   }
 
-  temperatures = List.filled_by(12, i => temperature_of(months, i))
+  temperatures = List.filled_by(12, i => temperature_of(months, latitude, i))
   warmths = record.days.map(day => temperatures[day.date.month - 1].warmth_of(day))
   for i in 0..12 { fit_drift(edit months[i], i + 1, record, warmths) }
 
-  Climate(months)
+  Climate(months, latitude)
 }
 
 // Says that no month's low or high would be refused.
@@ -89,7 +119,7 @@ spec fn are_in_range(months: [Figures; 12]) -> Bool {
   }
 }
 
-fn averages(summary: Summary, month: Month) -> Figures {
+fn averages(summary: Summary, month: Month, latitude: F64?) -> Figures {
   // In a record with gaps, the spells that can be seen may be too short to hold all the wet days.
   shortest = shortest_wet_spell(summary.wet_days, month)
   Figures {
@@ -98,7 +128,15 @@ fn averages(summary: Summary, month: Month) -> Figures {
     low: summary.low,
     high: summary.high,
     wet_spell: summary.wet_spell.map(spell => max(spell, shortest)),
+    sunshine: sunshine_of(summary, month, latitude),
   }
+}
+
+// Rounding can take the mean of days that are all at their ceilings just past the month's most.
+fn sunshine_of(summary: Summary, month: Month, latitude: F64?) -> F64? {
+  most = mean_ceiling(try latitude, month)
+  sunshine = try summary.sunshine
+  if sunshine <= most * (1.0 + 1e-9) { min(sunshine, most) } else { sunshine }
 }
 
 // Rounding can take a month's rain just past a limit that its days only reach, so rain that's
@@ -112,12 +150,13 @@ fn rain_of(summary: Summary) -> F64 {
   if nearest.is_near(summary.rain, 1e-9 * nearest) { nearest } else { summary.rain }
 }
 
-fn temperature_of(months: [Figures; 12], index: Int) -> Temperature {
+fn temperature_of(months: [Figures; 12], latitude: F64?, index: Int) -> Temperature {
+  claim if fails InvalidLatitude(_) { not (-90.0 <= (latitude else 0.0) <= 90.0) }
   claim if fails InvalidMonth { fault: :out_of_range(:low | :high), .. } {
     not are_in_range(months)
   }
 
-  climate = Climate(months)
+  climate = Climate(months, latitude)
   Temperature(climate, index, Rain(climate.months[index], Month.all[index]).wet_share)
 }
 

@@ -42,6 +42,11 @@ pub spec fn count_in_month(days: [Day], index: Int) -> Int {
   days.count(day => day.date.month == index + 1)
 }
 
+// Counts those of them that have a reading of sunshine.
+pub spec fn readings_in_month(days: [Day], index: Int) -> Int {
+  days.count(day => day.date.month == index + 1 and day.sunshine is not none)
+}
+
 // Says that every low and high is one that `Day.new` accepts. A generated day's needn't be.
 pub spec fn has_temperatures_in_range(days: [Day]) -> Bool {
   every day in days { -273.15 <= day.low <= day.high <= 1e6 }
@@ -71,6 +76,18 @@ pub fn Record.day_counts(self) -> [Int; 12] {
 
   var counts = [0; 12]
   for day in @days { counts[day.date.month - 1] += 1 }
+  counts
+}
+
+// The same, for the days that have a reading of sunshine.
+pub fn Record.reading_counts(self) -> [Int; 12] {
+  claim every index in 0..12 { result[index] == readings_in_month(@days, index) }
+
+  var counts = [0; 12]
+  for day in @days {
+    if day.sunshine is not none { counts[day.date.month - 1] += 1 }
+  }
+
   counts
 }
 
