@@ -12,6 +12,8 @@ import ./rain { Rain }
 import ./record {
   Record, Summary, count_in_month, has_month, has_temperatures_in_range, readings_in_month,
 }
+import ./sunshine { Sunshine }
+import ./sunshine_fitting { fit_dullness, fit_wet_ratio }
 import ./temperature { Temperature }
 
 // A month needs this many days, over all of the record's years. With fewer, they're too often all
@@ -21,7 +23,7 @@ const fewest_days_in_month = 10
 
 // A figure for variety keeps its default unless it has this many days to go on. Otherwise a month
 // with one wet day in the sample would have that very amount on every wet day for ever.
-const enough_days = 5
+pub const enough_days = 5
 
 pub data MissingMonth { month: Month }
 
@@ -109,6 +111,15 @@ pub fn fit(record: Record, latitude: F64?) -> Climate
   warmths = record.days.map(day => temperatures[day.date.month - 1].warmth_of(day))
   for i in 0..12 { fit_drift(edit months[i], i + 1, record, warmths) }
 
+  // Sunshine goes the same way: first the effect of rain, and then what's left.
+  if Sunshine.of(Climate(months, latitude)) is some(rough) {
+    for i in 0..12 { fit_wet_ratio(edit months[i], i + 1, record, rough) }
+  }
+
+  if Sunshine.of(Climate(months, latitude)) is some(model) {
+    for i in 0..12 { fit_dullness(edit months[i], i + 1, record, model) }
+  }
+
   Climate(months, latitude)
 }
 
@@ -191,9 +202,15 @@ fn fit_drift(edit figures: Figures, month: Int, record: Record, warmths: [F64]) 
 
   figures.drift = (all.sum(x => x * x) / F64(all.size - 1)).sqrt()
 
-  spread = (pairs.sum(((eve, _)) => eve * eve) * pairs.sum(((_, today)) => today * today)).sqrt()
-  if pairs.size >= enough_days and spread > 0.0 {
-    correlation = pairs.sum(((eve, today)) => eve * today) / spread
+  if correlation_of(pairs) is some(correlation) {
     figures.persistence = correlation.clamp(0.0, max_persistence)
   }
+}
+
+// Each pair has a day's departure from the usual, after its eve's. Returns none if they're too few,
+// or don't vary.
+pub fn correlation_of(pairs: [(F64, F64)]) -> F64? {
+  spread = (pairs.sum(((eve, _)) => eve * eve) * pairs.sum(((_, today)) => today * today)).sqrt()
+  if not (pairs.size >= enough_days and spread > 0.0) { return none }
+  pairs.sum(((eve, today)) => eve * today) / spread
 }

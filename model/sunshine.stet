@@ -93,8 +93,18 @@ fn correction(reached: F64, wanted: F64) -> (F64, F64) {
 
 // Returns the standard deviation of brightness that gives this one to shares that average a half.
 fn size_for(variation: F64) -> F64 {
-  weight = (tau * variation * variation).sin()
+  weight = weight_of(variation)
   (weight / (1.0 - weight)).sqrt()
+}
+
+// Returns brightness's part of the variance, when it's added to a standard normal score.
+pub fn weight_of(variation: F64) -> F64 { (tau * variation * variation).sin() }
+
+// Returns the variance of shares that average `usual`. That's Sheppard's integral for two normal
+// scores whose correlation is `weight_of(variation)`, taken at its midpoint.
+pub fn variance(usual: F64, variation: F64) -> F64 {
+  narrowing = (-score_of(usual).powi(2) / (1.0 + (tau * variation * variation / 2.0).sin())).exp()
+  (min(usual / dullest, 1.0) * variation).powi(2) * narrowing
 }
 
 fn Sunshine.month(self, date: Date) -> read MonthModel { @months[date.month - 1] }
@@ -103,7 +113,7 @@ fn Sunshine.month(self, date: Date) -> read MonthModel { @months[date.month - 1]
 pub fn Sunshine.wander(self, date: Date) -> Wander { @month(date).wander }
 
 // Returns the mean share for wet days on this date, or for dry ones.
-fn Sunshine.usual_share(self, date: Date, is_wet: Bool) -> F64 {
+pub fn Sunshine.usual_share(self, date: Date, is_wet: Bool) -> F64 {
   month = @month(date)
   all = month.base + month.scale * share_on(month.course, date)
   dry_share = 1.0 - month.wet_share

@@ -95,3 +95,11 @@ test "a climate with no latitude has no model" {
   expect Sunshine.of(Climate([temperate; 12])) is none
   expect Sunshine.of(london())?.latitude == 51.5
 }
+
+test "the variance that a fit goes by is the model's" {
+  (share, variation) = (each(0.001, 0.1, 0.5, 0.8), each(0.05, 0.17, 0.4))
+  figures = Figures { ..temperate, wet_sunshine_ratio: 1.0, sunshine_variation: variation }
+  model = model_of(with_shares([share; 12], 0.0, figures))
+  actual = expected(model, midsummer, false, x => (x - share).powi(2))
+  expect variance(share, variation).is_near(actual, 0.05 * actual)
+}

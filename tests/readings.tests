@@ -1,7 +1,10 @@
 // Sunshine in a fit.
 import weather { Date, Day, Figures, InvalidLatitude, InvalidMonth, TooFewDays, TooFewReadings }
 import /model/daylight { ceiling }
-import ./samples { readings, two_dull_weeks, without_sunshine }
+import ./samples {
+  arctic, correlation_with_eve, deviation, london, london_share, readings, temperate,
+  two_dull_weeks, without_sunshine, years_in,
+}
 
 fn may_readings(count: Int) -> List<Day> {
   readings(date => if date.month == 5 and date.day > count { none } else { two_dull_weeks(date) })
@@ -62,4 +65,90 @@ test "a fit names the earliest month with a fault, in its sunshine or its rain" 
   })
 
   expect weather.fit(days, 51.5) fails InvalidMonth { month: :february, .. }
+}
+
+test "weather made from a fit is like the weather that was fitted" {
+  set_time_limit(120s)
+  first = years_in(london(Figures { ..temperate, wet_sunshine_ratio: 0.4 }), 300, 1)
+  fitted = weather.fit(first, 51.5)
+  expect fitted.months.all(month => 0.35 <= month.wet_sunshine_ratio <= 0.45)
+
+  (before, after) = (first.map(london_share), years_in(fitted, 300, 2).map(london_share))
+  expect deviation(after).is_near(deviation(before), 0.03)
+  expect correlation_with_eve(after).is_near(correlation_with_eve(before), 0.03)
+}
+
+test "a fit recovers how much sunshine varies and persists, even with gaps" {
+  set_time_limit(120s)
+  (variation, persistence) = each((0.05, 0.7), (0.25, 0.1), (0.36, 0.5))
+  figures = Figures {
+    ..temperate,
+    wet_sunshine_ratio: 0.8,
+    sunshine_variation: variation,
+    sunshine_persistence: persistence,
+  }
+
+  record = years_in(london(figures), 800, 3)
+    .map(day => if (day.date.day + day.date.year) % 7 == 0 { without_sunshine(day) } else { day })
+  for fitted in weather.fit(record, 51.5).months {
+    expect fitted.wet_sunshine_ratio.is_near(0.8, 0.06)
+    expect fitted.sunshine_variation.is_near(variation, 0.06 * variation)
+    expect fitted.sunshine_persistence.is_near(persistence, 0.05)
+  }
+}
+
+test "polar night keeps the defaults, and the months at its edges are fitted" {
+  months = weather.fit(years_in(arctic(), 200, 4), 78.0).months
+  for i in [0, 10, 11] {
+    expect months[i].sunshine == 0.0 and months[i].wet_sunshine_ratio == 0.6
+    expect months[i].sunshine_variation == 0.17 and months[i].sunshine_persistence == 0.4
+  }
+
+  for i in [1, 9] { expect months[i].sunshine_variation.is_near(0.17, 0.02) }
+}
+
+// Fits a year whose May has readings on just these days, each given as whether it's wet and its
+// sunshine. The first `in_a_row` follow one another, and the rest are each in a year of their own.
+fn fit_may(may: [(Bool, F64)], in_a_row: Int = 31) -> Figures {
+  var days = may_readings(0)
+  for i, (is_wet, sunshine) in may {
+    date = Date { year: if i < in_a_row { 2030 } else { 2030 + i }, month: 5, day: i + 1 }
+    days.push(Day(date, if is_wet { 3.0 } else { 0.0 }, 5.0, 15.0, sunshine))
+  }
+
+  weather.fit(days, 51.5).months[4]
+}
+
+test "a figure for sunshine is fitted exactly when it has five readings to go on" {
+  (wet, in_a_row) = (each(0, 4, 5, 6, 10), each(5, 6))
+  may = fit_may(List.filled_by(10, i => (i < wet, 2.0 + F64(i) / 2.0)), in_a_row)
+  expect (may.wet_sunshine_ratio != 0.6) == (wet == 5)
+  expect (may.sunshine_persistence != 0.4) == (in_a_row - 1 >= 5)
+  expect may.sunshine_variation != 0.17
+}
+
+test "a fitted figure for sunshine that's outside its range is brought into it" {
+  expect fit_may(List.filled_by(10, i => (i < 5, if i < 5 { 0.0 } else { 5.0 }))).wet_sunshine_ratio
+    == 0.1
+  expect fit_may(List.filled_by(10, i => (i < 5, if i < 5 { 5.0 } else { 0.0 }))).wet_sunshine_ratio
+    == 1.0
+
+  flickering = fit_may(List.filled_by(30, i => (false, F64(i % 2 * 15))))
+  expect flickering.sunshine_variation.is_near(0.4, 1e-9) and flickering.sunshine_persistence == 0.0
+}
+
+type Level = Int where 0 <= it <= 3
+
+test "a fit is never refused for the optional figures of sunshine" (
+  pattern: [(Bool, Level); 13],
+  place: Level,
+) {
+  latitude = [0.0, 51.5, 66.6, -90.0][place]
+  days = readings(_ => none).map(day => {
+    (is_wet, level) = pattern[day.date.day_of_year() % 13]
+    sunshine = [0.0, 1e-320, 0.3, 1.0][level] * ceiling(latitude, day.date)
+    Day(day.date, if is_wet { 3.0 } else { 0.0 }, 5.0, 15.0, sunshine)
+  })
+
+  expect weather.fit(days, latitude) succeeds
 }
