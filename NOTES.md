@@ -1,10 +1,10 @@
 # Notes
 
 ## Open questions
-- Should a month's most sunshine allow for leap years? It's the mean ceiling in a 365-day year, but a
-  leap year's ceilings are lower from July on. So for a figure right at that most, rules 5 and 11
-  clash. The figure is accepted and the ceiling wins: the month falls short by up to 0.4% in London,
-  3% in October at latitude 78, and 24% in a month whose only sun is on its first day.
+- Should a month's most sunshine allow for leap years? It's the mean ceiling in a 365-day year, but
+  a leap year's ceilings are lower while the days shorten. So for a figure right at that most, rules
+  5 and 11 clash. The figure is accepted and the ceiling wins: the month falls short by up to 0.4%
+  in London, 3% in October at latitude 78, and 24% in a month whose only sun is on its first day.
 
 ## Rules that must always hold
 1. A day's low is never above its high.
@@ -61,8 +61,9 @@
 - A fit refuses a month whose figures come out of range, such as one whose wet days average under a
   millionth of a mm. Rain that's within a billionth of a limit is taken as rounding, and accepted.
 - In a fit, an optional figure other than `wet_spell` keeps its default if it has fewer than five
-  days to go on. `rain_variation`, `persistence` and `wet_range_ratio` are brought into their allowed
-  ranges. The seasonal course is taken from the record, but how much sites share is not.
+  days to go on. For sunshine, those are readings outside polar night, in a month whose mean isn't
+  0. `rain_variation`, `persistence` and `wet_range_ratio` are brought into their allowed ranges.
+  The seasonal course is taken from the record, but how much sites share is not.
 - In a comparison, a spell that spans two months counts for both. So next to a very different month,
   a month's spells differ from those requested.
 - A record's mean spell is its days for each spell that's seen to end. Where few end, as in a short
@@ -77,9 +78,9 @@
   tenth of the usual cloud.
 - A new month's `sunshine_variation` takes hold at the pace of its `sunshine_persistence`.
 - Scripted sunshine makes the days and sites around it duller or brighter than their own usual, by
-  how it compares with a usual wet or dry day at its site. It builds and fades as warmth does, but by
-  `sunshine_persistence`. A month whose figure is 0 stays at 0, and a script in polar night has no
-  effect.
+  how it compares with a usual wet or dry day at its site. It builds and fades as warmth does, but
+  by `sunshine_persistence`. A month whose figure is 0 stays at 0, and a script in polar night has
+  no effect.
 - The sunshine that's added to a script goes by its being wet or dry, and not by its temperatures.
-- In a comparison, the year has actual sunshine only if every month has a reading. Weeks whose totals
-  differ only by rounding, which is a trillionth, tie for the darkest.
+- In a comparison, the year has actual sunshine only if every month has a reading. Weeks whose
+  totals differ only by rounding, which is a trillionth, tie for the darkest.

@@ -1,8 +1,8 @@
 # weather
 
 A Stet package that generates endless daily weather from monthly summaries, with wet and dry
-spells, linked temperatures, neighboring sites and scripted days blended in. Rain is in
-millimetres, temperatures are in °C and distances are in kilometres.
+spells, linked temperatures, sunshine, neighboring sites and scripted days blended in. Rain is in
+millimetres, temperatures are in °C, sunshine is in kWh/m² and distances are in kilometres.
 
 Add it to your program with `stet add PATH/TO/THIS/FOLDER local/weather`.
 
@@ -37,14 +37,14 @@ fn main() {
 
 | Call | What it does |
 |-|-|
-| `Climate(months)` | Checks twelve `Figures`. It fails with a message such as "March: there is rainfall but no wet days". |
-| `weather.fit(days)` | Works out a Climate from a sample record, which may be in any order and have gaps. It needs at least 10 days in each month. |
-| `Day(date, rain, low, high)` | Makes a day for a script or a sample record. |
+| `Climate(months, latitude)` | Checks twelve `Figures`. `latitude` is only for sunshine. It fails with a message such as "March: there is rainfall but no wet days". |
+| `weather.fit(days, latitude)` | Works out a Climate from a sample record, which may be in any order and have gaps. It needs at least 10 days in each month. `latitude` is optional, and without it sunshine is ignored. |
+| `Day(date, rain, low, high, sunshine)` | Makes a day for a script or a sample record. `sunshine` is optional, and from 0 to 15. |
 | `Generator(sites, start, rng, reach)` | Starts the weather. `reach` is optional, and says how far rain and temperature are shared. |
 | `generator.next()` | Returns the next day at each site. It keeps no history, so it can go on for ever. |
 | `generator.run(days)` | Returns a record of that many days for each site. |
 | `generator.script(site, day)` | Fixes a day that's still to come. The two weeks before it lean toward it, it fades afterward, and nearby sites feel it too. |
-| `weather.compare(climate, days)` | Returns the requested and actual spells and averages, by month and for the year. It prints as a table. |
+| `weather.compare(climate, days)` | Returns the requested and actual spells and averages, by month and for the year, and the darkest week. It prints as a table. |
 
 A month needs only `rain`, `wet_days`, `low` and `high`. [model/figures.stet](model/figures.stet)
 describes the optional figures, such as the length of a wet spell and how far temperatures drift.
@@ -52,14 +52,64 @@ A copy of a generator makes the same weather as the original, so it can serve as
 
 A fit counts a month's days over all of the record's years, and they needn't be in a row. It refuses
 a `RepeatedDate` first, then a `MissingMonth`, then a month with `TooFewDays` ("December: the record
-has fewer than 10 days in this month"), and last an `InvalidMonth` among the figures that it finds.
-A short record still gives rough figures: ten days can all be wet by chance, and that month is then
-always wet. A comparison takes a month with any number of days.
+has fewer than 10 days in this month"). Given a latitude, it then refuses a month with
+`TooFewReadings` of sunshine, which is under 10 too, and then an `InvalidLatitude`. Last comes an
+`InvalidMonth` among the figures that it finds. A short record still gives rough figures: ten days
+can all be wet by chance, and that month is then always wet. A comparison takes a month with any
+number of days.
+
+## Sunshine, for a solar planner
+Give a climate a latitude (north is positive) and each month's mean daily sunshine, which is the
+energy that reaches level ground. Its days then all have `sunshine`. Any other climate's have none,
+which isn't zero.
+
+```stet
+import arrays
+import random
+import local/weather { Climate, Date, Day, Figures, Generator, Site }
+
+fn main() {
+  means = [0.75, 1.35, 2.4, 3.8, 4.7, 5.1, 4.9, 4.1, 3.0, 1.8, 0.95, 0.6]
+  usual = Figures { rain: 50.0, wet_days: 10.0, low: 7.0, high: 15.0 }
+  london = Climate(arrays.map(means, sunshine => Figures { ..usual, sunshine }), latitude: 51.5)
+  start = Date { year: 2027, month: 1, day: 1 }
+  var generator = Generator([Site { climate: london }], start, random.new(7))
+
+  // A day of fog: dry, from 1 to 3 °C, with 0.05 kWh/m². The days around it are dull too.
+  generator.script(0, Day(Date { year: 2027, month: 12, day: 21 }, 0.0, 1.0, 3.0, sunshine: 0.05))
+
+  comparison = weather.compare(london, generator.run(25 * 365)[0])
+  Console.print("{comparison}")
+
+  // 20 m² of level panels, at 20% efficiency, have to meet a load of 3 kWh a day.
+  if comparison.darkest_week is some(week) {
+    shortfall = 7.0 * 3.0 - 20.0 * 0.2 * week.sunshine
+    Console.print("The week from {week.start} needs {shortfall.to_fixed(1)} kWh from the battery.")
+  }
+}
+```
+
+A day's *ceiling* is 85% of what reaches the top of the atmosphere at its latitude and date, and its
+*share* is its sunshine over that. A script can't go above the ceiling, and a month's figure can't
+go above its mean ceiling in a 365-day year. Either refusal says what the most is. A script without
+sunshine gets some that suits its being wet or dry.
+
+| Optional figure | Default | Range | What it says |
+|-|-|-|-|
+| `wet_sunshine_ratio` | 0.6 | 0.1 to 1 | A wet day's sunshine, as a multiple of a dry day's. |
+| `sunshine_variation` | 0.17 | 0 to 0.4 | The standard deviation of the share, among dry days or among wet ones, if they average a half. It's less where they average nearer to 0 or 1. |
+| `sunshine_persistence` | 0.4 | 0 to 0.99 | How much of today's dullness or brightness is still there tomorrow, apart from what rain explains. |
+
+Near the ceiling, the first two give way so that the month keeps its average.
 
 ## How it works
 The chance of rain depends on whether yesterday was wet, and amounts follow a Weibull distribution.
 A day's middle temperature and its range each drift around a smooth seasonal course, and shift on
 wet days. Sites share more of their random numbers the nearer they are.
+
+A day's share of its ceiling drifts around a seasonal course too, along an S-shaped curve that keeps
+it from 0 to 1. It's lower on wet days, goes with the range from low to high, and is shared as far
+as rain is. It has random numbers of its own, so adding sunshine changes no rain or temperature.
 
 Scripts at different sites are weighed together, each for what it says that the others don't. So a
 storm that's scripted twice doesn't count double, and an ordinary day 200 km off doesn't hide a heat
@@ -70,7 +120,8 @@ that's about as rare in its own climate, which may be much more rain or much les
 Ten thousand years at one site takes about a second. A day's work grows with the square of the
 number of sites, and with the cube of the number that have a script in the next two weeks. At 1,000
 sites a day takes about 3 ms, or 9 ms with 100 of them scripted, or 330 ms with all of them. Making
-the generator grows with the cube too: 0.6 s for 1,000 sites, and 17 s for 3,000.
+the generator grows with the cube too: 0.6 s for 1,000 sites, and 17 s for 3,000. With sunshine,
+one site takes about three times as long, and 1,000 sites nearly twice.
 
 ## Limits
 - Scripted rain reaches a nearby site even in a month that has no wet days there.
@@ -82,7 +133,14 @@ the generator grows with the cube too: 0.6 s for 1,000 sites, and 17 s for 3,000
 - With two scripts close together, the chance of rain in a lead-in is an approximation. Where spells
   are long, a dry script next door weighs too much.
 - The calendar is Gregorian, so a game with four short seasons has to map its days onto that.
-- There's no sunshine figure, only rain and temperature.
+- There's no twilight: polar night has exactly zero. So a fit refuses a month of polar night whose
+  readings aren't all zero, as it does any month that averages above its mean ceiling.
+- Sunshine is a day's total on level ground. There are no hours, tilted panels, shade or snow, and
+  the ceiling doesn't rise with altitude, so a clear mountain day can be too bright to script.
+- While the days are shortening, leap years have slightly lower ceilings. A figure right at its
+  month's most then falls short: by up to 0.4% in London, and more at the edge of polar night.
+- The darkest week is that of one record. Another seed or a longer run may have a darker one, and
+  cloud has no memory of dull years.
 
 ## What's proved
 Generating:
@@ -92,22 +150,29 @@ Generating:
   In `next`, which `run` calls for each day, that happens only on 31 December of the last year that
   an Int holds. A generator is refused exactly when a place isn't finite, or a reach isn't finite
   and positive.
-- A script is accepted exactly when its site exists and its day is neither past nor already
-  scripted. It then appears exactly as given when its date comes, whatever else is scripted. A
-  refusal names its site and date, and gives a true reason.
+- A script is accepted exactly when its site exists, its day is neither past nor already scripted,
+  and any sunshine that it gives is at a site that has some, and within the ceiling. All that it
+  gives then appears exactly when its date comes, whatever else is scripted. A refusal names its
+  site and date, and gives a true reason.
+- Every day at a site with a latitude, scripted or not, has sunshine from zero up to its ceiling. No
+  day at another site has any. That the ceiling follows its formula, and is zero in polar night, is
+  only tested.
 - Each site's days follow one another with no date skipped or repeated. The lengths of the months
   are only tested.
 
 The prover can't bound logarithms and powers. So the first two rest on a fallback: a random
 departure from the usual that's NaN or beyond 10²⁰ counts as zero. That the fallback is never needed
-is only tested. A slip there would give dull weather, and not a panic.
+is only tested. A slip there would give dull weather, and not a panic. Likewise, generated sunshine
+is held between zero and the ceiling as a last step, and that it never has to be is only tested.
 
 Monthly figures:
 - A climate is refused exactly when a month has rainfall but no wet days, wet days but no rainfall,
   more wet days than it can have, a low above its high, a wet spell but no wet days, wet spells too
-  short for its dry days to separate, or a figure out of range.
-- The refusal names a month, and gives a reason that's true of it. No earlier month contradicts
-  itself.
+  short for its dry days to separate, or a figure out of range; or when the latitude is out of
+  range; or when a month has sunshine but no latitude, or a latitude but no sunshine from zero to
+  its mean ceiling. What the mean ceiling comes to is only tested.
+- Unless it's for the latitude, the refusal names a month, and gives a reason that's true of it. No
+  earlier month contradicts itself.
 
 Fitting and comparing:
 - A record is refused for a repeated date exactly when it has one, and the date that's named is one
@@ -115,11 +180,14 @@ Fitting and comparing:
 - Otherwise, a fit is refused for a missing month exactly when it lacks one, and names the first.
 - Otherwise, it's refused for too few days exactly when a month has fewer than 10, and names the
   first. So no fitted month rests on fewer.
+- Otherwise, it's refused for too few readings exactly when it's given a latitude and a month has
+  fewer than 10 of sunshine, and names the first. A fitted climate has the latitude that was given.
 - A fit can also be refused for the figures that it finds, but never for a low or a high out of
   range when every day's is in range. That ordinary records pass the other checks is only tested.
-- Each month of a comparison has the rain, wet days, low, high and wet spell that were requested. It
-  has actual figures exactly when the record has a day in that month, and the year has them exactly
-  when all twelve do. What those figures come to is only tested.
+- Each month of a comparison has the rain, wet days, low, high, wet spell and sunshine that were
+  requested. It has actual figures exactly when the record has a day in that month, and the year has
+  them exactly when all twelve do. What those figures come to, and whether they include sunshine, is
+  only tested.
 
 The proofs don't cover running out of memory, and those about making a climate, fitting and
 comparing cover just the calls that return.
@@ -134,6 +202,12 @@ comparing cover just the calls that return.
   rain close to its averages.
 - Fitting recovers the figures that made a record, and the comparison agrees with a plain count, even
   on records that are unsorted and have gaps. The records are generated, and not from real stations.
-- Rounding doesn't make a fit refuse rain that only reaches a limit.
+- Each month's sunshine averages its figure, both over 1,000 generated years and when it's worked
+  out over every brightness, at the ends of each range. It follows the season, is duller on wet
+  days, comes in runs, goes with the range of temperature, is shared nearby and leans toward
+  scripts.
+- Sunshine, in figures or in scripts, changes no rain or temperature.
+- A fit recovers the figures for sunshine, and the darkest week agrees with a plain count.
+- Rounding doesn't make a fit refuse rain or sunshine that only reaches a limit.
 - The same random numbers give the same weather, and a seed's unscripted weather hasn't changed.
 - The wording of refusals, and the printed table.

@@ -1,5 +1,5 @@
-// Generates endless daily weather from monthly summaries. Rain is in millimetres, and temperatures
-// are in degrees Celsius.
+// Generates endless daily weather from monthly summaries. Rain is in millimetres, temperatures are
+// in degrees Celsius, and sunshine is in kWh/m².
 
 pub module
 

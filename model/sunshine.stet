@@ -42,8 +42,8 @@ pub fn Sunshine.of(climate: Climate) -> Sunshine? {
   latitude = try climate.latitude
   ceilings = List.filled_by(12, i => over_years(Month.all[i], date => ceiling(latitude, date)))
 
-  // A month of polar night has no share. From July on, leap years lower the mean ceiling a little,
-  // so a figure that was accepted can be just out of reach.
+  // A month of polar night has no share. While the days shorten, leap years lower the mean ceiling
+  // a little, so a figure that was accepted can be just out of reach.
   shares = List.filled_by(12, i => {
     if ceilings[i] > 0.0 {
       climate.months[i].sunshine.map(mean => min(mean / ceilings[i], 1.0))
