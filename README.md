@@ -64,14 +64,15 @@ energy that reaches level ground. Its days then all have `sunshine`. Any other c
 which isn't zero.
 
 ```stet
-import arrays
 import random
 import local/weather { Climate, Date, Day, Figures, Generator, Site }
 
 fn main() {
   means = [0.75, 1.35, 2.4, 3.8, 4.7, 5.1, 4.9, 4.1, 3.0, 1.8, 0.95, 0.6]
-  usual = Figures { rain: 50.0, wet_days: 10.0, low: 7.0, high: 15.0 }
-  london = Climate(arrays.map(means, sunshine => Figures { ..usual, sunshine }), latitude: 51.5)
+  var months = [Figures { rain: 50.0, wet_days: 10.0, low: 7.0, high: 15.0 }; 12]
+  for i, mean in means { months[i].sunshine = mean }
+  london = Climate(months, latitude: 51.5)
+
   start = Date { year: 2027, month: 1, day: 1 }
   var generator = Generator([Site { climate: london }], start, random.new(7))
 

@@ -1,5 +1,4 @@
 // Climates and helpers that the tests share.
-import arrays
 import math { pi }
 import random
 import time
@@ -30,7 +29,9 @@ pub const monsoon = [
 pub const temperate = Figures { rain: 50.0, wet_days: 10.0, low: 7.0, high: 15.0 }
 
 pub fn with_sunshine(sunshine: [F64; 12], figures: Figures = temperate) -> [Figures; 12] {
-  arrays.map(sunshine, mean => Figures { ..figures, sunshine: mean })
+  var months = [figures; 12]
+  for i, figure in sunshine { months[i].sunshine = figure }
+  months
 }
 
 pub const london_sunshine = [0.75, 1.35, 2.4, 3.8, 4.7, 5.1, 4.9, 4.1, 3.0, 1.8, 0.95, 0.6]
