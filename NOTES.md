@@ -1,10 +1,10 @@
 # Notes
 
 ## Open questions
-- Should a month's most sunshine allow for leap years? It's the mean ceiling in a 365-day year, but
-  a leap year's ceilings are lower while the days shorten. So for a figure right at that most, rules
-  5 and 11 clash. The figure is accepted and the ceiling wins: the month falls short by up to 0.4%
-  in London, 3% in October at latitude 78, and 24% in a month whose only sun is on its first day.
+- Should a script be able to break a month's record? The ticket on records says that no day does,
+  but it doesn't name scripts, and rule 3 says that a scripted day appears exactly as given. Rule 3
+  wins: the script is accepted and appears, and the generated days around it stay within their
+  records. The other choice is to refuse it, as with sunshine above the ceiling.
 
 ## Rules that must always hold
 1. A day's low is never above its high.
@@ -13,7 +13,9 @@
    sunshine and its site has some, that alone is added.
 4. Monthly figures that contradict each other are refused, and the refusal names the month. Figures
    that make sense are accepted.
-5. Over many years, each month's weather, sunshine included, averages out to what I asked for.
+5. Over many years, each month's weather, sunshine included, averages out to what I asked for, with
+   or without a record low or high. Only the ceiling of rule 11 outranks this: a month's most
+   sunshine is its mean ceiling in a 365-day year, so a figure right at it can fall short.
 6. The same sites, scripts and random numbers give the same weather, with no date skipped or
    repeated.
 7. Making weather never panics in the middle of my game, whatever figures and scripts were accepted.
@@ -29,6 +31,14 @@
 13. A script is refused if its sunshine is above that day's ceiling, or its site has no sunshine.
 14. Given a latitude, a fit needs 10 readings of sunshine in each month, and names the first month
     with fewer. That refusal follows the one for too few days.
+15. No day has a low below its month's record low, or a high above its record high, unless I
+    scripted it. A record doesn't limit another month, or another site.
+16. Record lows and highs never change the rain or sunshine that the same random numbers give. Where
+    no site has any, they change no weather at all.
+17. A record low or high is refused exactly when it's outside the range for other temperatures, or
+    is a record low above the average low, or a record high below the average high. The refusal says
+    which and why, and names the earliest month with any fault.
+18. A fit gives no record low or high, and a comparison ignores them.
 
 ## Other rules
 - Any rain above zero makes a day wet, so a trace in a sample record counts. A generated wet day has
@@ -82,5 +92,9 @@
   by `sunshine_persistence`. A month whose figure is 0 stays at 0, and a script in polar night has
   no effect.
 - The sunshine that's added to a script goes by its being wet or dry, and not by its temperatures.
+- A day that would pass a record low or high stops exactly at it. To keep rule 5, all of that month's
+  lows, or highs, are first moved toward the record by as much as makes up for those days.
+- A script pulls on the days and sites around it as it would with no record lows or highs, even if
+  it breaks one. Each of those days is then moved and stopped by its own month's, like any other.
 - In a comparison, the year has actual sunshine only if every month has a reading. Weeks whose
   totals differ only by rounding, which is a trillionth, tie for the darkest.

@@ -139,7 +139,8 @@ one site takes about three times as long, and 1,000 sites nearly twice.
 - Sunshine is a day's total on level ground. There are no hours, tilted panels, shade or snow, and
   the ceiling doesn't rise with altitude, so a clear mountain day can be too bright to script.
 - While the days are shortening, leap years have slightly lower ceilings. A figure right at its
-  month's most then falls short: by up to 0.4% in London, and more at the edge of polar night.
+  month's most then falls short: by up to 0.4% in London, 3% in October at latitude 78, and 24% in a
+  month whose only sun is on its first day.
 - The darkest week is that of one record. Another seed or a longer run may have a darker one, and
   cloud has no memory of dull years.
 
