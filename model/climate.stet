@@ -55,6 +55,8 @@ pub fn Climate.new(months: [Figures; 12], latitude: F64? = none) -> Climate
 // a slip there can't hide.
 spec fn is_possible(figures: Figures, month: Month, latitude: F64?) -> Bool {
   figures.low <= figures.high
+    and (figures.record_low else figures.low) <= figures.low
+    and figures.high <= (figures.record_high else figures.high)
     and figures.rain >= 0.0
     and 0.0 <= figures.wet_days <= month.most_days
     and (figures.rain > 0.0) == (figures.wet_days > 0.0)
@@ -90,6 +92,8 @@ spec fn is_true_of(fault: MonthFault, figures: Figures, month: Month, latitude: 
     :sunshine_out_of_range(most) => figures.sunshine is some(sunshine)
       and not (0.0 <= sunshine <= most)
       and is_most(most, month, latitude)
+    :record_low_above_average => figures.record_low is some(lowest) and lowest > figures.low
+    :record_high_below_average => figures.record_high is some(highest) and highest < figures.high
   }
 }
 
@@ -114,6 +118,8 @@ spec fn is_in_range(figure: Figure, figures: Figures) -> Bool {
     :wet_sunshine_ratio => 0.1 <= figures.wet_sunshine_ratio <= 1.0
     :sunshine_variation => 0.0 <= figures.sunshine_variation <= 0.4
     :sunshine_persistence => 0.0 <= figures.sunshine_persistence <= 0.99
+    :record_low => -273.15 <= (figures.record_low else 0.0) <= 1e6
+    :record_high => -273.15 <= (figures.record_high else 0.0) <= 1e6
   }
 }
 

@@ -23,6 +23,8 @@ test "a contradiction is refused in whichever month it's in" {
     (Figures { ..mild, rain: 0.0 }, "there are wet days but no rainfall"),
     (Figures { ..mild, wet_days: 31.5 }, "there are more wet days than the month has days"),
     (Figures { ..mild, low: 15.1 }, "the low is above the high"),
+    (Figures { ..mild, record_low: 5.1 }, "the record low is above the average low"),
+    (Figures { ..mild, record_high: 14.9 }, "the record high is below the average high"),
     (
       Figures { ..mild, rain: 0.0, wet_days: 0.0, wet_spell: 2.0 },
       "there is a wet spell but no wet days",
@@ -54,6 +56,8 @@ test "a figure that's out of range is named" {
     (Figures { ..mild, wet_sunshine_ratio: bad }, "wet_sunshine_ratio"),
     (Figures { ..mild, sunshine_variation: bad }, "sunshine_variation"),
     (Figures { ..mild, sunshine_persistence: bad }, "sunshine_persistence"),
+    (Figures { ..mild, record_low: bad }, "record_low"),
+    (Figures { ..mild, record_high: bad }, "record_high"),
   )
 
   expect refusal(:may, figures).starts_with("May: {name} must be ")
@@ -116,5 +120,7 @@ test "a refusal gives the range that's enforced" {
     "wet_sunshine_ratio: from {min_sunshine_ratio} to 1",
     "sunshine_variation: from 0 to {max_sunshine_variation}",
     "sunshine_persistence: from 0 to {max_persistence}",
+    "record_low: from -273.15 to a million °C",
+    "record_high: from -273.15 to a million °C",
   ]
 }

@@ -46,6 +46,11 @@ pub data Figures {
   // The share of today's dullness or brightness that's still there tomorrow, apart from what rain
   // explains. From 0 to 0.99.
   sunshine_persistence: F64 = 0.4,
+
+  // No generated day of this month has a lower low, or a higher high. They can't be on the wrong
+  // side of `low` and `high`.
+  record_low: F64? = none,
+  record_high: F64? = none,
 }
 
 pub const min_rain_per_wet_day = 1e-6
@@ -71,6 +76,8 @@ pub table Figure       | allowed: Str {
   wet_sunshine_ratio   | "from 0.1 to 1"
   sunshine_variation   | "from 0 to 0.4"
   sunshine_persistence | "from 0 to 0.99"
+  record_low           | "from -273.15 to a million °C"
+  record_high          | "from -273.15 to a million °C"
 }
 
 pub type MonthFault =
@@ -85,6 +92,8 @@ pub type MonthFault =
   // These two hold the most that the month can have.
   | sunshine_missing(F64)
   | sunshine_out_of_range(F64)
+  | record_low_above_average
+  | record_high_below_average
 
 pub data InvalidMonth { month: Month, fault: MonthFault }
 
@@ -101,6 +110,8 @@ InvalidMonth is Shown {
       :sunshine_without_latitude => "there is sunshine but no latitude"
       :sunshine_missing(most) => "sunshine is missing, and must be {sunshine_allowed(most)}"
       :sunshine_out_of_range(most) => "sunshine must be {sunshine_allowed(most)}"
+      :record_low_above_average => "the record low is above the average low"
+      :record_high_below_average => "the record high is below the average high"
     }
 
     "{@month.title}: {reason}"
@@ -127,6 +138,8 @@ pub fn Figures.fault_at(self, month: Month, latitude: F64?) -> MonthFault? {
 pub fn Figures.fault(self, month: Month) -> MonthFault? {
   if @out_of_range() is some(figure) { return :out_of_range(figure) }
   if @low > @high { return :low_above_high }
+  if @record_low is some(lowest) and lowest > @low { return :record_low_above_average }
+  if @record_high is some(highest) and highest < @high { return :record_high_below_average }
   if @wet_days > month.most_days { return :too_many_wet_days }
 
   if @wet_days == 0.0 {
@@ -161,6 +174,8 @@ fn Figures.out_of_range(self) -> Figure? {
   if not (min_sunshine_ratio <= @wet_sunshine_ratio <= 1.0) { return :wet_sunshine_ratio }
   if not (0.0 <= @sunshine_variation <= max_sunshine_variation) { return :sunshine_variation }
   if not (0.0 <= @sunshine_persistence <= max_persistence) { return :sunshine_persistence }
+  if @record_low is some(lowest) and not is_temperature(lowest) { return :record_low }
+  if @record_high is some(highest) and not is_temperature(highest) { return :record_high }
   none
 }
 
