@@ -106,6 +106,12 @@ internal fn around(date: Date, rain: Amount?, middle: F64, range: F64) -> Day {
   }
 }
 
+internal fn Day.with_temperatures(self, low: F64, high: F64) -> Day {
+  proved require low.is_finite() and high.is_finite() and low <= high
+
+  Day { ..self, low, high }
+}
+
 internal fn Day.with_sunshine(self, sunshine: F64) -> Day {
   proved require sunshine >= 0.0
 

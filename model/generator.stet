@@ -2,7 +2,8 @@
 
 import random
 import ./blending { Pull }
-import ./calendar { Date, last_date, out_of_years }
+import ./bounds { Records }
+import ./calendar { Date, MonthNumber, last_date, out_of_years }
 import ./climate { Climate }
 import ./day { Day }
 import ./daylight { ceiling }
@@ -114,6 +115,15 @@ pub fn Generator.new(
     every i, site in sites { identical(result.skies.latitude(i), site.climate.latitude) }
   }
 
+  claim if succeeds {
+    every i, site in sites {
+      every month in 1..=12 {
+        identical(result.records(i, month).low, site.climate.months[month - 1].record_low)
+          and identical(result.records(i, month).high, site.climate.months[month - 1].record_high)
+      }
+    }
+  }
+
   places = sites.map(site => site.place)
   for site, place in places {
     if not (place.east.is_finite() and place.north.is_finite()) { fail :place_not_finite(site) }
@@ -176,11 +186,26 @@ fn lingering(sites: [Site], site: Int, field: Field, persistence: fn(Figures) ->
 
 pub fn Generator.site_count(self) -> Size { @stations.size }
 
+spec fn Generator.records(self, site: Int, month: MonthNumber) -> Records {
+  if 0 <= site < @stations.size {
+    @stations[site].records(month)
+  } else {
+    Records { low: none, high: none }
+  }
+}
+
+spec fn Generator.keeps_records_of(self, earlier: Generator) -> Bool {
+  every site: Int, month: MonthNumber {
+    identical(@records(site, month), earlier.records(site, month))
+  }
+}
+
 // Returns the day that's scripted for a site and a date, until that day has been made.
 pub fn Generator.scripted(self, site: Int, date: Date) -> Day? { @scripts.get((site, date)) }
 
 // Fixes the weather for one day at one site, which is a position in the list of sites. A second
-// script for that day is refused, since they couldn't both appear.
+// script for that day is refused, since they couldn't both appear. A script may break its month's
+// record low or high.
 pub fn Generator.script(edit self, site: Int, day: Day) fails InvalidScript {
   claim never panics
   claim succeeds
@@ -207,6 +232,7 @@ pub fn Generator.script(edit self, site: Int, day: Day) fails InvalidScript {
   }
 
   claim identical(@skies.sites, old @skies.sites)
+  claim @keeps_records_of(old self)
   claim @date == old @date and @site_count() == (old self).site_count()
   claim every other: Int, date: Date {
     (other == site and date == day.date)
@@ -320,9 +346,14 @@ fn Generator.storms(self, scores: [Scores]) -> List<Storm?> {
   })
 }
 
-// Says that `day` has all that was scripted, if this site has a script for its date.
+// Says that `day` has all that was scripted, if this site has a script for its date, and otherwise
+// that it's within its month's record low and high.
 spec fn Generator.is_honored_by(self, site: Int, day: Day) -> Bool {
-  if @scripted(site, day.date) is some(scripted) { day.keeps(scripted) } else { true }
+  if @scripted(site, day.date) is some(scripted) {
+    day.keeps(scripted)
+  } else {
+    @records(site, day.date.month).allow(day)
+  }
 }
 
 // Says that the days still to come are scripted as they were in `earlier`.
@@ -344,7 +375,7 @@ pub fn Generator.next(edit self) -> List<Day> {
   claim every site, today in result { today.is_lit_for(@skies.latitude(site)) }
   claim identical(@skies.sites, old @skies.sites)
   claim @date.is_day_after(old @date)
-  claim @keeps_scripts_of(old self)
+  claim @keeps_scripts_of(old self) and @keeps_records_of(old self)
 
   scores = @fields.draw(edit @rng)
   anomalies = @anomalies(scores)
@@ -354,7 +385,7 @@ pub fn Generator.next(edit self) -> List<Day> {
   var days = List<Day>()
   for site in 0..@stations.size {
     // Each site so far has today's day, which is its script if it had one.
-    invariant days.size == site
+    invariant days.size == site and @keeps_records_of(old self)
     invariant every i, made in days { made.date == @date and (old self).is_honored_by(i, made) }
     invariant every i, made in days { made.is_lit_for(@skies.latitude(i)) }
     invariant every key: (Int, Date) {
@@ -373,7 +404,8 @@ pub fn Generator.next(edit self) -> List<Day> {
 }
 
 // Says that a site's record has each day from this generator's date up to `end`, in order, and has
-// the scripted ones as they were given, and sunshine within the ceiling if the site has any.
+// the scripted ones as they were given, the others within their record lows and highs, and sunshine
+// within the ceiling if the site has any.
 spec fn Generator.leads_to(self, site: Int, record: [Day], end: Date) -> Bool {
   (record.first()?.date else end) == @date
     and (every i, day in record { (record.get(i + 1)?.date else end).is_day_after(day.date) })
@@ -391,13 +423,13 @@ pub fn Generator.run(edit self, days: Size) -> List<List<Day>> {
   }
 
   claim identical(@skies.sites, old @skies.sites)
-  claim @date >= old @date and @keeps_scripts_of(old self)
+  claim @date >= old @date and @keeps_scripts_of(old self) and @keeps_records_of(old self)
 
   var records = List.filled(@stations.size, List<Day>())
   for count in 0..days {
     invariant records.size == @site_count() and @site_count() == (old self).site_count()
     invariant identical(@skies.sites, old @skies.sites)
-    invariant @date >= old @date and @keeps_scripts_of(old self)
+    invariant @date >= old @date and @keeps_scripts_of(old self) and @keeps_records_of(old self)
     invariant every site, record in records {
       record.size == count and (old self).leads_to(site, record, @date)
     }

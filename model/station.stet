@@ -1,7 +1,8 @@
 // One site's weather as it goes from day to day.
 
 import ./blending { Pull }
-import ./calendar { Date, Month }
+import ./bounds { Bounds, Records }
+import ./calendar { Date, Month, MonthNumber }
 import ./climate { Climate }
 import ./day { Day }
 import ./departure { Departure, pull }
@@ -19,7 +20,7 @@ pub data Anomaly { dryness: F64, warmth: Departure, stretch: F64 }
 // What a site's next scripted day does to each part of today's anomaly.
 pub data Pulls { dryness: Pull, calm: Pull, lean: Pull, stretch: Pull }
 
-type MonthModel { rain: Rain, temperature: Temperature, lingering: F64 }
+type MonthModel { rain: Rain, temperature: Temperature, bounds: Bounds, lingering: F64 }
 type Yesterday { was_wet: Bool, wet_share: F64, anomaly: Anomaly }
 
 pub type Station { months: List<MonthModel>, yesterday: Yesterday } where months.size == 12
@@ -30,7 +31,8 @@ pub fn Station.new(climate: Climate, lingering: [F64; 12], start: Date, scores: 
   months = List.filled_by(12, index => {
     rain = Rain(climate.months[index], Month.all[index])
     temperature = Temperature(climate, index, rain.wet_share)
-    MonthModel { rain, temperature, lingering: lingering[index] }
+    bounds = Bounds(climate.months[index], Month.all[index])
+    MonthModel { rain, temperature, bounds, lingering: lingering[index] }
   })
 
   month = months[start.month - 1]
@@ -49,6 +51,10 @@ pub fn Station.new(climate: Climate, lingering: [F64; 12], start: Date, scores: 
 }
 
 fn Station.month(self, date: Date) -> read MonthModel { @months[date.month - 1] }
+
+pub spec fn Station.records(self, month: MonthNumber) -> Records {
+  @months[month - 1].bounds.records
+}
 
 fn Station.rain_chance(self, today: Date) -> F64 {
   @month(today).rain.chance(@yesterday.wet_share, @yesterday.was_wet)
@@ -118,6 +124,7 @@ fn rescale(draw: F64, from: F64, to: F64) -> F64 {
 pub fn Station.weather(self, today: Date, anomaly: Anomaly, storm: Storm?) -> Day {
   claim never panics
   claim result.date == today and result.sunshine is none
+  claim @records(today.month).allow(result)
 
   month = @month(today)
   chance = @rain_chance(today)
@@ -130,7 +137,10 @@ pub fn Station.weather(self, today: Date, anomaly: Anomaly, storm: Storm?) -> Da
   if storm is some(near) { amount = month.rain.with_storm(chance, amount, near) }
   is_wet = amount is not none
   middle = month.temperature.middle(today, is_wet, anomaly.warmth.total())
-  day.around(today, amount, middle, month.temperature.range(today, is_wet, anomaly.stretch))
+  range = month.temperature.range(today, is_wet, anomaly.stretch)
+
+  // The anomaly is left as it is, so that a record limits neither the next month nor a neighbor.
+  month.bounds.hold(day.around(today, amount, middle, range))
 }
 
 // Ends the day, which tomorrow then follows from.

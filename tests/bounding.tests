@@ -1,8 +1,13 @@
 // A month's record low and record high.
-import weather { Climate, Figures, Month }
-import ./samples { temperate }
+import random
+import weather { Climate, Day, Figures, Generator, Month, Place, Site }
+import ./samples {
+  in_month, july, july_runs, new_year, temperate, with_sunshine, years_in, years_of,
+}
 
+const desert = [Figures { rain: 2.0, wet_days: 0.5, low: 32.0, high: 47.0 }; 12]
 const farm = [temperate; 12]
+const bounded_farm = with_records(farm, :may, -1.0, 24.0)
 
 fn with_records(months: [Figures; 12], month: Month, low: F64?, high: F64?) -> [Figures; 12] {
   var bounded = months
@@ -37,4 +42,45 @@ test "the earliest month with any fault is named, whether or not that's a record
 
   months[1].wet_days = 0.0
   expect refusal(months) == "February: there is rainfall but no wet days"
+}
+
+test "a desert's record high limits July, and not the months beside it" {
+  days = years_of(with_records(desert, :july, none, 55.0), 1000, 1)
+  expect in_month(days, 6).all(day => day.high <= 55.0)
+  expect in_month(days, 6).any(day => day.high > 54.0)
+  for index in [5, 7] { expect in_month(days, index).any(day => day.high > 55.0) }
+}
+
+test "a farm's May stays within both records, and comes near them" {
+  may = in_month(years_of(bounded_farm, 1000, 1), 4)
+  expect may.all(day => -1.0 <= day.low and day.high <= 24.0)
+  expect may.any(day => day.low < 0.0) and may.any(day => day.high > 23.0)
+}
+
+fn beside_plain_farm(months: [Figures; 12]) -> List<Site> {
+  [Site { climate: Climate(months) }, Site { climate: Climate(farm), place: Place { east: 2.0 } }]
+}
+
+test "a record doesn't limit a neighbor" {
+  var generator = Generator(beside_plain_farm(bounded_farm), new_year, random.new(1))
+  frosts = generator.run(365_242).map(days => in_month(days, 4).any(day => day.low < -1.0))
+  expect frosts == [false, true]
+}
+
+test "records change no rain or sunshine" {
+  sunny = with_sunshine([0.6; 12])
+  bounded = years_in(Climate(with_records(sunny, :may, -1.0, 24.0), 51.5), 100, 1)
+  plain = years_in(Climate(sunny, 51.5), 100, 1)
+  expect bounded.map(day => (day.rain, day.sunshine)) == plain.map(day => (day.rain, day.sunshine))
+  expect bounded != plain
+}
+
+test "a script that breaks a record appears, and the days that it pulls stop at the record" {
+  scripted = each(Day(july(15), 0.0, 35.0, 45.0), Day(july(15), 9.0, -30.0, -20.0))
+  sites = beside_plain_farm(with_records(farm, :july, -1.0, 24.0))
+  for run in july_runs(sites, [(0, scripted)], 20) {
+    expect run[0].filter(day => day.low < -1.0 or day.high > 24.0) == [scripted]
+    expect run[0][13].low == -1.0 or run[0][13].high == 24.0
+    expect run[1][13].low < -1.0 or run[1][13].high > 24.0
+  }
 }

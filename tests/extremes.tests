@@ -138,3 +138,54 @@ test "any figures and scripts that are accepted give sound days" (
     expect not "{weather.compare(sites[site].climate, record)}".contains("NaN")
   }
 }
+
+// Each record is absent, right at the average, a degree beyond it, or at the end of its range.
+pub fn bounded(plain: Figures, low: Level, high: Level) -> Figures {
+  lows = [none, some(plain.low), some(max(plain.low - 1.0, -273.15)), some(-273.15)]
+  highs = [none, some(plain.high), some(min(plain.high + 1.0, 1e6)), some(1e6)]
+  Figures { ..plain, record_low: lows[low], record_high: highs[high] }
+}
+
+test "any records hold, and change only the unscripted temperatures of their own month and site" (
+  levels: [Levels; 4],
+  records: [(Level, Level); 4],
+  place: Level,
+  scripts: List<(Bool, DayNumber, Level, Level, Level)>,
+  seed: Int,
+) {
+  var months = [figures(levels[0]); 12]
+  for i in 0..12 { months[i] = figures(levels[i % 4]) }
+  var limited = months
+  for i, (low, high) in records { limited[i] = bounded(months[i], low, high) }
+
+  neighbor = Site { climate: sunlit(months, place, levels), place: Place { north: 1.0 } }
+  runs = [limited, months].map(own => {
+    sites = [Site { climate: sunlit(own, place, levels) }, neighbor]
+    var generator = Generator(sites, Date { year: 2028, month: 1, day: 1 }, random.new(seed))
+    for (is_first, day, rain, a, b) in scripts {
+      (site, date) = (if is_first { 0 } else { 1 }, Date { year: 2028, month: 2, day })
+      (low, high) = temperatures(a, b)
+      if generator.scripted(site, date) is none {
+        generator.script(site, Day(date, [0.0, 5e-324, 5.0, 1e6][rain], low, high))
+      }
+    }
+
+    generator.run(152)
+  })
+
+  expect runs[0][1] == runs[1][1]
+  for i, day in runs[0][0] {
+    (plain, month) = (runs[1][0][i], limited[day.date.month - 1])
+    is_scripted =
+      day.date.month == 2 and scripts.any(script => script.0 and script.1 == day.date.day)
+    if is_scripted or (month.record_low is none and month.record_high is none) {
+      expect day == plain
+    } else {
+      expect (day.rain, day.sunshine) == (plain.rain, plain.sunshine)
+      expect (month.record_low else day.low)
+        <= day.low
+        <= day.high
+        <= (month.record_high else day.high)
+    }
+  }
+}
