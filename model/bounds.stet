@@ -1,8 +1,12 @@
-// Keeps one month's generated days within its record low and its record high.
+// Keeps one month's generated days within its record low and its record high. Just stopping days at
+// a record would take the month's average away from it. So every low, and every high, is first
+// shifted by as much as makes up for that.
 
-import ./calendar { Month }
+import ./climate { Climate }
 import ./day { Day, is_temperature }
-import ./figures { Figures }
+import ./numerics { clamped_mean, farthest_score, tamed }
+import ./season { MonthIndex }
+import ./temperature { Scatter }
 
 pub data Records { low: F64?, high: F64? }
 
@@ -16,14 +20,41 @@ fn Records.lowest(self) -> F64 { @low else -F64.infinity() }
 fn Records.highest(self) -> F64 { @high else F64.infinity() }
 fn Records.are_absent(self) -> Bool { @low is none and @high is none }
 
-pub type Bounds { pub readonly records: Records }
+// Returns the shift that gives the lows, or the highs, this `average` once they're stopped at the
+// records. It takes each scatter to be normal, which leaves out the slight skew of a day's range.
+fn Records.shift_for(self, average: F64, scatters: [Scatter], usual: fn(Scatter) -> F64) -> F64 {
+  // This takes every day past the average, as a record that's right at the average needs.
+  var most = 0.0
+  for scatter in scatters {
+    most = max(most, (usual(scatter) - average).abs() + farthest_score * scatter.deviation)
+  }
+
+  numerics.solve(average, -most, most, shift => scatters.sum(scatter => {
+    scatter.share * clamped_mean(usual(scatter) + shift, scatter.deviation, @lowest(), @highest())
+  }))
+}
+
+pub type Bounds { pub readonly records: Records, low_shift: F64 = 0.0, high_shift: F64 = 0.0 }
   claim is_temperature(@records.low else 0.0) and is_temperature(@records.high else 0.0)
   claim @records.lowest() <= @records.highest()
 
-pub fn Bounds.new(figures: Figures, month: Month) -> Bounds {
-  proved require figures.fault(month) is none
+// Takes the month's position in the year, and its share of wet days.
+pub fn Bounds.new(climate: Climate, index: MonthIndex, wet_share: F64) -> Bounds {
+  proved require 0.0 <= wet_share <= 1.0
+  claim never panics
+  claim identical(result.records.low, climate.months[index].record_low)
+  claim identical(result.records.high, climate.months[index].record_high)
 
-  Bounds { records: Records { low: figures.record_low, high: figures.record_high } }
+  figures = climate.months[index]
+  records = Records { low: figures.record_low, high: figures.record_high }
+  if records.are_absent() { return Bounds { records } }
+
+  scatters = temperature.scatters(climate, index, wet_share)
+  Bounds {
+    records,
+    low_shift: records.shift_for(figures.low, scatters, scatter => scatter.low),
+    high_shift: records.shift_for(figures.high, scatters, scatter => scatter.high),
+  }
 }
 
 // Returns the day with its temperatures within the records.
@@ -37,6 +68,9 @@ pub fn Bounds.hold(self, day: Day) -> Day {
   claim if @records.low is none and @records.high is none { identical(result, day) }
 
   if @records.are_absent() { return day }
-  low = day.low.clamp(@records.lowest(), @records.highest())
-  day.with_temperatures(low, day.high.clamp(low, @records.highest()))
+  low = (day.low + tamed(@low_shift)).clamp(@records.lowest(), @records.highest())
+
+  // Stopping days narrows their range, so the shifts widen it, and only rounding could cross them.
+  high = (day.high + tamed(@high_shift)).clamp(low, @records.highest())
+  day.with_temperatures(low, high)
 }

@@ -5,6 +5,24 @@ import math { tau }
 // Returns the share of a standard normal distribution that lies below `score`.
 pub fn normal_share_below(score: F64) -> F64 { (-score / 2.0.sqrt()).erfc() / 2.0 }
 
+// Returns how far a normal quantity goes past a limit on average, counting zero when it falls
+// short. The limit is `distance` from its mean, which may be infinite, and `deviation` may be zero.
+fn mean_overshoot(distance: F64, deviation: F64) -> F64 {
+  if distance >= farthest_score * deviation { return 0.0 }
+  score = distance / deviation
+  deviation * (-score * score / 2.0).exp() / tau.sqrt() - distance * normal_share_below(-score)
+}
+
+// Scores beyond this are too rare to show in a mean.
+pub const farthest_score = 8.0
+
+// Returns the mean of a normal quantity that's stopped at `lowest` and `highest`.
+pub fn clamped_mean(mean: F64, deviation: F64, lowest: F64, highest: F64) -> F64 {
+  mean.clamp(lowest, highest)
+    + mean_overshoot((mean - lowest).abs(), deviation)
+    - mean_overshoot((mean - highest).abs(), deviation)
+}
+
 // Returns where a rising function reaches `target`, or the nearer end if it doesn't do so between
 // `from` and `to`.
 pub fn solve(target: F64, from: F64, to: F64, rising: fn(F64) -> F64) -> F64 {

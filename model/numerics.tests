@@ -14,3 +14,15 @@ test "the quick score gives back its share, to a millionth" {
     expect normal_share_below(quick_normal_score(share)).is_near(share, 1e-6)
   }
 }
+
+test "a clamped mean agrees with a sum over thin slices" {
+  (mean, deviation) = (each(-9.0, 0.0, 1.0, 2.5), each(0.0, 0.5, 3.0))
+  (lowest, highest) = (each(-F64.infinity(), -2.0, 1.0), each(1.0, F64.infinity()))
+  var total = 0.0
+  for i in -800..800 {
+    share = normal_share_below(F64(i + 1) / 100.0) - normal_share_below(F64(i) / 100.0)
+    total += share * (mean + deviation * (F64(i) + 0.5) / 100.0).clamp(lowest, highest)
+  }
+
+  expect clamped_mean(mean, deviation, lowest, highest).is_near(total, 1e-4)
+}

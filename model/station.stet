@@ -31,7 +31,7 @@ pub fn Station.new(climate: Climate, lingering: [F64; 12], start: Date, scores: 
   months = List.filled_by(12, index => {
     rain = Rain(climate.months[index], Month.all[index])
     temperature = Temperature(climate, index, rain.wet_share)
-    bounds = Bounds(climate.months[index], Month.all[index])
+    bounds = Bounds(climate, index, rain.wet_share)
     MonthModel { rain, temperature, bounds, lingering: lingering[index] }
   })
 

@@ -1,9 +1,10 @@
 // One month's temperatures. A day has a middle temperature and a range from low to high. Each has
 // a usual value for the date and the sky, and wanders around that from day to day.
 
-import ./calendar { Date }
+import ./calendar { Date, Month }
 import ./climate { Climate }
 import ./day { Day }
+import ./figures { Figures }
 import ./numerics { tamed }
 import ./season { Arc, MonthIndex }
 
@@ -38,10 +39,17 @@ pub fn Wander.settled_share(self, days_ahead: Int) -> F64 {
   memory * (1.0 - kept) / (1.0 - memory * kept)
 }
 
+fn warmth_wander(figures: Figures) -> Wander {
+  Wander { size: figures.drift, persistence: figures.persistence }
+}
+
 // A day's range is its usual one times the square of `unstretched + stretch`. A square is never
 // negative, and this one averages 1. The range varies by about a quarter.
 pub const stretch_wander = Wander { size: 0.12, persistence: 0.35 }
 const unstretched = (1.0 - stretch_wander.size * stretch_wander.size).sqrt()
+
+// The standard deviation of that square.
+const range_variation = stretch_wander.size * (2.0 + 2.0 * unstretched * unstretched).sqrt()
 
 pub type Temperature {
   pub readonly warmth_wander: Wander,
@@ -69,7 +77,7 @@ pub fn Temperature.new(climate: Climate, index: MonthIndex, wet_share: F64) -> T
   dry_share = 1.0 - wet_share
   dry_factor = 1.0 / (wet_share * figures.wet_range_ratio + dry_share)
   Temperature {
-    warmth_wander: Wander { size: figures.drift, persistence: figures.persistence },
+    warmth_wander: warmth_wander(figures),
     middle_course: season.arc(months.map(month => (month.low + month.high) / 2.0), index),
     range_course: season.nonnegative_arc(months.map(month => month.high - month.low), index),
     wet: Sky {
@@ -91,11 +99,15 @@ pub fn Temperature.middle(self, date: Date, is_wet: Bool, warmth: F64) -> F64 {
   @middle_course.on(date) + @sky(is_wet).warming + tamed(warmth)
 }
 
+fn Temperature.usual_range(self, date: Date, is_wet: Bool) -> F64 {
+  @range_course.on(date) * @sky(is_wet).range_factor
+}
+
 pub fn Temperature.range(self, date: Date, is_wet: Bool, stretch: F64) -> F64 {
   claim 0.0 <= result <= 1e53
 
   root = unstretched + tamed(stretch)
-  @range_course.on(date) * @sky(is_wet).range_factor * (root * root)
+  @usual_range(date, is_wet) * (root * root)
 }
 
 // Returns how many degrees warmer than usual a day is.
@@ -106,6 +118,46 @@ pub fn Temperature.warmth_of(self, day: Day) -> F64 {
 // Returns the stretch that gives a day its range. A range of more than three times the usual
 // counts as three times, so that a script in a month with almost no range has a bounded effect.
 pub fn Temperature.stretch_of(self, day: Day) -> F64 {
-  usual = @range_course.on(day.date) * @sky(day.is_wet).range_factor
+  usual = @usual_range(day.date, day.is_wet)
   if usual == 0.0 { 0.0 } else { min(day.range() / usual, 3.0).sqrt() - unstretched }
+}
+
+// The mean low and high of one date's wet days, or of its dry ones, and the standard deviation that
+// both have. `share` is the part of the month's days that are of this kind.
+pub data Scatter { share: F64, low: F64, high: F64, deviation: F64 }
+
+// Returns how a month's lows and highs are scattered, with no scripts or records.
+pub fn scatters(climate: Climate, index: MonthIndex, wet_share: F64) -> List<Scatter> {
+  proved require 0.0 <= wet_share <= 1.0
+  claim never panics
+
+  temperature = Temperature(climate, index, wet_share)
+  var drift = drift_before(climate, index), all = List<Scatter>()
+  for date in Month.all[index].dates_in(2001) {
+    drift = temperature.warmth_wander.size_after(drift)
+    for (is_wet, share) in [(true, wet_share), (false, 1.0 - wet_share)] {
+      (middle, half) =
+        (temperature.middle(date, is_wet, 0.0), temperature.usual_range(date, is_wet) / 2.0)
+      all.push(Scatter {
+        share: share / F64(date.days_in_month()),
+        low: middle - half,
+        high: middle + half,
+        deviation: drift.hypot(half * range_variation),
+      })
+    }
+  }
+
+  all
+}
+
+// Returns the drift that has taken hold by the eve of a month. Two years leave next to nothing of
+// what came before, even at the most persistence.
+fn drift_before(climate: Climate, index: MonthIndex) -> F64 {
+  var drift = 0.0
+  for i in index..index + 24 {
+    wander = warmth_wander(climate.months[i % 12])
+    for _ in 0..Month.all[i % 12].common_days { drift = wander.size_after(drift) }
+  }
+
+  drift
 }

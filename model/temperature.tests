@@ -1,5 +1,4 @@
 import random
-import ./figures { Figures }
 
 const mild = Figures { rain: 60.0, wet_days: 10.0, low: 5.0, high: 15.0, wet_warming: -2.0 }
 const date = Date { year: 2027, month: 4, day: 9 }

@@ -2,7 +2,7 @@
 import random
 import weather { Climate, Day, Figures, Generator, Month, Place, Site }
 import ./samples {
-  in_month, july, july_runs, new_year, temperate, with_sunshine, years_in, years_of,
+  in_month, july, july_runs, mean, monsoon, new_year, temperate, with_sunshine, years_in, years_of,
 }
 
 const desert = [Figures { rain: 2.0, wet_days: 0.5, low: 32.0, high: 47.0 }; 12]
@@ -82,5 +82,70 @@ test "a script that breaks a record appears, and the days that it pulls stop at 
     expect run[0].filter(day => day.low < -1.0 or day.high > 24.0) == [scripted]
     expect run[0][13].low == -1.0 or run[0][13].high == 24.0
     expect run[1][13].low < -1.0 or run[1][13].high > 24.0
+  }
+}
+
+// Gives every month records that are these many degrees beyond its averages.
+fn with_margins(months: [Figures; 12], below: F64?, above: F64?) -> [Figures; 12] {
+  var bounded = months
+  for edit month in bounded {
+    month.record_low = below.map(margin => month.low - margin)
+    month.record_high = above.map(margin => month.high + margin)
+  }
+
+  bounded
+}
+
+fn expect_averages(months: [Figures; 12], tolerance: F64) {
+  record = years_of(months, 400, 1)
+  for index, asked in months {
+    days = in_month(record, index)
+    expect mean(days.map(day => day.low)).is_near(asked.low, tolerance)
+    expect mean(days.map(day => day.high)).is_near(asked.high, tolerance)
+  }
+}
+
+// The tolerance is the one for this climate without records.
+test "each month keeps its averages, however near its records are" {
+  (below, above) = (each(none, some(0.5), some(3.0)), each(some(0.1), some(2.0)))
+  expect_averages(with_margins(monsoon, below, above), 0.27)
+}
+
+// With no persistence, chance moves these averages by only about 0.02 degrees.
+test "averages are kept whatever takes days to a record" {
+  steady = Figures { ..temperate, drift: 0.0, persistence: 0.0, wet_warming: 0.0 }
+  var months = [steady; 12]
+  months[1] = each(
+    Figures { ..steady, drift: 2.0 },
+    Figures { ..steady, drift: 2.0, low: 11.0, high: 11.0 },
+    Figures { ..steady, wet_warming: -5.0 },
+    Figures { ..steady, wet_range_ratio: 0.1 },
+    Figures { ..steady, low: 32.0, high: 47.0 },
+  )
+
+  (below, above) = each((some(1.0), some(1.0)), (some(0.5), none), (none, some(0.5)))
+  expect_averages(with_margins(months, below, above), 0.08)
+}
+
+test "averages are kept in a month that still has the drift of the one before" {
+  var months = [Figures { ..temperate, drift: 6.0 }; 12]
+  months[0] = Figures { ..temperate, drift: 0.0, persistence: 0.9, record_high: 16.0 }
+  expect mean(in_month(years_of(months, 1000, 1), 0).map(day => day.high)).is_near(15.0, 0.15)
+}
+
+test "a record that's right at its average is reached every day" {
+  for day in years_of(with_margins(monsoon, 0.0, none), 20, 1) {
+    expect day.low == monsoon[day.date.month - 1].low
+  }
+
+  for day in years_of(with_margins(monsoon, none, 0.0), 20, 1) {
+    expect day.high == monsoon[day.date.month - 1].high
+  }
+}
+
+test "records that no day comes near change nothing but rounding" {
+  plain = years_of(monsoon, 20, 1)
+  for i, day in years_of(with_margins(monsoon, 50.0, 50.0), 20, 1) {
+    expect day.low.is_near(plain[i].low, 1e-9) and day.high.is_near(plain[i].high, 1e-9)
   }
 }
