@@ -49,7 +49,8 @@ pub type TooFewReadings = fitting.TooFewReadings
 
 // Works out a climate from days that were observed at one site. They may be in any order, and have
 // gaps, but must have at least 10 days in each of the twelve months, over all years together.
-// Given a latitude, it finds the sunshine too, and needs as many readings of that.
+// Given a latitude, it finds the sunshine too, and needs as many readings of that. It gives no
+// record low or high, since a sample's extremes would be too narrow.
 pub fn fit(days: [Day], latitude: F64? = none) -> Climate
     fails RepeatedDate | MissingMonth | TooFewDays | TooFewReadings | InvalidLatitude | InvalidMonth {
   claim (fails RepeatedDate) == has_repeat(days)
@@ -80,6 +81,7 @@ pub fn fit(days: [Day], latitude: F64? = none) -> Climate
 
   claim if fails InvalidLatitude(_) { not (-90.0 <= (latitude else 0.0) <= 90.0) }
   claim if succeeds { identical(result.latitude, latitude) }
+  claim if succeeds { figures.have_no_records(result.months) }
 
   // No month of a climate is decided by just a few days.
   claim if succeeds {

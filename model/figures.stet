@@ -179,6 +179,12 @@ fn Figures.out_of_range(self) -> Figure? {
   none
 }
 
+pub spec fn have_no_records(months: [Figures; 12]) -> Bool {
+  every i in 0..12 {
+    months[i].record_low is none and months[i].record_high is none
+  }
+}
+
 // It takes a dry day to separate two wet spells, so a month has at most one more spell than it has
 // dry days.
 pub fn shortest_wet_spell(wet_days: F64, month: Month) -> F64 {

@@ -5,8 +5,8 @@ import ./climate { Climate, InvalidLatitude }
 import ./day { Day, is_temperature, largest_figure }
 import ./daylight { mean_ceiling }
 import ./figures {
-  Figures, InvalidMonth, max_persistence, max_rain_variation, max_range_ratio, min_rain_per_wet_day,
-  min_range_ratio, shortest_wet_spell,
+  Figures, InvalidMonth, have_no_records, max_persistence, max_rain_variation, max_range_ratio,
+  min_rain_per_wet_day, min_range_ratio, shortest_wet_spell,
 }
 import ./rain { Rain }
 import ./record {
@@ -76,6 +76,7 @@ pub fn fit(record: Record, latitude: F64?) -> Climate
 
   claim if fails InvalidLatitude(_) { not (-90.0 <= (latitude else 0.0) <= 90.0) }
   claim if succeeds { identical(result.latitude, latitude) }
+  claim if succeeds { have_no_records(result.months) }
   claim if fails InvalidMonth { fault: :out_of_range(:low | :high), .. } {
     not has_temperatures_in_range(record.days)
   }

@@ -85,6 +85,17 @@ test "a script that breaks a record appears, and the days that it pulls stop at 
   }
 }
 
+test "a fit gives no records" {
+  fitted = weather.fit(years_of(bounded_farm, 30, 1))
+  expect fitted.months.all(month => month.record_low is none and month.record_high is none)
+}
+
+test "a comparison takes days beyond the records like any others" {
+  days = Month.all.flat_map(month => month.dates_in(2027)).map(date => Day(date, 0.0, -5.0, 30.0))
+  expect "{weather.compare(Climate(bounded_farm), days)}"
+    == "{weather.compare(Climate(farm), days)}"
+}
+
 // Gives every month records that are these many degrees beyond its averages.
 fn with_margins(months: [Figures; 12], below: F64?, above: F64?) -> [Figures; 12] {
   var bounded = months
