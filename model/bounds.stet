@@ -59,6 +59,7 @@ pub fn Bounds.new(climate: Climate, index: MonthIndex, wet_share: F64) -> Bounds
 
 // Returns the day with its temperatures within the records.
 pub fn Bounds.hold(self, day: Day) -> Day {
+  proved require -1e59 <= day.low <= 1e59 and -1e59 <= day.high <= 1e59
   claim never panics
   claim @records.allow(result)
   claim identical(

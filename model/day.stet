@@ -94,6 +94,7 @@ internal fn around(date: Date, rain: Amount?, middle: F64, range: F64) -> Day {
   proved require (rain else 0.0).is_finite()
   proved require -1e58 <= middle <= 1e58 and 0.0 <= range <= 1e58
   claim result.date == date and result.sunshine is none
+  claim -1e59 <= result.low and result.high <= 1e59
 
   half = range / 2.0
   Day {
