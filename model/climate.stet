@@ -25,6 +25,7 @@ pub fn Climate.new(months: [Figures; 12], latitude: F64? = none) -> Climate
       and every i in 0..12 { months[i].fault_at(Month.all[i], latitude) is none })
   claim if fails InvalidMonth { month, fault } {
     identical(months[Int(month)].fault_at(month, latitude), some(fault))
+      and every i in 0..Int(month) { months[i].fault_at(Month.all[i], latitude) is none }
   }
 
   claim if fails InvalidMonth { month, fault } {
