@@ -58,6 +58,34 @@ has fewer than 10 days in this month"). Given a latitude, it then refuses a mont
 can all be wet by chance, and that month is then always wet. A comparison takes a month with any
 number of days.
 
+## Record lows and highs
+A month may have a `record_low`, a `record_high`, both or neither. Its generated days then stay
+within them, and may reach them exactly. A record doesn't limit the next month, or a neighbor.
+
+```stet
+import random
+import local/weather { Climate, Date, Figures, Generator, Site }
+
+fn main() {
+  mild = Figures { rain: 50.0, wet_days: 10.0, low: 7.0, high: 15.0 }
+  var months = [mild; 12]
+
+  // May has never been colder than -1 °C, or warmer than 24.
+  months[4] = Figures { ..mild, record_low: -1.0, record_high: 24.0 }
+
+  start = Date { year: 2027, month: 5, day: 1 }
+  var generator = Generator([Site { climate: Climate(months) }], start, random.new(7))
+  for day in generator.run(31)[0] { Console.print("{day}") }
+}
+```
+
+`Climate` refuses a record that isn't from -273.15 to a million °C, a record low above the month's
+`low`, and a record high below its `high`: "March: the record low is above the average low".
+
+The month keeps its averages, and its rain and sunshine don't change. A scripted day appears as
+given, even if it breaks a record. A fit gives no records, since a sample's extremes would be too
+narrow, and a comparison takes days beyond them like any others.
+
 ## Sunshine, for a solar planner
 Give a climate a latitude (north is positive) and each month's mean daily sunshine, which is the
 energy that reaches level ground. Its days then all have `sunshine`. Any other climate's have none,
@@ -108,6 +136,10 @@ The chance of rain depends on whether yesterday was wet, and amounts follow a We
 A day's middle temperature and its range each drift around a smooth seasonal course, and shift on
 wet days. Sites share more of their random numbers the nearer they are.
 
+A day that would pass a record low or high stops at it. To keep the averages, all of that month's
+lows, or highs, are first shifted toward the record. For one that's seldom reached, the shift is a
+few hundredths of a degree or less.
+
 A day's share of its ceiling drifts around a seasonal course too, along an S-shaped curve that keeps
 it from 0 to 1. It's lower on wet days, goes with the range from low to high, and is shared as far
 as rain is. It has random numbers of its own, so adding sunshine changes no rain or temperature.
@@ -122,7 +154,8 @@ Ten thousand years at one site takes about a second. A day's work grows with the
 number of sites, and with the cube of the number that have a script in the next two weeks. At 1,000
 sites a day takes about 3 ms, or 9 ms with 100 of them scripted, or 330 ms with all of them. Making
 the generator grows with the cube too: 0.6 s for 1,000 sites, and 17 s for 3,000. With sunshine,
-one site takes about three times as long, and 1,000 sites nearly twice.
+one site takes about three times as long, and 1,000 sites nearly twice. Record lows and highs in
+every month add about 9 ms for each site to making the generator, and next to nothing to a day.
 
 ## Limits
 - Scripted rain reaches a nearby site even in a month that has no wet days there.
@@ -133,6 +166,11 @@ one site takes about three times as long, and 1,000 sites nearly twice.
   days is accepted all year round, and gives spells of about 30.
 - With two scripts close together, the chance of rain in a lead-in is an approximation. Where spells
   are long, a dry script next door weighs too much.
+- A record low or high is tied more often than a real one is. With an average high of 47 °C, a record
+  of 55 is reached on 1.3% of days, one of 50 on a quarter of them, and one of 47 on all.
+- The shift that keeps a month's averages is approximate. With a record within a few degrees of its
+  average, that can be off by about 0.2% of the range from low to high, or 0.03 degrees in 15. Such a
+  record shifts the days around a script too, so they follow the script less closely.
 - The calendar is Gregorian, so a game with four short seasons has to map its days onto that.
 - There's no twilight: polar night has exactly zero. So a fit refuses a month of polar night whose
   readings aren't all zero, as it does any month that averages above its mean ceiling.
@@ -159,6 +197,8 @@ Generating:
 - Every day at a site with a latitude, scripted or not, has sunshine from zero up to its ceiling. No
   day at another site has any. That the ceiling follows its formula, and is zero in polar night, is
   only tested.
+- No day, unless it's scripted, has a low below the record low or a high above the record high that
+  was given for its month and site.
 - Each site's days follow one another with no date skipped or repeated. The lengths of the months
   are only tested.
 
@@ -170,11 +210,12 @@ is held between zero and the ceiling as a last step, and that it never has to be
 Monthly figures:
 - A climate is refused exactly when a month has rainfall but no wet days, wet days but no rainfall,
   more wet days than it can have, a low above its high, a wet spell but no wet days, wet spells too
-  short for its dry days to separate, or a figure out of range; or when the latitude is out of
-  range; or when a month has sunshine but no latitude, or a latitude but no sunshine from zero to
-  its mean ceiling. What the mean ceiling comes to is only tested.
+  short for its dry days to separate, a record low above its low, a record high below its high, or a
+  figure out of range; or when the latitude is out of range; or when a month has sunshine but no
+  latitude, or a latitude but no sunshine from zero to its mean ceiling. What the mean ceiling comes
+  to is only tested.
 - Unless it's for the latitude, the refusal names a month, and gives a reason that's true of it. No
-  earlier month contradicts itself.
+  earlier month has any fault.
 
 Fitting and comparing:
 - A record is refused for a repeated date exactly when it has one, and the date that's named is one
@@ -186,6 +227,7 @@ Fitting and comparing:
   fewer than 10 of sunshine, and names the first. A fitted climate has the latitude that was given.
 - A fit can also be refused for the figures that it finds, but never for a low or a high out of
   range when every day's is in range. That ordinary records pass the other checks is only tested.
+- No month of a fitted climate has a record low or high.
 - Each month of a comparison has the rain, wet days, low, high, wet spell and sunshine that were
   requested. It has actual figures exactly when the record has a day in that month, and the year has
   them exactly when all twelve do. What those figures come to, and whether they include sunshine, is
@@ -209,6 +251,8 @@ comparing cover just the calls that return.
   days, comes in runs, goes with the range of temperature, is shared nearby and leans toward
   scripts.
 - Sunshine, in figures or in scripts, changes no rain or temperature.
+- A month keeps its average low and high, however near to them its record low and high are. Those
+  change no rain or sunshine, no other month or site, and no comparison.
 - A fit recovers the figures for sunshine, and the darkest week agrees with a plain count.
 - Rounding doesn't make a fit refuse rain or sunshine that only reaches a limit.
 - The same random numbers give the same weather, and a seed's unscripted weather hasn't changed.
