@@ -186,10 +186,9 @@ every month add about 9 ms for each site to making the generator, and next to no
 Generating:
 - No day has its low above its high. A dry day has exactly zero rain, and a wet day has more. Rain
   and temperatures are always finite.
-- Making a generator, scripting it and running it never panic, except when the calendar runs out.
-  In `next`, which `run` calls for each day, that happens only on 31 December of the last year that
-  an Int holds. A generator is refused exactly when a place isn't finite, or a reach isn't finite
-  and positive.
+- Making a generator, scripting it and running it never panic, except on 31 December of the last
+  year that an Int holds.
+- A generator is refused exactly when a place isn't finite, or a reach isn't finite and positive.
 - A script is accepted exactly when its site exists, its day is neither past nor already scripted,
   and any sunshine that it gives is at a site that has some, and within the ceiling. All that it
   gives then appears exactly when its date comes, whatever else is scripted. A refusal names its
@@ -202,39 +201,41 @@ Generating:
 - Each site's days follow one another with no date skipped or repeated. The lengths of the months
   are only tested.
 
-The prover can't bound logarithms and powers. So the first two rest on a fallback: a random
-departure from the usual that's NaN or beyond 10²⁰ counts as zero. That the fallback is never needed
-is only tested. A slip there would give dull weather, and not a panic. Likewise, generated sunshine
-is held between zero and the ceiling as a last step, and that it never has to be is only tested.
+The prover can't bound logarithms and powers. So two safety nets keep weather finite and in range:
+a random departure from the usual that's NaN or beyond 10²⁰ counts as zero, and generated sunshine
+is cut off at zero and at the ceiling. That neither is ever needed is only tested.
 
 Monthly figures:
-- A climate is refused exactly when a month has rainfall but no wet days, wet days but no rainfall,
-  more wet days than it can have, a low above its high, a wet spell but no wet days, wet spells too
-  short for its dry days to separate, a record low above its low, a record high below its high, or a
-  figure out of range; or when the latitude is out of range; or when a month has sunshine but no
-  latitude, or a latitude but no sunshine from zero to its mean ceiling. What the mean ceiling comes
-  to is only tested.
+- A climate is refused exactly when its latitude is out of range, or a month has one of these:
+  - A figure out of range.
+  - Rainfall but no wet days, wet days but no rainfall, or more wet days than days.
+  - A wet spell but no wet days, or spells so short that they outnumber its dry days by more than
+    one. Spells that pass can still come out much longer than requested.
+  - A low above its high, a record low above its low, or a record high below its high.
+  - Sunshine but no latitude or, given a latitude, sunshine that's missing or isn't from zero to its
+    mean ceiling. What the mean ceiling comes to is only tested.
 - Unless it's for the latitude, the refusal names a month, and gives a reason that's true of it. No
   earlier month has any fault.
 
 Fitting and comparing:
-- A record is refused for a repeated date exactly when it has one, and the date that's named is one
+- A sample is refused for a repeated date exactly when it has one, and the date that's named is one
   that's repeated. A comparison refuses nothing else.
 - Otherwise, a fit is refused for a missing month exactly when it lacks one, and names the first.
 - Otherwise, it's refused for too few days exactly when a month has fewer than 10, and names the
   first. So no fitted month rests on fewer.
 - Otherwise, it's refused for too few readings exactly when it's given a latitude and a month has
   fewer than 10 of sunshine, and names the first. A fitted climate has the latitude that was given.
-- A fit can also be refused for the figures that it finds, but never for a low or a high out of
-  range when every day's is in range. That ordinary records pass the other checks is only tested.
+- A fit can also be refused for a latitude out of range, or for the figures that it finds, but never
+  for a low or a high out of range when every day's is in range. That ordinary samples pass the
+  other checks is only tested. Near the poles, one can fail with no day above its ceiling.
 - No month of a fitted climate has a record low or high.
-- Each month of a comparison has the rain, wet days, low, high, wet spell and sunshine that were
-  requested. It has actual figures exactly when the record has a day in that month, and the year has
-  them exactly when all twelve do. What those figures come to, and whether they include sunshine, is
-  only tested.
+- A comparison repeats each month's requested rain, wet days, low, high, wet spell and sunshine as
+  they were given. A month has actual figures exactly when the sample has a day in it, and the year
+  has them exactly when all twelve do. What those figures come to, and whether they include
+  sunshine, is only tested.
 
-The proofs don't cover running out of memory, and those about making a climate, fitting and
-comparing cover just the calls that return.
+That making a climate, fitting and comparing never panic is only tested. No proof covers running out
+of memory.
 
 ## What's only tested
 - Over centuries, averages and spells come out as requested.
@@ -242,14 +243,14 @@ comparing cover just the calls that return.
 - Scripts blend in. With two, the temperatures around them average what they would if both days had
   come by chance. A storm reaches its neighbors, and thins out with distance.
 - Between unlike climates, a heat wave doesn't pile up, an ordinary scripted day brings no freak
-  one, and freak rain keeps its size. Scripting a site's own kind of weather leaves a neighbor's
-  rain close to its averages.
+  temperature, and freak rain keeps its size. Scripting a site's own kind of weather leaves a
+  neighbor's rain close to its averages.
 - Fitting recovers the figures that made a record, and the comparison agrees with a plain count, even
   on records that are unsorted and have gaps. The records are generated, and not from real stations.
 - Each month's sunshine averages its figure, both over 1,000 generated years and when it's worked
   out over every brightness, at the ends of each range. It follows the season, is duller on wet
   days, comes in runs, goes with the range of temperature, is shared nearby and leans toward
-  scripts.
+  scripts. With a high `sunshine_variation` it can lean the wrong way ([REVIEWS.md](REVIEWS.md)).
 - Sunshine, in figures or in scripts, changes no rain or temperature.
 - A month keeps its average low and high, however near to them its record low and high are. Those
   change no rain or sunshine, no other month or site, and no comparison.
