@@ -1,6 +1,7 @@
 // Several scripts together take no day further from the usual than the most unusual of them is.
-import weather { Day, Figures, Site }
-import ./samples { july, july_days, mean, mean_sunshine, site_at }
+import random
+import weather { Date, Day, Figures, Generator, Site }
+import ./samples { july, july_days, mean, mean_sunshine, site_at, sunshine_of }
 
 // With no rain, the usual middle temperature is exactly 20.
 const rainless = Figures { rain: 0.0, wet_days: 0.0, low: 15.0, high: 25.0 }
@@ -52,4 +53,81 @@ test "a sudden warming next door isn't added to a site that was warm already" {
     (1, Day(july(15), 0.0, 23.0, 33.0)),
   ]
   expect 30.0 <= mean_high(july_days(sites, scripts, 1, 16)) <= 34.0
+}
+
+type Percent = Int where 0 <= it <= 99
+type SiteNumber = Int where 0 <= it <= 4
+type Offset = Int where 0 <= it <= 6
+type Days = Int where 0 <= it <= 14
+type Degrees = Int where -10 <= it <= 10
+
+type Spot { east: Offset, north: Offset, persistence: Percent, sunshine_persistence: Percent }
+
+// A run of scripts, each so many degrees above the usual, and with so many steps more sunshine.
+type Wave { site: SiteNumber, wait: Days, more_days: Days, warmth: Degrees, brightness: Degrees }
+
+const kilometres = [0.0, 1.0, -50.0, 100.0, -400.0, 400.0, 1500.0]
+
+// This is a share of the usual sunshine, which rises a little through July.
+const sunshine_step = 0.07
+
+// With no drift or variation, a day is its own average.
+fn steady_site(spot: Spot) -> Site {
+  figures = Figures {
+    ..rainless,
+    drift: 0.0,
+    persistence: F64(spot.persistence) / 100.0,
+    sunshine: 4.5,
+    sunshine_variation: 0.0,
+    sunshine_persistence: F64(spot.sunshine_persistence) / 100.0,
+  }
+
+  site_at(figures, kilometres[spot.east], kilometres[spot.north])
+}
+
+// Says whether a departure from the usual is within a tenth of some script's, or is less and in
+// the same direction.
+fn is_within(departure: F64, scripted: [F64]) -> Bool {
+  departure.abs() < 1e-6 or scripted.any(other => 1.1 * other / departure >= 1.0)
+}
+
+test "whatever is scripted, no day is warmer, colder, brighter or duller than every script" (
+  spots: [Spot; 5],
+  waves: List<Wave>,
+  is_last_minute: Bool,
+) {
+  var generator = Generator(spots.map(steady_site), july(1), random.new(1))
+  var unscripted = copy generator
+  usual = unscripted.run(31)[0].map(sunshine_of)
+
+  var scripts = Map<(Int, Date), Day>()
+  for run in waves {
+    (warmth, extra) = (F64(run.warmth), sunshine_step * F64(run.brightness))
+    for i in run.wait..=run.wait + run.more_days {
+      date = july(i + 1)
+      scripts[(run.site, date)] =
+        Day(date, 0.0, 15.0 + warmth, 25.0 + warmth, usual[i] * (1.0 + extra))
+    }
+  }
+
+  warmths = waves.map(run => F64(run.warmth))
+  extras = waves.map(run => sunshine_step * F64(run.brightness))
+  for sunshine in usual {
+    for (site, date), day in scripts {
+      added_on = if is_last_minute { date } else { july(1) }
+      if generator.date == added_on { generator.script(site, day) }
+    }
+
+    for day in generator.next() {
+      expect is_within(day.middle() - 20.0, warmths)
+      expect is_within(sunshine_of(day) / sunshine - 1.0, extras)
+    }
+  }
+}
+
+test "a hotter script that's far off, long past or well ahead doesn't let a heat wave pile up" {
+  (site, day) = each((5, july(24)), (0, july(1)), (0, Date { year: 2027, month: 8, day: 6 }))
+  sites = persistent_ring() + [site_at(rainless, 2000.0)]
+  scripts = wave(25.0, 35.0) + [(site, Day(day, 0.0, 45.0, 55.0))]
+  expect 32.0 <= mean_high(july_days(sites, scripts, 0, 24, 100)) <= 36.0
 }
