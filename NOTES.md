@@ -39,6 +39,11 @@
     is a record low above the average low, or a record high below the average high. The refusal says
     which and why, and names the earliest month with any fault.
 18. A fit gives no record low or high, and a comparison ignores them.
+19. Weather with no scripts stays exactly the same from one version to the next, for the same figures
+    and random numbers.
+20. However many sites are scripted, a day doesn't average further from its usual warmth than the
+    most unusual script around it is from its own, give or take a tenth. The same goes for sunshine,
+    among sites with the same usual sunshine.
 
 ## Other rules
 - Any rain above zero makes a day wet, so a trace in a sample record counts. A generated wet day has
@@ -65,7 +70,10 @@
   from 200 km off, and all but replaces it from next door. A site midway between opposite scripts
   follows neither.
 - A script's warmth builds and fades by its site's `persistence`, but nearby sites keep in step: they
-  all go at about the pace of the least persistent. So a heat wave never piles up at a neighbor.
+  all go at about the pace of the least persistent.
+- In rule 20, a script is around a day that would get a quarter of it, if it were the only one. For
+  warmth, that's 830 km or three days by default. Further off, it counts for less in proportion. A
+  cold script allows no warmth, and a warm one no cold. "Usual" is for a day that's as wet or dry.
 - A script's warmth reaches a neighbor in degrees above or below the usual, even one with no `drift`.
 - Sites with no place are all at the same one, and share all of their randomness.
 - A fit refuses a month whose figures come out of range, such as one whose wet days average under a

@@ -8,10 +8,11 @@ import ./climate { Climate }
 import ./day { Day }
 import ./daylight { ceiling }
 import ./figures { Figures }
+import ./lean { Lead, Lean }
 import ./neighbors { Field, Place, Reach }
 import ./numerics { normal_share_below, rounded_down }
 import ./rain { Storm }
-import ./skies { Lead, Skies, Sky }
+import ./skies { Skies, Sky }
 import ./station { Anomaly, Pulls, Scores, Station }
 import ./sunshine { Sunshine }
 
@@ -79,6 +80,7 @@ pub type Generator {
   // The date of the next day that will be made.
   pub readonly date: Date,
   stations: List<Station>,
+  warming: List<Lean>,
   skies: Skies,
   fields: Fields,
   rng: random.Rng,
@@ -87,6 +89,7 @@ pub type Generator {
   scripts: Map<(Int, Date), Day>,
 }
   claim @fields.rain.site_count() == @stations.size and @skies.sites.size == @stations.size
+  claim @warming.size == @stations.size
   claim every key, scripted in @scripts { scripted.date == key.1 }
   claim every key, scripted in @scripts {
     scripted.sunshine is none or scripted.is_lit_for(@skies.latitude(key.0))
@@ -145,7 +148,8 @@ pub fn Generator.new(
   var spare_rng = copy own_rng
   each_sky = List.filled_by(sites.size, i => sky_at(sites, i, fields.rain))
   skies = Skies(each_sky, start, spare_rng.next(), fields.rain, scores)
-  Generator { date: start, stations, skies, fields, rng: own_rng, scripts: Map() }
+  warming = List.filled(sites.size, Lean())
+  Generator { date: start, stations, warming, skies, fields, rng: own_rng, scripts: Map() }
 }
 
 fn sky_at(sites: [Site], site: Int, field: Field) -> Sky? {
@@ -271,51 +275,44 @@ fn Generator.upcoming(self, site: Int, counts: fn(Day) -> Bool) -> (Day, Int)? {
   none
 }
 
-// Returns today's anomaly at each site, leaning toward the scripted days there and nearby.
-fn Generator.anomalies(self, scores: [Scores]) -> List<Anomaly> {
-  proved require scores.size == @site_count()
-  claim never panics
-  claim result.size == @site_count()
-
-  free = List.filled_by(@stations.size, site => @stations[site].drift(@date, scores[site]))
-  if @scripts.is_empty() { return free }
-
-  var pulls = List<(Int, Pulls)>()
-  for site, station in @stations {
-    invariant every pull in pulls { 0 <= pull.0 < site }
-
-    if @upcoming(site, _ => true) is some((scripted, days_ahead)) {
-      pulls.push((site, station.pulls(@date, free[site], scripted, days_ahead)))
-    }
-  }
-
-  dryness = blending.spread(pulls.map(((site, all)) => (site, all.dryness)), @fields.rain)
-  calm = blending.spread(pulls.map(((site, all)) => (site, all.calm)), @fields.temperature)
-  lean = blending.spread(pulls.map(((site, all)) => (site, all.lean)), @fields.temperature)
-  stretch = blending.spread(pulls.map(((site, all)) => (site, all.stretch)), @fields.rain)
-  List.filled_by(free.size, site => Anomaly {
-    dryness: free[site].dryness + dryness[site],
-    warmth: free[site].warmth.shifted(calm[site], lean[site]),
-    stretch: free[site].stretch + stretch[site],
-  })
-}
-
-// Returns the scripts that today's sunshine leans toward. One that gives no sunshine doesn't hide a
-// later one that does.
-fn Generator.leads(self) -> List<Lead> {
-  claim never panics
+// Returns the scripts that today leans toward. One that doesn't count hides no later one that does.
+fn Generator.leads(self, counts: fn(Int, Day) -> Bool) -> List<Lead> {
   claim every lead in result { 0 <= lead.site < @site_count() }
 
   var leads = List<Lead>()
   if @scripts.is_empty() { return leads }
 
   for site in 0..@stations.size {
-    if @upcoming(site, day => @skies.is_led_by(site, day)) is some((scripted, days_ahead)) {
+    if @upcoming(site, day => counts(site, day)) is some((scripted, days_ahead)) {
       leads.push(Lead { site, scripted, days_ahead })
     }
   }
 
   leads
+}
+
+// Returns today's anomaly at each site, allowing for the scripted days there and nearby.
+fn Generator.anomalies(self, scores: [Scores], leads: [Lead]) -> List<Anomaly> {
+  proved require scores.size == @site_count()
+  proved require every lead in leads { 0 <= lead.site < @site_count() }
+  claim never panics
+  claim result.size == @site_count()
+
+  free = List.filled_by(@stations.size, site => @stations[site].drift(@date, scores[site]))
+  if leads.is_empty() { return free }
+
+  pulls = leads.map(lead => {
+    (lead.site, @stations[lead.site].pulls(@date, free[lead.site], lead.scripted, lead.days_ahead))
+  })
+
+  dryness = blending.spread(pulls.map(((site, all)) => (site, all.dryness)), @fields.rain)
+  calm = blending.spread(pulls.map(((site, all)) => (site, all.calm)), @fields.temperature)
+  stretch = blending.spread(pulls.map(((site, all)) => (site, all.stretch)), @fields.rain)
+  List.filled_by(free.size, site => Anomaly {
+    dryness: free[site].dryness + dryness[site],
+    warmth: free[site].warmth.calmed(calm[site]),
+    stretch: free[site].stretch + stretch[site],
+  })
 }
 
 // Returns what reaches each site of today's scripted rain, or an empty list if there's none. A
@@ -378,9 +375,19 @@ pub fn Generator.next(edit self) -> List<Day> {
   claim @keeps_scripts_of(old self) and @keeps_records_of(old self)
 
   scores = @fields.draw(edit @rng)
-  anomalies = @anomalies(scores)
+  leads = @leads((_, _) => true)
+  anomalies = @anomalies(scores, leads)
+  lean.advance(
+    edit @warming,
+    leads,
+    @fields.temperature,
+    site => @stations[site].lingering(@date),
+    lead => @stations[lead.site].warmth_of(lead.scripted),
+  )
   storms = @storms(scores)
-  if @skies.have_sunshine() { @skies.advance(@date, @fields.rain, scores, @leads()) }
+  if @skies.have_sunshine() {
+    @skies.advance(@date, @fields.rain, scores, @leads((site, day) => @skies.is_led_by(site, day)))
+  }
 
   var days = List<Day>()
   for site in 0..@stations.size {
@@ -394,7 +401,8 @@ pub fn Generator.next(edit self) -> List<Day> {
 
     anomaly = anomalies[site]
     storm = if storms.is_empty() { none } else { storms[site] }
-    today = @scripts.swap_remove((site, @date)) else @stations[site].weather(@date, anomaly, storm)
+    today = @scripts.swap_remove((site, @date))
+      else @stations[site].weather(@date, anomaly, @warming[site].shift, storm)
     @stations[site].remember(today, anomaly)
     days.push(@skies.light(site, today))
   }

@@ -28,10 +28,10 @@ test "nothing has to be tamed, however extreme the figures and the scripts are" 
   for _ in 0..60 {
     var rng = copy generator.rng
     scores = generator.fields.draw(edit rng)
-    for anomaly in generator.anomalies(scores) {
+    for anomaly in generator.anomalies(scores, generator.leads((_, _) => true)) {
       // A dryness below -37 would be a draw of zero, and endless rain.
       expect anomaly.dryness.abs() < 37.0
-      expect anomaly.warmth.total().abs() < 1e8 and anomaly.stretch.abs() < 10.0
+      expect anomaly.warmth.by_chance().abs() < 1e8 and anomaly.stretch.abs() < 10.0
     }
 
     for storm in generator.storms(scores).filter_map(storm => storm) {
@@ -39,6 +39,7 @@ test "nothing has to be tamed, however extreme the figures and the scripts are" 
     }
 
     _ = generator.next()
+    expect generator.warming.all(each => each.shift.abs() < 1e7)
   }
 }
 
@@ -66,6 +67,8 @@ test "brightness stays finite, however extreme the figures and the scripts are" 
 
   for _ in 0..60 {
     _ = generator.next()
-    expect generator.skies.brightness.all(brightness => brightness.total().abs() < 100.0)
+    for site, brightness in generator.skies.brightness {
+      expect (brightness.by_chance() + generator.skies.leans[site].shift).abs() < 100.0
+    }
   }
 }

@@ -2,15 +2,15 @@
 // temperatures are settled, and has its own random numbers, so that it can't change those.
 
 import random
-import ./blending { Pull }
+import ./blending
 import ./calendar { Date }
 import ./day { Day }
 import ./daylight { ceiling }
 import ./departure { Departure }
+import ./lean { Lead, Lean }
 import ./neighbors { Field }
 import ./station { Scores }
 import ./sunshine { Sunshine }
-import ./temperature { Wander }
 
 // The correlation between a day's random numbers for brightness and for its range from low to high.
 const range_link = 0.6
@@ -19,16 +19,14 @@ const range_link = 0.6
 // month.
 pub data Sky { sunshine: Sunshine, lingering: [F64; 12] }
 
-// A site's next script that tells how bright its day is.
-pub data Lead { site: Int, scripted: Day, days_ahead: Int }
-
 pub type Skies {
   // A site with no sunshine has none here.
   pub readonly sites: List<Sky?>,
   pub readonly brightness: List<Departure>,
+  pub readonly leans: List<Lean>,
   rng: random.Rng,
 }
-  claim @brightness.size == @sites.size
+  claim @brightness.size == @sites.size and @leans.size == @sites.size
 
 // `field` is the rain's, and the scores make up a typical day before `start`.
 pub fn Skies.new(
@@ -49,7 +47,7 @@ pub fn Skies.new(
     Departure { free: size * clearness[site], size }
   })
 
-  Skies { sites, brightness, rng }
+  Skies { sites, brightness, leans: List.filled(scores.size, Lean()), rng }
 }
 
 // Returns a standard normal score for each site. It doesn't depend on whether the day is wet.
@@ -95,26 +93,34 @@ pub fn Skies.advance(edit self, today: Date, field: Field, scores: [Scores], lea
     )
   })
 
+  lean.advance(
+    edit @leans,
+    leads,
+    field,
+    site => lingering(@sites[site], today),
+    lead => {
+      sky = @sites[lead.site] else return 0.0
+      sky.sunshine.brightness_of(lead.scripted, free[lead.site].size) else 0.0
+    },
+  )
+
   if leads.is_empty() {
     @brightness = free
     return
   }
 
-  var calms = List<(Int, Pull)>(), leans = List<(Int, Pull)>()
-  for lead in leads {
+  calms = leads.map(lead => {
     site = lead.site
-    sky = @sites[site] else continue
-    target = sky.sunshine.brightness_of(lead.scripted, free[site].size) else continue
-    wander = Wander { ..sky.sunshine.wander(today), persistence: sky.lingering[today.month - 1] }
-    (calm, lean) = free[site].pulls(@brightness[site], wander, target, lead.days_ahead)
-    calms.push((site, calm))
-    leans.push((site, lean))
-  }
-
-  (calm, lean) = (blending.spread(calms, field), blending.spread(leans, field))
-  @brightness = List.filled_by(free.size, site => {
-    if @sites[site] is none { free[site] } else { free[site].shifted(calm[site], lean[site]) }
+    (site, free[site].calming(@brightness[site], lingering(@sites[site], today), lead.days_ahead))
   })
+
+  calm = blending.spread(calms, field)
+  @brightness = List.filled_by(free.size, site => free[site].calmed(calm[site]))
+}
+
+// A site with no sunshine keeps nothing of a script's.
+fn lingering(site: Sky?, today: Date) -> F64 {
+  if site is some(sky) { sky.lingering[today.month - 1] } else { 0.0 }
 }
 
 // Adds sunshine to today's day at a site, unless the site has none or the day has its own.
@@ -128,5 +134,5 @@ pub fn Skies.light(self, site: Int, day: Day) -> Day {
 
   if day.sunshine is not none { return day }
   sky = @sites[site] else return day
-  day.with_sunshine(sky.sunshine.on(day.date, day.is_wet, @brightness[site]))
+  day.with_sunshine(sky.sunshine.on(day.date, day.is_wet, @brightness[site], @leans[site].shift))
 }

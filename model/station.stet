@@ -8,7 +8,7 @@ import ./day { Day }
 import ./departure { Departure, pull }
 import ./numerics { normal_score, normal_share_below }
 import ./rain { Rain, Storm, freakishness }
-import ./temperature { Temperature, Wander, stretch_wander }
+import ./temperature { Temperature, stretch_wander }
 
 // A day's random numbers for one site, each from the standard normal distribution.
 pub data Scores { dryness: F64, warmth: F64, stretch: F64 }
@@ -18,7 +18,7 @@ pub data Scores { dryness: F64, warmth: F64, stretch: F64 }
 pub data Anomaly { dryness: F64, warmth: Departure, stretch: F64 }
 
 // What a site's next scripted day does to each part of today's anomaly.
-pub data Pulls { dryness: Pull, calm: Pull, lean: Pull, stretch: Pull }
+pub data Pulls { dryness: Pull, calm: Pull, stretch: Pull }
 
 type MonthModel { rain: Rain, temperature: Temperature, bounds: Bounds, lingering: F64 }
 type Yesterday { was_wet: Bool, wet_share: F64, anomaly: Anomaly }
@@ -56,6 +56,10 @@ pub spec fn Station.records(self, month: MonthNumber) -> Records {
   @months[month - 1].bounds.records
 }
 
+pub fn Station.lingering(self, today: Date) -> F64 { @month(today).lingering }
+
+pub fn Station.warmth_of(self, day: Day) -> F64 { @month(day.date).temperature.warmth_of(day) }
+
 fn Station.rain_chance(self, today: Date) -> F64 {
   @month(today).rain.chance(@yesterday.wet_share, @yesterday.was_wet)
 }
@@ -76,13 +80,9 @@ pub fn Station.drift(self, today: Date, scores: Scores) -> Anomaly {
 pub fn Station.pulls(self, today: Date, free: Anomaly, scripted: Day, days_ahead: Int) -> Pulls {
   before = @yesterday.anomaly
   then = @month(scripted.date).temperature
-  month = @month(today)
-  wander = Wander { ..month.temperature.warmth_wander, persistence: month.lingering }
-  (calm, lean) = free.warmth.pulls(before.warmth, wander, then.warmth_of(scripted), days_ahead)
   Pulls {
     dryness: @rain_pull(today, free.dryness, scripted, days_ahead),
-    calm,
-    lean,
+    calm: free.warmth.calming(before.warmth, @lingering(today), days_ahead),
     stretch: pull(
       stretch_wander,
       before.stretch,
@@ -120,8 +120,9 @@ fn rescale(draw: F64, from: F64, to: F64) -> F64 {
   if draw <= from { draw / from * to } else { to + (draw - from) / (1.0 - from) * (1.0 - to) }
 }
 
-// Returns the weather that an anomaly stands for today, with a scripted storm if one reaches it.
-pub fn Station.weather(self, today: Date, anomaly: Anomaly, storm: Storm?) -> Day {
+// Returns the weather that an anomaly stands for today, with `warming` degrees from scripts, and a
+// scripted storm if one reaches it.
+pub fn Station.weather(self, today: Date, anomaly: Anomaly, warming: F64, storm: Storm?) -> Day {
   claim never panics
   claim result.date == today and result.sunshine is none
   claim @records(today.month).allow(result)
@@ -136,7 +137,7 @@ pub fn Station.weather(self, today: Date, anomaly: Anomaly, storm: Storm?) -> Da
   var amount = month.rain.amount(chance, normal_share_below(dryness))
   if storm is some(near) { amount = month.rain.with_storm(chance, amount, near) }
   is_wet = amount is not none
-  middle = month.temperature.middle(today, is_wet, anomaly.warmth.total())
+  middle = month.temperature.middle(today, is_wet, anomaly.warmth.by_chance() + warming)
   range = month.temperature.range(today, is_wet, anomaly.stretch)
 
   // The anomaly is left as it is, so that a record limits neither the next month nor a neighbor.

@@ -127,11 +127,11 @@ pub fn Sunshine.usual_share(self, date: Date, is_wet: Bool) -> F64 {
   if is_wet { clearest - (clearest - all) / month.wet_share } else { clearest }
 }
 
-// Returns a day's share of its ceiling. If chance alone gave `brightness`, it averages the usual.
-fn Sunshine.share(self, date: Date, is_wet: Bool, brightness: Departure) -> F64 {
+// Returns a day's share of its ceiling. With no `lean` from scripts, it averages the usual.
+fn Sunshine.share(self, date: Date, is_wet: Bool, brightness: Departure, lean: F64) -> F64 {
   usual = @usual_share(date, is_wet)
   min(usual / dullest, 1.0)
-    * normal_share_below(middle(usual, brightness.size) + brightness.total())
+    * normal_share_below(middle(usual, brightness.size) + brightness.by_chance() + lean)
 }
 
 // Returns the score around which a brightness of this size gives shares that average `usual`.
@@ -140,13 +140,13 @@ fn middle(usual: F64, size: F64) -> F64 { score_of(usual) * (1.0 + size * size).
 fn score_of(share: F64) -> F64 { quick_normal_score(share.clamp(dullest, brightest)) }
 
 // Returns a day's sunshine.
-pub fn Sunshine.on(self, date: Date, is_wet: Bool, brightness: Departure) -> F64 {
+pub fn Sunshine.on(self, date: Date, is_wet: Bool, brightness: Departure, lean: F64) -> F64 {
   claim never panics
   claim 0.0 <= result <= ceiling(@latitude, date)
 
   // The prover can't bound the curve. Tests check that a share never needs these limits.
   most = ceiling(@latitude, date)
-  (most * @share(date, is_wet, brightness)).max_ignoring_nan(0.0).min_ignoring_nan(most)
+  (most * @share(date, is_wet, brightness, lean)).max_ignoring_nan(0.0).min_ignoring_nan(most)
 }
 
 // Returns the brightness that gives a day its sunshine, where `size` is the standard deviation of

@@ -27,10 +27,15 @@ pub fn Wander.size_after(self, yesterday: F64) -> F64 {
 pub fn Wander.steer(self, yesterday: F64, today: F64, target: F64, days_ahead: Int) -> F64 {
   expected = @persistence * yesterday
   memory = @persistence.powi(days_ahead)
-  uncertainty = 1.0 - (memory * @persistence).powi(2)
-  gain = memory * (1.0 - @persistence * @persistence) / uncertainty
-  freedom = ((1.0 - memory * memory) / uncertainty).sqrt()
-  expected + gain * (target - memory * expected) + freedom * (today - expected)
+  freedom = ((1.0 - memory * memory) / (1.0 - (memory * @persistence).powi(2))).sqrt()
+  expected + @lean(expected, target, days_ahead) + freedom * (today - expected)
+}
+
+// Returns how far that moves today's mean, which would otherwise be `expected`.
+pub fn Wander.lean(self, expected: F64, target: F64, days_ahead: Int) -> F64 {
+  memory = @persistence.powi(days_ahead)
+  gain = memory * (1.0 - @persistence * @persistence) / (1.0 - (memory * @persistence).powi(2))
+  gain * (target - memory * expected)
 }
 
 // Returns the share of the variance of today's step that's settled by a target in `days_ahead`.

@@ -57,13 +57,21 @@ pub fn mild_sites(kilometres: [F64]) -> List<Site> { sites_along(kilometres, mil
 
 // A site with the same figures all year. If they have sunshine, it's on the equator.
 pub fn site_at(figures: Figures, east: F64 = 0.0, north: F64 = 0.0) -> Site {
-  Site { climate: Climate([figures; 12], figures.sunshine.map(_ => 0.0)), place: Place { east, north } }
+  Site {
+    climate: Climate([figures; 12], figures.sunshine.map(_ => 0.0)),
+    place: Place { east, north },
+  }
 }
 
 pub fn july(day: Int) -> Date { Date { year: 2027, month: 7, day } }
 
 // Returns the first days of July at each site, for each of `count` seeds.
-pub fn july_runs(sites: [Site], scripts: [(Int, Day)], count: Size, days: Size = 21) -> List<List<List<Day>>> {
+pub fn july_runs(
+  sites: [Site],
+  scripts: [(Int, Day)],
+  count: Size,
+  days: Size = 21,
+) -> List<List<List<Day>>> {
   List.filled_by(count, seed => {
     var generator = Generator(sites, july(1), random.new(seed))
     for (site, day) in scripts { generator.script(site, day) }
@@ -72,7 +80,13 @@ pub fn july_runs(sites: [Site], scripts: [(Int, Day)], count: Size, days: Size =
 }
 
 // Returns one day of July at one site, for each of `count` seeds.
-pub fn july_days(sites: [Site], scripts: [(Int, Day)], site: Int, day: Size, count: Size = 1000) -> List<Day> {
+pub fn july_days(
+  sites: [Site],
+  scripts: [(Int, Day)],
+  site: Int,
+  day: Size,
+  count: Size = 1000,
+) -> List<Day> {
   july_runs(sites, scripts, count, day).map(records => records[site][day - 1])
 }
 

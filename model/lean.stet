@@ -1,0 +1,78 @@
+// What scripts add to one measure of the weather, such as its warmth. It builds before a script,
+// fades after it, and has no randomness, so it's how far a day averages from the usual.
+
+import ./blending { Pull }
+import ./day { Day }
+import ./envelope { Envelope }
+import ./neighbors { Field }
+import ./temperature { Wander }
+
+// A site's next script, once its lead-in has begun.
+pub data Lead { site: Int, scripted: Day, days_ahead: Int }
+
+// One site's lean. `nearness` is that of its nearest script.
+pub type Lean { pub readonly shift: F64, nearness: F64, envelope: Envelope }
+
+pub fn Lean.new() -> Lean { Lean { shift: 0.0, nearness: 0.0, envelope: Envelope() } }
+
+// Scripts are forgotten once they've faded to this share, and then cost no more time.
+const forgotten = 1e-30
+
+fn Lean.faded(self, lingering: F64) -> Lean {
+  if @nearness < forgotten { return Lean() }
+  Lean {
+    shift: lingering * @shift,
+    nearness: lingering * @nearness,
+    envelope: @envelope.faded(lingering),
+  }
+}
+
+// Moves each site's lean on to today. `lingering` gives the share of yesterday's that a site keeps,
+// and `departure` gives how far a script is from its own site's usual.
+pub fn advance(
+  edit leans: [Lean],
+  leads: [Lead],
+  field: Field,
+  lingering: fn(Int) -> F64,
+  departure: fn(Lead) -> F64,
+) {
+  proved require leans.size == field.site_count()
+  proved require every lead in leads { 0 <= lead.site < leans.size }
+
+  for site in 0..leans.size {
+    if leans[site].nearness > 0.0 { leans[site] = leans[site].faded(lingering(site)) }
+  }
+
+  if leads.is_empty() { return }
+
+  var pulls = List<(Int, Pull)>()
+  for lead in leads {
+    (target, kept) = (departure(lead), lingering(lead.site))
+    pulls.push((lead.site, leans[lead.site].pull(kept, target, lead.days_ahead)))
+
+    memory = kept.powi(lead.days_ahead)
+    for site in 0..leans.size {
+      leans[site].notice(target, memory * field.correlation(site, lead.site))
+    }
+  }
+
+  // What's spread is each day's change. That can add up to more than any script has, at a site that
+  // keeps more of it than theirs do, or that was nearer to them to begin with.
+  for site, change in blending.spread(pulls, field) {
+    edit lean = leans[site]
+    lean.shift = lean.envelope.hold(lean.shift + change)
+  }
+}
+
+fn Lean.pull(self, lingering: F64, target: F64, days_ahead: Int) -> Pull {
+  wander = Wander { size: 0.0, persistence: lingering }
+  Pull {
+    shift: wander.lean(@shift, target, days_ahead),
+    strength: wander.settled_share(days_ahead),
+  }
+}
+
+fn Lean.notice(edit self, departure: F64, nearness: F64) {
+  @nearness = max(@nearness, nearness)
+  @envelope.include(departure, nearness)
+}
