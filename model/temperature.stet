@@ -104,7 +104,7 @@ pub fn Temperature.middle(self, date: Date, is_wet: Bool, warmth: F64) -> F64 {
   @middle_course.on(date) + @sky(is_wet).warming + tamed(warmth)
 }
 
-fn Temperature.usual_range(self, date: Date, is_wet: Bool) -> F64 {
+pub fn Temperature.usual_range(self, date: Date, is_wet: Bool) -> F64 {
   @range_course.on(date) * @sky(is_wet).range_factor
 }
 

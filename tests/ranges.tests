@@ -1,6 +1,8 @@
 // How a script's range from low to high reaches other days and sites.
-import weather { Day, Figures }
-import ./samples { july, july_days, mean, site_at }
+import random
+import weather { Climate, Day, Figures, Generator, Place, Site }
+import /model/temperature { Temperature }
+import ./samples { deviation, july, july_days, mean, replayed, site_at }
 
 const coast = Figures { rain: 0.0, wet_days: 0.0, low: 15.0, high: 19.0 }
 const inland = Figures { ..coast, low: 12.0, high: 30.0 }
@@ -15,4 +17,60 @@ test "a wide day on the coast widens a neighbor's by as many degrees" {
   days = july_days(sites, [(0, Day(july(16), 0.0, scripted.0, scripted.1))], 1, 16)
   expect mean(days.map(day => day.low)).is_near(expected.0, 1.5)
   expect mean(days.map(day => day.high)).is_near(expected.1, 1.5)
+}
+
+type Level = Int where 0 <= it <= 4
+
+const ranges = [4.0, 18.0, 0.0, 0.5, 60.0]
+
+// A site with one range up to July, and another after that.
+fn changing_site(east: F64, early: Level, late: Level, ratio: Level) -> Site {
+  wet_range_ratio = [0.7, 1.0, 0.1, 2.0, 10.0][ratio]
+  var months =
+    [Figures { rain: 50.0, wet_days: 10.0, low: 0.0, high: ranges[early], wet_range_ratio }; 12]
+  for i in 7..12 { months[i].high = ranges[late] }
+  Site { climate: Climate(months), place: Place { east } }
+}
+
+// Returns how many degrees wider a day of July or August is than a usual one that's as wet or dry.
+fn widening(site: Site, day: Day) -> F64 {
+  month = Temperature(site.climate, day.date.month - 1, 10.0 / 31.0)
+  day.range() - month.usual_range(day.date, day.is_wet)
+}
+
+test "whatever their ranges, no day or site is widened or narrowed by more than the script is" (
+  levels: [(Level, Level, Level); 2],
+  distance: Level,
+  range: Level,
+  is_wet: Bool,
+) {
+  set_time_limit(120s)
+  sites = List.filled_by(2, i => {
+    (early, late, ratio) = levels[i]
+    changing_site(F64(i) * [0.0, 2.0, 10.0, 50.0, 300.0][distance], early, late, ratio)
+  })
+
+  scripted = Day(july(31), if is_wet { 5.0 } else { 0.0 }, 0.0, ranges[range])
+  own = widening(sites[0], scripted)
+  runs = List.filled_by(64, seed => {
+    var generator = Generator(sites, july(29), random.new(seed))
+    generator.script(0, scripted)
+    generator.run(5)
+  })
+
+  for i, site in sites {
+    for day in 0..5 {
+      widenings = runs.map(records => widening(site, records[i][day]))
+
+      // The mean of 64 runs is allowed four standard errors.
+      margin = deviation(widenings) / 2.0 + 1e-6
+      expect min(own, 0.0) - margin <= mean(widenings) <= max(own, 0.0) + margin
+    }
+  }
+}
+
+test "scripting a site's own weather leaves a neighbor with its average range" {
+  (own, other) = each((coast, inland), (inland, coast))
+  days = replayed([site_at(own), site_at(other, each(2.0, 100.0))], 3652)
+  expect (mean(days.map(day => day.range())) / (other.high - other.low)).is_near(1.0, 0.02)
 }

@@ -90,6 +90,14 @@ pub fn july_days(
   july_runs(sites, scripts, count, day).map(records => records[site][day - 1])
 }
 
+// Scripts the first site with weather that it made alone, and returns what the second then has.
+pub fn replayed(sites: [Site; 2], days: Size = 36_525) -> List<Day> {
+  var alone = Generator(sites[..1], july(1), random.new(1))
+  var both = Generator(sites, july(1), random.new(7))
+  for day in alone.run(days)[0] { both.script(0, day) }
+  both.run(days)[1]
+}
+
 pub fn years_of(months: [Figures; 12], years: Size, seed: Int) -> List<Day> {
   years_in(Climate(months), years, seed)
 }
