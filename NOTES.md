@@ -44,6 +44,8 @@
 20. However many sites are scripted, a day doesn't average further from its usual warmth than the
     most unusual script around it is from its own, give or take a tenth. The same goes for sunshine,
     among sites with the same usual sunshine.
+21. A script's temperatures aren't magnified on the way to another day or site. On average, it doesn't
+    widen or narrow another day's range from low to high by more degrees than it does its own.
 
 ## Other rules
 - Any rain above zero makes a day wet, so a trace in a sample record counts. A generated wet day has
@@ -75,7 +77,9 @@
   warmth, that's 830 km or three days by default. Further off, it counts for less in proportion. A
   cold script allows no warmth, and a warm one no cold. "Usual" is for a day that's as wet or dry.
 - A script's warmth reaches a neighbor in degrees above or below the usual, even one with no `drift`.
-- Sites with no place are all at the same one, and share all of their randomness.
+- A script's range crosses in degrees to a day whose usual range is wider, and in proportion to one
+  whose usual range is narrower. It takes no day's average past three times its usual range.
+ are all at the same one, and share all of their randomness.
 - A fit refuses a month whose figures come out of range, such as one whose wet days average under a
   millionth of a mm. Rain that's within a billionth of a limit is taken as rounding, and accepted.
 - In a fit, an optional figure other than `wet_spell` keeps its default if it has fewer than five

@@ -30,15 +30,8 @@ pub fn Departure.step(self, wander: Wander, lingering: F64, score: F64) -> Depar
 // Returns the pull on today's `calm` that leaves nothing to chance in `days_ahead`.
 pub fn Departure.calming(self, yesterday: Departure, lingering: F64, days_ahead: Int) -> Pull {
   wander = Wander { size: @size, persistence: lingering }
-  calm = pull(wander, yesterday.by_chance(), @by_chance(), 0.0, days_ahead)
-  Pull { ..calm, shift: @in_sizes(calm.shift) }
-}
-
-pub fn pull(wander: Wander, yesterday: F64, free: F64, target: F64, days_ahead: Int) -> Pull {
-  Pull {
-    shift: wander.steer(yesterday, free, target, days_ahead) - free,
-    strength: wander.settled_share(days_ahead),
-  }
+  steered = wander.steer(yesterday.by_chance(), @by_chance(), 0.0, days_ahead)
+  Pull { shift: @in_sizes(steered - @by_chance()), strength: wander.settled_share(days_ahead) }
 }
 
 // Measures a shift of what chance gave in standard deviations. With no drift, there's none to

@@ -8,7 +8,8 @@ import ./climate { Climate }
 import ./day { Day }
 import ./daylight { ceiling }
 import ./figures { Figures }
-import ./lean { Lead, Lean }
+import ./lean { Lead }
+import ./leaning { Leaning }
 import ./neighbors { Field, Place, Reach }
 import ./numerics { normal_share_below, rounded_down }
 import ./rain { Storm }
@@ -80,7 +81,7 @@ pub type Generator {
   // The date of the next day that will be made.
   pub readonly date: Date,
   stations: List<Station>,
-  warming: List<Lean>,
+  leaning: Leaning,
   skies: Skies,
   fields: Fields,
   rng: random.Rng,
@@ -89,7 +90,7 @@ pub type Generator {
   scripts: Map<(Int, Date), Day>,
 }
   claim @fields.rain.site_count() == @stations.size and @skies.sites.size == @stations.size
-  claim @warming.size == @stations.size
+  claim @leaning.site_count() == @stations.size
   claim every key, scripted in @scripts { scripted.date == key.1 }
   claim every key, scripted in @scripts {
     scripted.sunshine is none or scripted.is_lit_for(@skies.latitude(key.0))
@@ -148,8 +149,8 @@ pub fn Generator.new(
   var spare_rng = copy own_rng
   each_sky = List.filled_by(sites.size, i => sky_at(sites, i, fields.rain))
   skies = Skies(each_sky, start, spare_rng.next(), fields.rain, scores)
-  warming = List.filled(sites.size, Lean())
-  Generator { date: start, stations, warming, skies, fields, rng: own_rng, scripts: Map() }
+  leaning = Leaning(sites.size)
+  Generator { date: start, stations, leaning, skies, fields, rng: own_rng, scripts: Map() }
 }
 
 fn sky_at(sites: [Site], site: Int, field: Field) -> Sky? {
@@ -307,11 +308,10 @@ fn Generator.anomalies(self, scores: [Scores], leads: [Lead]) -> List<Anomaly> {
 
   dryness = blending.spread(pulls.map(((site, all)) => (site, all.dryness)), @fields.rain)
   calm = blending.spread(pulls.map(((site, all)) => (site, all.calm)), @fields.temperature)
-  stretch = blending.spread(pulls.map(((site, all)) => (site, all.stretch)), @fields.rain)
   List.filled_by(free.size, site => Anomaly {
+    ..free[site],
     dryness: free[site].dryness + dryness[site],
     warmth: free[site].warmth.calmed(calm[site]),
-    stretch: free[site].stretch + stretch[site],
   })
 }
 
@@ -377,13 +377,7 @@ pub fn Generator.next(edit self) -> List<Day> {
   scores = @fields.draw(edit @rng)
   leads = @leads((_, _) => true)
   anomalies = @anomalies(scores, leads)
-  lean.advance(
-    edit @warming,
-    leads,
-    @fields.temperature,
-    site => @stations[site].lingering(@date),
-    lead => @stations[lead.site].warmth_of(lead.scripted),
-  )
+  @leaning.advance(@date, @stations, leads, @fields.temperature, @fields.rain)
   storms = @storms(scores)
   if @skies.have_sunshine() {
     @skies.advance(@date, @fields.rain, scores, @leads((site, day) => @skies.is_led_by(site, day)))
@@ -402,7 +396,7 @@ pub fn Generator.next(edit self) -> List<Day> {
     anomaly = anomalies[site]
     storm = if storms.is_empty() { none } else { storms[site] }
     today = @scripts.swap_remove((site, @date))
-      else @stations[site].weather(@date, anomaly, @warming[site].shift, storm)
+      else @stations[site].weather(@date, anomaly, @leaning.at(site), storm)
     @stations[site].remember(today, anomaly)
     days.push(@skies.light(site, today))
   }

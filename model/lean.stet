@@ -15,6 +15,9 @@ pub type Lean { pub readonly shift: F64, nearness: F64, envelope: Envelope }
 
 pub fn Lean.new() -> Lean { Lean { shift: 0.0, nearness: 0.0, envelope: Envelope() } }
 
+// Returns the share of a day's usual scatter that its nearest script leaves to chance.
+pub fn Lean.freedom(self) -> F64 { (1.0 - @nearness * @nearness).sqrt() }
+
 // Scripts are forgotten once they've faded to this share, and then cost no more time.
 const forgotten = 1e-30
 
@@ -28,13 +31,13 @@ fn Lean.faded(self, lingering: F64) -> Lean {
 }
 
 // Moves each site's lean on to today. `lingering` gives the share of yesterday's that a site keeps,
-// and `departure` gives how far a script is from its own site's usual.
+// and `departure` gives how far the lead at an index is from its own site's usual.
 pub fn advance(
   edit leans: [Lean],
   leads: [Lead],
   field: Field,
   lingering: fn(Int) -> F64,
-  departure: fn(Lead) -> F64,
+  departure: fn(Int) -> F64,
 ) {
   proved require leans.size == field.site_count()
   proved require every lead in leads { 0 <= lead.site < leans.size }
@@ -46,8 +49,8 @@ pub fn advance(
   if leads.is_empty() { return }
 
   var pulls = List<(Int, Pull)>()
-  for lead in leads {
-    (target, kept) = (departure(lead), lingering(lead.site))
+  for i, lead in leads {
+    (target, kept) = (departure(i), lingering(lead.site))
     pulls.push((lead.site, leans[lead.site].pull(kept, target, lead.days_ahead)))
 
     memory = kept.powi(lead.days_ahead)

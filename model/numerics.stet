@@ -54,6 +54,10 @@ pub fn quick_normal_score(share: F64) -> F64 {
   score
 }
 
+// Returns as much of a change as both allow: the one that's nearer to zero, or none of it if they
+// go opposite ways.
+pub fn milder(one: F64, other: F64) -> F64 { one.clamp(min(other, 0.0), max(other, 0.0)) }
+
 // No accepted figures or scripts take a day this far from its usual rain or temperature.
 pub const wildest = 1e20
 

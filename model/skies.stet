@@ -98,7 +98,8 @@ pub fn Skies.advance(edit self, today: Date, field: Field, scores: [Scores], lea
     leads,
     field,
     site => lingering(@sites[site], today),
-    lead => {
+    i => {
+      lead = leads[i]
       sky = @sites[lead.site] else return 0.0
       sky.sunshine.brightness_of(lead.scripted, free[lead.site].size) else 0.0
     },

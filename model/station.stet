@@ -5,10 +5,10 @@ import ./bounds { Bounds, Records }
 import ./calendar { Date, Month, MonthNumber }
 import ./climate { Climate }
 import ./day { Day }
-import ./departure { Departure, pull }
+import ./departure { Departure }
 import ./numerics { normal_score, normal_share_below }
 import ./rain { Rain, Storm, freakishness }
-import ./temperature { Temperature, stretch_wander }
+import ./temperature { Offsets, Temperature, stretch_wander }
 
 // A day's random numbers for one site, each from the standard normal distribution.
 pub data Scores { dryness: F64, warmth: F64, stretch: F64 }
@@ -17,8 +17,8 @@ pub data Scores { dryness: F64, warmth: F64, stretch: F64 }
 // rain. `stretch` widens the range from low to high.
 pub data Anomaly { dryness: F64, warmth: Departure, stretch: F64 }
 
-// What a site's next scripted day does to each part of today's anomaly.
-pub data Pulls { dryness: Pull, calm: Pull, stretch: Pull }
+// What a site's next scripted day does to today's dryness, and to the warmth that chance gave.
+pub data Pulls { dryness: Pull, calm: Pull }
 
 type MonthModel { rain: Rain, temperature: Temperature, bounds: Bounds, lingering: F64 }
 type Yesterday { was_wet: Bool, wet_share: F64, anomaly: Anomaly }
@@ -58,7 +58,9 @@ pub spec fn Station.records(self, month: MonthNumber) -> Records {
 
 pub fn Station.lingering(self, today: Date) -> F64 { @month(today).lingering }
 
-pub fn Station.warmth_of(self, day: Day) -> F64 { @month(day.date).temperature.warmth_of(day) }
+pub fn Station.offsets_of(self, day: Day) -> Offsets {
+  @month(day.date).temperature.offsets_of(day)
+}
 
 fn Station.rain_chance(self, today: Date) -> F64 {
   @month(today).rain.chance(@yesterday.wet_share, @yesterday.was_wet)
@@ -83,13 +85,6 @@ pub fn Station.pulls(self, today: Date, free: Anomaly, scripted: Day, days_ahead
   Pulls {
     dryness: @rain_pull(today, free.dryness, scripted, days_ahead),
     calm: free.warmth.calming(before.warmth, @lingering(today), days_ahead),
-    stretch: pull(
-      stretch_wander,
-      before.stretch,
-      free.stretch,
-      then.stretch_of(scripted),
-      days_ahead,
-    ),
   }
 }
 
@@ -120,9 +115,15 @@ fn rescale(draw: F64, from: F64, to: F64) -> F64 {
   if draw <= from { draw / from * to } else { to + (draw - from) / (1.0 - from) * (1.0 - to) }
 }
 
-// Returns the weather that an anomaly stands for today, with `warming` degrees from scripts, and a
+// Returns the weather that an anomaly stands for today, with the offsets from scripts, and a
 // scripted storm if one reaches it.
-pub fn Station.weather(self, today: Date, anomaly: Anomaly, warming: F64, storm: Storm?) -> Day {
+pub fn Station.weather(
+  self,
+  today: Date,
+  anomaly: Anomaly,
+  offsets: Offsets,
+  storm: Storm?,
+) -> Day {
   claim never panics
   claim result.date == today and result.sunshine is none
   claim @records(today.month).allow(result)
@@ -137,8 +138,8 @@ pub fn Station.weather(self, today: Date, anomaly: Anomaly, warming: F64, storm:
   var amount = month.rain.amount(chance, normal_share_below(dryness))
   if storm is some(near) { amount = month.rain.with_storm(chance, amount, near) }
   is_wet = amount is not none
-  middle = month.temperature.middle(today, is_wet, anomaly.warmth.by_chance() + warming)
-  range = month.temperature.range(today, is_wet, anomaly.stretch)
+  middle = month.temperature.middle(today, is_wet, anomaly.warmth.by_chance() + offsets.warmth)
+  range = month.temperature.range(today, is_wet, anomaly.stretch, offsets)
 
   // The anomaly is left as it is, so that a record limits neither the next month nor a neighbor.
   month.bounds.hold(day.around(today, amount, middle, range))

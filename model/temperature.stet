@@ -5,7 +5,7 @@ import ./calendar { Date, Month }
 import ./climate { Climate }
 import ./day { Day }
 import ./figures { Figures }
-import ./numerics { tamed }
+import ./numerics { milder, tamed }
 import ./season { Arc, MonthIndex }
 
 // A quantity that keeps a share of yesterday's value and adds some noise, so that it stays near
@@ -55,6 +55,18 @@ const unstretched = (1.0 - stretch_wander.size * stretch_wander.size).sqrt()
 
 // The standard deviation of that square.
 const range_variation = stretch_wander.size * (2.0 + 2.0 * unstretched * unstretched).sqrt()
+
+// How far scripts take a day's temperatures from the usual.
+pub data Offsets {
+  warmth: F64 = 0.0,
+
+  // What they add to the range from low to high, in degrees and as a share of the usual range.
+  widening: F64 = 0.0,
+  widening_share: F64 = 0.0,
+
+  // The share of the range's usual scatter that they leave to chance.
+  range_freedom: F64 = 1.0,
+}
 
 pub type Temperature {
   pub readonly warmth_wander: Wander,
@@ -108,11 +120,23 @@ pub fn Temperature.usual_range(self, date: Date, is_wet: Bool) -> F64 {
   @range_course.on(date) * @sky(is_wet).range_factor
 }
 
-pub fn Temperature.range(self, date: Date, is_wet: Bool, stretch: F64) -> F64 {
+// A script crosses in degrees to a day whose usual range is wider than its own, so that it isn't
+// magnified. To a narrower one it crosses as a share, or there might be too few degrees to take.
+pub fn Temperature.range(
+  self,
+  date: Date,
+  is_wet: Bool,
+  stretch: F64,
+  offsets: Offsets = Offsets {},
+) -> F64 {
   claim 0.0 <= result <= 1e53
 
-  root = unstretched + tamed(stretch)
-  @usual_range(date, is_wet) * (root * root)
+  usual = @usual_range(date, is_wet)
+  mean = usual + tamed(milder(offsets.widening, offsets.widening_share * usual))
+  (root, freedom) = (unstretched + stretch, offsets.range_freedom)
+
+  // Neither part is negative, as a share is at least -1, but the prover can't bound that.
+  max(mean * tamed(freedom * (root * root) + (1.0 - freedom)), 0.0)
 }
 
 // Returns how many degrees warmer than usual a day is.
@@ -120,11 +144,16 @@ pub fn Temperature.warmth_of(self, day: Day) -> F64 {
   day.middle() - @middle(day.date, day.is_wet, 0.0)
 }
 
-// Returns the stretch that gives a day its range. A range of more than three times the usual
-// counts as three times, so that a script in a month with almost no range has a bounded effect.
-pub fn Temperature.stretch_of(self, day: Day) -> F64 {
+// Returns the offsets that give a day its temperatures. A range of more than three times the usual
+// counts as three times, so that a script in a month with almost no range has a bounded share.
+pub fn Temperature.offsets_of(self, day: Day) -> Offsets {
   usual = @usual_range(day.date, day.is_wet)
-  if usual == 0.0 { 0.0 } else { min(day.range() / usual, 3.0).sqrt() - unstretched }
+  Offsets {
+    warmth: @warmth_of(day),
+    widening: day.range() - usual,
+    widening_share: if usual == 0.0 { 0.0 } else { min(day.range() / usual, 3.0) - 1.0 },
+    range_freedom: 0.0,
+  }
 }
 
 // The mean low and high of one date's wet days, or of its dry ones, and the standard deviation that

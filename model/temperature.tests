@@ -33,14 +33,16 @@ test "a wander has the size and the persistence that it was given" {
   expect (products / squares).is_near(0.7, 0.01)
 }
 
-test "a day's warmth and stretch lead back to that day" {
+test "a day's offsets lead back to that day, whatever stretch chance gives" {
   april = Temperature(Climate([mild; 12]), 3, 0.25)
   given = Day(date, each(0.0, 8.0), 3.0, each(3.0, 7.0, 21.0))
-  expect april.middle(date, given.is_wet, april.warmth_of(given)).is_near(given.middle(), 1e-12)
-  expect april.range(date, given.is_wet, april.stretch_of(given)).is_near(given.range(), 1e-12)
+  offsets = april.offsets_of(given)
+  expect april.middle(date, given.is_wet, offsets.warmth).is_near(given.middle(), 1e-12)
+  expect april.range(date, given.is_wet, 0.2, offsets).is_near(given.range(), 1e-12)
 }
 
 test "a huge range counts as three times the usual" {
   april = Temperature(Climate([mild; 12]), 3, 0.0)
-  expect april.range(date, false, april.stretch_of(Day(date, 0.0, 0.0, 900.0))).is_near(30.0, 1e-12)
+  offsets = april.offsets_of(Day(date, 0.0, 0.0, 900.0))
+  expect april.range(date, false, 0.0, offsets).is_near(30.0, 1e-12)
 }

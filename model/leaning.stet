@@ -1,0 +1,59 @@
+// What scripts add to the temperatures at all of the sites, as it goes from day to day.
+
+import ./calendar { Date }
+import ./lean { Lead, Lean }
+import ./neighbors { Field }
+import ./station { Station }
+import ./temperature { Offsets, stretch_wander }
+
+// Each list has a Lean for each site, and stands for the part of Offsets that has its name.
+pub type Leaning { warmth: List<Lean>, widening: List<Lean>, widening_share: List<Lean> }
+  claim @widening.size == @warmth.size and @widening_share.size == @warmth.size
+
+pub fn Leaning.new(site_count: Size) -> Leaning {
+  leans = List.filled(site_count, Lean())
+  Leaning { warmth: leans, widening: leans, widening_share: leans }
+}
+
+pub fn Leaning.site_count(self) -> Size { @warmth.size }
+
+// Moves on to `today`, leaning toward the leads at each site and nearby.
+pub fn Leaning.advance(
+  edit self,
+  today: Date,
+  stations: [Station],
+  leads: [Lead],
+  warmth_field: Field,
+  range_field: Field,
+) {
+  proved require stations.size == @site_count()
+  proved require warmth_field.site_count() == @site_count()
+  proved require range_field.site_count() == @site_count()
+  proved require every lead in leads { 0 <= lead.site < @site_count() }
+  claim never panics
+  claim @site_count() == (old self).site_count()
+
+  targets = leads.map(lead => stations[lead.site].offsets_of(lead.scripted))
+  lean.advance(
+    edit @warmth,
+    leads,
+    warmth_field,
+    site => stations[site].lingering(today),
+    i => targets[i].warmth,
+  )
+
+  kept = stretch_wander.persistence
+  lean.advance(edit @widening, leads, range_field, _ => kept, i => targets[i].widening)
+  lean.advance(edit @widening_share, leads, range_field, _ => kept, i => targets[i].widening_share)
+}
+
+pub fn Leaning.at(self, site: Int) -> Offsets {
+  proved require 0 <= site < @site_count()
+
+  Offsets {
+    warmth: @warmth[site].shift,
+    widening: @widening[site].shift,
+    widening_share: @widening_share[site].shift,
+    range_freedom: @widening[site].freedom(),
+  }
+}
