@@ -1,6 +1,11 @@
 // How scripted sunshine reaches days and sites whose sunshine is unlike the script's own.
-import weather { Day, Figures, Site }
-import ./samples { july, july_days, mean_sunshine, replayed, site_at, temperate }
+import random
+import weather { Day, Figures, Generator, Site }
+import /model/sunshine { Sunshine }
+import ./samples {
+  ceiling_at, deviation, july, july_days, mean, mean_sunshine, replayed, site_at, sunshine_of,
+  temperate,
+}
 
 const sunny = Figures { rain: 0.0, wet_days: 0.0, low: 7.0, high: 15.0, sunshine: 7.0 }
 
@@ -23,4 +28,83 @@ test "a dark script there doesn't brighten the neighbor" {
 
 test "a site's own weather doesn't brighten a neighbor whose sunshine varies more" {
   expect 6.7 <= mean_sunshine(replayed([site_at(sunny), site_at(varied(sunny), 2.0)])) <= 7.3
+}
+
+type Level = Int where 0 <= it <= 3
+type Eighths = Int where -8 <= it <= 8
+type Sky { sunshine: Level, variation: Level, persistence: Level, has_rain: Bool }
+
+fn pair(skies: [Sky; 2], distance: Level) -> [Site; 2] {
+  [site_with(skies[0], 0.0), site_with(skies[1], [0.0, 2.0, 30.0, 150.0][distance])]
+}
+
+const usual_sunshine = [4.5, 1.5, 3.0, 7.0]
+
+fn site_with(sky: Sky, east: F64) -> Site {
+  figures = Figures {
+    ..if sky.has_rain { temperate } else { sunny },
+    sunshine: usual_sunshine[sky.sunshine],
+    sunshine_variation: [0.0, 0.17, 0.3, 0.4][sky.variation],
+    sunshine_persistence: [0.4, 0.0, 0.6, 0.7][sky.persistence],
+  }
+
+  site_at(figures, east)
+}
+
+fn model_of(site: Site) -> Sunshine { Sunshine.of(site.climate) else panic("it has a latitude") }
+
+// Returns how much more sunshine a day has than an average one that's as wet or dry.
+fn extra(model: Sunshine, day: Day) -> F64 {
+  sunshine_of(day) - ceiling_at(0.0, day.date) * model.usual_share(day.date, day.is_wet)
+}
+
+// Such scripts are repeated every 8 days, in place of many runs.
+test "whatever their sunshine, days and sites go a script's way, and no further if they're as sunny" (
+  skies: [Sky; 2],
+  distance: Level,
+  toward_ceiling: Eighths,
+  is_wet: Bool,
+) {
+  sites = pair(skies, distance)
+  models = sites.map(model_of)
+  var generator = Generator(sites, july(1), random.new(1)), date = july(1), scripted = List<F64>()
+  for _ in 0..256 {
+    usual = models[0].usual_share(date, is_wet)
+    room = if toward_ceiling > 0 { 1.0 - usual } else { usual }
+    share = usual + 0.999 * room * F64(toward_ceiling) / 8.0
+    day = Day(date, if is_wet { 5.0 } else { 0.0 }, 7.0, 15.0, share * ceiling_at(0.0, date))
+    generator.script(0, day)
+    scripted.push(extra(models[0], day))
+    for _ in 0..8 { date = date.next() }
+  }
+
+  for site, record in generator.run(256 * 8) {
+    for days_after in [0, 1, 2, 7] {
+      extras = List.filled_by(256, i => extra(models[site], record[8 * i + days_after]))
+
+      // The mean of 256 days is allowed four standard errors.
+      margin = deviation(extras) / 4.0 + 1e-6
+      if toward_ceiling >= 0 { expect mean(extras) >= -margin }
+      if toward_ceiling <= 0 { expect mean(extras) <= margin }
+      if skies[site].sunshine == skies[0].sunshine {
+        expect mean(extras).abs() <= 1.1 * mean(scripted).abs() + margin
+      }
+    }
+  }
+}
+
+test "whatever their sunshine, scripting a site's own weather leaves a neighbor with its average" (
+  skies: [Sky; 2],
+  distance: Level,
+) {
+  days = replayed(pair(skies, distance), 60 * 61)
+  stretches = days.chunks(61).map(mean_sunshine)
+  usual = usual_sunshine[skies[1].sunshine]
+  expect mean(stretches).is_near(usual, 0.02 * usual + deviation(stretches) / 2.0)
+}
+
+test "a fog that's a freak at a dull site reaches a sunny one next door" {
+  sites = [site_at(Figures { ..sunny, sunshine: 3.0 }), site_at(sunny, 2.0)]
+  days = july_days(sites, [(0, Day(july(16), 0.0, 7.0, 15.0, 0.1))], 1, 16, 50)
+  expect mean_sunshine(days).is_near(2.0, 0.5)
 }
