@@ -46,6 +46,9 @@
     among sites with the same usual sunshine.
 21. A script's temperatures aren't magnified on the way to another day or site. On average, it doesn't
     widen or narrow another day's range from low to high by more degrees than it does its own.
+22. On average, a script that's brighter than its site's average wet or dry day doesn't dull the days
+    and sites around it, and a duller one doesn't brighten them. Scripting a site's own weather
+    leaves a neighbor's sunshine close to its average.
 
 ## Other rules
 - Any rain above zero makes a day wet, so a trace in a sample record counts. A generated wet day has
@@ -103,6 +106,9 @@
   how it compares with a usual wet or dry day at its site. It builds and fades as warmth does, but
   by `sunshine_persistence`. A month whose figure is 0 stays at 0, and a script in polar night has
   no effect.
+- Ordinary scripted sunshine crosses in proportion to a day's usual sunshine or to its usual cloud,
+  whichever comes to less, so little crosses between a dull site and a sunny one. A freak crosses
+  more strongly. The one gives way to the other between one day in 160 and one in 740.
 - The sunshine that's added to a script goes by its being wet or dry, and not by its temperatures.
 - A day that would pass a record low or high stops exactly at it. To keep rule 5, all of that month's
   lows, or highs, are first moved toward the record by as much as makes up for those days.

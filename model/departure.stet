@@ -19,7 +19,7 @@ pub data Departure {
 pub fn Departure.by_chance(self) -> F64 { @free + @calm }
 
 // Returns the next day's departure, in which a share of `lingering` is left of what scripts added.
-pub fn Departure.step(self, wander: Wander, lingering: F64, score: F64) -> Departure {
+pub fn Departure.step(self, wander: Wander, score: F64, lingering: F64 = 0.0) -> Departure {
   Departure {
     free: wander.step(@free, score),
     size: wander.size_after(@size),

@@ -32,7 +32,8 @@ pub fn Envelope.include(edit self, departure: F64, nearness: F64) {
   side.keep_greater(Felt { size: departure.abs(), nearness })
 }
 
-// Stops a departure from the usual at that of the most unusual script in its direction.
-pub fn Envelope.hold(self, departure: F64) -> F64 {
-  departure.clamp(-@below.limit(), @above.limit())
+// Stops a departure from the usual at that of the most unusual script in its direction. `unit` is
+// what a script's departure of 1 comes to.
+pub fn Envelope.hold(self, departure: F64, unit: F64 = 1.0) -> F64 {
+  departure.clamp(-unit * @below.limit(), unit * @above.limit())
 }

@@ -11,9 +11,11 @@ import ./temperature { Wander }
 pub data Lead { site: Int, scripted: Day, days_ahead: Int }
 
 // One site's lean. `nearness` is that of its nearest script.
-pub type Lean { pub readonly shift: F64, nearness: F64, envelope: Envelope }
+pub type Lean { pub readonly shift: F64, nearness: F64, pub readonly envelope: Envelope }
 
 pub fn Lean.new() -> Lean { Lean { shift: 0.0, nearness: 0.0, envelope: Envelope() } }
+
+pub fn Lean.is_felt(self) -> Bool { @nearness > 0.0 }
 
 // Returns the share of a day's usual scatter that its nearest script leaves to chance.
 pub fn Lean.freedom(self) -> F64 { (1.0 - @nearness * @nearness).sqrt() }
@@ -30,27 +32,28 @@ fn Lean.faded(self, lingering: F64) -> Lean {
   }
 }
 
-// Moves each site's lean on to today. `lingering` gives the share of yesterday's that a site keeps,
-// and `departure` gives how far the lead at an index is from its own site's usual.
-pub fn advance(
+// Moves each site's lean on to today. Each lead comes with how its script departs from its site's
+// usual, of which `measure` picks one part. `lingering` gives the share of yesterday's lean that a
+// site keeps.
+pub fn advance<Measures: Plain>(
   edit leans: [Lean],
-  leads: [Lead],
+  leads: [(Lead, Measures)],
+  measure: fn(Measures) -> F64,
   field: Field,
   lingering: fn(Int) -> F64,
-  departure: fn(Int) -> F64,
 ) {
   proved require leans.size == field.site_count()
-  proved require every lead in leads { 0 <= lead.site < leans.size }
+  proved require every lead in leads { 0 <= lead.0.site < leans.size }
 
   for site in 0..leans.size {
-    if leans[site].nearness > 0.0 { leans[site] = leans[site].faded(lingering(site)) }
+    if leans[site].is_felt() { leans[site] = leans[site].faded(lingering(site)) }
   }
 
   if leads.is_empty() { return }
 
   var pulls = List<(Int, Pull)>()
-  for i, lead in leads {
-    (target, kept) = (departure(i), lingering(lead.site))
+  for (lead, measures) in leads {
+    (target, kept) = (measure(measures), lingering(lead.site))
     pulls.push((lead.site, leans[lead.site].pull(kept, target, lead.days_ahead)))
 
     memory = kept.powi(lead.days_ahead)

@@ -33,18 +33,18 @@ pub fn Leaning.advance(
   claim never panics
   claim @site_count() == (old self).site_count()
 
-  targets = leads.map(lead => stations[lead.site].offsets_of(lead.scripted))
+  aims = leads.map(lead => (lead, stations[lead.site].offsets_of(lead.scripted)))
   lean.advance(
     edit @warmth,
-    leads,
+    aims,
+    aim => aim.warmth,
     warmth_field,
     site => stations[site].lingering(today),
-    i => targets[i].warmth,
   )
 
   kept = stretch_wander.persistence
-  lean.advance(edit @widening, leads, range_field, _ => kept, i => targets[i].widening)
-  lean.advance(edit @widening_share, leads, range_field, _ => kept, i => targets[i].widening_share)
+  lean.advance(edit @widening, aims, aim => aim.widening, range_field, _ => kept)
+  lean.advance(edit @widening_share, aims, aim => aim.widening_share, range_field, _ => kept)
 }
 
 pub fn Leaning.at(self, site: Int) -> Offsets {

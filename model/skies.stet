@@ -2,7 +2,6 @@
 // temperatures are settled, and has its own random numbers, so that it can't change those.
 
 import random
-import ./blending
 import ./calendar { Date }
 import ./day { Day }
 import ./daylight { ceiling }
@@ -10,7 +9,7 @@ import ./departure { Departure }
 import ./lean { Lead, Lean }
 import ./neighbors { Field }
 import ./station { Scores }
-import ./sunshine { Sunshine }
+import ./sunshine { Influence, Sunshine }
 
 // The correlation between a day's random numbers for brightness and for its range from low to high.
 const range_link = 0.6
@@ -23,10 +22,17 @@ pub type Skies {
   // A site with no sunshine has none here.
   pub readonly sites: List<Sky?>,
   pub readonly brightness: List<Departure>,
-  pub readonly leans: List<Lean>,
   rng: random.Rng,
+
+  // Each of these has a Lean for each site, by the measure of a Brightening that has its name.
+  of_light: List<Lean>,
+  of_cloud: List<Lean>,
+  of_all_days: List<Lean>,
+  freak: List<Lean>,
 }
-  claim @brightness.size == @sites.size and @leans.size == @sites.size
+  claim @brightness.size == @sites.size
+  claim @of_light.size == @sites.size and @of_cloud.size == @sites.size
+  claim @of_all_days.size == @sites.size and @freak.size == @sites.size
 
 // `field` is the rain's, and the scores make up a typical day before `start`.
 pub fn Skies.new(
@@ -47,7 +53,16 @@ pub fn Skies.new(
     Departure { free: size * clearness[site], size }
   })
 
-  Skies { sites, brightness, leans: List.filled(scores.size, Lean()), rng }
+  leans = List.filled(sites.size, Lean())
+  Skies {
+    sites,
+    brightness,
+    rng,
+    of_light: leans,
+    of_cloud: leans,
+    of_all_days: leans,
+    freak: leans,
+  }
 }
 
 // Returns a standard normal score for each site. It doesn't depend on whether the day is wet.
@@ -84,39 +99,52 @@ pub fn Skies.advance(edit self, today: Date, field: Field, scores: [Scores], lea
   claim identical(@sites, old @sites)
 
   clearness = draw(field, scores, edit @rng)
-  free = List.filled_by(@sites.size, site => {
+  @brightness = List.filled_by(@sites.size, site => {
     sky = @sites[site] else return @brightness[site]
-    @brightness[site].step(
-      sky.sunshine.wander(today),
-      sky.lingering[today.month - 1],
-      clearness[site],
-    )
+    @brightness[site].step(sky.sunshine.wander(today), clearness[site])
+  })
+
+  aims = leads.filter_map(lead => {
+    sky = try @sites[lead.site]
+    some((lead, try sky.sunshine.brightening_of(lead.scripted, @brightness[lead.site].size)))
   })
 
   lean.advance(
-    edit @leans,
-    leads,
+    edit @of_light,
+    aims,
+    aim => aim.of_light,
     field,
     site => lingering(@sites[site], today),
-    i => {
-      lead = leads[i]
-      sky = @sites[lead.site] else return 0.0
-      sky.sunshine.brightness_of(lead.scripted, free[lead.site].size) else 0.0
-    },
   )
+  lean.advance(
+    edit @of_cloud,
+    aims,
+    aim => aim.of_cloud,
+    field,
+    site => lingering(@sites[site], today),
+  )
+  lean.advance(
+    edit @of_all_days,
+    aims,
+    aim => aim.of_all_days,
+    field,
+    site => lingering(@sites[site], today),
+  )
+  lean.advance(edit @freak, aims, aim => aim.freak, field, site => lingering(@sites[site], today))
+}
 
-  if leads.is_empty() {
-    @brightness = free
-    return
+// Returns none if no script is felt at the site.
+pub fn Skies.influence(self, site: Int) -> Influence? {
+  proved require 0 <= site < @sites.size
+
+  if not @freak[site].is_felt() { return none }
+  Influence {
+    of_light: @of_light[site].shift,
+    of_cloud: @of_cloud[site].shift,
+    freak: @freak[site].shift,
+    envelope: @of_all_days[site].envelope,
+    freedom: @freak[site].freedom(),
   }
-
-  calms = leads.map(lead => {
-    site = lead.site
-    (site, free[site].calming(@brightness[site], lingering(@sites[site], today), lead.days_ahead))
-  })
-
-  calm = blending.spread(calms, field)
-  @brightness = List.filled_by(free.size, site => free[site].calmed(calm[site]))
 }
 
 // A site with no sunshine keeps nothing of a script's.
@@ -135,5 +163,5 @@ pub fn Skies.light(self, site: Int, day: Day) -> Day {
 
   if day.sunshine is not none { return day }
   sky = @sites[site] else return day
-  day.with_sunshine(sky.sunshine.on(day.date, day.is_wet, @brightness[site], @leans[site].shift))
+  day.with_sunshine(sky.sunshine.on(day.date, day.is_wet, @brightness[site], @influence(site)))
 }

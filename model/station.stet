@@ -72,7 +72,7 @@ pub fn Station.drift(self, today: Date, scores: Scores) -> Anomaly {
   month = @month(today)
   Anomaly {
     dryness: scores.dryness,
-    warmth: before.warmth.step(month.temperature.warmth_wander, month.lingering, scores.warmth),
+    warmth: before.warmth.step(month.temperature.warmth_wander, scores.warmth, month.lingering),
     stretch: stretch_wander.step(before.stretch, scores.stretch),
   }
 }
@@ -81,7 +81,6 @@ pub fn Station.drift(self, today: Date, scores: Scores) -> Anomaly {
 // 0 if it's today.
 pub fn Station.pulls(self, today: Date, free: Anomaly, scripted: Day, days_ahead: Int) -> Pulls {
   before = @yesterday.anomaly
-  then = @month(scripted.date).temperature
   Pulls {
     dryness: @rain_pull(today, free.dryness, scripted, days_ahead),
     calm: free.warmth.calming(before.warmth, @lingering(today), days_ahead),

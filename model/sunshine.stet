@@ -1,6 +1,7 @@
 // A climate's sunshine. A day gets a share of its ceiling, and has a usual share for its date and
 // for being wet or dry. Its brightness moves that along the normal distribution's S-shaped curve,
-// which never leaves 0 to 1, and whose mean over all brightnesses is known exactly.
+// which never leaves 0 to 1, and whose mean over all brightnesses is known exactly. Scripts move
+// that mean.
 
 import math { tau }
 import ./calendar { Date, Month }
@@ -8,7 +9,8 @@ import ./climate { Climate }
 import ./day { Day }
 import ./daylight { ceiling }
 import ./departure { Departure }
-import ./numerics { normal_share_below, quick_normal_score }
+import ./envelope { Envelope }
+import ./numerics { milder, normal_share_below, quick_normal_score }
 import ./rain { Rain }
 import ./season { Arc }
 import ./temperature { Wander }
@@ -18,9 +20,31 @@ import ./temperature { Wander }
 const least_dry_cloud = 0.1
 
 // The curve never reaches 0 or 1, so a share beyond these is placed on it as if it were one of
-// them. That also limits how far a script can pull the days around it.
+// them.
 const dullest = 0.01
 const brightest = 0.9999
+
+// Scripted sunshine begins to be a freak at the first of these many standard deviations from its
+// site's median, which is one day in 160, and is wholly one at the second, or one day in 740.
+const freak_from = 2.5
+const freak_by = 3.0
+
+// How much brighter a day is than an average one that's as wet or dry, by several measures.
+pub data Brightening {
+  // As a share of that average day's sunshine, and of what its cloud keeps from the ceiling.
+  of_light: F64,
+  of_cloud: F64,
+
+  // As a share of the mean sunshine of wet days and dry ones together.
+  of_all_days: F64,
+
+  // As a distance along the curve, so far as the day is a freak.
+  freak: F64,
+}
+
+// What the scripts around a day do to its sunshine. The first three are as in a Brightening, and
+// the envelope is of `of_all_days`. `freedom` is the share of its brightness that's left to chance.
+pub data Influence { of_light: F64, of_cloud: F64, freak: F64, envelope: Envelope, freedom: F64 }
 
 // The share of its ceiling that a month's days average is `base + scale * course`.
 type MonthModel {
@@ -112,10 +136,16 @@ fn Sunshine.month(self, date: Date) -> read MonthModel { @months[date.month - 1]
 // How brightness goes from day to day.
 pub fn Sunshine.wander(self, date: Date) -> Wander { @month(date).wander }
 
+// Returns the mean share on this date, over wet days and dry ones.
+fn Sunshine.mean_share(self, date: Date) -> F64 {
+  month = @month(date)
+  month.base + month.scale * share_on(month.course, date)
+}
+
 // Returns the mean share for wet days on this date, or for dry ones.
 pub fn Sunshine.usual_share(self, date: Date, is_wet: Bool) -> F64 {
   month = @month(date)
-  all = month.base + month.scale * share_on(month.course, date)
+  all = @mean_share(date)
   dry_share = 1.0 - month.wet_share
   dry = all / (dry_share + month.wet_share * month.wet_ratio)
   clearest = 1.0 - least_dry_cloud * (1.0 - all)
@@ -127,11 +157,43 @@ pub fn Sunshine.usual_share(self, date: Date, is_wet: Bool) -> F64 {
   if is_wet { clearest - (clearest - all) / month.wet_share } else { clearest }
 }
 
-// Returns a day's share of its ceiling. With no `lean` from scripts, it averages the usual.
-fn Sunshine.share(self, date: Date, is_wet: Bool, brightness: Departure, lean: F64) -> F64 {
+// The same, near a script. Ordinary sunshine crosses in proportion, so that a site's own weather
+// moves no average, and by whichever measure is sure to stay from 0 to 1. That's little between
+// unlike sites, so a freak, which is too rare to move an average, can cross along the curve
+// instead.
+fn Sunshine.influenced_share(self, date: Date, is_wet: Bool, influence: Influence) -> F64 {
   usual = @usual_share(date, is_wet)
-  min(usual / dullest, 1.0)
-    * normal_share_below(middle(usual, brightness.size) + brightness.by_chance() + lean)
+  ordinary = milder(influence.of_light * usual, influence.of_cloud * cloud(usual))
+  freak = on_curve(usual, 0.0, influence.freak) - usual
+
+  // If the two go the same way, this is the stronger.
+  both = ordinary + freak - milder(ordinary, freak)
+  usual + influence.envelope.hold(both, @mean_share(date))
+}
+
+// Even a sky that's always clear is taken to have a little, so that it can be dulled.
+fn cloud(share: F64) -> F64 { max(1.0 - share, dullest) }
+
+// Returns a day's share of its ceiling.
+fn Sunshine.share(
+  self,
+  date: Date,
+  is_wet: Bool,
+  brightness: Departure,
+  scripts: Influence? = none,
+) -> F64 {
+  (mean, freedom) = if scripts is some(influence) {
+    (@influenced_share(date, is_wet, influence), influence.freedom)
+  } else {
+    (@usual_share(date, is_wet), 1.0)
+  }
+
+  on_curve(mean, freedom * brightness.size, freedom * brightness.free)
+}
+
+// Returns the share for a brightness. If `size` is its standard deviation, those average `mean`.
+fn on_curve(mean: F64, size: F64, brightness: F64) -> F64 {
+  min(mean / dullest, 1.0) * normal_share_below(middle(mean, size) + brightness)
 }
 
 // Returns the score around which a brightness of this size gives shares that average `usual`.
@@ -140,18 +202,38 @@ fn middle(usual: F64, size: F64) -> F64 { score_of(usual) * (1.0 + size * size).
 fn score_of(share: F64) -> F64 { quick_normal_score(share.clamp(dullest, brightest)) }
 
 // Returns a day's sunshine.
-pub fn Sunshine.on(self, date: Date, is_wet: Bool, brightness: Departure, lean: F64) -> F64 {
+pub fn Sunshine.on(
+  self,
+  date: Date,
+  is_wet: Bool,
+  brightness: Departure,
+  scripts: Influence?,
+) -> F64 {
   claim never panics
   claim 0.0 <= result <= ceiling(@latitude, date)
 
   // The prover can't bound the curve. Tests check that a share never needs these limits.
   most = ceiling(@latitude, date)
-  (most * @share(date, is_wet, brightness, lean)).max_ignoring_nan(0.0).min_ignoring_nan(most)
+  (most * @share(date, is_wet, brightness, scripts)).max_ignoring_nan(0.0).min_ignoring_nan(most)
 }
 
-// Returns the brightness that gives a day its sunshine, where `size` is the standard deviation of
-// those that come by chance. The day mustn't be in polar night.
-pub fn Sunshine.brightness_of(self, day: Day, size: F64) -> F64? {
+// Measures a day's sunshine, if it has any, where `size` is the standard deviation of the
+// brightness that comes by chance. The day mustn't be in polar night.
+pub fn Sunshine.brightening_of(self, day: Day, size: F64) -> Brightening? {
   share = (try day.sunshine) / ceiling(@latitude, day.date)
-  score_of(share) - middle(@usual_share(day.date, day.is_wet), size)
+  usual = @usual_share(day.date, day.is_wet)
+  extra = share - usual
+  Brightening {
+    of_light: extra / max(usual, dullest),
+    of_cloud: extra / cloud(usual),
+    of_all_days: extra / max(@mean_share(day.date), dullest),
+    freak: freakishness(score_of(share) - middle(usual, size), size)
+      * (score_of(share) - score_of(usual)),
+  }
+}
+
+// Says how far a brightness is a freak, from 0 to 1. If `size` is 0, any at all is one.
+fn freakishness(brightness: F64, size: F64) -> F64 {
+  if brightness.abs() <= freak_from * size { return 0.0 }
+  min((brightness.abs() / size - freak_from) / (freak_by - freak_from), 1.0)
 }
