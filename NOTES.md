@@ -109,6 +109,8 @@
 - Ordinary scripted sunshine crosses in proportion to a day's usual sunshine or to its usual cloud,
   whichever comes to less, so little crosses between a dull site and a sunny one. A freak crosses
   more strongly. The one gives way to the other between one day in 160 and one in 740.
+- In a month with no wet days, rain from a script next door dulls the day only if it's a freak, so
+  that the month keeps its sunshine.
 - The sunshine that's added to a script goes by its being wet or dry, and not by its temperatures.
 - A day that would pass a record low or high stops exactly at it. To keep rule 5, all of that month's
   lows, or highs, are first moved toward the record by as much as makes up for those days.

@@ -338,8 +338,14 @@ fn Generator.storms(self, scores: [Scores]) -> List<Storm?> {
   List.filled_by(@stations.size, site => {
     share = shares[site]
     if share <= 0.0 { return none }
-    is_overhead = normal_share_below(scores[site].dryness) < share
-    Storm { share, rain: amounts[site], freak_share: freak_shares[site], is_overhead }
+    (draw, freak_share) = (normal_share_below(scores[site].dryness), freak_shares[site])
+    Storm {
+      share,
+      rain: amounts[site],
+      freak_share,
+      is_overhead: draw < share,
+      is_freak_overhead: draw < freak_share,
+    }
   })
 }
 
@@ -398,7 +404,7 @@ pub fn Generator.next(edit self) -> List<Day> {
     today = @scripts.swap_remove((site, @date))
       else @stations[site].weather(@date, anomaly, @leaning.at(site), storm)
     @stations[site].remember(today, anomaly)
-    days.push(@skies.light(site, today))
+    days.push(@skies.light(site, today, @stations[site].is_overcast(today, storm)))
   }
 
   @date = @date.next()

@@ -22,6 +22,7 @@ pub data Storm {
   rain: F64,          // The millimetres that the share comes to.
   freak_share: F64,   // The part of the share that's a freak where it's scripted.
   is_overhead: Bool,  // Only then can it give more than the site's own draws do.
+  is_freak_overhead: Bool,
 }
 
 pub type Rain {

@@ -153,7 +153,7 @@ fn lingering(site: Sky?, today: Date) -> F64 {
 }
 
 // Adds sunshine to today's day at a site, unless the site has none or the day has its own.
-pub fn Skies.light(self, site: Int, day: Day) -> Day {
+pub fn Skies.light(self, site: Int, day: Day, is_overcast: Bool) -> Day {
   proved require 0 <= site < @sites.size
   claim never panics
   claim result.keeps(day)
@@ -163,5 +163,5 @@ pub fn Skies.light(self, site: Int, day: Day) -> Day {
 
   if day.sunshine is not none { return day }
   sky = @sites[site] else return day
-  day.with_sunshine(sky.sunshine.on(day.date, day.is_wet, @brightness[site], @influence(site)))
+  day.with_sunshine(sky.sunshine.on(day.date, is_overcast, @brightness[site], @influence(site)))
 }

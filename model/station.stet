@@ -144,6 +144,12 @@ pub fn Station.weather(
   month.bounds.hold(day.around(today, amount, middle, range))
 }
 
+// Says whether a day gets a wet day's sunshine. A month with no wet days has no brighter dry ones
+// to make up for that, so ordinary rain from next door doesn't dull it. Its own is always a freak.
+pub fn Station.is_overcast(self, today: Day, storm: Storm?) -> Bool {
+  today.is_wet and (@month(today.date).rain.wet_share > 0.0 or storm?.is_freak_overhead == true)
+}
+
 // Ends the day, which tomorrow then follows from.
 pub fn Station.remember(edit self, today: Day, anomaly: Anomaly) {
   wet_share = @month(today.date).rain.wet_share

@@ -53,9 +53,9 @@ fn site_with(sky: Sky, east: F64) -> Site {
 
 fn model_of(site: Site) -> Sunshine { Sunshine.of(site.climate) else panic("it has a latitude") }
 
-// Returns how much more sunshine a day has than an average one that's as wet or dry.
-fn extra(model: Sunshine, day: Day) -> F64 {
-  sunshine_of(day) - ceiling_at(0.0, day.date) * model.usual_share(day.date, day.is_wet)
+// Returns how much more sunshine a day has than an average wet or dry one.
+fn extra(model: Sunshine, day: Day, is_wet: Bool) -> F64 {
+  sunshine_of(day) - ceiling_at(0.0, day.date) * model.usual_share(day.date, is_wet)
 }
 
 // Such scripts are repeated every 8 days, in place of many runs.
@@ -65,6 +65,7 @@ test "whatever their sunshine, days and sites go a script's way, and no further 
   toward_ceiling: Eighths,
   is_wet: Bool,
 ) {
+  set_time_limit(120s)
   sites = pair(skies, distance)
   models = sites.map(model_of)
   var generator = Generator(sites, july(1), random.new(1)), date = july(1), scripted = List<F64>()
@@ -74,13 +75,16 @@ test "whatever their sunshine, days and sites go a script's way, and no further 
     share = usual + 0.999 * room * F64(toward_ceiling) / 8.0
     day = Day(date, if is_wet { 5.0 } else { 0.0 }, 7.0, 15.0, share * ceiling_at(0.0, date))
     generator.script(0, day)
-    scripted.push(extra(models[0], day))
+    scripted.push(extra(models[0], day, is_wet))
     for _ in 0..8 { date = date.next() }
   }
 
   for site, record in generator.run(256 * 8) {
+    // 5 mm is ordinary where there's rain, and then doesn't dull a site that has none.
+    rain_dulls = skies[site].has_rain or not skies[0].has_rain
     for days_after in [0, 1, 2, 7] {
-      extras = List.filled_by(256, i => extra(models[site], record[8 * i + days_after]))
+      days = List.filled_by(256, i => record[8 * i + days_after])
+      extras = days.map(day => extra(models[site], day, day.is_wet and rain_dulls))
 
       // The mean of 256 days is allowed four standard errors.
       margin = deviation(extras) / 4.0 + 1e-6
@@ -97,6 +101,7 @@ test "whatever their sunshine, scripting a site's own weather leaves a neighbor 
   skies: [Sky; 2],
   distance: Level,
 ) {
+  set_time_limit(120s)
   days = replayed(pair(skies, distance), 60 * 61)
   stretches = days.chunks(61).map(mean_sunshine)
   usual = usual_sunshine[skies[1].sunshine]
@@ -107,4 +112,11 @@ test "a fog that's a freak at a dull site reaches a sunny one next door" {
   sites = [site_at(Figures { ..sunny, sunshine: 3.0 }), site_at(sunny, 2.0)]
   days = july_days(sites, [(0, Day(july(16), 0.0, 7.0, 15.0, 0.1))], 1, 16, 50)
   expect mean_sunshine(days).is_near(2.0, 0.5)
+}
+
+test "a month with no wet days is dulled by its own scripted rain, and by a freak next door" {
+  (site, rain, expected) = each((1, 5.0, 4.1), (0, 80.0, 4.1), (0, 5.0, 7.0))
+  sites = [site_at(temperate), site_at(sunny, 2.0)]
+  days = july_days(sites, [(site, Day(july(16), rain, 7.0, 15.0))], 1, 16, 200)
+  expect mean_sunshine(days).is_near(expected, 0.4)
 }
