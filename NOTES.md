@@ -49,17 +49,19 @@
 22. On average, a script that's brighter than its site's average wet or dry day doesn't dull the days
     and sites around it, and a duller one doesn't brighten them. Scripting a site's own weather
     leaves a neighbor's sunshine close to its average.
+23. Scripted rain that's ordinary for its site gives a neighbor a day that's about as rare in its own
+    climate, and no more. Only freak rain crosses in millimetres, and any to a month with no wet days.
 
 ## Other rules
 - Any rain above zero makes a day wet, so a trace in a sample record counts. A generated wet day has
   at least 0.1 mm, or half the month's mean for a wet day if that's less.
 - A month with no wet days never has rain, and one that's all wet days has it daily, unless a script
   says otherwise. Rain that's scripted at a site nearby counts, on that day alone.
-- The part of a scripted storm that's too large for a neighbor's month reaches it in millimetres.
-  Both its size and its chance fall with distance, to about a third at the rain's reach.
-- Scripted rain that's ordinary for its site gives a neighbor a day that's as rare in its own
-  climate, so a drier one gets less. Freak rain reaches it in millimetres. The one rule gives way to
-  the other between one day in 160 and one in 4,300.
+- The part of a freak storm that's too large for a neighbor's month reaches it in millimetres, and so
+  does any scripted rain in a month with no wet days. Both its size and its chance fall with
+  distance, to about a third at the rain's reach.
+- Freak rain begins at one day in 2,000 where it's scripted, and is wholly a freak from one in 4,300.
+  That's among days that follow a wet one, or a dry one, as it does.
 - February is averaged over leap years, so it has 28.2425 days. From that up to 29 wet days means
   that every day is wet.
 - A wet spell is refused if the month has too few dry days to separate its spells.

@@ -12,7 +12,7 @@ import ./lean { Lead }
 import ./leaning { Leaning }
 import ./neighbors { Field, Place, Reach }
 import ./numerics { normal_share_below, rounded_down }
-import ./rain { Storm }
+import ./rain { Downpour, Storm }
 import ./skies { Skies, Sky }
 import ./station { Anomaly, Pulls, Scores, Station }
 import ./sunshine { Sunshine }
@@ -315,37 +315,45 @@ fn Generator.anomalies(self, scores: [Scores], leads: [Lead]) -> List<Anomaly> {
   })
 }
 
-// Returns what reaches each site of today's scripted rain, or an empty list if there's none. A
-// site's share is also its chance of being under the storm, or a distant one would always drizzle.
-fn Generator.storms(self, scores: [Scores]) -> List<Storm?> {
+// Returns what reaches each site of today's scripted rain, or an empty list if there's none.
+fn Generator.storms(self, scores: [Scores], leads: [Lead]) -> List<Storm> {
+  proved require every lead in leads { 0 <= lead.site < @site_count() }
   proved require scores.size == @site_count()
   claim never panics
   claim result.is_empty() or result.size == @site_count()
 
-  if @scripts.is_empty() { return [] }
+  todays = leads.filter(lead => lead.days_ahead == 0)
+  if not todays.any(lead => lead.scripted.is_wet) { return [] }
 
-  var rain = List<(Int, Pull)>(), wetness = List<(Int, Pull)>(), freaks = List<(Int, Pull)>()
-  for site in 0..@stations.size {
-    today = @scripted(site, @date) else continue
-    rain.push((site, Pull { shift: today.rain, strength: 1.0 }))
-    wetness.push((site, Pull { shift: if today.is_wet { 1.0 } else { 0.0 }, strength: 1.0 }))
-    freaks.push((site, Pull { shift: @stations[site].freakishness_of(today), strength: 1.0 }))
+  all = @downpours(scores, todays, lead => if lead.scripted.is_wet { 1.0 } else { 0.0 })
+  freaks = @downpours(scores, todays, lead => @stations[lead.site].freakishness_of(lead.scripted))
+  List.filled_by(all.size, site => Storm { all: all[site], freak: freaks[site] })
+}
+
+// Spreads a `part` of each of today's scripts, from 0 to 1. A site's share is also its chance of
+// being under the rain, or a distant one would always drizzle.
+fn Generator.downpours(
+  self,
+  scores: [Scores],
+  todays: [Lead],
+  part: fn(Lead) -> F64,
+) -> List<Downpour> {
+  proved require scores.size == @site_count()
+  proved require every lead in todays { 0 <= lead.site < @site_count() }
+  claim result.size == @site_count()
+
+  var parts = List<(Int, Pull)>(), rain = List<(Int, Pull)>()
+  for lead in todays {
+    share = part(lead)
+    parts.push((lead.site, Pull { shift: share, strength: 1.0 }))
+    rain.push((lead.site, Pull { shift: share * lead.scripted.rain, strength: 1.0 }))
   }
 
-  if rain.all(((_, pull)) => pull.shift == 0.0) { return [] }
-  (amounts, shares) = (blending.spread(rain, @fields.rain), blending.spread(wetness, @fields.rain))
-  freak_shares = blending.spread(freaks, @fields.rain)
-  List.filled_by(@stations.size, site => {
-    share = shares[site]
-    if share <= 0.0 { return none }
-    (draw, freak_share) = (normal_share_below(scores[site].dryness), freak_shares[site])
-    Storm {
-      share,
-      rain: amounts[site],
-      freak_share,
-      is_overhead: draw < share,
-      is_freak_overhead: draw < freak_share,
-    }
+  (shares, amounts) = (blending.spread(parts, @fields.rain), blending.spread(rain, @fields.rain))
+  List.filled_by(scores.size, site => Downpour {
+    share: shares[site],
+    rain: amounts[site],
+    is_overhead: normal_share_below(scores[site].dryness) < shares[site],
   })
 }
 
@@ -384,7 +392,7 @@ pub fn Generator.next(edit self) -> List<Day> {
   leads = @leads((_, _) => true)
   anomalies = @anomalies(scores, leads)
   @leaning.advance(@date, @stations, leads, @fields.temperature, @fields.rain)
-  storms = @storms(scores)
+  storms = @storms(scores, leads)
   if @skies.have_sunshine() {
     @skies.advance(@date, @fields.rain, scores, @leads((site, day) => @skies.is_led_by(site, day)))
   }
@@ -400,7 +408,7 @@ pub fn Generator.next(edit self) -> List<Day> {
     }
 
     anomaly = anomalies[site]
-    storm = if storms.is_empty() { none } else { storms[site] }
+    storm = if storms.is_empty() { none } else { some(storms[site]) }
     today = @scripts.swap_remove((site, @date))
       else @stations[site].weather(@date, anomaly, @leaning.at(site), storm)
     @stations[site].remember(today, anomaly)

@@ -28,14 +28,15 @@ test "nothing has to be tamed, however extreme the figures and the scripts are" 
   for _ in 0..60 {
     var rng = copy generator.rng
     scores = generator.fields.draw(edit rng)
-    for anomaly in generator.anomalies(scores, generator.leads((_, _) => true)) {
+    leads = generator.leads((_, _) => true)
+    for anomaly in generator.anomalies(scores, leads) {
       // A dryness below -37 would be a draw of zero, and endless rain.
       expect anomaly.dryness.abs() < 37.0
       expect anomaly.warmth.by_chance().abs() < 1e8 and anomaly.stretch.abs() < 10.0
     }
 
-    for storm in generator.storms(scores).filter_map(storm => storm) {
-      expect storm.rain.abs() < 2e6 and 0.0 < storm.share < 2.0 and storm.freak_share.abs() < 2.0
+    for storm in generator.storms(scores, leads) {
+      expect [storm.all, storm.freak].all(part => part.rain.abs() < 2e6 and part.share.abs() < 2.0)
     }
 
     _ = generator.next()

@@ -16,13 +16,14 @@ const lightest_rain = 0.1
 // months have no draw for it.
 const rarest_draw = numerics.normal_share_below(-numerics.rarest_score)
 
-// What reaches a site of the rain that's scripted for today.
-pub data Storm {
+// What reaches a site of the rain that's scripted for today, and of the part of it that's a freak
+// where it's scripted.
+pub data Storm { all: Downpour, freak: Downpour }
+
+pub data Downpour {
   share: F64,
   rain: F64,          // The millimetres that the share comes to.
-  freak_share: F64,   // The part of the share that's a freak where it's scripted.
   is_overhead: Bool,  // Only then can it give more than the site's own draws do.
-  is_freak_overhead: Bool,
 }
 
 pub type Rain {
@@ -113,14 +114,16 @@ fn Rain.above_least(self, chance: F64, draw: F64) -> F64 {
   @scale * (chance / draw).ln().pow(@exponent)
 }
 
-// Adds to a day's `amount` the part of a storm that's beyond what this month's draws can give.
+// Adds to a day's `amount` the part of a freak that's beyond what this month's draws can give. A
+// month with no wet days has no day that's as rare as ordinary rain, so it takes that too.
 pub fn Rain.with_storm(self, chance: F64, amount: Amount?, storm: Storm) -> Amount? {
   proved require (amount else 0.0) <= 2.0 * wildest
   claim never panics
   claim if result is some(rain) { rain > 0.0 and rain.is_finite() }
 
-  if not storm.is_overhead { return amount }
-  beyond = tamed(storm.rain - storm.share * (@amount(chance, rarest_draw) else 0.0))
+  downpour = if @wet_share == 0.0 { storm.all } else { storm.freak }
+  if not downpour.is_overhead { return amount }
+  beyond = tamed(downpour.rain - downpour.share * (@amount(chance, rarest_draw) else 0.0))
   if beyond >= lightest_rain { (amount else 0.0) + beyond } else { amount }
 }
 
@@ -129,11 +132,11 @@ pub fn Rain.dryness_of(self, chance: F64, amount: F64) -> F64 {
   numerics.normal_score(if @wet_share == 0.0 { 0.0 } else { @draw_for(chance, amount) })
 }
 
-// Says how far scripted rain of this dryness is a freak at its own site: 0 up to one day in 160,
+// Says how far scripted rain of this dryness is a freak at its own site: 0 up to one day in 2,000,
 // and 1 from one in 4,300. Ordinary rain is as rare next door as it is there, which keeps each
 // site's averages. A freak is judged by each site's own month, or a shower in a desert would be a
 // flood.
-pub fn freakishness(dryness: F64) -> F64 { (-dryness - 2.5).clamp(0.0, 1.0) }
+pub fn freakishness(dryness: F64) -> F64 { 1.0 - ((dryness + 3.5) / 0.2).clamp(0.0, 1.0).powi(2) }
 
 // Returns the draw for which `amount` gives this much rain, or comes nearest.
 fn Rain.draw_for(self, chance: F64, amount: F64) -> F64 {

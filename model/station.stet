@@ -130,8 +130,8 @@ pub fn Station.weather(
   month = @month(today)
   chance = @rain_chance(today)
   var dryness = anomaly.dryness
-  if storm is some(near) {
-    dryness += near.freak_share * month.rain.dryness_of(chance, near.rain / near.share)
+  if storm?.freak is some(freak) and freak.share > 0.0 {
+    dryness += freak.share * month.rain.dryness_of(chance, freak.rain / freak.share)
   }
 
   var amount = month.rain.amount(chance, normal_share_below(dryness))
@@ -147,7 +147,7 @@ pub fn Station.weather(
 // Says whether a day gets a wet day's sunshine. A month with no wet days has no brighter dry ones
 // to make up for that, so ordinary rain from next door doesn't dull it. Its own is always a freak.
 pub fn Station.is_overcast(self, today: Day, storm: Storm?) -> Bool {
-  today.is_wet and (@month(today.date).rain.wet_share > 0.0 or storm?.is_freak_overhead == true)
+  today.is_wet and (@month(today.date).rain.wet_share > 0.0 or storm?.freak.is_overhead == true)
 }
 
 // Ends the day, which tomorrow then follows from.

@@ -49,19 +49,24 @@ fn Rainy.figures(self) -> Figures {
   }
 }
 
+fn Rainy.model(self) -> Rain { Rain(site_at(@figures()).climate.months[6], :july) }
+
+fn chance_after_dry(rain: Rain) -> F64 { rain.chance(rain.wet_share, false) }
+
 // Returns the rain that this share of July's days reach after a dry one, with no scripts.
 fn Rainy.reached_by(self, share: F64) -> F64 {
-  rain = Rain(site_at(@figures()).climate.months[6], :july)
-  rain.amount(rain.chance(rain.wet_share, false), share) else 0.0
+  rain = @model()
+  rain.amount(chance_after_dry(rain), share) else 0.0
 }
 
 test "whatever the two climates, ordinary rain gives the site next door a day that's as rare" (
   own: Rainy,
   neighbor: Rainy,
-  rarity: PerThousand,
+  commonness: PerThousand,
   has_distant_freak: Bool,
 ) {
-  share = F64(rarity) / 1000.0
+  // It's from the lightest wet day up to one day in 1,000.
+  share = 0.001 * (chance_after_dry(own.model()) / 0.001).pow(F64(commonness) / 1000.0)
   sites = [site_at(own.figures()), site_at(neighbor.figures(), 0.01), site_at(desert, -600.0)]
   eve = Day(july(1), 0.0, 7.0, 15.0)
   scripts = [
