@@ -83,3 +83,21 @@ test "an unsorted record is refused for its first missing month, or else its fir
     expect refusal(days) is none
   }
 }
+
+test "a wet spell is fitted only from five wet days with a known day beside them" {
+  weekly = days_until(december(31, 2029), step: 7)
+    .map(day => Day(day.date, if day.date.day % 2 == 1 { 6.0 } else { 0.0 }, 5.0, 15.0))
+  beside = [
+    december(4),
+    december(18),
+    december(2, 2028),
+    december(16, 2028),
+    december(30, 2028),
+  ].map(date => Day(date, 0.0, 5.0, 15.0))
+  expect weather.fit(weekly + beside[..each(1, 4)]).months[11].wet_spell is none
+  expect weather.fit(weekly + beside).months[11].wet_spell == 1.0
+
+  // A comparison still reports what little it sees.
+  expect weather.compare(Climate([mild; 12]), weekly + beside[..1]).months[11].actual?.wet_spell
+    == 1.0
+}
