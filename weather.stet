@@ -12,7 +12,8 @@ import ./model/fitting
 import ./model/generator
 import ./model/neighbors
 import ./model/record {
-  count_in_month, has_month, has_repeat, has_temperatures_in_range, readings_in_month, repeats,
+  adjoined_wet_days, count_in_month, has_month, has_repeat, has_temperatures_in_range,
+  readings_in_month, repeats,
 }
 
 pub type MonthNumber = calendar.MonthNumber
@@ -86,6 +87,13 @@ pub fn fit(days: [Day], latitude: F64? = none) -> Climate
   // No month of a climate is decided by just a few days.
   claim if succeeds {
     every i in 0..12 { count_in_month(days, i) >= 10 }
+  }
+
+  // Nor is a wet spell.
+  claim if succeeds {
+    every i in 0..12 {
+      result.months[i].wet_spell is none or adjoined_wet_days(days, i) >= 5
+    }
   }
 
   // A low or a high is never refused unless some day's is out of range.

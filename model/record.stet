@@ -47,6 +47,16 @@ pub spec fn readings_in_month(days: [Day], index: Int) -> Int {
   days.count(day => day.date.month == index + 1 and day.sunshine is not none)
 }
 
+// Says that one of the days is the day before this date, or the day after it.
+pub spec fn has_day_beside(days: [Day], date: Date) -> Bool {
+  any day in days { day.date.is_day_after(date) or date.is_day_after(day.date) }
+}
+
+// Counts the wet days in the month at `index` that have a known day beside them, in any month.
+pub spec fn adjoined_wet_days(days: [Day], index: Int) -> Int {
+  days.count(day => day.date.month == index + 1 and day.is_wet and has_day_beside(days, day.date))
+}
+
 // Says that every low and high is one that `Day.new` accepts. A generated day's needn't be.
 pub spec fn has_temperatures_in_range(days: [Day]) -> Bool {
   every day in days { -273.15 <= day.low <= day.high <= 1e6 }

@@ -78,6 +78,19 @@ test "a fitted climate asks for its record's own averages" (missing: Tenths, see
   }
 }
 
+test "a month's wet spell is fitted exactly when one ends, and five wet days have a day beside them" (
+  missing: Tenths,
+  seed: Int,
+) {
+  record = ragged(missing, seed)
+  known = wetness(record)
+  for i, fitted in weather.fit(record).months {
+    wet = record.filter(day => day.date.month == i + 1 and day.is_wet)
+    adjoined = wet.count(day => [-1, 1].any(step => known.has(number(day.date) + step)))
+    expect (fitted.wet_spell is none) == (adjoined < 5 or mean_spell(wet, true, known) is none)
+  }
+}
+
 test "a date is repeated even if its two days differ, and that's named before a missing month" {
   record = ragged(5, 1).filter(day => day.date.month != 9)
   date = record[7].date
