@@ -51,6 +51,8 @@
     leaves a neighbor's sunshine close to its average.
 23. Scripted rain that's ordinary for its site gives a neighbor a day that's about as rare in its own
     climate, and no more. Only freak rain crosses in millimetres, and any to a month with no wet days.
+24. No fitted wet spell rests on fewer than five of its month's wet days with a known day beside
+    them. They count over all years, and the day before or after may be in another month.
 
 ## Other rules
 - Any rain above zero makes a day wet, so a trace in a sample record counts. A generated wet day has
@@ -87,9 +89,9 @@
  are all at the same one, and share all of their randomness.
 - A fit refuses a month whose figures come out of range, such as one whose wet days average under a
   millionth of a mm. Rain that's within a billionth of a limit is taken as rounding, and accepted.
-- In a fit, an optional figure other than `wet_spell` keeps its default if it has fewer than five
-  days to go on. For sunshine, those are readings outside polar night, in a month whose mean isn't
-  0. `rain_variation`, `persistence` and `wet_range_ratio` are brought into their allowed ranges.
+- In a fit, an optional figure keeps its default if it has fewer than five days to go on. For
+  sunshine, those are readings outside polar night, in a month whose mean isn't 0.
+  `rain_variation`, `persistence` and `wet_range_ratio` are brought into their allowed ranges.
   The seasonal course is taken from the record, but how much sites share is not.
 - In a comparison, a spell that spans two months counts for both. So next to a very different month,
   a month's spells differ from those requested.

@@ -101,7 +101,9 @@ pub fn fit(days: [Day], latitude: F64? = none) -> Climate
     not has_temperatures_in_range(days)
   }
 
-  fitting.fit(record.Record(days), latitude)
+  sample = record.Record(days)
+  proof record.adjoined_in_any_order(days, sample.days)
+  fitting.fit(sample, latitude)
 }
 
 // Compares the spells and averages of one site's days with those that its climate asks for, and

@@ -10,7 +10,8 @@ import ./figures {
 }
 import ./rain { Rain }
 import ./record {
-  Record, Summary, count_in_month, has_month, has_temperatures_in_range, readings_in_month,
+  Record, Summary, adjoined_wet_days, count_in_month, has_month, has_temperatures_in_range,
+  readings_in_month,
 }
 import ./sunshine { Sunshine }
 import ./sunshine_fitting { fit_dullness, fit_wet_ratio }
@@ -77,6 +78,12 @@ pub fn fit(record: Record, latitude: F64?) -> Climate
   claim if fails InvalidLatitude(_) { not (-90.0 <= (latitude else 0.0) <= 90.0) }
   claim if succeeds { identical(result.latitude, latitude) }
   claim if succeeds { have_no_records(result.months) }
+  claim if succeeds {
+    every i in 0..12 {
+      result.months[i].wet_spell is none or adjoined_wet_days(record.days, i) >= 5
+    }
+  }
+
   claim if fails InvalidMonth { fault: :out_of_range(:low | :high), .. } {
     not has_temperatures_in_range(record.days)
   }
@@ -97,6 +104,13 @@ pub fn fit(record: Record, latitude: F64?) -> Climate
     for i, count in record.reading_counts() {
       if count < fewest_days_in_month { fail TooFewReadings { month: Month.all[i] } }
     }
+  }
+
+  adjoined = record.adjoined_wet_counts()
+  for i, count in adjoined {
+    invariant every j in 0..i { months[j].wet_spell is none or adjoined[j] >= 5 }
+
+    if count < enough_days { months[i].wet_spell = none }
   }
 
   for i in 0..12 {
@@ -121,6 +135,7 @@ pub fn fit(record: Record, latitude: F64?) -> Climate
     for i in 0..12 { fit_dullness(edit months[i], i + 1, record, model) }
   }
 
+  prove every j in 0..12 { months[j].wet_spell is none or adjoined[j] >= 5 }
   Climate(months, latitude)
 }
 

@@ -57,6 +57,16 @@ pub spec fn adjoined_wet_days(days: [Day], index: Int) -> Int {
   days.count(day => day.date.month == index + 1 and day.is_wet and has_day_beside(days, day.date))
 }
 
+// The order of the days makes no difference to that.
+pub proof fn adjoined_in_any_order(days: [Day], sorted: [Day]) {
+  require is_permutation(sorted, days)
+  claim every index in 0..12 {
+    adjoined_wet_days(sorted, index) == adjoined_wet_days(days, index)
+  }
+
+  prove every date: Date { has_day_beside(sorted, date) == has_day_beside(days, date) }
+}
+
 // Says that every low and high is one that `Day.new` accepts. A generated day's needn't be.
 pub spec fn has_temperatures_in_range(days: [Day]) -> Bool {
   every day in days { -273.15 <= day.low <= day.high <= 1e6 }
@@ -104,6 +114,32 @@ pub fn Record.reading_counts(self) -> [Int; 12] {
 // Says whether the record has the day before the one at `index`.
 pub fn Record.has_eve_of(self, index: Int) -> Bool {
   index > 0 and @days[index - 1].date.next() == @days[index].date
+}
+
+// Says whether it has that, or the day after.
+fn Record.has_day_beside(self, index: Int) -> Bool {
+  proved require 0 <= index < @days.size
+  claim if result { has_day_beside(@days, @days[index].date) }
+
+  @has_eve_of(index) or (index + 1 < @days.size and @has_eve_of(index + 1))
+}
+
+// Returns how many wet days have a known day beside them in each month.
+pub fn Record.adjoined_wet_counts(self) -> [Int; 12] {
+  claim every index in 0..12 { result[index] <= adjoined_wet_days(@days, index) }
+
+  var counts = [0; 12]
+  for i, day in @days {
+    invariant every index in 0..12 {
+      counts[index] <= @days[..i].count(
+        done => done.date.month == index + 1 and done.is_wet and has_day_beside(@days, done.date)
+      )
+    }
+
+    if day.is_wet and @has_day_beside(i) { counts[day.date.month - 1] += 1 }
+  }
+
+  counts
 }
 
 // Says whether a month has a wet day, or a dry one, with a known day beside it. If it has none, it

@@ -77,8 +77,8 @@ test "a record in which nothing changes can be fitted" {
 }
 
 test "a gap can hide the long wet spells" {
-  // All that can be seen of a spell in May is that one ended, but nearly every day is wet.
-  sample = years_of([mild; 12], 1, 1)
+  // All that can be seen of the spells in May is six of their ends, but nearly every day is wet.
+  sample = years_of([mild; 12], 3, 1)
     .filter(day => day.date.month != 5 or day.date.day % 2 == 0 or day.date.day == 3)
     .map(day => Day(day.date, if day.date.day == 3 { 0.0 } else { 1.0 }, 5.0, 15.0))
   expect weather.fit(sample).months[4].wet_spell is some(spell) and spell > 9.0
