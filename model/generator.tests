@@ -41,7 +41,7 @@ test "nothing has to be tamed, however extreme the figures and the scripts are" 
 
     _ = generator.next()
     for site in 0..4 {
-      offsets = generator.leaning.at(site)
+      offsets = generator.leaning.at(site) else continue
       expect offsets.warmth.abs() < 1e7 and offsets.widening.abs() < 1e8
       expect -1.0 <= offsets.widening_share <= 2.0 and 0.0 <= offsets.range_freedom <= 1.0
     }

@@ -32,6 +32,11 @@ fn Lean.faded(self, lingering: F64) -> Lean {
   }
 }
 
+// Says that `advance` would have nothing to do.
+pub fn are_idle(leans: [Lean], leads: [Lead]) -> Bool {
+  leads.is_empty() and not leans.any(lean => lean.is_felt())
+}
+
 // Moves each site's lean on to today. Each lead comes with how its script departs from its site's
 // usual, of which `measure` picks one part. `lingering` gives the share of yesterday's lean that a
 // site keeps.
@@ -45,28 +50,38 @@ pub fn advance<Measures: Plain>(
   proved require leans.size == field.site_count()
   proved require every lead in leads { 0 <= lead.0.site < leans.size }
 
-  for site in 0..leans.size {
-    if leans[site].is_felt() { leans[site] = leans[site].faded(lingering(site)) }
-  }
-
+  watch(edit leans, leads, measure, field, lingering)
   if leads.is_empty() { return }
 
-  var pulls = List<(Int, Pull)>()
-  for (lead, measures) in leads {
-    (target, kept) = (measure(measures), lingering(lead.site))
-    pulls.push((lead.site, leans[lead.site].pull(kept, target, lead.days_ahead)))
-
-    memory = kept.powi(lead.days_ahead)
-    for site in 0..leans.size {
-      leans[site].notice(target, memory * field.correlation(site, lead.site))
-    }
-  }
+  pulls = leads.map(((lead, measures)) => {
+    (lead.site, leans[lead.site].pull(lingering(lead.site), measure(measures), lead.days_ahead))
+  })
 
   // What's spread is each day's change. That can add up to more than any script has, at a site that
   // keeps more of it than theirs do, or that was nearer to them to begin with.
   for site, change in blending.spread(pulls, field) {
     edit lean = leans[site]
     lean.shift = lean.envelope.hold(lean.shift + change)
+  }
+}
+
+// The same, but the leads add nothing to the shifts. That's enough to keep the envelopes.
+pub fn watch<Measures: Plain>(
+  edit leans: [Lean],
+  leads: [(Lead, Measures)],
+  measure: fn(Measures) -> F64,
+  field: Field,
+  lingering: fn(Int) -> F64,
+) {
+  proved require leans.size == field.site_count()
+  proved require every lead in leads { 0 <= lead.0.site < leans.size }
+
+  for site in 0..leans.size { leans[site] = leans[site].faded(lingering(site)) }
+  for (lead, measures) in leads {
+    (departure, memory) = (measure(measures), lingering(lead.site).powi(lead.days_ahead))
+    for site in 0..leans.size {
+      leans[site].notice(departure, memory * field.correlation(site, lead.site))
+    }
   }
 }
 

@@ -1,7 +1,7 @@
 // What scripts add to the temperatures at all of the sites, as it goes from day to day.
 
 import ./calendar { Date }
-import ./lean { Lead, Lean }
+import ./lean { Lead, Lean, are_idle }
 import ./neighbors { Field }
 import ./station { Station }
 import ./temperature { Offsets, stretch_wander }
@@ -33,6 +33,8 @@ pub fn Leaning.advance(
   claim never panics
   claim @site_count() == (old self).site_count()
 
+  if are_idle(@warmth, leads) and are_idle(@widening, leads) { return }
+
   aims = leads.map(lead => (lead, stations[lead.site].offsets_of(lead.scripted)))
   lean.advance(
     edit @warmth,
@@ -47,9 +49,11 @@ pub fn Leaning.advance(
   lean.advance(edit @widening_share, aims, aim => aim.widening_share, range_field, _ => kept)
 }
 
-pub fn Leaning.at(self, site: Int) -> Offsets {
+// Returns none if no script is felt at the site.
+pub fn Leaning.at(self, site: Int) -> Offsets? {
   proved require 0 <= site < @site_count()
 
+  if not (@warmth[site].is_felt() or @widening[site].is_felt()) { return none }
   Offsets {
     warmth: @warmth[site].shift,
     widening: @widening[site].shift,

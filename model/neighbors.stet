@@ -16,14 +16,15 @@ pub spec fn Reach.is_valid(self) -> Bool {
 
 // The random numbers for one kind of weather, at all of the sites.
 pub type Field {
-  places: List<Place>,
-  reach: F64,
+  // Row i has site i's correlation with each site up to itself. Scripts need them again each day.
+  correlations: List<List<F64>>,
 
   // Row i says how much of each independent number, up to the i-th, goes into site i's. This is
   // the Cholesky factor of the sites' correlations.
   weights: List<List<F64>>,
 }
-  claim @weights.size == @places.size and every i, row in @weights { row.size == i + 1 }
+  claim every i, row in @correlations { row.size == i + 1 }
+  claim @weights.size == @correlations.size and every i, row in @weights { row.size == i + 1 }
 
 // A site whose own share of the variance is below this is at the same place as an earlier one, and
 // only rounding has left it any.
@@ -33,13 +34,17 @@ const no_variance = 1e-12
 pub fn Field.new(places: [Place], reach: F64) -> Field {
   claim result.site_count() == places.size
 
+  correlations = List.filled_by(places.size, site => {
+    List.filled_by(site + 1, other => places[site].correlation(places[other], reach))
+  })
+
   var weights = List<List<F64>>()
-  for site, place in places {
+  for site, shared in correlations {
     invariant weights.size == site and every i, row in weights { row.size == i + 1 }
 
     var row = List<F64>()
     for other, others_row in weights {
-      unexplained = place.correlation(places[other], reach) - dot(row, others_row)
+      unexplained = shared[other] - dot(row, others_row)
       row.push(if others_row[other] > 0.0 { unexplained / others_row[other] } else { 0.0 })
     }
 
@@ -48,7 +53,7 @@ pub fn Field.new(places: [Place], reach: F64) -> Field {
     weights.push(row)
   }
 
-  Field { places, reach, weights }
+  Field { correlations, weights }
 }
 
 // Multiplies `weights` by as many of `values`, and adds up the products.
@@ -58,10 +63,10 @@ fn dot(weights: [F64], values: [F64]) -> F64 {
   total
 }
 
-pub fn Field.site_count(self) -> Size { @places.size }
+pub fn Field.site_count(self) -> Size { @weights.size }
 
 pub fn Field.correlation(self, site: Int, other: Int) -> F64 {
-  @places[site].correlation(@places[other], @reach)
+  @correlations[max(site, other)][min(site, other)]
 }
 
 fn Place.correlation(self, other: Place, reach: F64) -> F64 {

@@ -6,7 +6,7 @@ import ./calendar { Date }
 import ./day { Day }
 import ./daylight { ceiling }
 import ./departure { Departure }
-import ./lean { Lead, Lean }
+import ./lean { Lead, Lean, are_idle }
 import ./neighbors { Field }
 import ./station { Scores }
 import ./sunshine { Influence, Sunshine }
@@ -104,33 +104,19 @@ pub fn Skies.advance(edit self, today: Date, field: Field, scores: [Scores], lea
     @brightness[site].step(sky.sunshine.wander(today), clearness[site])
   })
 
+  if are_idle(@freak, leads) { return }
+
   aims = leads.filter_map(lead => {
     sky = try @sites[lead.site]
     some((lead, try sky.sunshine.brightening_of(lead.scripted, @brightness[lead.site].size)))
   })
 
-  lean.advance(
-    edit @of_light,
-    aims,
-    aim => aim.of_light,
-    field,
-    site => lingering(@sites[site], today),
-  )
-  lean.advance(
-    edit @of_cloud,
-    aims,
-    aim => aim.of_cloud,
-    field,
-    site => lingering(@sites[site], today),
-  )
-  lean.advance(
-    edit @of_all_days,
-    aims,
-    aim => aim.of_all_days,
-    field,
-    site => lingering(@sites[site], today),
-  )
-  lean.advance(edit @freak, aims, aim => aim.freak, field, site => lingering(@sites[site], today))
+  // A site with no sunshine keeps nothing of a script's.
+  lingering = @sites.map(site => site.map(sky => sky.lingering[today.month - 1]) else 0.0)
+  lean.advance(edit @of_light, aims, aim => aim.of_light, field, site => lingering[site])
+  lean.advance(edit @of_cloud, aims, aim => aim.of_cloud, field, site => lingering[site])
+  lean.watch(edit @of_all_days, aims, aim => aim.of_all_days, field, site => lingering[site])
+  lean.advance(edit @freak, aims, aim => aim.freak, field, site => lingering[site])
 }
 
 // Returns none if no script is felt at the site.
@@ -145,11 +131,6 @@ pub fn Skies.influence(self, site: Int) -> Influence? {
     envelope: @of_all_days[site].envelope,
     freedom: @freak[site].freedom(),
   }
-}
-
-// A site with no sunshine keeps nothing of a script's.
-fn lingering(site: Sky?, today: Date) -> F64 {
-  if site is some(sky) { sky.lingering[today.month - 1] } else { 0.0 }
 }
 
 // Adds sunshine to today's day at a site, unless the site has none or the day has its own.

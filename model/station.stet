@@ -114,13 +114,13 @@ fn rescale(draw: F64, from: F64, to: F64) -> F64 {
   if draw <= from { draw / from * to } else { to + (draw - from) / (1.0 - from) * (1.0 - to) }
 }
 
-// Returns the weather that an anomaly stands for today, with the offsets from scripts, and a
+// Returns the weather that an anomaly stands for today, with any offsets from scripts, and a
 // scripted storm if one reaches it.
 pub fn Station.weather(
   self,
   today: Date,
   anomaly: Anomaly,
-  offsets: Offsets,
+  offsets: Offsets?,
   storm: Storm?,
 ) -> Day {
   claim never panics
@@ -137,7 +137,8 @@ pub fn Station.weather(
   var amount = month.rain.amount(chance, normal_share_below(dryness))
   if storm is some(near) { amount = month.rain.with_storm(chance, amount, near) }
   is_wet = amount is not none
-  middle = month.temperature.middle(today, is_wet, anomaly.warmth.by_chance() + offsets.warmth)
+  middle =
+    month.temperature.middle(today, is_wet, anomaly.warmth.by_chance() + (offsets?.warmth else 0.0))
   range = month.temperature.range(today, is_wet, anomaly.stretch, offsets)
 
   // The anomaly is left as it is, so that a record limits neither the next month nor a neighbor.

@@ -58,14 +58,14 @@ const range_variation = stretch_wander.size * (2.0 + 2.0 * unstretched * unstret
 
 // How far scripts take a day's temperatures from the usual.
 pub data Offsets {
-  warmth: F64 = 0.0,
+  warmth: F64,
 
   // What they add to the range from low to high, in degrees and as a share of the usual range.
-  widening: F64 = 0.0,
-  widening_share: F64 = 0.0,
+  widening: F64,
+  widening_share: F64,
 
   // The share of the range's usual scatter that they leave to chance.
-  range_freedom: F64 = 1.0,
+  range_freedom: F64,
 }
 
 pub type Temperature {
@@ -127,16 +127,19 @@ pub fn Temperature.range(
   date: Date,
   is_wet: Bool,
   stretch: F64,
-  offsets: Offsets = Offsets {},
+  scripts: Offsets? = none,
 ) -> F64 {
   claim 0.0 <= result <= 1e53
 
   usual = @usual_range(date, is_wet)
-  mean = usual + tamed(milder(offsets.widening, offsets.widening_share * usual))
-  (root, freedom) = (unstretched + stretch, offsets.range_freedom)
+  root = unstretched + tamed(stretch)
+  offsets = scripts else return usual * (root * root)
 
-  // Neither part is negative, as a share is at least -1, but the prover can't bound that.
-  max(mean * tamed(freedom * (root * root) + (1.0 - freedom)), 0.0)
+  mean = usual + milder(offsets.widening, offsets.widening_share * usual)
+  by_chance = 1.0 + offsets.range_freedom * (root * root - 1.0)
+
+  // Neither is negative, as a share is at least -1, but the prover can't bound that.
+  max(tamed(mean * by_chance), 0.0)
 }
 
 // Returns how many degrees warmer than usual a day is.
