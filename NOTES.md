@@ -1,10 +1,7 @@
 # Notes
 
 ## Open questions
-- Should a script be able to break a month's record? The ticket on records says that no day does,
-  but it doesn't name scripts, and rule 3 says that a scripted day appears exactly as given. Rule 3
-  wins: the script is accepted and appears, and the generated days around it stay within their
-  records. The other choice is to refuse it, as with sunshine above the ceiling.
+None.
 
 ## Rules that must always hold
 1. A day's low is never above its high.
@@ -82,7 +79,9 @@
   all go at about the pace of the least persistent.
 - In rule 20, a script is around a day that would get a quarter of it, if it were the only one. For
   warmth, that's 830 km or three days by default. Further off, it counts for less in proportion. A
-  cold script allows no warmth, and a warm one no cold. "Usual" is for a day that's as wet or dry.
+  cold script allows no warmth, and a warm one no cold.
+- In rules 20 to 22, a day's usual is that of one that's as wet or dry. So a script that brings a
+  neighbor rain also brings it a wet day's warmth, range and sunshine.
 - A script's warmth reaches a neighbor in degrees above or below the usual, even one with no `drift`.
 - A script's range crosses in degrees to a day whose usual range is wider, and in proportion to one
   whose usual range is narrower. It takes no day's average past three times its usual range.
@@ -119,6 +118,7 @@
 - A day that would pass a record low or high stops exactly at it. To keep rule 5, all of that month's
   lows, or highs, are first moved toward the record by as much as makes up for those days.
 - A script pulls on the days and sites around it as it would with no record lows or highs, even if
-  it breaks one. Each of those days is then moved and stopped by its own month's, like any other.
+  it breaks one. Each of those days is then moved and stopped by its own month's, like any other. So
+  rule 15 outranks rules 20 and 21.
 - In a comparison, the year has actual sunshine only if every month has a reading. Weeks whose
   totals differ only by rounding, which is a trillionth, tie for the darkest.

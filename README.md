@@ -58,6 +58,10 @@ has fewer than 10 days in this month"). Given a latitude, it then refuses a mont
 can all be wet by chance, and that month is then always wet. A comparison takes a month with any
 number of days.
 
+A month gets a fitted `wet_spell` only if at least five of its wet days have the day before or the
+day after in the record. They count over all years, and that day may be in another month. With fewer,
+as in a weekly record, the wet spell is left out and the default applies.
+
 ## Record lows and highs
 A month may have a `record_low`, a `record_high`, both or neither. Its generated days then stay
 within them, and may reach them exactly. A record doesn't limit the next month, or a neighbor.
@@ -146,13 +150,17 @@ as rain is. It has random numbers of its own, so adding sunshine changes no rain
 
 Scripts at different sites are weighed together, each for what it says that the others don't. So a
 storm that's scripted twice doesn't count double, and an ordinary day 200 km off doesn't hide a heat
-wave. A site 2 km from a scripted storm gets nearly all of it if their climates are alike, if it has
-no wet days that month, or if the storm is a freak where it's scripted. Otherwise it gets a day
-that's about as rare in its own climate, which may be much more rain or much less.
+wave. No day averages further from its usual warmth than the most unusual script around it, and a
+script's range from low to high gains no degrees on its way to another day or site.
+
+A site 2 km from a scripted storm gets nearly all of it if their climates are alike, if it has no wet
+days that month, or if the storm is a freak where it's scripted. Otherwise it gets a day that's about
+as rare in its own climate, which may be much more rain or much less. Scripted sunshine moves the
+average of the days around it, by how it compares with an average wet or dry day at its own site.
 
 Ten thousand years at one site takes about a second. A day's work grows with the square of the
 number of sites, and with the cube of the number that have a script in the next two weeks. At 1,000
-sites a day takes about 3 ms, or 9 ms with 100 of them scripted, or 330 ms with all of them. Making
+sites a day takes about 3 ms, or 9 ms with 100 of them scripted, or 400 ms with all of them. Making
 the generator grows with the cube too: 0.6 s for 1,000 sites, and 17 s for 3,000. With sunshine,
 one site takes about three times as long, and 1,000 sites nearly twice. Record lows and highs in
 every month add about 9 ms for each site to making the generator, and next to nothing to a day.
@@ -160,17 +168,23 @@ every month add about 9 ms for each site to making the generator, and next to no
 ## Limits
 - Scripted rain reaches a nearby site even in a month that has no wet days there.
 - Only freak rain crosses to another climate in millimetres, so that neighbors keep their averages.
-  80 mm in a monsoon gives a temperate site 2 km off 21 mm, and 1 mm in a desert gives it 20.
+  80 mm in a monsoon gives a temperate site 2 km off 6.5 mm, and 1 mm in a desert gives it 16.
+- Freak rain begins abruptly, at about one day in 2,000: 300 mm in a monsoon gives that site 39, and
+  350 gives it 307. Scripting a monsoon's own weather, freaks included, adds about 2 mm a month next
+  door, which doubles a desert's rain.
+- Unless it's a freak, scripted sunshine has little effect between a dull site and a sunny one.
 - A wet spell is checked against its own month alone, so one that only just fits can come out longer
-  than requested: up to about double, and more in February. One dry day a month with spells of 15
-  days is accepted all year round, and gives spells of about 30.
+  than requested. With one dry day a month, spells of 15 days are accepted all year round, and come
+  out at about 30. With under one dry day a month, accepted wet spells can come out many times too
+  long, or never end.
 - With two scripts close together, the chance of rain in a lead-in is an approximation. Where spells
   are long, a dry script next door weighs too much.
 - A record low or high is tied more often than a real one is. With an average high of 47 °C, a record
   of 55 is reached on 1.3% of days, one of 50 on a quarter of them, and one of 47 on all.
 - The shift that keeps a month's averages is approximate. With a record within a few degrees of its
   average, that can be off by about 0.2% of the range from low to high, or 0.03 degrees in 15. Such a
-  record shifts the days around a script too, so they follow the script less closely.
+  record shifts the days around a script too, so they follow the script less closely, and a hot day
+  whose high stops at its record has a narrower range.
 - The calendar is Gregorian, so a game with four short seasons has to map its days onto that.
 - There's no twilight: polar night has exactly zero. So a fit refuses a month of polar night whose
   readings aren't all zero, as it does any month that averages above its mean ceiling.
@@ -179,6 +193,10 @@ every month add about 9 ms for each site to making the generator, and next to no
 - While the days are shortening, leap years have slightly lower ceilings. A figure right at its
   month's most then falls short: by up to 0.4% in London, 3% in October at latitude 78, and 24% in a
   month whose only sun is on its first day.
+- Readings from only one part of each month bias fitted sunshine, more so toward the poles.
+- A generator can't be saved, only replayed from the same sites, random numbers and scripts, with each
+  script added on the same day as before. Generators made from copies of the same random numbers give
+  the same weather, so give each its own seed if they should differ.
 - The darkest week is that of one record. Another seed or a longer run may have a darker one, and
   cloud has no memory of dull years.
 
@@ -201,9 +219,10 @@ Generating:
 - Each site's days follow one another with no date skipped or repeated. The lengths of the months
   are only tested.
 
-The prover can't bound logarithms and powers. So two safety nets keep weather finite and in range:
-a random departure from the usual that's NaN or beyond 10²⁰ counts as zero, and generated sunshine
-is cut off at zero and at the ceiling. That neither is ever needed is only tested.
+The prover can't bound logarithms and powers. So three safety nets keep weather finite and in range:
+a random departure from the usual that's NaN or beyond 10²⁰ counts as zero, a range from low to high
+near a script is cut off at zero, and generated sunshine is cut off at zero and at the ceiling. That
+none is ever needed is only tested.
 
 Monthly figures:
 - A climate is refused exactly when its latitude is out of range, or a month has one of these:
@@ -228,6 +247,8 @@ Fitting and comparing:
 - A fit can also be refused for a latitude out of range, or for the figures that it finds, but never
   for a low or a high out of range when every day's is in range. That ordinary samples pass the
   other checks is only tested. Near the poles, one can fail with no day above its ceiling.
+- No fitted wet spell rests on fewer than five wet days with a known day beside them. That a month
+  with five gets one, if a spell is seen to end, is only tested.
 - No month of a fitted climate has a record low or high.
 - A comparison repeats each month's requested rain, wet days, low, high, wet spell and sunshine as
   they were given. A month has actual figures exactly when the sample has a day in it, and the year
@@ -242,15 +263,17 @@ of memory.
 - Temperatures are linked from day to day, and neighbors are alike.
 - Scripts blend in. With two, the temperatures around them average what they would if both days had
   come by chance. A storm reaches its neighbors, and thins out with distance.
-- Between unlike climates, a heat wave doesn't pile up, an ordinary scripted day brings no freak
-  temperature, and freak rain keeps its size. Scripting a site's own kind of weather leaves a
-  neighbor's rain close to its averages.
+- Whatever the sites' persistence, scripts don't pile up in warmth, or in sunshine where the usual is
+  the same. No script widens or narrows another day's average range by more than its own.
+- Between unlike climates, ordinary rain is as rare next door, and freak rain keeps its size.
+  Scripting a site's own weather leaves a neighbor's range and sunshine close to their averages, and
+  its rain too, apart from freaks.
 - Fitting recovers the figures that made a record, and the comparison agrees with a plain count, even
   on records that are unsorted and have gaps. The records are generated, and not from real stations.
 - Each month's sunshine averages its figure, both over 1,000 generated years and when it's worked
   out over every brightness, at the ends of each range. It follows the season, is duller on wet
   days, comes in runs, goes with the range of temperature, is shared nearby and leans toward
-  scripts. With a high `sunshine_variation` it can lean the wrong way ([REVIEWS.md](REVIEWS.md)).
+  scripts, whatever either site's `sunshine_variation`.
 - Sunshine, in figures or in scripts, changes no rain or temperature.
 - A month keeps its average low and high, however near to them its record low and high are. Those
   change no rain or sunshine, no other month or site, and no comparison.

@@ -1,4 +1,5 @@
 # Reviews
+Bugs 1, 3, 4 and 5 have since been mended. Bug 2 is among the limits in README.md.
 
 ## 2027-01-08, at 5e02c1a
 Two bugs, and neither is in record lows and highs. Below, every month of *the farm* has 50 mm on 10

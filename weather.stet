@@ -51,7 +51,8 @@ pub type TooFewReadings = fitting.TooFewReadings
 // Works out a climate from days that were observed at one site. They may be in any order, and have
 // gaps, but must have at least 10 days in each of the twelve months, over all years together.
 // Given a latitude, it finds the sunshine too, and needs as many readings of that. It gives no
-// record low or high, since a sample's extremes would be too narrow.
+// record low or high, since a sample's extremes would be too narrow. It gives a month a wet spell
+// only if five of its wet days have a known day beside them.
 pub fn fit(days: [Day], latitude: F64? = none) -> Climate
     fails RepeatedDate | MissingMonth | TooFewDays | TooFewReadings | InvalidLatitude | InvalidMonth {
   claim (fails RepeatedDate) == has_repeat(days)

@@ -18,7 +18,7 @@ pub data Departure {
 // What's left of the departure that chance gave.
 pub fn Departure.by_chance(self) -> F64 { @free + @calm }
 
-// Returns the next day's departure, in which a share of `lingering` is left of what scripts added.
+// Returns the next day's departure, in which a share of `lingering` is left of `calm`.
 pub fn Departure.step(self, wander: Wander, score: F64, lingering: F64 = 0.0) -> Departure {
   Departure {
     free: wander.step(@free, score),
