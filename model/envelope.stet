@@ -9,31 +9,41 @@ type Felt { size: F64 = 0.0, nearness: F64 = 0.0 }
 
 fn Felt.limit(self) -> F64 { @size * min(@nearness / near_enough, 1.0) }
 
-fn Felt.keep_greater(edit self, other: Felt) {
-  (own, offered) = (@limit(), other.limit())
-  if offered > own or (offered == own and other.nearness > @nearness) { self = other }
+// Two of the scripts on one side of the usual: the one with the highest limit today, and the one
+// that will have it once they're all far off.
+type Side { highest: Felt = Felt {}, lasting: Felt = Felt {} }
+
+fn Side.include(edit self, script: Felt) {
+  if script.limit() > @highest.limit() { @highest = script }
+  if script.size * script.nearness > @lasting.size * @lasting.nearness { @lasting = script }
+}
+
+fn Side.faded(self, lingering: F64) -> Side {
+  var side = Side {}
+  for script in [@lasting, @highest] {
+    side.include(Felt { ..script, nearness: lingering * script.nearness })
+  }
+
+  side
 }
 
 // The scripts around one site that are furthest above the usual, and furthest below it.
-pub type Envelope { above: Felt, below: Felt }
+pub type Envelope { above: Side, below: Side }
 
-pub fn Envelope.new() -> Envelope { Envelope { above: Felt {}, below: Felt {} } }
+pub fn Envelope.new() -> Envelope { Envelope { above: Side {}, below: Side {} } }
 
 // Returns the next day's, in which a share of `lingering` is left of each script.
 pub fn Envelope.faded(self, lingering: F64) -> Envelope {
-  Envelope {
-    above: Felt { ..@above, nearness: lingering * @above.nearness },
-    below: Felt { ..@below, nearness: lingering * @below.nearness },
-  }
+  Envelope { above: @above.faded(lingering), below: @below.faded(lingering) }
 }
 
 pub fn Envelope.include(edit self, departure: F64, nearness: F64) {
   edit side = if departure > 0.0 { @above } else { @below }
-  side.keep_greater(Felt { size: departure.abs(), nearness })
+  side.include(Felt { size: departure.abs(), nearness })
 }
 
 // Stops a departure from the usual at that of the most unusual script in its direction. `unit` is
 // what a script's departure of 1 comes to.
 pub fn Envelope.hold(self, departure: F64, unit: F64 = 1.0) -> F64 {
-  departure.clamp(-unit * @below.limit(), unit * @above.limit())
+  departure.clamp(-unit * @below.highest.limit(), unit * @above.highest.limit())
 }

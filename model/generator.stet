@@ -278,6 +278,7 @@ fn Generator.upcoming(self, site: Int, counts: fn(Day) -> Bool) -> (Day, Int)? {
 
 // Returns the scripts that today leans toward. One that doesn't count hides no later one that does.
 fn Generator.leads(self, counts: fn(Int, Day) -> Bool) -> List<Lead> {
+  claim never panics
   claim every lead in result { 0 <= lead.site < @site_count() }
 
   var leads = List<Lead>()

@@ -60,6 +60,14 @@ test "whatever their persistence, sites follow a script as closely as they're ne
   }
 }
 
+test "a script that a hotter one overshadowed still counts once that has faded" {
+  sites = sites_along([0.0], steady(11)) + sites_along([2.0], steady(12))
+  scripts = [(8, 9.0), (9, 4.0), (12, 5.0)].map(
+    ((day, warmth)) => (0, Day(july(day), 0.0, 15.0 + warmth, 25.0 + warmth))
+  )
+  for record in july_runs(sites, scripts, 1)[0] { expect record[9].middle().is_near(20.5, 0.02) }
+}
+
 // Returns how far a site's middle temperature typically is from the usual 20, on a day of July.
 fn scatter(all: [List<List<Day>>], site: Int, day: Int) -> F64 {
   mean(all.map(records => (records[site][day - 1].middle() - 20.0).powi(2))).sqrt()
