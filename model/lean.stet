@@ -76,12 +76,17 @@ pub fn watch<Measures: Plain>(
   proved require leans.size == field.site_count()
   proved require every lead in leads { 0 <= lead.0.site < leans.size }
 
-  for site in 0..leans.size { leans[site] = leans[site].faded(lingering(site)) }
-  for (lead, measures) in leads {
-    (departure, memory) = (measure(measures), lingering(lead.site).powi(lead.days_ahead))
-    for site in 0..leans.size {
-      leans[site].notice(departure, memory * field.correlation(site, lead.site))
+  scripts = leads.map(((lead, measures)) => {
+    (lead.site, measure(measures), lingering(lead.site).powi(lead.days_ahead))
+  })
+
+  for site in 0..leans.size {
+    var lean = leans[site].faded(lingering(site))
+    for (source, departure, memory) in scripts {
+      lean.notice(departure, memory * field.correlation(site, source))
     }
+
+    leans[site] = lean
   }
 }
 
