@@ -85,7 +85,7 @@ None.
 - A script's warmth reaches a neighbor in degrees above or below the usual, even one with no `drift`.
 - A script's range crosses in degrees to a day whose usual range is wider, and in proportion to one
   whose usual range is narrower. It takes no day's average past three times its usual range.
- are all at the same one, and share all of their randomness.
+- Sites with no place are all at the same one, and share all of their randomness.
 - A fit refuses a month whose figures come out of range, such as one whose wet days average under a
   millionth of a mm. Rain that's within a billionth of a limit is taken as rounding, and accepted.
 - In a fit, an optional figure keeps its default if it has fewer than five days to go on. For
