@@ -108,6 +108,16 @@ test "whatever their sunshine, scripting a site's own weather leaves a neighbor 
   expect mean(stretches).is_near(usual, 0.02 * usual + deviation(stretches) / 2.0)
 }
 
+test "ordinary sunshine at a dull site reaches one that's as dull, and barely moves a sunny one" {
+  (usual, expected) = each((3.0, 4.0), (7.0, 7.2))
+  sites = [
+    site_at(Figures { ..sunny, sunshine: 3.0 }),
+    site_at(Figures { ..sunny, sunshine: usual }, 2.0),
+  ]
+  days = july_days(sites, [(0, Day(july(16), 0.0, 7.0, 15.0, 4.0))], 1, 16)
+  expect mean_sunshine(days).is_near(expected, 0.1)
+}
+
 test "a fog that's a freak at a dull site reaches a sunny one next door" {
   sites = [site_at(Figures { ..sunny, sunshine: 3.0 }), site_at(sunny, 2.0)]
   days = july_days(sites, [(0, Day(july(16), 0.0, 7.0, 15.0, 0.1))], 1, 16, 50)

@@ -29,6 +29,11 @@ test "a downpour that's ordinary in a monsoon is no flood at a farm" {
   expect 10.0 <= rain_next_door(monsoon, 150.0, farm) <= 25.0
 }
 
+test "a monsoon's rain becomes a freak between 300 and 350 mm" {
+  expect 35.0 <= rain_next_door(monsoon, 300.0, farm) <= 42.0
+  expect 295.0 <= rain_next_door(monsoon, 350.0, farm) <= 320.0
+}
+
 test "freak rain crosses in millimetres, and so does any rain to a month with no wet days" {
   expect 70.0 <= rain_next_door(desert, 80.0, farm) <= 90.0
   expect 70.0 <= rain_next_door(farm, 80.0, farm) <= 90.0

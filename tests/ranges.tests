@@ -19,6 +19,13 @@ test "a wide day on the coast widens a neighbor's by as many degrees" {
   expect mean(days.map(day => day.high)).is_near(expected.1, 1.5)
 }
 
+test "a wide day inland widens the coast's in proportion" {
+  sites = [site_at(inland), site_at(coast, 10.0)]
+  days = july_days(sites, [(0, Day(july(16), 0.0, 12.0, 38.0))], 1, 16)
+  expect mean(days.map(day => day.low)).is_near(18.1, 0.2)
+  expect mean(days.map(day => day.high)).is_near(23.7, 0.2)
+}
+
 type Level = Int where 0 <= it <= 4
 
 const ranges = [4.0, 18.0, 0.0, 0.5, 60.0]

@@ -101,3 +101,16 @@ test "a wet spell is fitted only from five wet days with a known day beside them
   expect weather.compare(Climate([mild; 12]), weekly + beside[..1]).months[11].actual?.wet_spell
     == 1.0
 }
+
+test "the day beside a wet one may be in the next month, and the next year" {
+  (last_year, wet_spell) = each((2030, none), (2031, some(1.0)))
+  var days = days_until(december(31))
+    .filter(day => day.date.day is 3..=21 and day.date.day % 2 == 1)
+    .map(day => Day(day.date, 0.0, 5.0, 15.0))
+  for year in 2027..=last_year {
+    eve = december(31, year)
+    days.extend([Day(eve, 6.0, 5.0, 15.0), Day(eve.next(), 0.0, 5.0, 15.0)])
+  }
+
+  expect weather.fit(days).months[11].wet_spell == wet_spell
+}
