@@ -15,6 +15,7 @@ import ./model/record {
   adjoined_wet_days, count_in_month, has_month, has_repeat, has_temperatures_in_range,
   readings_in_month, repeats,
 }
+import ./model/site
 
 pub type MonthNumber = calendar.MonthNumber
 
@@ -31,7 +32,7 @@ pub type InvalidMonth = figures.InvalidMonth
 pub type MonthFault = figures.MonthFault
 pub type Figure = figures.Figure
 
-pub type Site = generator.Site
+pub type Site = site.Site
 pub type Generator = generator.Generator
 pub type Place = neighbors.Place
 pub type Reach = neighbors.Reach

@@ -2,8 +2,8 @@
 // that away, and puts its own Lean in its place. Those are kept apart, since a neighbor shares the
 // first in proportion to its own drift, and the second as it is.
 
-import ./blending { Pull }
-import ./temperature { Wander }
+import ./blending/pull { Pull }
+import ./wander { Wander }
 
 pub data Departure {
   // What the day would have had with no scripts, and the standard deviation of that. The second

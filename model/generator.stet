@@ -1,27 +1,20 @@
 // Makes the weather for a group of sites, one day after another.
 
 import random
-import ./blending { Pull }
+import ./blending/lead { Lead, Scripts }
+import ./blending/lingering
+import ./blending/pull { Pull }
+import ./blending/temperature_leans { Leaning }
 import ./bounds { Records }
 import ./calendar { Date, MonthNumber, last_date, out_of_years }
-import ./climate { Climate }
 import ./day { Day }
 import ./daylight { ceiling }
-import ./figures { Figures }
-import ./lean { Lead }
-import ./leaning { Leaning }
-import ./neighbors { Field, Place, Reach }
+import ./neighbors { Field, Reach }
 import ./numerics { normal_share_below, rounded_down }
 import ./rain { Downpour, Storm }
+import ./site { Site }
 import ./skies { Skies, Sky }
 import ./station { Anomaly, Pulls, Scores, Station }
-import ./sunshine { Sunshine }
-
-// The weather starts to lean toward a scripted day this many days before it.
-const lead_in_days = 14
-
-// Sites at the same place share all of their randomness.
-pub data Site { climate: Climate, place: Place = Place {} }
 
 pub type InvalidLayout = place_not_finite(Int) | reach_out_of_range
 
@@ -85,9 +78,7 @@ pub type Generator {
   skies: Skies,
   fields: Fields,
   rng: random.Rng,
-
-  // The scripted days that are still to come, by site and date.
-  scripts: Map<(Int, Date), Day>,
+  scripts: Scripts,
 }
   claim @fields.rain.site_count() == @stations.size and @skies.sites.size == @stations.size
   claim @leaning.site_count() == @stations.size
@@ -141,52 +132,15 @@ pub fn Generator.new(
   var own_rng = rng
   scores = fields.draw(edit own_rng)
   stations = List.filled_by(sites.size, i => {
-    shares = lingering(sites, i, fields.temperature, month => month.persistence)
-    Station(sites[i].climate, shares, start, scores[i])
+    Station(sites[i].climate, lingering.of_warmth(sites, i, fields.temperature), start, scores[i])
   })
 
   // The seed comes from a copy, since a draw from `own_rng` would change the rain that follows.
   var spare_rng = copy own_rng
-  each_sky = List.filled_by(sites.size, i => sky_at(sites, i, fields.rain))
+  each_sky = List.filled_by(sites.size, i => Sky.of(sites, i, fields.rain))
   skies = Skies(each_sky, start, spare_rng.next(), fields.rain, scores)
   leaning = Leaning(sites.size)
   Generator { date: start, stations, leaning, skies, fields, rng: own_rng, scripts: Map() }
-}
-
-fn sky_at(sites: [Site], site: Int, field: Field) -> Sky? {
-  proved require 0 <= site < sites.size and sites.size == field.site_count()
-  claim never panics
-  claim identical(result?.sunshine.latitude, sites[site].climate.latitude)
-
-  sunshine = try Sunshine.of(sites[site].climate)
-
-  // A neighbor with no sunshine has none to script, so it sets no limit.
-  shares = lingering(sites, site, field, month => if month.sunshine is none {
-    1.0
-  } else {
-    month.sunshine_persistence
-  })
-
-  Sky { sunshine, lingering: shares }
-}
-
-// Returns the share of a script's warmth that a site keeps from day to day, in each month. That's
-// its persistence, unless a neighbor's is much lower. A script there has to add heat anew each day
-// to keep up a heat wave, and it would pile up at a site that shared the heat but not its loss.
-// The same goes for brightness.
-fn lingering(sites: [Site], site: Int, field: Field, persistence: fn(Figures) -> F64) -> [F64; 12] {
-  proved require 0 <= site < sites.size and sites.size == field.site_count()
-  claim never panics
-
-  var shares = [1.0; 12]
-  for other, neighbor in sites {
-    shared = field.correlation(site, other)
-    for i, month in neighbor.climate.months {
-      shares[i] = min(shares[i], 1.0 - shared * (1.0 - persistence(month)))
-    }
-  }
-
-  shares
 }
 
 pub fn Generator.site_count(self) -> Size { @stations.size }
@@ -260,37 +214,9 @@ pub fn Generator.script(edit self, site: Int, day: Day) fails InvalidScript {
   @scripts[(site, date)] = day
 }
 
-// Returns a site's next script that `counts`, and how many days ahead it is, if its lead-in has
-// begun.
-fn Generator.upcoming(self, site: Int, counts: fn(Day) -> Bool) -> (Day, Int)? {
-  var date = @date
-  for days_ahead in 0..=lead_in_days {
-    if @scripted(site, date) is some(scripted) and counts(scripted) {
-      return (scripted, days_ahead)
-    }
-
-    if date == last_date { break }
-    date = date.next()
-  }
-
-  none
-}
-
-// Returns the scripts that today leans toward. One that doesn't count hides no later one that does.
+// Returns the scripts that today leans toward, among those that count.
 fn Generator.leads(self, counts: fn(Int, Day) -> Bool) -> List<Lead> {
-  claim never panics
-  claim every lead in result { 0 <= lead.site < @site_count() }
-
-  var leads = List<Lead>()
-  if @scripts.is_empty() { return leads }
-
-  for site in 0..@stations.size {
-    if @upcoming(site, day => counts(site, day)) is some((scripted, days_ahead)) {
-      leads.push(Lead { site, scripted, days_ahead })
-    }
-  }
-
-  leads
+  lead.find(@scripts, @date, @stations.size, counts)
 }
 
 // Returns today's anomaly at each site, allowing for the scripted days there and nearby.
@@ -307,8 +233,8 @@ fn Generator.anomalies(self, scores: [Scores], leads: [Lead]) -> List<Anomaly> {
     (lead.site, @stations[lead.site].pulls(@date, free[lead.site], lead.scripted, lead.days_ahead))
   })
 
-  dryness = blending.spread(pulls.map(((site, all)) => (site, all.dryness)), @fields.rain)
-  calm = blending.spread(pulls.map(((site, all)) => (site, all.calm)), @fields.temperature)
+  dryness = pull.spread(pulls.map(((site, all)) => (site, all.dryness)), @fields.rain)
+  calm = pull.spread(pulls.map(((site, all)) => (site, all.calm)), @fields.temperature)
   List.filled_by(free.size, site => Anomaly {
     ..free[site],
     dryness: free[site].dryness + dryness[site],
@@ -350,7 +276,7 @@ fn Generator.downpours(
     rain.push((lead.site, Pull { shift: share * lead.scripted.rain, strength: 1.0 }))
   }
 
-  (shares, amounts) = (blending.spread(parts, @fields.rain), blending.spread(rain, @fields.rain))
+  (shares, amounts) = (pull.spread(parts, @fields.rain), pull.spread(rain, @fields.rain))
   List.filled_by(scores.size, site => Downpour {
     share: shares[site],
     rain: amounts[site],

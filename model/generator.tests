@@ -1,4 +1,6 @@
 import /tests/extremes { DayNumber, Level, Levels, figures, sunlit, sunshine_for, temperatures }
+import ./climate { Climate }
+import ./neighbors { Place }
 
 // From outside, a NaN that's been tamed looks like an ordinary day, so this looks before that.
 test "nothing has to be tamed, however extreme the figures and the scripts are" (

@@ -2,12 +2,15 @@
 // temperatures are settled, and has its own random numbers, so that it can't change those.
 
 import random
+import ./blending/lead { Lead }
+import ./blending/lean { Lean, are_idle }
+import ./blending/lingering
 import ./calendar { Date }
 import ./day { Day }
 import ./daylight { ceiling }
 import ./departure { Departure }
-import ./lean { Lead, Lean, are_idle }
 import ./neighbors { Field }
+import ./site { Site }
 import ./station { Scores }
 import ./sunshine { Influence, Sunshine }
 
@@ -17,6 +20,16 @@ const range_link = 0.6
 // `lingering` has the share of a script's brightness that's still there the next day, for each
 // month.
 pub data Sky { sunshine: Sunshine, lingering: [F64; 12] }
+
+// Returns none for a site that has no sunshine.
+pub fn Sky.of(sites: [Site], site: Int, field: Field) -> Sky? {
+  proved require 0 <= site < sites.size and sites.size == field.site_count()
+  claim never panics
+  claim identical(result?.sunshine.latitude, sites[site].climate.latitude)
+
+  sunshine = try Sunshine.of(sites[site].climate)
+  Sky { sunshine, lingering: lingering.of_brightness(sites, site, field) }
+}
 
 pub type Skies {
   // A site with no sunshine has none here.

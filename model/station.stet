@@ -1,6 +1,6 @@
 // One site's weather as it goes from day to day.
 
-import ./blending { Pull }
+import ./blending/pull { Pull }
 import ./bounds { Bounds, Records }
 import ./calendar { Date, Month, MonthNumber }
 import ./climate { Climate }

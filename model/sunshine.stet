@@ -4,16 +4,16 @@
 // that mean.
 
 import math { tau }
+import ./blending/envelope { Envelope }
 import ./calendar { Date, Month }
 import ./climate { Climate }
 import ./day { Day }
 import ./daylight { ceiling }
 import ./departure { Departure }
-import ./envelope { Envelope }
 import ./numerics { milder, normal_share_below, quick_normal_score }
 import ./rain { Rain }
 import ./season { Arc }
-import ./temperature { Wander }
+import ./wander { Wander }
 
 // However dull wet days are asked to be, dry ones keep this much of the usual cloud. Otherwise
 // they could all be pinned at the ceiling, with no variety.

@@ -1,5 +1,3 @@
-import random
-
 const mild = Figures { rain: 60.0, wet_days: 10.0, low: 5.0, high: 15.0, wet_warming: -2.0 }
 const date = Date { year: 2027, month: 4, day: 9 }
 
@@ -17,20 +15,6 @@ test "wet days are cooler and flatter, and dry days make up for them" {
   })
 
   expect (mean / 2.0).is_near(10.0, 1e-12)
-}
-
-test "a wander has the size and the persistence that it was given" {
-  wander = Wander { size: 3.0, persistence: 0.7 }
-  var rng = random.new(1), value = 0.0, squares = 0.0, products = 0.0
-  for _ in 0..100_000 {
-    next = wander.step(value, rng.normal())
-    squares += next * next
-    products += next * value
-    value = next
-  }
-
-  expect (squares / 100_000.0).sqrt().is_near(3.0, 0.05)
-  expect (products / squares).is_near(0.7, 0.01)
 }
 
 test "a day's offsets lead back to that day, whatever stretch chance gives" {

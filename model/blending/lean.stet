@@ -1,14 +1,11 @@
 // What scripts add to one measure of the weather, such as its warmth. It builds before a script,
 // fades after it, and has no randomness, so it's how far a day averages from the usual.
 
-import ./blending { Pull }
-import ./day { Day }
+import ../neighbors { Field }
+import ../wander { Wander }
 import ./envelope { Envelope }
-import ./neighbors { Field }
-import ./temperature { Wander }
-
-// A site's next script, once its lead-in has begun.
-pub data Lead { site: Int, scripted: Day, days_ahead: Int }
+import ./lead { Lead }
+import ./pull { Pull }
 
 // One site's lean. `nearness` is that of its nearest script.
 pub type Lean { pub readonly shift: F64, nearness: F64, pub readonly envelope: Envelope }
@@ -59,7 +56,7 @@ pub fn advance<Measures: Plain>(
 
   // What's spread is each day's change. That can add up to more than any script has, at a site that
   // keeps more of it than theirs do, or that was nearer to them to begin with.
-  for site, change in blending.spread(pulls, field) {
+  for site, change in pull.spread(pulls, field) {
     edit lean = leans[site]
     lean.shift = lean.envelope.hold(lean.shift + change)
   }

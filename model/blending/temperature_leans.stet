@@ -1,10 +1,11 @@
 // What scripts add to the temperatures at all of the sites, as it goes from day to day.
 
-import ./calendar { Date }
-import ./lean { Lead, Lean, are_idle }
-import ./neighbors { Field }
-import ./station { Station }
-import ./temperature { Offsets, stretch_wander }
+import ../calendar { Date }
+import ../neighbors { Field }
+import ../station { Station }
+import ../temperature { Offsets, stretch_wander }
+import ./lead { Lead }
+import ./lean { Lean, are_idle }
 
 // Each list has a Lean for each site, and stands for the part of Offsets that has its name.
 pub type Leaning { warmth: List<Lean>, widening: List<Lean>, widening_share: List<Lean> }

@@ -1,7 +1,7 @@
 // Spreads the effect of scripted days to the sites around them.
 
-import ./equations
-import ./neighbors { Field }
+import ../equations
+import ../neighbors { Field }
 
 // How a scripted day changes one of today's quantities at its own site. `strength` is the share of
 // today's variance that the script settles: 1 on the day itself, and less the further off it is.
