@@ -238,7 +238,7 @@ fn Generator.anomalies(self, scores: [Scores], leads: [Lead]) -> List<Anomaly> {
   List.filled_by(free.size, site => Anomaly {
     ..free[site],
     dryness: free[site].dryness + dryness[site],
-    warmth: free[site].warmth.calmed(calm[site]),
+    warmth: free[site].warmth.shifted(calm[site]),
   })
 }
 

@@ -75,7 +75,7 @@ test "brightness stays finite, however extreme the figures and the scripts are" 
   for _ in 0..60 {
     _ = generator.next()
     for site, brightness in generator.skies.brightness {
-      expect brightness.free.abs() < 100.0
+      expect brightness.value.abs() < 100.0
       if generator.skies.influence(site) is some(influence) {
         expect -1.0 <= influence.of_light <= 100.0 and -100.0 <= influence.of_cloud <= 1.0
         expect influence.freak.abs() < 100.0 and 0.0 <= influence.freedom <= 1.0

@@ -8,11 +8,11 @@ import ./blending/lingering
 import ./calendar { Date }
 import ./day { Day }
 import ./daylight { ceiling }
-import ./departure { Departure }
 import ./neighbors { Field }
 import ./site { Site }
 import ./station { Scores }
 import ./sunshine { Influence, Sunshine }
+import ./wander { Departure }
 
 // The correlation between a day's random numbers for brightness and for its range from low to high.
 const range_link = 0.6
@@ -63,7 +63,7 @@ pub fn Skies.new(
   clearness = draw(field, scores, edit rng)
   brightness = List.filled_by(sites.size, site => {
     size = sites[site].map(sky => sky.sunshine.wander(start).size) else 0.0
-    Departure { free: size * clearness[site], size }
+    Departure.settled(size, clearness[site])
   })
 
   leans = List.filled(sites.size, Lean())

@@ -1,21 +1,22 @@
 // One site's weather as it goes from day to day.
 
+import ./blending/calm { Calmed }
 import ./blending/pull { Pull }
 import ./bounds { Bounds, Records }
 import ./calendar { Date, Month, MonthNumber }
 import ./climate { Climate }
 import ./day { Day }
-import ./departure { Departure }
 import ./numerics { normal_score, normal_share_below }
 import ./rain { Rain, Storm, freakishness }
 import ./temperature { Offsets, Temperature, stretch_wander }
+import ./wander { Departure }
 
 // A day's random numbers for one site, each from the standard normal distribution.
 pub data Scores { dryness: F64, warmth: F64, stretch: F64 }
 
 // How a day departs from the usual. `dryness` is a standard normal score, and a low one means
 // rain. `stretch` widens the range from low to high.
-pub data Anomaly { dryness: F64, warmth: Departure, stretch: F64 }
+pub data Anomaly { dryness: F64, warmth: Calmed, stretch: F64 }
 
 // What a site's next scripted day does to today's dryness, and to the warmth that chance gave.
 pub data Pulls { dryness: Pull, calm: Pull }
@@ -42,7 +43,7 @@ pub fn Station.new(climate: Climate, lingering: [F64; 12], start: Date, scores: 
     wet_share: month.rain.wet_share,
     anomaly: Anomaly {
       dryness: scores.dryness,
-      warmth: Departure { free: size * scores.warmth, size },
+      warmth: Calmed { free: Departure.settled(size, scores.warmth) },
       stretch: stretch_wander.size * scores.stretch,
     },
   }
@@ -83,7 +84,7 @@ pub fn Station.pulls(self, today: Date, free: Anomaly, scripted: Day, days_ahead
   before = @yesterday.anomaly
   Pulls {
     dryness: @rain_pull(today, free.dryness, scripted, days_ahead),
-    calm: free.warmth.calming(before.warmth, @lingering(today), days_ahead),
+    calm: free.warmth.pull(before.warmth, @lingering(today), days_ahead),
   }
 }
 

@@ -9,11 +9,10 @@ import ./calendar { Date, Month }
 import ./climate { Climate }
 import ./day { Day }
 import ./daylight { ceiling }
-import ./departure { Departure }
 import ./numerics { milder, normal_share_below, quick_normal_score }
 import ./rain { Rain }
 import ./season { Arc }
-import ./wander { Wander }
+import ./wander { Departure, Wander }
 
 // However dull wet days are asked to be, dry ones keep this much of the usual cloud. Otherwise
 // they could all be pinned at the ceiling, with no variety.
@@ -188,7 +187,7 @@ fn Sunshine.share(
     (@usual_share(date, is_wet), 1.0)
   }
 
-  on_curve(mean, freedom * brightness.size, freedom * brightness.free)
+  on_curve(mean, freedom * brightness.size, freedom * brightness.value)
 }
 
 // Returns the share for a brightness. If `size` is its standard deviation, those average `mean`.

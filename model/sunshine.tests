@@ -11,7 +11,7 @@ fn expected(model: Sunshine, date: Date, is_wet: Bool, measure: fn(F64) -> F64) 
   var total = 0.0
   for step in -16..=16 {
     score = F64(step) * 0.35
-    share = model.share(date, is_wet, Departure { free: size * score, size })
+    share = model.share(date, is_wet, Departure { value: size * score, size })
     expect 0.0 <= share <= 1.0
     total += measure(share) * 0.35 * (-score * score / 2.0).exp() / tau.sqrt()
   }

@@ -35,3 +35,17 @@ pub fn Wander.settled_share(self, days_ahead: Int) -> F64 {
   (memory, kept) = (@persistence.powi(days_ahead).powi(2), @persistence * @persistence)
   memory * (1.0 - kept) / (1.0 - memory * kept)
 }
+
+// How far chance alone takes a day from the usual, and the standard deviation of that. The second
+// takes some days to reach a new month's size.
+pub data Departure { value: F64, size: F64 }
+
+// Returns a departure as it would be after a long time at one size.
+pub fn Departure.settled(size: F64, score: F64) -> Departure {
+  Departure { value: size * score, size }
+}
+
+// Returns the next day's.
+pub fn Departure.step(self, wander: Wander, score: F64) -> Departure {
+  Departure { value: wander.step(@value, score), size: wander.size_after(@size) }
+}
