@@ -4,7 +4,7 @@ import random
 import ./blending/lead { Lead, Scripts }
 import ./blending/lingering
 import ./blending/pull { Pull }
-import ./blending/temperature_leans { Leaning }
+import ./blending/temperature_leans { TemperatureLeans }
 import ./bounds { Records }
 import ./calendar { Date, MonthNumber, last_date, out_of_years }
 import ./day { Day }
@@ -74,14 +74,14 @@ pub type Generator {
   // The date of the next day that will be made.
   pub readonly date: Date,
   stations: List<Station>,
-  leaning: Leaning,
+  leans: TemperatureLeans,
   skies: Skies,
   fields: Fields,
   rng: random.Rng,
   scripts: Scripts,
 }
   claim @fields.rain.site_count() == @stations.size and @skies.sites.size == @stations.size
-  claim @leaning.site_count() == @stations.size
+  claim @leans.site_count() == @stations.size
   claim every key, scripted in @scripts { scripted.date == key.1 }
   claim every key, scripted in @scripts {
     scripted.sunshine is none or scripted.is_lit_for(@skies.latitude(key.0))
@@ -139,8 +139,8 @@ pub fn Generator.new(
   var spare_rng = copy own_rng
   each_sky = List.filled_by(sites.size, i => Sky.of(sites, i, fields.rain))
   skies = Skies(each_sky, start, spare_rng.next(), fields.rain, scores)
-  leaning = Leaning(sites.size)
-  Generator { date: start, stations, leaning, skies, fields, rng: own_rng, scripts: Map() }
+  leans = TemperatureLeans(sites.size)
+  Generator { date: start, stations, leans, skies, fields, rng: own_rng, scripts: Map() }
 }
 
 pub fn Generator.site_count(self) -> Size { @stations.size }
@@ -318,7 +318,7 @@ pub fn Generator.next(edit self) -> List<Day> {
   scores = @fields.draw(edit @rng)
   leads = @leads((_, _) => true)
   anomalies = @anomalies(scores, leads)
-  @leaning.advance(@date, @stations, leads, @fields.temperature, @fields.rain)
+  @leans.advance(@date, @stations, leads, @fields.temperature, @fields.rain)
   storms = @storms(scores, leads)
   if @skies.have_sunshine() {
     @skies.advance(@date, @fields.rain, scores, @leads((site, day) => @skies.is_led_by(site, day)))
@@ -337,7 +337,7 @@ pub fn Generator.next(edit self) -> List<Day> {
     anomaly = anomalies[site]
     storm = if storms.is_empty() { none } else { some(storms[site]) }
     today = @scripts.swap_remove((site, @date))
-      else @stations[site].weather(@date, anomaly, @leaning.at(site), storm)
+      else @stations[site].weather(@date, anomaly, @leans.effect_at(site), storm)
     @stations[site].remember(today, anomaly)
     days.push(@skies.light(site, today, @stations[site].is_overcast(today, storm)))
   }

@@ -43,9 +43,9 @@ test "nothing has to be tamed, however extreme the figures and the scripts are" 
 
     _ = generator.next()
     for site in 0..4 {
-      offsets = generator.leaning.at(site) else continue
-      expect offsets.warmth.abs() < 1e7 and offsets.widening.abs() < 1e8
-      expect -1.0 <= offsets.widening_share <= 2.0 and 0.0 <= offsets.range_freedom <= 1.0
+      effect = generator.leans.effect_at(site) else continue
+      expect effect.warmth.abs() < 1e7 and effect.widening.abs() < 1e8
+      expect -1.0 <= effect.widening_share <= 2.0 and 0.0 <= effect.range_freedom <= 1.0
     }
   }
 }
@@ -76,9 +76,9 @@ test "brightness stays finite, however extreme the figures and the scripts are" 
     _ = generator.next()
     for site, brightness in generator.skies.brightness {
       expect brightness.value.abs() < 100.0
-      if generator.skies.influence(site) is some(influence) {
-        expect -1.0 <= influence.of_light <= 100.0 and -100.0 <= influence.of_cloud <= 1.0
-        expect influence.freak.abs() < 100.0 and 0.0 <= influence.freedom <= 1.0
+      if generator.skies.leans.effect_at(site) is some(effect) {
+        expect -1.0 <= effect.of_light <= 100.0 and -100.0 <= effect.of_cloud <= 1.0
+        expect effect.freak.abs() < 100.0 and 0.0 <= effect.freedom <= 1.0
       }
     }
   }

@@ -3,15 +3,15 @@
 
 import random
 import ./blending/lead { Lead }
-import ./blending/lean { Lean, are_idle }
 import ./blending/lingering
+import ./blending/sunshine_leans { SunshineLeans }
 import ./calendar { Date }
 import ./day { Day }
 import ./daylight { ceiling }
 import ./neighbors { Field }
 import ./site { Site }
 import ./station { Scores }
-import ./sunshine { Influence, Sunshine }
+import ./sunshine { Sunshine }
 import ./wander { Departure }
 
 // The correlation between a day's random numbers for brightness and for its range from low to high.
@@ -35,17 +35,10 @@ pub type Skies {
   // A site with no sunshine has none here.
   pub readonly sites: List<Sky?>,
   pub readonly brightness: List<Departure>,
+  pub readonly leans: SunshineLeans,
   rng: random.Rng,
-
-  // Each of these has a Lean for each site, by the measure of a Brightening that has its name.
-  of_light: List<Lean>,
-  of_cloud: List<Lean>,
-  of_all_days: List<Lean>,
-  freak: List<Lean>,
 }
-  claim @brightness.size == @sites.size
-  claim @of_light.size == @sites.size and @of_cloud.size == @sites.size
-  claim @of_all_days.size == @sites.size and @freak.size == @sites.size
+  claim @brightness.size == @sites.size and @leans.site_count() == @sites.size
 
 // `field` is the rain's, and the scores make up a typical day before `start`.
 pub fn Skies.new(
@@ -66,16 +59,8 @@ pub fn Skies.new(
     Departure.settled(size, clearness[site])
   })
 
-  leans = List.filled(sites.size, Lean())
-  Skies {
-    sites,
-    brightness,
-    rng,
-    of_light: leans,
-    of_cloud: leans,
-    of_all_days: leans,
-    freak: leans,
-  }
+  leans = SunshineLeans(sites.size)
+  Skies { sites, brightness, leans, rng }
 }
 
 // Returns a standard normal score for each site. It doesn't depend on whether the day is wet.
@@ -117,33 +102,16 @@ pub fn Skies.advance(edit self, today: Date, field: Field, scores: [Scores], lea
     @brightness[site].step(sky.sunshine.wander(today), clearness[site])
   })
 
-  if are_idle(@freak, leads) { return }
+  if @leans.are_idle(leads) { return }
 
   aims = leads.filter_map(lead => {
     sky = try @sites[lead.site]
-    some((lead, try sky.sunshine.brightening_of(lead.scripted, @brightness[lead.site].size)))
+    some((lead, try sky.sunshine.aim_of(lead.scripted, @brightness[lead.site].size)))
   })
 
   // A site with no sunshine keeps nothing of a script's.
-  lingering = @sites.map(site => site.map(sky => sky.lingering[today.month - 1]) else 0.0)
-  lean.advance(edit @of_light, aims, aim => aim.of_light, field, site => lingering[site])
-  lean.advance(edit @of_cloud, aims, aim => aim.of_cloud, field, site => lingering[site])
-  lean.watch(edit @of_all_days, aims, aim => aim.of_all_days, field, site => lingering[site])
-  lean.advance(edit @freak, aims, aim => aim.freak, field, site => lingering[site])
-}
-
-// Returns none if no script is felt at the site.
-pub fn Skies.influence(self, site: Int) -> Influence? {
-  proved require 0 <= site < @sites.size
-
-  if not @freak[site].is_felt() { return none }
-  Influence {
-    of_light: @of_light[site].shift,
-    of_cloud: @of_cloud[site].shift,
-    freak: @freak[site].shift,
-    envelope: @of_all_days[site].envelope,
-    freedom: @freak[site].freedom(),
-  }
+  kept = @sites.map(site => site.map(sky => sky.lingering[today.month - 1]) else 0.0)
+  @leans.advance(aims, field, kept)
 }
 
 // Adds sunshine to today's day at a site, unless the site has none or the day has its own.
@@ -157,5 +125,6 @@ pub fn Skies.light(self, site: Int, day: Day, is_overcast: Bool) -> Day {
 
   if day.sunshine is not none { return day }
   sky = @sites[site] else return day
-  day.with_sunshine(sky.sunshine.on(day.date, is_overcast, @brightness[site], @influence(site)))
+  effect = @leans.effect_at(site)
+  day.with_sunshine(sky.sunshine.on(day.date, is_overcast, @brightness[site], effect))
 }

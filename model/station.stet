@@ -8,7 +8,7 @@ import ./climate { Climate }
 import ./day { Day }
 import ./numerics { normal_score, normal_share_below }
 import ./rain { Rain, Storm, freakishness }
-import ./temperature { Offsets, Temperature, stretch_wander }
+import ./temperature { Temperature, TemperatureAim, TemperatureEffect, stretch_wander }
 import ./wander { Departure }
 
 // A day's random numbers for one site, each from the standard normal distribution.
@@ -59,9 +59,7 @@ pub spec fn Station.records(self, month: MonthNumber) -> Records {
 
 pub fn Station.lingering(self, today: Date) -> F64 { @month(today).lingering }
 
-pub fn Station.offsets_of(self, day: Day) -> Offsets {
-  @month(day.date).temperature.offsets_of(day)
-}
+pub fn Station.aim_of(self, day: Day) -> TemperatureAim { @month(day.date).temperature.aim_of(day) }
 
 fn Station.rain_chance(self, today: Date) -> F64 {
   @month(today).rain.chance(@yesterday.wet_share, @yesterday.was_wet)
@@ -115,13 +113,13 @@ fn rescale(draw: F64, from: F64, to: F64) -> F64 {
   if draw <= from { draw / from * to } else { to + (draw - from) / (1.0 - from) * (1.0 - to) }
 }
 
-// Returns the weather that an anomaly stands for today, with any offsets from scripts, and a
+// Returns the weather that an anomaly stands for today, with any effect of scripts, and a
 // scripted storm if one reaches it.
 pub fn Station.weather(
   self,
   today: Date,
   anomaly: Anomaly,
-  offsets: Offsets?,
+  effect: TemperatureEffect?,
   storm: Storm?,
 ) -> Day {
   claim never panics
@@ -139,8 +137,8 @@ pub fn Station.weather(
   if storm is some(near) { amount = month.rain.with_storm(chance, amount, near) }
   is_wet = amount is not none
   middle =
-    month.temperature.middle(today, is_wet, anomaly.warmth.by_chance() + (offsets?.warmth else 0.0))
-  range = month.temperature.range(today, is_wet, anomaly.stretch, offsets)
+    month.temperature.middle(today, is_wet, anomaly.warmth.by_chance() + (effect?.warmth else 0.0))
+  range = month.temperature.range(today, is_wet, anomaly.stretch, effect)
 
   // The anomaly is left as it is, so that a record limits neither the next month nor a neighbor.
   month.bounds.hold(day.around(today, amount, middle, range))

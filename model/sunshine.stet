@@ -28,8 +28,8 @@ const brightest = 0.9999
 const freak_from = 2.5
 const freak_by = 3.0
 
-// How much brighter a day is than an average one that's as wet or dry, by several measures.
-pub data Brightening {
+// How much brighter one script is than an average one that's as wet or dry, by several measures.
+pub data SunshineAim {
   // As a share of that average day's sunshine, and of what its cloud keeps from the ceiling.
   of_light: F64,
   of_cloud: F64,
@@ -41,9 +41,15 @@ pub data Brightening {
   freak: F64,
 }
 
-// What the scripts around a day do to its sunshine. The first three are as in a Brightening, and
+// What the scripts around a day do to its sunshine. The first three are as in an aim, and
 // the envelope is of `of_all_days`. `freedom` is the share of its brightness that's left to chance.
-pub data Influence { of_light: F64, of_cloud: F64, freak: F64, envelope: Envelope, freedom: F64 }
+pub data SunshineEffect {
+  of_light: F64,
+  of_cloud: F64,
+  freak: F64,
+  envelope: Envelope,
+  freedom: F64,
+}
 
 // The share of its ceiling that a month's days average is `base + scale * course`.
 type MonthModel {
@@ -160,14 +166,14 @@ pub fn Sunshine.usual_share(self, date: Date, is_wet: Bool) -> F64 {
 // moves no average, and by whichever measure is sure to stay from 0 to 1. That's little between
 // unlike sites, so a freak, which is too rare to move an average, can cross along the curve
 // instead.
-fn Sunshine.influenced_share(self, date: Date, is_wet: Bool, influence: Influence) -> F64 {
+fn Sunshine.share_near_scripts(self, date: Date, is_wet: Bool, effect: SunshineEffect) -> F64 {
   usual = @usual_share(date, is_wet)
-  ordinary = milder(influence.of_light * usual, influence.of_cloud * cloud(usual))
-  freak = on_curve(usual, 0.0, influence.freak) - usual
+  ordinary = milder(effect.of_light * usual, effect.of_cloud * cloud(usual))
+  freak = on_curve(usual, 0.0, effect.freak) - usual
 
   // If the two go the same way, this is the stronger.
   both = ordinary + freak - milder(ordinary, freak)
-  usual + influence.envelope.hold(both, @mean_share(date))
+  usual + effect.envelope.hold(both, @mean_share(date))
 }
 
 // Even a sky that's always clear is taken to have a little, so that it can be dulled.
@@ -179,10 +185,10 @@ fn Sunshine.share(
   date: Date,
   is_wet: Bool,
   brightness: Departure,
-  scripts: Influence? = none,
+  scripts: SunshineEffect? = none,
 ) -> F64 {
-  (mean, freedom) = if scripts is some(influence) {
-    (@influenced_share(date, is_wet, influence), influence.freedom)
+  (mean, freedom) = if scripts is some(effect) {
+    (@share_near_scripts(date, is_wet, effect), effect.freedom)
   } else {
     (@usual_share(date, is_wet), 1.0)
   }
@@ -206,7 +212,7 @@ pub fn Sunshine.on(
   date: Date,
   is_wet: Bool,
   brightness: Departure,
-  scripts: Influence?,
+  scripts: SunshineEffect?,
 ) -> F64 {
   claim never panics
   claim 0.0 <= result <= ceiling(@latitude, date)
@@ -216,13 +222,13 @@ pub fn Sunshine.on(
   (most * @share(date, is_wet, brightness, scripts)).max_ignoring_nan(0.0).min_ignoring_nan(most)
 }
 
-// Measures a day's sunshine, if it has any, where `size` is the standard deviation of the
+// Measures a scripted day's sunshine, if it has any, where `size` is the standard deviation of the
 // brightness that comes by chance. The day mustn't be in polar night.
-pub fn Sunshine.brightening_of(self, day: Day, size: F64) -> Brightening? {
+pub fn Sunshine.aim_of(self, day: Day, size: F64) -> SunshineAim? {
   share = (try day.sunshine) / ceiling(@latitude, day.date)
   usual = @usual_share(day.date, day.is_wet)
   extra = share - usual
-  Brightening {
+  SunshineAim {
     of_light: extra / max(usual, dullest),
     of_cloud: extra / cloud(usual),
     of_all_days: extra / max(@mean_share(day.date), dullest),

@@ -21,17 +21,18 @@ const unstretched = (1.0 - stretch_wander.size * stretch_wander.size).sqrt()
 // The standard deviation of that square.
 const range_variation = stretch_wander.size * (2.0 + 2.0 * unstretched * unstretched).sqrt()
 
-// How far scripts take a day's temperatures from the usual.
-pub data Offsets {
+// How far one script's temperatures are from the usual at its own site.
+pub data TemperatureAim {
   warmth: F64,
 
-  // What they add to the range from low to high, in degrees and as a share of the usual range.
+  // How much wider its range from low to high is, in degrees and as a share of the usual range.
   widening: F64,
   widening_share: F64,
-
-  // The share of the range's usual scatter that they leave to chance.
-  range_freedom: F64,
 }
+
+// What the scripts around a day do to its temperatures. The first three are as in an aim.
+// `range_freedom` is the share of the range's usual scatter that's left to chance.
+pub data TemperatureEffect { warmth: F64, widening: F64, widening_share: F64, range_freedom: F64 }
 
 pub type Temperature {
   pub readonly warmth_wander: Wander,
@@ -92,16 +93,16 @@ pub fn Temperature.range(
   date: Date,
   is_wet: Bool,
   stretch: F64,
-  scripts: Offsets? = none,
+  scripts: TemperatureEffect? = none,
 ) -> F64 {
   claim 0.0 <= result <= 1e53
 
   usual = @usual_range(date, is_wet)
   root = unstretched + tamed(stretch)
-  offsets = scripts else return usual * (root * root)
+  effect = scripts else return usual * (root * root)
 
-  mean = usual + milder(offsets.widening, offsets.widening_share * usual)
-  by_chance = 1.0 + offsets.range_freedom * (root * root - 1.0)
+  mean = usual + milder(effect.widening, effect.widening_share * usual)
+  by_chance = 1.0 + effect.range_freedom * (root * root - 1.0)
 
   // Neither is negative, as a share is at least -1, but the prover can't bound that.
   max(tamed(mean * by_chance), 0.0)
@@ -112,15 +113,14 @@ pub fn Temperature.warmth_of(self, day: Day) -> F64 {
   day.middle() - @middle(day.date, day.is_wet, 0.0)
 }
 
-// Returns the offsets that give a day its temperatures. A range of more than three times the usual
-// counts as three times, so that a script in a month with almost no range has a bounded share.
-pub fn Temperature.offsets_of(self, day: Day) -> Offsets {
+// Measures a scripted day's temperatures. A range of more than three times the usual counts as
+// three times, so that a script in a month with almost no range has a bounded share.
+pub fn Temperature.aim_of(self, day: Day) -> TemperatureAim {
   usual = @usual_range(day.date, day.is_wet)
-  Offsets {
+  TemperatureAim {
     warmth: @warmth_of(day),
     widening: day.range() - usual,
     widening_share: if usual == 0.0 { 0.0 } else { min(day.range() / usual, 3.0) - 1.0 },
-    range_freedom: 0.0,
   }
 }
 

@@ -17,16 +17,22 @@ test "wet days are cooler and flatter, and dry days make up for them" {
   expect (mean / 2.0).is_near(10.0, 1e-12)
 }
 
-test "a day's offsets lead back to that day, whatever stretch chance gives" {
+// A script's effect on its own site and date, where it leaves nothing to chance.
+fn full_effect(aim: TemperatureAim) -> TemperatureEffect {
+  TemperatureAim { warmth, widening, widening_share } = aim
+  TemperatureEffect { warmth, widening, widening_share, range_freedom: 0.0 }
+}
+
+test "a day's aim leads back to that day, whatever stretch chance gives" {
   april = Temperature(Climate([mild; 12]), 3, 0.25)
   given = Day(date, each(0.0, 8.0), 3.0, each(3.0, 7.0, 21.0))
-  offsets = april.offsets_of(given)
-  expect april.middle(date, given.is_wet, offsets.warmth).is_near(given.middle(), 1e-12)
-  expect april.range(date, given.is_wet, 0.2, offsets).is_near(given.range(), 1e-12)
+  effect = full_effect(april.aim_of(given))
+  expect april.middle(date, given.is_wet, effect.warmth).is_near(given.middle(), 1e-12)
+  expect april.range(date, given.is_wet, 0.2, effect).is_near(given.range(), 1e-12)
 }
 
 test "a huge range counts as three times the usual" {
   april = Temperature(Climate([mild; 12]), 3, 0.0)
-  offsets = april.offsets_of(Day(date, 0.0, 0.0, 900.0))
-  expect april.range(date, false, 0.0, offsets).is_near(30.0, 1e-12)
+  effect = full_effect(april.aim_of(Day(date, 0.0, 0.0, 900.0)))
+  expect april.range(date, false, 0.0, effect).is_near(30.0, 1e-12)
 }

@@ -34,24 +34,23 @@ pub fn are_idle(leans: [Lean], leads: [Lead]) -> Bool {
   leads.is_empty() and not leans.any(lean => lean.is_felt())
 }
 
-// Moves each site's lean on to today. Each lead comes with how its script departs from its site's
-// usual, of which `measure` picks one part. `lingering` gives the share of yesterday's lean that a
-// site keeps.
-pub fn advance<Measures: Plain>(
+// Moves each site's lean on to today. Each lead comes with its aim, of which `measure` picks one
+// part. `lingering` gives the share of yesterday's lean that a site keeps.
+pub fn advance<Aim: Plain>(
   edit leans: [Lean],
-  leads: [(Lead, Measures)],
-  measure: fn(Measures) -> F64,
+  aims: [(Lead, Aim)],
+  measure: fn(Aim) -> F64,
   field: Field,
   lingering: fn(Int) -> F64,
 ) {
   proved require leans.size == field.site_count()
-  proved require every lead in leads { 0 <= lead.0.site < leans.size }
+  proved require every aim in aims { 0 <= aim.0.site < leans.size }
 
-  watch(edit leans, leads, measure, field, lingering)
-  if leads.is_empty() { return }
+  watch(edit leans, aims, measure, field, lingering)
+  if aims.is_empty() { return }
 
-  pulls = leads.map(((lead, measures)) => {
-    (lead.site, leans[lead.site].pull(lingering(lead.site), measure(measures), lead.days_ahead))
+  pulls = aims.map(((lead, aim)) => {
+    (lead.site, leans[lead.site].pull(lingering(lead.site), measure(aim), lead.days_ahead))
   })
 
   // What's spread is each day's change. That can add up to more than any script has, at a site that
@@ -63,18 +62,18 @@ pub fn advance<Measures: Plain>(
 }
 
 // The same, but the leads add nothing to the shifts. That's enough to keep the envelopes.
-pub fn watch<Measures: Plain>(
+pub fn watch<Aim: Plain>(
   edit leans: [Lean],
-  leads: [(Lead, Measures)],
-  measure: fn(Measures) -> F64,
+  aims: [(Lead, Aim)],
+  measure: fn(Aim) -> F64,
   field: Field,
   lingering: fn(Int) -> F64,
 ) {
   proved require leans.size == field.site_count()
-  proved require every lead in leads { 0 <= lead.0.site < leans.size }
+  proved require every aim in aims { 0 <= aim.0.site < leans.size }
 
-  scripts = leads.map(((lead, measures)) => {
-    (lead.site, measure(measures), lingering(lead.site).powi(lead.days_ahead))
+  scripts = aims.map(((lead, aim)) => {
+    (lead.site, measure(aim), lingering(lead.site).powi(lead.days_ahead))
   })
 
   for site in 0..leans.size {

@@ -3,23 +3,25 @@
 import ../calendar { Date }
 import ../neighbors { Field }
 import ../station { Station }
-import ../temperature { Offsets, stretch_wander }
+import ../temperature { TemperatureEffect, stretch_wander }
 import ./lead { Lead }
 import ./lean { Lean, are_idle }
 
-// Each list has a Lean for each site, and stands for the part of Offsets that has its name.
-pub type Leaning { warmth: List<Lean>, widening: List<Lean>, widening_share: List<Lean> }
+// Each list has a Lean for each site, by the measure of a TemperatureAim that has its name. The two
+// for the range share a field and a pace, so they're always as near to a script as each other, and
+// `widening` is asked for both.
+pub type TemperatureLeans { warmth: List<Lean>, widening: List<Lean>, widening_share: List<Lean> }
   claim @widening.size == @warmth.size and @widening_share.size == @warmth.size
 
-pub fn Leaning.new(site_count: Size) -> Leaning {
+pub fn TemperatureLeans.new(site_count: Size) -> TemperatureLeans {
   leans = List.filled(site_count, Lean())
-  Leaning { warmth: leans, widening: leans, widening_share: leans }
+  TemperatureLeans { warmth: leans, widening: leans, widening_share: leans }
 }
 
-pub fn Leaning.site_count(self) -> Size { @warmth.size }
+pub fn TemperatureLeans.site_count(self) -> Size { @warmth.size }
 
 // Moves on to `today`, leaning toward the leads at each site and nearby.
-pub fn Leaning.advance(
+pub fn TemperatureLeans.advance(
   edit self,
   today: Date,
   stations: [Station],
@@ -36,7 +38,7 @@ pub fn Leaning.advance(
 
   if are_idle(@warmth, leads) and are_idle(@widening, leads) { return }
 
-  aims = leads.map(lead => (lead, stations[lead.site].offsets_of(lead.scripted)))
+  aims = leads.map(lead => (lead, stations[lead.site].aim_of(lead.scripted)))
   lean.advance(
     edit @warmth,
     aims,
@@ -51,11 +53,11 @@ pub fn Leaning.advance(
 }
 
 // Returns none if no script is felt at the site.
-pub fn Leaning.at(self, site: Int) -> Offsets? {
+pub fn TemperatureLeans.effect_at(self, site: Int) -> TemperatureEffect? {
   proved require 0 <= site < @site_count()
 
   if not (@warmth[site].is_felt() or @widening[site].is_felt()) { return none }
-  Offsets {
+  TemperatureEffect {
     warmth: @warmth[site].shift,
     widening: @widening[site].shift,
     widening_share: @widening_share[site].shift,
