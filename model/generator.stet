@@ -9,12 +9,13 @@ import ./bounds { Records }
 import ./calendar { Date, MonthNumber, last_date, out_of_years }
 import ./day { Day }
 import ./daylight { ceiling }
-import ./neighbors { Field, Reach }
+import ./fields { Fields, Scores }
+import ./neighbors { Reach }
 import ./numerics { normal_share_below, rounded_down }
 import ./rain { Downpour, Storm }
 import ./site { Site }
 import ./skies { Skies, Sky }
-import ./station { Anomaly, Pulls, Scores, Station }
+import ./station { Station }
 
 pub type InvalidLayout = place_not_finite(Int) | reach_out_of_range
 
@@ -49,23 +50,6 @@ InvalidScript is Shown {
 
     "can't script {@date} at site {@site}: {reason}"
   }
-}
-
-type Fields { rain: Field, temperature: Field }
-  claim @rain.site_count() == @temperature.site_count()
-
-fn Fields.draw(self, edit rng: random.Rng) -> List<Scores> {
-  claim never panics
-  claim result.size == @rain.site_count()
-
-  dryness = @rain.draw(edit rng)
-  warmth = @temperature.draw(edit rng)
-
-  // The range from low to high depends on cloud, which is as local as rain.
-  stretch = @rain.draw(edit rng)
-  List.filled_by(dryness.size, i => {
-    Scores { dryness: dryness[i], warmth: warmth[i], stretch: stretch[i] }
-  })
 }
 
 // A copy of a Generator goes on to make the same weather as the original, so it can serve as a
@@ -128,7 +112,7 @@ pub fn Generator.new(
     if not (distance.is_finite() and distance > 0.0) { fail :reach_out_of_range }
   }
 
-  fields = Fields { rain: Field(places, reach.rain), temperature: Field(places, reach.temperature) }
+  fields = Fields(places, reach)
   var own_rng = rng
   scores = fields.draw(edit own_rng)
   stations = List.filled_by(sites.size, i => {
@@ -219,29 +203,6 @@ fn Generator.leads(self, counts: fn(Int, Day) -> Bool) -> List<Lead> {
   lead.find(@scripts, @date, @stations.size, counts)
 }
 
-// Returns today's anomaly at each site, allowing for the scripted days there and nearby.
-fn Generator.anomalies(self, scores: [Scores], leads: [Lead]) -> List<Anomaly> {
-  proved require scores.size == @site_count()
-  proved require every lead in leads { 0 <= lead.site < @site_count() }
-  claim never panics
-  claim result.size == @site_count()
-
-  free = List.filled_by(@stations.size, site => @stations[site].drift(@date, scores[site]))
-  if leads.is_empty() { return free }
-
-  pulls = leads.map(lead => {
-    (lead.site, @stations[lead.site].pulls(@date, free[lead.site], lead.scripted, lead.days_ahead))
-  })
-
-  dryness = pull.spread(pulls.map(((site, all)) => (site, all.dryness)), @fields.rain)
-  calm = pull.spread(pulls.map(((site, all)) => (site, all.calm)), @fields.temperature)
-  List.filled_by(free.size, site => Anomaly {
-    ..free[site],
-    dryness: free[site].dryness + dryness[site],
-    warmth: free[site].warmth.shifted(calm[site]),
-  })
-}
-
 // Returns what reaches each site of today's scripted rain, or an empty list if there's none.
 fn Generator.storms(self, scores: [Scores], leads: [Lead]) -> List<Storm> {
   proved require every lead in leads { 0 <= lead.site < @site_count() }
@@ -317,7 +278,7 @@ pub fn Generator.next(edit self) -> List<Day> {
 
   scores = @fields.draw(edit @rng)
   leads = @leads((_, _) => true)
-  anomalies = @anomalies(scores, leads)
+  anomalies = station.anomalies(@stations, @date, @fields, scores, leads)
   @leans.advance(@date, @stations, leads, @fields.temperature, @fields.rain)
   storms = @storms(scores, leads)
   if @skies.have_sunshine() {

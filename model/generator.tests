@@ -31,7 +31,9 @@ test "nothing has to be tamed, however extreme the figures and the scripts are" 
     var rng = copy generator.rng
     scores = generator.fields.draw(edit rng)
     leads = generator.leads((_, _) => true)
-    for anomaly in generator.anomalies(scores, leads) {
+    for anomaly in station.anomalies(
+      generator.stations, generator.date, generator.fields, scores, leads,
+    ) {
       // A dryness below -37 would be a draw of zero, and endless rain.
       expect anomaly.dryness.abs() < 37.0
       expect anomaly.warmth.by_chance().abs() < 1e8 and anomaly.stretch.abs() < 10.0

@@ -8,9 +8,9 @@ import ./blending/sunshine_leans { SunshineLeans }
 import ./calendar { Date }
 import ./day { Day }
 import ./daylight { ceiling }
+import ./fields { Scores }
 import ./neighbors { Field }
 import ./site { Site }
-import ./station { Scores }
 import ./sunshine { Sunshine }
 import ./wander { Departure }
 

@@ -1,25 +1,21 @@
 // One site's weather as it goes from day to day.
 
 import ./blending/calm { Calmed }
+import ./blending/lead { Lead }
 import ./blending/pull { Pull }
 import ./bounds { Bounds, Records }
 import ./calendar { Date, Month, MonthNumber }
 import ./climate { Climate }
 import ./day { Day }
+import ./fields { Fields, Scores }
 import ./numerics { normal_score, normal_share_below }
 import ./rain { Rain, Storm, freakishness }
 import ./temperature { Temperature, TemperatureAim, TemperatureEffect, stretch_wander }
 import ./wander { Departure }
 
-// A day's random numbers for one site, each from the standard normal distribution.
-pub data Scores { dryness: F64, warmth: F64, stretch: F64 }
-
 // How a day departs from the usual. `dryness` is a standard normal score, and a low one means
 // rain. `stretch` widens the range from low to high.
 pub data Anomaly { dryness: F64, warmth: Calmed, stretch: F64 }
-
-// What a site's next scripted day does to today's dryness, and to the warmth that chance gave.
-pub data Pulls { dryness: Pull, calm: Pull }
 
 type MonthModel { rain: Rain, temperature: Temperature, bounds: Bounds, lingering: F64 }
 type Yesterday { was_wet: Bool, wet_share: F64, anomaly: Anomaly }
@@ -66,7 +62,7 @@ fn Station.rain_chance(self, today: Date) -> F64 {
 }
 
 // Returns the anomaly that follows from yesterday's by chance alone.
-pub fn Station.drift(self, today: Date, scores: Scores) -> Anomaly {
+fn Station.drift(self, today: Date, scores: Scores) -> Anomaly {
   before = @yesterday.anomaly
   month = @month(today)
   Anomaly {
@@ -76,14 +72,42 @@ pub fn Station.drift(self, today: Date, scores: Scores) -> Anomaly {
   }
 }
 
-// Works out how today's `free` anomaly should change to lead to a day that's `days_ahead`, which is
-// 0 if it's today.
-pub fn Station.pulls(self, today: Date, free: Anomaly, scripted: Day, days_ahead: Int) -> Pulls {
-  before = @yesterday.anomaly
-  Pulls {
-    dryness: @rain_pull(today, free.dryness, scripted, days_ahead),
-    calm: free.warmth.pull(before.warmth, @lingering(today), days_ahead),
-  }
+// Returns today's anomaly at each station, allowing for the scripted days there and nearby.
+pub fn anomalies(
+  stations: [Station],
+  today: Date,
+  fields: Fields,
+  scores: [Scores],
+  leads: [Lead],
+) -> List<Anomaly> {
+  proved require scores.size == stations.size and fields.rain.site_count() == stations.size
+  proved require every lead in leads { 0 <= lead.site < stations.size }
+  claim never panics
+  claim result.size == stations.size
+
+  free = List.filled_by(stations.size, site => stations[site].drift(today, scores[site]))
+  if leads.is_empty() { return free }
+
+  dryness_pulls = leads.map(lead => {
+    (
+      lead.site,
+      stations[lead.site].rain_pull(today, free[lead.site].dryness, lead.scripted, lead.days_ahead),
+    )
+  })
+
+  calm_pulls =
+    leads.map(lead => (lead.site, stations[lead.site].calm_pull(today, free[lead.site], lead)))
+  dryness = pull.spread(dryness_pulls, fields.rain)
+  calm = pull.spread(calm_pulls, fields.temperature)
+  List.filled_by(free.size, site => Anomaly {
+    ..free[site],
+    dryness: free[site].dryness + dryness[site],
+    warmth: free[site].warmth.shifted(calm[site]),
+  })
+}
+
+fn Station.calm_pull(self, today: Date, free: Anomaly, lead: Lead) -> Pull {
+  free.warmth.pull(@yesterday.anomaly.warmth, @lingering(today), lead.days_ahead)
 }
 
 fn Station.rain_pull(self, today: Date, dryness: F64, scripted: Day, days_ahead: Int) -> Pull {
