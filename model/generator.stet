@@ -3,7 +3,7 @@
 import random
 import ./blending/lead { Lead, Scripts }
 import ./blending/lingering
-import ./blending/pull { Pull }
+import ./blending/storm { Storm }
 import ./blending/temperature_leans { TemperatureLeans }
 import ./bounds { Records }
 import ./calendar { Date, MonthNumber, last_date, out_of_years }
@@ -11,8 +11,7 @@ import ./day { Day }
 import ./daylight { ceiling }
 import ./fields { Fields, Scores }
 import ./neighbors { Reach }
-import ./numerics { normal_share_below, rounded_down }
-import ./rain { Downpour, Storm }
+import ./numerics { rounded_down }
 import ./site { Site }
 import ./skies { Skies, Sky }
 import ./station { Station }
@@ -207,42 +206,8 @@ fn Generator.leads(self, counts: fn(Int, Day) -> Bool) -> List<Lead> {
 fn Generator.storms(self, scores: [Scores], leads: [Lead]) -> List<Storm> {
   proved require every lead in leads { 0 <= lead.site < @site_count() }
   proved require scores.size == @site_count()
-  claim never panics
-  claim result.is_empty() or result.size == @site_count()
 
-  todays = leads.filter(lead => lead.days_ahead == 0)
-  if not todays.any(lead => lead.scripted.is_wet) { return [] }
-
-  all = @downpours(scores, todays, lead => if lead.scripted.is_wet { 1.0 } else { 0.0 })
-  freaks = @downpours(scores, todays, lead => @stations[lead.site].freakishness_of(lead.scripted))
-  List.filled_by(all.size, site => Storm { all: all[site], freak: freaks[site] })
-}
-
-// Spreads a `part` of each of today's scripts, from 0 to 1. A site's share is also its chance of
-// being under the rain, or a distant one would always drizzle.
-fn Generator.downpours(
-  self,
-  scores: [Scores],
-  todays: [Lead],
-  part: fn(Lead) -> F64,
-) -> List<Downpour> {
-  proved require scores.size == @site_count()
-  proved require every lead in todays { 0 <= lead.site < @site_count() }
-  claim result.size == @site_count()
-
-  var parts = List<(Int, Pull)>(), rain = List<(Int, Pull)>()
-  for lead in todays {
-    share = part(lead)
-    parts.push((lead.site, Pull { shift: share, strength: 1.0 }))
-    rain.push((lead.site, Pull { shift: share * lead.scripted.rain, strength: 1.0 }))
-  }
-
-  (shares, amounts) = (pull.spread(parts, @fields.rain), pull.spread(rain, @fields.rain))
-  List.filled_by(scores.size, site => Downpour {
-    share: shares[site],
-    rain: amounts[site],
-    is_overhead: normal_share_below(scores[site].dryness) < shares[site],
-  })
+  storm.spread(leads, @fields.rain, scores, site => @stations[site].outlook(@date))
 }
 
 // Says that `day` has all that was scripted, if this site has a script for its date, and otherwise

@@ -4,27 +4,13 @@
 import ./calendar { Month }
 import ./day { Amount }
 import ./figures { Figures }
-import ./numerics { tamed, wildest }
+import ./numerics { normal_score, normal_share_below, tamed, wildest }
 
 // The usual estimate when only the number of wet days is known (Geng and others, 1986).
 const default_stickiness = 0.25
 
 // The least that a gauge records, in millimetres.
-const lightest_rain = 0.1
-
-// A script never pulls a draw below this. Going further wouldn't carry a large storm, since some
-// months have no draw for it.
-const rarest_draw = numerics.normal_share_below(-numerics.rarest_score)
-
-// What reaches a site of the rain that's scripted for today, and of the part of it that's a freak
-// where it's scripted.
-pub data Storm { all: Downpour, freak: Downpour }
-
-pub data Downpour {
-  share: F64,
-  rain: F64,          // The millimetres that the share comes to.
-  is_overhead: Bool,  // Only then can it give more than the site's own draws do.
-}
+pub const lightest_rain = 0.1
 
 pub type Rain {
   // The share of the month's days that are wet.
@@ -114,30 +100,6 @@ fn Rain.above_least(self, chance: F64, draw: F64) -> F64 {
   @scale * (chance / draw).ln().pow(@exponent)
 }
 
-// Adds to a day's `amount` the part of a freak that's beyond what this month's draws can give. A
-// month with no wet days has no day that's as rare as ordinary rain, so it takes that too.
-pub fn Rain.with_storm(self, chance: F64, amount: Amount?, storm: Storm) -> Amount? {
-  proved require (amount else 0.0) <= 2.0 * wildest
-  claim never panics
-  claim if result is some(rain) { rain > 0.0 and rain.is_finite() }
-
-  downpour = if @wet_share == 0.0 { storm.all } else { storm.freak }
-  if not downpour.is_overhead { return amount }
-  beyond = tamed(downpour.rain - downpour.share * (@amount(chance, rarest_draw) else 0.0))
-  if beyond >= lightest_rain { (amount else 0.0) + beyond } else { amount }
-}
-
-// Returns the dryness that gives this much rain, or comes nearest.
-pub fn Rain.dryness_of(self, chance: F64, amount: F64) -> F64 {
-  numerics.normal_score(if @wet_share == 0.0 { 0.0 } else { @draw_for(chance, amount) })
-}
-
-// Says how far scripted rain of this dryness is a freak at its own site: 0 up to one day in 2,000,
-// and 1 from one in 4,300. Ordinary rain is as rare next door as it is there, which keeps each
-// site's averages. A freak is judged by each site's own month, or a shower in a desert would be a
-// flood.
-pub fn freakishness(dryness: F64) -> F64 { 1.0 - ((dryness + 3.5) / 0.2).clamp(0.0, 1.0).powi(2) }
-
 // Returns the draw for which `amount` gives this much rain, or comes nearest.
 fn Rain.draw_for(self, chance: F64, amount: F64) -> F64 {
   excess = max(amount - @least, 0.0) / @scale
@@ -155,4 +117,17 @@ pub fn Rain.chance_given(self, chance: F64, days_ahead: Int, will_be_wet: Bool) 
 
   // If neither kind of day could lead there, then there's nothing to choose between them.
   if via_wet + via_dry > 0.0 { via_wet / (via_wet + via_dry) } else { chance }
+}
+
+// One day's chance of rain at a site, and the month that gives the amounts.
+pub data Outlook { month: Rain, chance: F64 }
+
+// Returns the day's rain, or none if it's dry. `dryness` is a standard normal score.
+pub fn Outlook.amount(self, dryness: F64) -> Amount? {
+  @month.amount(@chance, normal_share_below(dryness))
+}
+
+// Returns the dryness that gives this much rain, or comes nearest.
+pub fn Outlook.dryness_of(self, amount: F64) -> F64 {
+  normal_score(if @month.wet_share == 0.0 { 0.0 } else { @month.draw_for(@chance, amount) })
 }

@@ -3,13 +3,14 @@
 import ./blending/calm { Calmed }
 import ./blending/lead { Lead }
 import ./blending/pull { Pull }
+import ./blending/storm { Storm }
 import ./bounds { Bounds, Records }
 import ./calendar { Date, Month, MonthNumber }
 import ./climate { Climate }
 import ./day { Day }
 import ./fields { Fields, Scores }
-import ./numerics { normal_score, normal_share_below }
-import ./rain { Rain, Storm, freakishness }
+import ./numerics { normal_share_below }
+import ./rain { Outlook, Rain }
 import ./temperature { Temperature, TemperatureAim, TemperatureEffect, stretch_wander }
 import ./wander { Departure }
 
@@ -57,8 +58,9 @@ pub fn Station.lingering(self, today: Date) -> F64 { @month(today).lingering }
 
 pub fn Station.aim_of(self, day: Day) -> TemperatureAim { @month(day.date).temperature.aim_of(day) }
 
-fn Station.rain_chance(self, today: Date) -> F64 {
-  @month(today).rain.chance(@yesterday.wet_share, @yesterday.was_wet)
+pub fn Station.outlook(self, today: Date) -> Outlook {
+  month = @month(today).rain
+  Outlook { month, chance: month.chance(@yesterday.wet_share, @yesterday.was_wet) }
 }
 
 // Returns the anomaly that follows from yesterday's by chance alone.
@@ -88,13 +90,8 @@ pub fn anomalies(
   free = List.filled_by(stations.size, site => stations[site].drift(today, scores[site]))
   if leads.is_empty() { return free }
 
-  dryness_pulls = leads.map(lead => {
-    (
-      lead.site,
-      stations[lead.site].rain_pull(today, free[lead.site].dryness, lead.scripted, lead.days_ahead),
-    )
-  })
-
+  dryness_pulls =
+    leads.map(lead => (lead.site, stations[lead.site].dryness_pull(today, free[lead.site], lead)))
   calm_pulls =
     leads.map(lead => (lead.site, stations[lead.site].calm_pull(today, free[lead.site], lead)))
   dryness = pull.spread(dryness_pulls, fields.rain)
@@ -106,35 +103,12 @@ pub fn anomalies(
   })
 }
 
+fn Station.dryness_pull(self, today: Date, free: Anomaly, lead: Lead) -> Pull {
+  storm.dryness_pull(@outlook(today), free.dryness, lead)
+}
+
 fn Station.calm_pull(self, today: Date, free: Anomaly, lead: Lead) -> Pull {
   free.warmth.pull(@yesterday.anomaly.warmth, @lingering(today), lead.days_ahead)
-}
-
-fn Station.rain_pull(self, today: Date, dryness: F64, scripted: Day, days_ahead: Int) -> Pull {
-  rain = @month(today).rain
-  chance = @rain_chance(today)
-  draw = normal_share_below(dryness)
-  steered = if days_ahead > 0 {
-    normal_score(rescale(draw, rain.chance_given(chance, days_ahead, scripted.is_wet), chance))
-  } else if scripted.is_wet {
-    // The rest comes with the Storm.
-    (1.0 - @freakishness_of(scripted)) * rain.dryness_of(chance, scripted.rain)
-  } else {
-    normal_score(rescale(draw, 0.0, chance))
-  }
-
-  Pull { shift: steered - dryness, strength: rain.stickiness.powi(days_ahead).powi(2) }
-}
-
-// Says how far the rain that's scripted for today is a freak here, from 0 to 1.
-pub fn Station.freakishness_of(self, today: Day) -> F64 {
-  if not today.is_wet { return 0.0 }
-  freakishness(@month(today.date).rain.dryness_of(@rain_chance(today.date), today.rain))
-}
-
-// Moves a draw so that those below `from` are spread evenly below `to`, and the rest above it.
-fn rescale(draw: F64, from: F64, to: F64) -> F64 {
-  if draw <= from { draw / from * to } else { to + (draw - from) / (1.0 - from) * (1.0 - to) }
 }
 
 // Returns the weather that an anomaly stands for today, with any effect of scripts, and a
@@ -151,14 +125,13 @@ pub fn Station.weather(
   claim @records(today.month).allow(result)
 
   month = @month(today)
-  chance = @rain_chance(today)
-  var dryness = anomaly.dryness
-  if storm?.freak is some(freak) and freak.share > 0.0 {
-    dryness += freak.share * month.rain.dryness_of(chance, freak.rain / freak.share)
+  outlook = @outlook(today)
+  amount = if storm is some(near) {
+    near.amount(outlook, anomaly.dryness)
+  } else {
+    outlook.amount(anomaly.dryness)
   }
 
-  var amount = month.rain.amount(chance, normal_share_below(dryness))
-  if storm is some(near) { amount = month.rain.with_storm(chance, amount, near) }
   is_wet = amount is not none
   middle =
     month.temperature.middle(today, is_wet, anomaly.warmth.by_chance() + (effect?.warmth else 0.0))
@@ -168,10 +141,9 @@ pub fn Station.weather(
   month.bounds.hold(day.around(today, amount, middle, range))
 }
 
-// Says whether a day gets a wet day's sunshine. A month with no wet days has no brighter dry ones
-// to make up for that, so ordinary rain from next door doesn't dull it. Its own is always a freak.
-pub fn Station.is_overcast(self, today: Day, storm: Storm?) -> Bool {
-  today.is_wet and (@month(today.date).rain.wet_share > 0.0 or storm?.freak.is_overhead == true)
+// Says whether a day gets a wet day's sunshine.
+pub fn Station.is_overcast(self, today: Day, near: Storm?) -> Bool {
+  today.is_wet and storm.rain_dulls(@month(today.date).rain, near)
 }
 
 // Ends the day, which tomorrow then follows from.
