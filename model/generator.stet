@@ -206,6 +206,8 @@ fn Generator.leads(self, counts: fn(Int, Day) -> Bool) -> List<Lead> {
 fn Generator.storms(self, scores: [Scores], leads: [Lead]) -> List<Storm> {
   proved require every lead in leads { 0 <= lead.site < @site_count() }
   proved require scores.size == @site_count()
+  claim never panics
+  claim result.is_empty() or result.size == @site_count()
 
   storm.spread(leads, @fields.rain, scores, site => @stations[site].outlook(@date))
 }

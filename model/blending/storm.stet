@@ -75,7 +75,6 @@ pub fn spread(
 ) -> List<Storm> {
   proved require every lead in leads { 0 <= lead.site < field.site_count() }
   proved require scores.size == field.site_count()
-  claim never panics
   claim result.is_empty() or result.size == field.site_count()
 
   todays = leads.filter(lead => lead.days_ahead == 0)
