@@ -7,6 +7,7 @@ import ./model/calendar
 import ./model/climate
 import ./model/comparison
 import ./model/day
+import ./model/evidence
 import ./model/figures
 import ./model/fitting
 import ./model/generator
@@ -45,9 +46,9 @@ pub type Row = comparison.Row
 pub type Summary = record.Summary
 pub type Week = record.Week
 pub type RepeatedDate = record.RepeatedDate
-pub type MissingMonth = fitting.MissingMonth
-pub type TooFewDays = fitting.TooFewDays
-pub type TooFewReadings = fitting.TooFewReadings
+pub type MissingMonth = evidence.MissingMonth
+pub type TooFewDays = evidence.TooFewDays
+pub type TooFewReadings = evidence.TooFewReadings
 
 // Works out a climate from days that were observed at one site. They may be in any order, and have
 // gaps, but must have at least 10 days in each of the twelve months, over all years together.
@@ -86,12 +87,7 @@ pub fn fit(days: [Day], latitude: F64? = none) -> Climate
   claim if succeeds { identical(result.latitude, latitude) }
   claim if succeeds { figures.have_no_records(result.months) }
 
-  // No month of a climate is decided by just a few days.
-  claim if succeeds {
-    every i in 0..12 { count_in_month(days, i) >= 10 }
-  }
-
-  // Nor is a wet spell.
+  // No wet spell is decided by just a few days.
   claim if succeeds {
     every i in 0..12 {
       result.months[i].wet_spell is none or adjoined_wet_days(days, i) >= 5

@@ -1,13 +1,26 @@
 // Works out a month's optional figures for sunshine. They're measured in kWh/m² and not in shares
 // of the ceiling, so that twilight at the edge of polar night doesn't count as a dazzling day.
 
+import ./climate { Climate }
 import ./day { Day }
 import ./daylight { ceiling }
+import ./evidence { correlation_of, enough_days }
 import ./figures { Figures, max_persistence, max_sunshine_variation, min_sunshine_ratio }
-import ./fitting { correlation_of, enough_days }
 import ./numerics
 import ./record { Record }
 import ./sunshine { Sunshine, variance, weight_of }
+
+// This goes as temperatures do: first the effect of rain, and then what's left. It changes nothing
+// without a latitude.
+pub fn fit(edit months: [Figures; 12], record: Record, latitude: F64?) {
+  if Sunshine.of(Climate(months, latitude)) is some(rough) {
+    for i in 0..12 { fit_wet_ratio(edit months[i], i + 1, record, rough) }
+  }
+
+  if Sunshine.of(Climate(months, latitude)) is some(model) {
+    for i in 0..12 { fit_dullness(edit months[i], i + 1, record, model) }
+  }
+}
 
 type Reading { is_wet: Bool, sunshine: F64, ceiling: F64, usual_share: F64 }
 
@@ -32,7 +45,7 @@ fn readings_in(month: Int, record: Record, model: Sunshine) -> (List<Reading>, L
   (all.filter(reading => reading.is_wet), all.filter(reading => not reading.is_wet))
 }
 
-pub fn fit_wet_ratio(edit figures: Figures, month: Int, record: Record, model: Sunshine) {
+fn fit_wet_ratio(edit figures: Figures, month: Int, record: Record, model: Sunshine) {
   (wet, dry) = readings_in(month, record, model)
   if min(wet.size, dry.size) < enough_days { return }
 
@@ -47,7 +60,7 @@ fn mean_share(readings: [Reading]) -> F64 {
 }
 
 // `model` has the month's fitted `wet_sunshine_ratio`.
-pub fn fit_dullness(edit figures: Figures, month: Int, record: Record, model: Sunshine) {
+fn fit_dullness(edit figures: Figures, month: Int, record: Record, model: Sunshine) {
   (wet, dry) = readings_in(month, record, model)
   all = wet + dry
   if all.size < enough_days { return }
