@@ -85,7 +85,7 @@ pub fn fit(days: [Day], latitude: F64? = none) -> Climate
 
   claim if fails InvalidLatitude(_) { not (-90.0 <= (latitude else 0.0) <= 90.0) }
   claim if succeeds { identical(result.latitude, latitude) }
-  claim if succeeds { figures.have_no_records(result.months) }
+  claim if succeeds { figures.have_no_extremes(result.months) }
 
   // No wet spell is decided by just a few days.
   claim if succeeds {

@@ -179,7 +179,7 @@ fn Figures.out_of_range(self) -> Figure? {
   none
 }
 
-pub spec fn have_no_records(months: [Figures; 12]) -> Bool {
+pub spec fn have_no_extremes(months: [Figures; 12]) -> Bool {
   every i in 0..12 {
     months[i].record_low is none and months[i].record_high is none
   }

@@ -6,7 +6,7 @@ import ./day { Day, largest_figure }
 import ./daylight { mean_ceiling }
 import ./evidence { MissingMonth, TooFewDays, TooFewReadings, correlation_of, enough_days }
 import ./figures {
-  Figures, InvalidMonth, have_no_records, max_persistence, max_rain_variation, max_range_ratio,
+  Figures, InvalidMonth, have_no_extremes, max_persistence, max_rain_variation, max_range_ratio,
   min_rain_per_wet_day, min_range_ratio, shortest_wet_spell,
 }
 import ./rain { Rain }
@@ -46,7 +46,7 @@ pub fn fit(record: Record, latitude: F64?) -> Climate
 
   claim if fails InvalidLatitude(_) { not (-90.0 <= (latitude else 0.0) <= 90.0) }
   claim if succeeds { identical(result.latitude, latitude) }
-  claim if succeeds { have_no_records(result.months) }
+  claim if succeeds { have_no_extremes(result.months) }
   claim if succeeds {
     every i in 0..12 {
       result.months[i].wet_spell is none or adjoined_wet_days(record.days, i) >= 5
@@ -69,7 +69,7 @@ pub fn fit(record: Record, latitude: F64?) -> Climate
 // have a known day beside them.
 fn averages(summaries: [Summary], adjoined: [Int; 12], latitude: F64?) -> [Figures; 12] {
   proved require summaries.size == 12
-  claim have_no_records(result)
+  claim have_no_extremes(result)
   claim every i in 0..12 {
     identical((result[i].low, result[i].high), (summaries[i].low, summaries[i].high))
       and (result[i].wet_spell is none or adjoined[i] >= 5)

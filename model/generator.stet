@@ -5,7 +5,7 @@ import ./blending/lead { Lead, Scripts }
 import ./blending/lingering
 import ./blending/storm { Storm }
 import ./blending/temperature_leans { TemperatureLeans }
-import ./bounds { Records }
+import ./bounds { Extremes }
 import ./calendar { Date, MonthNumber, last_date, out_of_years }
 import ./day { Day }
 import ./daylight { ceiling }
@@ -96,8 +96,8 @@ pub fn Generator.new(
   claim if succeeds {
     every i, site in sites {
       every month in 1..=12 {
-        identical(result.records(i, month).low, site.climate.months[month - 1].record_low)
-          and identical(result.records(i, month).high, site.climate.months[month - 1].record_high)
+        identical(result.extremes(i, month).low, site.climate.months[month - 1].record_low)
+          and identical(result.extremes(i, month).high, site.climate.months[month - 1].record_high)
       }
     }
   }
@@ -128,17 +128,17 @@ pub fn Generator.new(
 
 pub fn Generator.site_count(self) -> Size { @stations.size }
 
-spec fn Generator.records(self, site: Int, month: MonthNumber) -> Records {
+spec fn Generator.extremes(self, site: Int, month: MonthNumber) -> Extremes {
   if 0 <= site < @stations.size {
-    @stations[site].records(month)
+    @stations[site].extremes(month)
   } else {
-    Records { low: none, high: none }
+    Extremes { low: none, high: none }
   }
 }
 
-spec fn Generator.keeps_records_of(self, earlier: Generator) -> Bool {
+spec fn Generator.keeps_extremes_of(self, earlier: Generator) -> Bool {
   every site: Int, month: MonthNumber {
-    identical(@records(site, month), earlier.records(site, month))
+    identical(@extremes(site, month), earlier.extremes(site, month))
   }
 }
 
@@ -174,7 +174,7 @@ pub fn Generator.script(edit self, site: Int, day: Day) fails InvalidScript {
   }
 
   claim identical(@skies.sites, old @skies.sites)
-  claim @keeps_records_of(old self)
+  claim @keeps_extremes_of(old self)
   claim @date == old @date and @site_count() == (old self).site_count()
   claim every other: Int, date: Date {
     (other == site and date == day.date)
@@ -218,7 +218,7 @@ spec fn Generator.is_honored_by(self, site: Int, day: Day) -> Bool {
   if @scripted(site, day.date) is some(scripted) {
     day.keeps(scripted)
   } else {
-    @records(site, day.date.month).allow(day)
+    @extremes(site, day.date.month).allow(day)
   }
 }
 
@@ -241,7 +241,7 @@ pub fn Generator.next(edit self) -> List<Day> {
   claim every site, today in result { today.is_lit_for(@skies.latitude(site)) }
   claim identical(@skies.sites, old @skies.sites)
   claim @date.is_day_after(old @date)
-  claim @keeps_scripts_of(old self) and @keeps_records_of(old self)
+  claim @keeps_scripts_of(old self) and @keeps_extremes_of(old self)
 
   scores = @fields.draw(edit @rng)
   leads = @leads((_, _) => true)
@@ -255,7 +255,7 @@ pub fn Generator.next(edit self) -> List<Day> {
   var days = List<Day>()
   for site in 0..@stations.size {
     // Each site so far has today's day, which is its script if it had one.
-    invariant days.size == site and @keeps_records_of(old self)
+    invariant days.size == site and @keeps_extremes_of(old self)
     invariant every i, made in days { made.date == @date and (old self).is_honored_by(i, made) }
     invariant every i, made in days { made.is_lit_for(@skies.latitude(i)) }
     invariant every key: (Int, Date) {
@@ -294,13 +294,13 @@ pub fn Generator.run(edit self, days: Size) -> List<List<Day>> {
   }
 
   claim identical(@skies.sites, old @skies.sites)
-  claim @date >= old @date and @keeps_scripts_of(old self) and @keeps_records_of(old self)
+  claim @date >= old @date and @keeps_scripts_of(old self) and @keeps_extremes_of(old self)
 
   var records = List.filled(@stations.size, List<Day>())
   for count in 0..days {
     invariant records.size == @site_count() and @site_count() == (old self).site_count()
     invariant identical(@skies.sites, old @skies.sites)
-    invariant @date >= old @date and @keeps_scripts_of(old self) and @keeps_records_of(old self)
+    invariant @date >= old @date and @keeps_scripts_of(old self) and @keeps_extremes_of(old self)
     invariant every site, record in records {
       record.size == count and (old self).leads_to(site, record, @date)
     }

@@ -111,9 +111,9 @@ fn Rain.draw_for(self, chance: F64, amount: F64) -> F64 {
 pub fn Rain.chance_given(self, chance: F64, days_ahead: Int, will_be_wet: Bool) -> F64 {
   memory = @stickiness.powi(days_ahead)
   usual = if will_be_wet { @wet_share } else { 1.0 - @wet_share }
-  lean = if will_be_wet { memory } else { -memory }
-  via_wet = chance * (usual + lean * (1.0 - @wet_share))
-  via_dry = (1.0 - chance) * (usual - lean * @wet_share)
+  tilt = if will_be_wet { memory } else { -memory }
+  via_wet = chance * (usual + tilt * (1.0 - @wet_share))
+  via_dry = (1.0 - chance) * (usual - tilt * @wet_share)
 
   // If neither kind of day could lead there, then there's nothing to choose between them.
   if via_wet + via_dry > 0.0 { via_wet / (via_wet + via_dry) } else { chance }

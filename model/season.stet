@@ -26,10 +26,10 @@ pub fn nonnegative_arc(means: [F64], index: MonthIndex) -> Arc {
   claim if are_bounded(means) { result.is_bounded() }
 
   // If neither end is above this, the bend doesn't have to go below zero to keep the mean.
-  ceiling = 1.5 * means[index]
-  start = min(at_start_of(means, index).clamp(0.0, 1.5 * in_month(means, index - 1)), ceiling)
-  end = min(at_start_of(means, index + 1).clamp(0.0, 1.5 * in_month(means, index + 1)), ceiling)
-  Arc { start, bend: (ceiling - start) + (ceiling - end), end }
+  highest_end = 1.5 * means[index]
+  start = min(at_start_of(means, index).clamp(0.0, 1.5 * in_month(means, index - 1)), highest_end)
+  end = min(at_start_of(means, index + 1).clamp(0.0, 1.5 * in_month(means, index + 1)), highest_end)
+  Arc { start, bend: (highest_end - start) + (highest_end - end), end }
 }
 
 pub spec fn Arc.never_dips(self) -> Bool { not (@start < 0.0 or @bend < 0.0 or @end < 0.0) }

@@ -4,7 +4,7 @@ import ./blending/calm { Calmed }
 import ./blending/lead { Lead }
 import ./blending/pull { Pull }
 import ./blending/storm { Storm }
-import ./bounds { Bounds, Records }
+import ./bounds { Bounds, Extremes }
 import ./calendar { Date, Month, MonthNumber }
 import ./climate { Climate }
 import ./day { Day }
@@ -50,8 +50,8 @@ pub fn Station.new(climate: Climate, lingering: [F64; 12], start: Date, scores: 
 
 fn Station.month(self, date: Date) -> read MonthModel { @months[date.month - 1] }
 
-pub spec fn Station.records(self, month: MonthNumber) -> Records {
-  @months[month - 1].bounds.records
+pub spec fn Station.extremes(self, month: MonthNumber) -> Extremes {
+  @months[month - 1].bounds.extremes
 }
 
 pub fn Station.lingering(self, today: Date) -> F64 { @month(today).lingering }
@@ -122,7 +122,7 @@ pub fn Station.weather(
 ) -> Day {
   claim never panics
   claim result.date == today and result.sunshine is none
-  claim @records(today.month).allow(result)
+  claim @extremes(today.month).allow(result)
 
   month = @month(today)
   outlook = @outlook(today)

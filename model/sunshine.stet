@@ -198,11 +198,11 @@ fn Sunshine.share(
 
 // Returns the share for a brightness. If `size` is its standard deviation, those average `mean`.
 fn on_curve(mean: F64, size: F64, brightness: F64) -> F64 {
-  min(mean / dullest, 1.0) * normal_share_below(middle(mean, size) + brightness)
+  min(mean / dullest, 1.0) * normal_share_below(median_score(mean, size) + brightness)
 }
 
 // Returns the score around which a brightness of this size gives shares that average `usual`.
-fn middle(usual: F64, size: F64) -> F64 { score_of(usual) * (1.0 + size * size).sqrt() }
+fn median_score(usual: F64, size: F64) -> F64 { score_of(usual) * (1.0 + size * size).sqrt() }
 
 fn score_of(share: F64) -> F64 { quick_normal_score(share.clamp(dullest, brightest)) }
 
@@ -232,13 +232,13 @@ pub fn Sunshine.aim_of(self, day: Day, size: F64) -> SunshineAim? {
     of_light: extra / max(usual, dullest),
     of_cloud: extra / cloud(usual),
     of_all_days: extra / max(@mean_share(day.date), dullest),
-    freak: freakishness(score_of(share) - middle(usual, size), size)
+    freak: freak_part_of_brightness(score_of(share) - median_score(usual, size), size)
       * (score_of(share) - score_of(usual)),
   }
 }
 
-// Says how far a brightness is a freak, from 0 to 1. If `size` is 0, any at all is one.
-fn freakishness(brightness: F64, size: F64) -> F64 {
+// Returns how much of a brightness is a freak, from 0 to 1. If `size` is 0, any at all is one.
+fn freak_part_of_brightness(brightness: F64, size: F64) -> F64 {
   if brightness.abs() <= freak_from * size { return 0.0 }
   min((brightness.abs() / size - freak_from) / (freak_by - freak_from), 1.0)
 }

@@ -1,5 +1,5 @@
 // One month's temperatures. A day has a middle temperature and a range from low to high. Each has
-// a usual value for the date and the sky, and wanders around that from day to day.
+// a usual value for the date and for being wet or dry, and wanders around that from day to day.
 
 import ./calendar { Date, Month }
 import ./climate { Climate }
@@ -38,13 +38,13 @@ pub type Temperature {
   pub readonly warmth_wander: Wander,
   middle_course: Arc,
   range_course: Arc,
-  wet: Sky,
-  dry: Sky,
+  wet: Adjustment,
+  dry: Adjustment,
 }
   claim @middle_course.is_bounded() and @range_course.is_bounded() and @range_course.never_dips()
 
 // What being wet, or dry, does to a day. Over the month, the two cancel out.
-type Sky { warming: F64, range_factor: F64 }
+type Adjustment { warming: F64, range_factor: F64 }
   claim -2e6 <= @warming <= 2e6 and 0.0 <= @range_factor <= 1000.0
 
 // Takes the month's position in the year, and its share of wet days.
@@ -63,15 +63,15 @@ pub fn Temperature.new(climate: Climate, index: MonthIndex, wet_share: F64) -> T
     warmth_wander: warmth_wander(figures),
     middle_course: season.arc(months.map(month => (month.low + month.high) / 2.0), index),
     range_course: season.nonnegative_arc(months.map(month => month.high - month.low), index),
-    wet: Sky {
+    wet: Adjustment {
       warming: figures.wet_warming * dry_share,
       range_factor: figures.wet_range_ratio * dry_factor,
     },
-    dry: Sky { warming: -figures.wet_warming * wet_share, range_factor: dry_factor },
+    dry: Adjustment { warming: -figures.wet_warming * wet_share, range_factor: dry_factor },
   }
 }
 
-fn Temperature.sky(self, is_wet: Bool) -> Sky {
+fn Temperature.adjustment(self, is_wet: Bool) -> Adjustment {
   if is_wet { @wet } else { @dry }
 }
 
@@ -79,11 +79,11 @@ fn Temperature.sky(self, is_wet: Bool) -> Sky {
 pub fn Temperature.middle(self, date: Date, is_wet: Bool, warmth: F64) -> F64 {
   claim -1e21 <= result <= 1e21
 
-  @middle_course.on(date) + @sky(is_wet).warming + tamed(warmth)
+  @middle_course.on(date) + @adjustment(is_wet).warming + tamed(warmth)
 }
 
 pub fn Temperature.usual_range(self, date: Date, is_wet: Bool) -> F64 {
-  @range_course.on(date) * @sky(is_wet).range_factor
+  @range_course.on(date) * @adjustment(is_wet).range_factor
 }
 
 // A script crosses in degrees to a day whose usual range is wider than its own, so that it isn't

@@ -20,11 +20,11 @@ pub fn Wander.steer(self, yesterday: F64, today: F64, target: F64, days_ahead: I
   expected = @persistence * yesterday
   memory = @persistence.powi(days_ahead)
   freedom = ((1.0 - memory * memory) / (1.0 - (memory * @persistence).powi(2))).sqrt()
-  expected + @lean(expected, target, days_ahead) + freedom * (today - expected)
+  expected + @mean_shift(expected, target, days_ahead) + freedom * (today - expected)
 }
 
 // Returns how far that moves today's mean, which would otherwise be `expected`.
-pub fn Wander.lean(self, expected: F64, target: F64, days_ahead: Int) -> F64 {
+pub fn Wander.mean_shift(self, expected: F64, target: F64, days_ahead: Int) -> F64 {
   memory = @persistence.powi(days_ahead)
   gain = memory * (1.0 - @persistence * @persistence) / (1.0 - (memory * @persistence).powi(2))
   gain * (target - memory * expected)

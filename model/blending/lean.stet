@@ -89,7 +89,7 @@ pub fn watch<Aim: Plain>(
 fn Lean.pull(self, lingering: F64, target: F64, days_ahead: Int) -> Pull {
   wander = Wander { size: 0.0, persistence: lingering }
   Pull {
-    shift: wander.lean(@shift, target, days_ahead),
+    shift: wander.mean_shift(@shift, target, days_ahead),
     strength: wander.settled_share(days_ahead),
   }
 }
