@@ -1,4 +1,5 @@
-// Makes the weather for a group of sites, one day after another.
+// Makes the weather for a group of sites, one day after another. blending/README.md says how its
+// scripts reach other days and sites.
 
 import random
 import ./blending/lead { Lead, Scripts }

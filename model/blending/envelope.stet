@@ -1,4 +1,5 @@
 // Keeps track of the most unusual scripts around a site, which no day there may go beyond.
+// Lingering only keeps two sites in step, so this is what stops scripts at several from adding up.
 
 // A script is around a day that would feel this share of it, if it were the only one. One that's
 // further off counts for less in proportion, so that a remote freak excuses no pile-up.

@@ -1,5 +1,6 @@
 // What scripts add to one measure of the weather, such as its warmth. It builds before a script,
 // fades after it, and has no randomness, so it's how far a day averages from the usual.
+// README.md in this folder says how it fits with the rest.
 
 import ../neighbors { Field }
 import ../wander { Wander }
@@ -14,7 +15,8 @@ pub fn Lean.new() -> Lean { Lean { shift: 0.0, nearness: 0.0, envelope: Envelope
 
 pub fn Lean.is_felt(self) -> Bool { @nearness > 0.0 }
 
-// Returns the share of a day's usual scatter that its nearest script leaves to chance.
+// Returns the share of a day's usual scatter that its nearest script leaves to chance. It's for
+// chance that goes through a curve, whose mean would move if it were calmed as warmth is.
 pub fn Lean.freedom(self) -> F64 { (1.0 - @nearness * @nearness).sqrt() }
 
 // Scripts are forgotten once they've faded to this share, and then cost no more time.
