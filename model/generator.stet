@@ -200,6 +200,10 @@ pub fn Generator.script(edit self, site: Int, day: Day) fails InvalidScript {
 
 // Returns the scripts that today leans toward, among those that count.
 fn Generator.leads(self, counts: fn(Int, Day) -> Bool) -> List<Lead> {
+  claim never panics
+  claim every lead in result { 0 <= lead.site < @site_count() }
+
+  if @scripts.is_empty() { return [] }
   lead.find(@scripts, @date, @stations.size, counts)
 }
 

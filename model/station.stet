@@ -74,8 +74,9 @@ fn Station.drift(self, today: Date, scores: Scores) -> Anomaly {
   }
 }
 
-// Returns today's anomaly at each station, allowing for the scripted days there and nearby.
-pub fn anomalies(
+// Returns today's anomaly at each station, allowing for the scripted days there and nearby. It's
+// inlined to keep a lone site fast.
+pub inline fn anomalies(
   stations: [Station],
   today: Date,
   fields: Fields,

@@ -23,8 +23,6 @@ pub fn find(
   claim every lead in result { 0 <= lead.site < site_count }
 
   var leads = List<Lead>()
-  if scripts.is_empty() { return leads }
-
   for site in 0..site_count {
     if upcoming(scripts, today, site, day => counts(site, day)) is some((scripted, days_ahead)) {
       leads.push(Lead { site, scripted, days_ahead })

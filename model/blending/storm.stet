@@ -77,9 +77,9 @@ pub fn spread(
   proved require scores.size == field.site_count()
   claim result.is_empty() or result.size == field.site_count()
 
-  todays = leads.filter(lead => lead.days_ahead == 0)
-  if not todays.any(lead => lead.scripted.is_wet) { return [] }
+  if not leads.any(lead => lead.days_ahead == 0 and lead.scripted.is_wet) { return [] }
 
+  todays = leads.filter(lead => lead.days_ahead == 0)
   all = downpours(todays, field, scores, lead => if lead.scripted.is_wet { 1.0 } else { 0.0 })
   freaks = downpours(
     todays,
