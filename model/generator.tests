@@ -1,4 +1,6 @@
-import /tests/extremes { DayNumber, Level, Levels, figures, sunlit, sunshine_for, temperatures }
+import /tests/helpers/draws {
+  DayNumber, Level, Levels, extreme_figures, sunlit, sunshine_for, temperatures,
+}
 import ./climate { Climate }
 import ./neighbors { Place }
 
@@ -10,8 +12,8 @@ test "nothing has to be tamed, however extreme the figures and the scripts are" 
   seed: Int,
 ) {
   sites = List.filled_by(4, site => {
-    var months = [figures(levels[0]); 12]
-    for i in 0..12 { months[i] = figures(levels[(i + site) % 4]) }
+    var months = [extreme_figures(levels[0]); 12]
+    for i in 0..12 { months[i] = extreme_figures(levels[(i + site) % 4]) }
     Site {
       climate: Climate(months),
       place: Place { east: [0.0, 1e-9, 50.0, 1e308][distances[site]] },
@@ -61,7 +63,7 @@ test "brightness stays finite, however extreme the figures and the scripts are" 
   seed: Int,
 ) {
   sites = List.filled_by(4, site => Site {
-    climate: sunlit([figures(levels[site]); 12], places[site], levels),
+    climate: sunlit([extreme_figures(levels[site]); 12], places[site], levels),
     place: Place { east: [0.0, 1e-9, 50.0, 1e308][distances[site]] },
   })
 

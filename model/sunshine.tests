@@ -1,5 +1,5 @@
-import /tests/extremes { Level }
-import /tests/samples { london, temperate, with_sunshine }
+import /tests/helpers/climates { london, temperate, with_sunshine }
+import /tests/helpers/draws { Level }
 import ./daylight { mean_ceiling }
 import ./figures { Figures }
 

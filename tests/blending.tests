@@ -1,6 +1,8 @@
 import random
 import weather { Date, Day, Generator }
-import ./samples { mean, mild_sites, monsoon, new_year, one_site }
+import ./helpers/climates { mild_sites, monsoon }
+import ./helpers/measures { mean }
+import ./helpers/runs { new_year, one_site }
 
 // The usual middle temperature is 10.
 const hot_day = Day(Date { ..new_year, day: 20 }, 0.0, 20.0, 30.0)

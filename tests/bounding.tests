@@ -1,9 +1,9 @@
 // A month's record low and record high.
 import random
 import weather { Climate, Day, Figures, Generator, Month, Place, Site }
-import ./samples {
-  in_month, july, july_runs, mean, monsoon, new_year, temperate, with_sunshine, years_in, years_of,
-}
+import ./helpers/climates { monsoon, temperate, with_sunshine }
+import ./helpers/measures { in_month, mean }
+import ./helpers/runs { july, july_runs, new_year, years_in, years_of }
 
 const desert = [Figures { rain: 2.0, wet_days: 0.5, low: 32.0, high: 47.0 }; 12]
 const farm = [temperate; 12]

@@ -2,10 +2,9 @@
 import random
 import weather { Day, Figures, Generator, Site }
 import /model/sunshine { Sunshine }
-import ./samples {
-  ceiling_at, deviation, july, july_days, mean, mean_sunshine, replayed, site_at, sunshine_of,
-  temperate,
-}
+import ./helpers/climates { site_at, temperate }
+import ./helpers/measures { ceiling_at, deviation, mean, mean_sunshine, sunshine_of }
+import ./helpers/runs { july, july_days, replayed }
 
 const sunny = Figures { rain: 0.0, wet_days: 0.0, low: 7.0, high: 15.0, sunshine: 7.0 }
 

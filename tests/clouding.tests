@@ -1,10 +1,9 @@
 // Scripts at sites that have sunshine.
 import random
 import weather { Climate, Date, Day, Figures, Generator, InvalidScript, Place, Site }
-import ./samples {
-  arctic, in_month, london, london_sunshine, mean_sunshine, new_year, sunshine_of, temperate,
-  without_sunshine, years_in,
-}
+import ./helpers/climates { arctic, london, london_sunshine, temperate }
+import ./helpers/measures { in_month, mean_sunshine, sunshine_of, without_sunshine }
+import ./helpers/runs { new_year, years_in }
 
 fn june(day: Int) -> Date { Date { year: 2027, month: 6, day } }
 

@@ -1,5 +1,6 @@
 import weather { Climate, Comparison, Day, Figures, Row, Summary }
-import ./samples { mild, monsoon, new_year, years_of }
+import ./helpers/climates { mild, monsoon }
+import ./helpers/runs { new_year, years_of }
 
 fn is_within(actual: F64?, requested: F64?, share: F64) -> Bool {
   actual is some(a) and requested is some(r) and a.is_near(r, share * r)

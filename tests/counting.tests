@@ -2,7 +2,9 @@
 import random
 import time
 import weather { Climate, Date, Day, Figures, RepeatedDate }
-import ./samples { mean, mild, monsoon, years_of }
+import ./helpers/climates { mild, monsoon }
+import ./helpers/measures { mean }
+import ./helpers/runs { years_of }
 
 type Tenths = Int where 0 <= it <= 6
 

@@ -1,60 +1,11 @@
 // Tries the ends of every range together, where a division by zero or an overflow would be.
 import random
-import weather { Climate, Date, Day, Figures, Generator, Month, Place, Site }
-import /model/daylight { ceiling, mean_ceiling }
-import ./samples { ceiling_at }
-
-pub type Level = Int where 0 <= it <= 3
-pub type Levels = [Level; 10]
-pub type DayNumber = Int where 1 <= it <= 28
-
-pub fn temperatures(a: Level, b: Level) -> (F64, F64) {
-  degrees = [10.0, 10.000_000_000_000_002, -273.15, 1e6]
-  (min(degrees[a], degrees[b]), max(degrees[a], degrees[b]))
+import weather { Climate, Date, Day, Generator, Place, Site }
+import ./helpers/draws {
+  DayNumber, Level, Levels, extreme_figures, sunlit, sunshine_for, temperatures,
+  with_extreme_records,
 }
-
-pub fn figures(levels: Levels) -> Figures {
-  wet_days = [0.0, 1e-300, 14.0, 29.0][levels[0]]
-  (low, high) = temperatures(levels[1], levels[2])
-  Figures {
-    rain: wet_days * [2e-6, 0.1, 5.0, 30_000.0][levels[3]],
-    wet_days,
-    low,
-    high,
-    wet_spell: if wet_days == 0.0 or levels[4] == 0 {
-      none
-    } else {
-      max([1.0, 3.0, 1e6][levels[4] - 1], if wet_days == 29.0 { 29.0 } else { 1.0 })
-    },
-    rain_variation: [0.0, 1e-9, 1.0, 5.0][levels[5]],
-    drift: [0.0, 1e-300, 3.0, 1e6][levels[6]],
-    persistence: [0.0, 1e-300, 0.5, 0.99][levels[7]],
-    wet_warming: [0.0, 1.0, -1e6, 1e6][levels[8]],
-    wet_range_ratio: [1.0, 0.5, 0.1, 10.0][levels[9]],
-  }
-}
-
-// Adds sunshine at one of three latitudes, or leaves the climate with none.
-pub fn sunlit(months: [Figures; 12], place: Level, levels: [Levels; 4]) -> Climate {
-  if place == 0 { return Climate(months) }
-  latitude = [51.5, 72.0, -90.0][place - 1]
-  var lit = months
-  for i, month in Month.all {
-    chosen = levels[(i + place) % 4]
-    lit[i].sunshine = [0.5, 0.0, 1e-300, 1.0][chosen[9]] * mean_ceiling(latitude, month)
-    lit[i].wet_sunshine_ratio = [0.6, 0.1, 0.99, 1.0][chosen[8]]
-    lit[i].sunshine_variation = [0.17, 0.0, 1e-150, 0.4][chosen[7]]
-    lit[i].sunshine_persistence = [0.4, 0.0, 1e-300, 0.99][chosen[6]]
-  }
-
-  Climate(lit, latitude)
-}
-
-// Returns sunshine that can be scripted in this climate.
-pub fn sunshine_for(climate: Climate, date: Date, level: Level) -> F64? {
-  if level == 0 { return none }
-  [0.0, 0.3, 1.0][level - 1] * ceiling(try climate.latitude, date)
-}
+import ./helpers/measures { ceiling_at }
 
 test "any sunshine that's accepted stays under its ceiling, and changes no rain or temperature" (
   levels: [Levels; 4],
@@ -62,8 +13,8 @@ test "any sunshine that's accepted stays under its ceiling, and changes no rain 
   scripts: List<(Bool, DayNumber, Level, Level)>,
   seed: Int,
 ) {
-  var months = [figures(levels[0]); 12]
-  for i in 0..12 { months[i] = figures(levels[i % 4]) }
+  var months = [extreme_figures(levels[0]); 12]
+  for i in 0..12 { months[i] = extreme_figures(levels[i % 4]) }
   sites = List.filled_by(3, i => Site {
     climate: sunlit(months, places[i], levels),
     place: Place { east: F64(i * i) },
@@ -107,10 +58,10 @@ test "any figures and scripts that are accepted give sound days" (
   seed: Int,
 ) {
   // The two sites have the same months, one month apart.
-  var months = [figures(levels[0]); 12], shifted = [figures(levels[0]); 12]
+  var months = [extreme_figures(levels[0]); 12], shifted = [extreme_figures(levels[0]); 12]
   for i in 0..12 {
-    months[i] = figures(levels[i % 4])
-    shifted[i] = figures(levels[(i + 1) % 4])
+    months[i] = extreme_figures(levels[i % 4])
+    shifted[i] = extreme_figures(levels[(i + 1) % 4])
   }
 
   sites = [
@@ -139,13 +90,6 @@ test "any figures and scripts that are accepted give sound days" (
   }
 }
 
-// Each record is absent, right at the average, a degree beyond it, or at the end of its range.
-pub fn bounded(plain: Figures, low: Level, high: Level) -> Figures {
-  lows = [none, some(plain.low), some(max(plain.low - 1.0, -273.15)), some(-273.15)]
-  highs = [none, some(plain.high), some(min(plain.high + 1.0, 1e6)), some(1e6)]
-  Figures { ..plain, record_low: lows[low], record_high: highs[high] }
-}
-
 test "any records hold, and change only the unscripted temperatures of their own month and site" (
   levels: [Levels; 4],
   records: [(Level, Level); 4],
@@ -153,10 +97,10 @@ test "any records hold, and change only the unscripted temperatures of their own
   scripts: List<(Bool, DayNumber, Level, Level, Level)>,
   seed: Int,
 ) {
-  var months = [figures(levels[0]); 12]
-  for i in 0..12 { months[i] = figures(levels[i % 4]) }
+  var months = [extreme_figures(levels[0]); 12]
+  for i in 0..12 { months[i] = extreme_figures(levels[i % 4]) }
   var limited = months
-  for i, (low, high) in records { limited[i] = bounded(months[i], low, high) }
+  for i, (low, high) in records { limited[i] = with_extreme_records(months[i], low, high) }
 
   neighbor = Site { climate: sunlit(months, place, levels), place: Place { north: 1.0 } }
   runs = [limited, months].map(own => {

@@ -1,5 +1,6 @@
 import weather { Date, Day, Figures, MissingMonth, RepeatedDate }
-import ./samples { mild, monsoon, one_site, years_of }
+import ./helpers/climates { mild, monsoon }
+import ./helpers/runs { one_site, years_of }
 
 // None of these is a default.
 const coastal = Figures {

@@ -1,6 +1,8 @@
 import random
-import weather { Climate, Date, Generator, Site }
-import ./samples { correlation, mean, mild, monsoon, new_year, one_site, years_of }
+import weather { Climate, Date, Day, Generator, Site }
+import ./helpers/climates { mild, monsoon }
+import ./helpers/measures { correlation, mean }
+import ./helpers/runs { new_year, one_site, years_of }
 
 test "over 400 years, each month averages what was asked for" {
   record = years_of(monsoon, 400, 1)
@@ -49,7 +51,7 @@ test "a copy of a generator is a forecast" {
 }
 
 test "the first day is as varied as any other" {
-  var days = List<weather.Day>()
+  var days = List<Day>()
   for seed in 0..1000 {
     var generator = one_site([mild; 12], seed)
     days.append(generator.next())

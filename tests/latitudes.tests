@@ -1,6 +1,8 @@
 // Which figures for sunshine a climate accepts.
 import weather { Climate, Figures, InvalidLatitude, InvalidMonth, Month }
-import ./samples { arctic, arctic_sunshine, london, london_sunshine, temperate, with_sunshine }
+import ./helpers/climates {
+  arctic, arctic_sunshine, london, london_sunshine, temperate, with_sunshine,
+}
 
 fn london_with(month: Month, sunshine: F64?) -> [Figures; 12] {
   var months = with_sunshine(london_sunshine)

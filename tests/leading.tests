@@ -1,6 +1,8 @@
 // How the days before a script lean toward it when other sites have scripts too.
 import weather { Day }
-import ./samples { july, july_runs, mean, sites_along, summer }
+import ./helpers/climates { sites_along, summer }
+import ./helpers/measures { mean }
+import ./helpers/runs { july, july_runs }
 
 // A dry day's middle temperature is usually 19.5 + 5/31.
 const usual = 19.66

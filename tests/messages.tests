@@ -1,5 +1,5 @@
 import weather { InvalidDay, InvalidLayout, InvalidScript, MissingMonth, RepeatedDate }
-import ./samples { new_year }
+import ./helpers/runs { new_year }
 
 test "a refusal says what's wrong, and where" {
   date = new_year

@@ -1,6 +1,8 @@
 import random
 import weather { Day, Generator, Reach }
-import ./samples { correlation, mean, mild_sites, new_year }
+import ./helpers/climates { mild_sites }
+import ./helpers/measures { correlation, mean }
+import ./helpers/runs { new_year }
 
 fn records(kilometres: [F64], reach: Reach = Reach {}) -> List<List<Day>> {
   var generator = Generator(mild_sites(kilometres), new_year, random.new(5), reach)

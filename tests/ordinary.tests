@@ -1,7 +1,9 @@
 // How rain that's ordinary where it's scripted reaches another climate.
 import weather { Day, Figures }
 import /model/rain { Rain }
-import ./samples { july, july_days, mean, replayed, site_at, temperate }
+import ./helpers/climates { site_at, temperate }
+import ./helpers/measures { mean }
+import ./helpers/runs { july, july_days, replayed }
 
 const farm = temperate
 const monsoon = Figures { ..farm, rain: 800.0, wet_days: 25.0 }

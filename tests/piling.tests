@@ -1,7 +1,9 @@
 // Several scripts together take no day further from the usual than the most unusual of them is.
 import random
 import weather { Date, Day, Figures, Generator, Site }
-import ./samples { july, july_days, mean, mean_sunshine, site_at, sunshine_of }
+import ./helpers/climates { site_at }
+import ./helpers/measures { mean, mean_sunshine, sunshine_of }
+import ./helpers/runs { july, july_days }
 
 // With no rain, the usual middle temperature is exactly 20.
 const rainless = Figures { rain: 0.0, wet_days: 0.0, low: 15.0, high: 25.0 }

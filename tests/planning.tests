@@ -1,14 +1,15 @@
 // Sunshine in a comparison.
 import random
 import weather { Climate, Date, Day, Week }
-import ./samples {
-  london, london_sunshine, mean, readings, temperate, two_dull_weeks, years_in, mean_sunshine,
-}
+import ./helpers/climates { london, london_sunshine, temperate }
+import ./helpers/measures { mean, mean_sunshine }
+import ./helpers/readings { two_dull_weeks, year_of_readings }
+import ./helpers/runs { years_in }
 
 fn date(month: Int, day: Int) -> Date { Date { year: 2027, month, day } }
 
 test "a comparison has each month's sunshine, and the earlier of two darkest weeks" {
-  comparison = weather.compare(london(), readings(two_dull_weeks))
+  comparison = weather.compare(london(), year_of_readings(two_dull_weeks))
   expect comparison.months.map(row => row.requested.sunshine) == london_sunshine.map(x => some(x))
   expect comparison.months[2].actual?.sunshine == 25.75 / 31.0
   expect comparison.darkest_week == Week { start: date(3, 10), sunshine: 1.75 }
@@ -22,7 +23,7 @@ test "a comparison has each month's sunshine, and the earlier of two darkest wee
 }
 
 test "a day with no reading, or a missing day, is left out and breaks its week" {
-  unread = readings(day => if day == date(3, 13) { none } else { two_dull_weeks(day) })
+  unread = year_of_readings(day => if day == date(3, 13) { none } else { two_dull_weeks(day) })
   comparison =
     weather.compare(london(), each(unread, unread.filter(day => day.sunshine is not none)))
   expect comparison.months[2].actual?.sunshine == 0.85
@@ -39,16 +40,17 @@ test "the year's sunshine weights each month by its length" {
 }
 
 test "the year has no sunshine if a month has no reading" {
-  comparison = weather.compare(london(), readings(day => if day.month == 5 { none } else { 1.0 }))
+  comparison =
+    weather.compare(london(), year_of_readings(day => if day.month == 5 { none } else { 1.0 }))
   expect comparison.months[4].actual is some(may) and may.sunshine is none
   expect comparison.year.actual is some(year) and year.sunshine is none
 }
 
 test "sunshine on either side alone is printed" {
-  asked = "{weather.compare(london(), readings(_ => none))}"
+  asked = "{weather.compare(london(), year_of_readings(_ => none))}"
   expect asked.lines()[1].ends_with(" - (0.75)") and asked.ends_with("\nDarkest week: -")
 
-  got = "{weather.compare(Climate([temperate; 12]), readings(_ => 0.0))}"
+  got = "{weather.compare(Climate([temperate; 12]), year_of_readings(_ => 0.0))}"
   expect got.lines()[1].ends_with(" 0.00 (-)") and got.lines()[13].ends_with(" 0.00 (-)")
   expect got.ends_with("\nDarkest week: 0.00 kWh/m², from 2027-01-01")
 }
@@ -56,7 +58,7 @@ test "sunshine on either side alone is printed" {
 test "rounding doesn't break a tie between weeks" {
   pattern = [0.1, 0.7, 0.2, 1.1, 0.3, 0.6, 2.3]
   shift = each(0..7)
-  record = readings(day => pattern[(day.day_of_year() + shift) % 7])
+  record = year_of_readings(day => pattern[(day.day_of_year() + shift) % 7])
   expect weather.compare(london(), record).darkest_week?.start == date(1, 1)
 }
 

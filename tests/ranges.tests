@@ -2,7 +2,9 @@
 import random
 import weather { Climate, Day, Figures, Generator, Place, Site }
 import /model/temperature { Temperature }
-import ./samples { deviation, july, july_days, mean, replayed, site_at }
+import ./helpers/climates { site_at }
+import ./helpers/measures { deviation, mean }
+import ./helpers/runs { july, july_days, replayed }
 
 const coast = Figures { rain: 0.0, wet_days: 0.0, low: 15.0, high: 19.0 }
 const inland = Figures { ..coast, low: 12.0, high: 30.0 }

@@ -1,13 +1,17 @@
 // Sunshine in a fit.
 import weather { Date, Day, Figures, InvalidLatitude, InvalidMonth, TooFewDays, TooFewReadings }
 import /model/daylight { ceiling }
-import ./samples {
-  arctic, correlation_with_eve, deviation, london, london_share, readings, temperate,
-  two_dull_weeks, without_sunshine, years_in,
-}
+import ./helpers/climates { arctic, london, temperate }
+import ./helpers/measures { correlation_with_eve, deviation, london_share, without_sunshine }
+import ./helpers/readings { two_dull_weeks, year_of_readings }
+import ./helpers/runs { years_in }
 
 fn may_readings(count: Int) -> List<Day> {
-  readings(date => if date.month == 5 and date.day > count { none } else { two_dull_weeks(date) })
+  year_of_readings(date => if date.month == 5 and date.day > count {
+    none
+  } else {
+    two_dull_weeks(date)
+  })
 }
 
 test "a month's sunshine is the mean of its readings" {
@@ -17,12 +21,12 @@ test "a month's sunshine is the mean of its readings" {
 }
 
 test "a reading above its day's ceiling counts in full" {
-  days = readings(date => if date.month == 1 and date.day == 1 { 15.0 } else { 1.0 })
+  days = year_of_readings(date => if date.month == 1 and date.day == 1 { 15.0 } else { 1.0 })
   expect weather.fit(days, 51.5).months[0].sunshine == 45.0 / 31.0
 }
 
 test "a month whose readings average above its ceiling is refused" {
-  expect weather.fit(readings(two_dull_weeks), 78.0) fails InvalidMonth {
+  expect weather.fit(year_of_readings(two_dull_weeks), 78.0) fails InvalidMonth {
     month: :january,
     fault: :sunshine_out_of_range(_),
   }
@@ -30,12 +34,12 @@ test "a month whose readings average above its ceiling is refused" {
 
 test "rounding doesn't refuse a year in which every day is at its ceiling" {
   latitude = F64(each(-9..=9)) * 10.0
-  days = readings(date => ceiling(latitude, date))
+  days = year_of_readings(date => ceiling(latitude, date))
   days_twice =
     days + days.map(day => Day(Date { ..day.date, year: 2029 }, 0.0, 5.0, 15.0, day.sunshine))
   expect weather.fit(days_twice, latitude) succeeds
   expect weather.fit(
-    readings(date => 1.000_001 * ceiling(latitude, date)),
+    year_of_readings(date => 1.000_001 * ceiling(latitude, date)),
     latitude,
   ) fails InvalidMonth { .. }
 }
@@ -60,7 +64,7 @@ test "too few days are named before too few readings, and those before a bad lat
 
 test "a fit names the earliest month with a fault, in its sunshine or its rain" {
   (bright, faint) = each((2, 8), (8, 2))
-  days = readings(date => if date.month == bright { 15.0 } else { 1.0 }).map(day => {
+  days = year_of_readings(date => if date.month == bright { 15.0 } else { 1.0 }).map(day => {
     Day(day.date, if day.date.month == faint { 1e-9 } else { 0.0 }, 5.0, 15.0, day.sunshine)
   })
 
@@ -144,7 +148,7 @@ test "a fit is never refused for the optional figures of sunshine" (
   place: Level,
 ) {
   latitude = [0.0, 51.5, 66.6, -90.0][place]
-  days = readings(_ => none).map(day => {
+  days = year_of_readings(_ => none).map(day => {
     (is_wet, level) = pattern[day.date.day_of_year() % 13]
     sunshine = [0.0, 1e-320, 0.3, 1.0][level] * ceiling(latitude, day.date)
     Day(day.date, if is_wet { 3.0 } else { 0.0 }, 5.0, 15.0, sunshine)

@@ -2,9 +2,9 @@
 // weather in games that have been saved.
 import random
 import weather { Day, Figures, Generator }
-import ./samples {
-  july, site_at, temperate, london, mild_sites, monsoon, new_year, sunshine_of, years_in, years_of,
-}
+import ./helpers/climates { london, mild_sites, monsoon, site_at, temperate }
+import ./helpers/measures { sunshine_of }
+import ./helpers/runs { july, new_year, years_in, years_of }
 
 // Adds up the rain, the lows and the highs.
 fn totals(record: [Day]) -> Text {

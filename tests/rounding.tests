@@ -1,6 +1,7 @@
 // Records whose days are at the end of a range, where rounding could take an average past it.
 import weather { Climate, Date, Day, Figures, InvalidMonth, Month, MonthNumber }
-import ./samples { mild, years_of }
+import ./helpers/climates { mild }
+import ./helpers/runs { years_of }
 
 // Returns `count` dates in a row, from 1 January 2027.
 fn dates(count: Size) -> List<Date> {

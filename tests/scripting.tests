@@ -1,6 +1,7 @@
 import random
 import weather { Date, Day, Generator, InvalidScript }
-import ./samples { mild_sites, monsoon, new_year, one_site }
+import ./helpers/climates { mild_sites, monsoon }
+import ./helpers/runs { new_year, one_site }
 
 type SiteNumber = Int where 0 <= it <= 2
 type January = Int where 1 <= it <= 20

@@ -1,11 +1,12 @@
 // Sunshine with no scripts.
 import random
 import weather { Climate, Date, Day, Figures, Generator, Place, Reach, Site }
-import ./samples {
-  arctic, ceiling_at, correlation, correlation_with_eve, deviation, in_month, london, london_share,
-  london_sunshine, mean, mean_sunshine, new_year, sunshine_of, temperate, with_sunshine,
-  without_sunshine, years_in, years_of,
+import ./helpers/climates { arctic, london, london_sunshine, temperate, with_sunshine }
+import ./helpers/measures {
+  ceiling_at, correlation, correlation_with_eve, deviation, in_month, london_share, mean,
+  mean_sunshine, sunshine_of, without_sunshine,
 }
+import ./helpers/runs { new_year, years_in, years_of }
 
 test "a thousand years of London have the sunshine that was asked for" {
   set_time_limit(120s)

@@ -1,7 +1,7 @@
 // Records that have few days in some month.
 import random
 import weather { Climate, Date, Day, MissingMonth, Month, TooFewDays }
-import ./samples { mild }
+import ./helpers/climates { mild }
 
 // The days from 1 January 2027 to `last`, `step` apart. Each has 6 mm if it's the 1st, 4th, 7th and
 // so on of its month.

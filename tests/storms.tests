@@ -1,7 +1,9 @@
 // How much of a scripted day's rain reaches the sites around it.
 import random
 import weather { Day, Figures, Generator, Site }
-import ./samples { july, july_runs, mean, mild, new_year, sites_along, summer, years_of }
+import ./helpers/climates { mild, sites_along, summer }
+import ./helpers/measures { mean }
+import ./helpers/runs { july, july_runs, new_year, years_of }
 
 const rainless = Figures { ..summer, rain: 0.0, wet_days: 0.0 }
 

@@ -1,7 +1,9 @@
 // How a script's temperatures reach a site whose figures differ from those of the script's own.
 import random
 import weather { Climate, Day, Figures, Generator, Place, Site }
-import ./samples { july, july_runs, mean, sites_along }
+import ./helpers/climates { sites_along }
+import ./helpers/measures { mean }
+import ./helpers/runs { july, july_runs }
 
 // With no rain, the usual middle temperature is exactly 20.
 const rainless = Figures { rain: 0.0, wet_days: 0.0, low: 15.0, high: 25.0 }
