@@ -1,9 +1,8 @@
+import /tests/helpers/climates { mild }
 import ./figures {
   max_persistence, max_rain_variation, max_range_ratio, max_sunshine_variation, min_range_ratio,
   min_sunshine_ratio,
 }
-
-const mild = Figures { rain: 60.0, wet_days: 10.0, low: 5.0, high: 15.0 }
 
 fn with_month(month: Month, figures: Figures) -> Climate {
   var months = [mild; 12]

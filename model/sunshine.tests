@@ -1,4 +1,4 @@
-import /tests/helpers/climates { london, temperate, with_sunshine }
+import /tests/helpers/climates { farm, london, with_sunshine }
 import /tests/helpers/draws { Level }
 import ./daylight { mean_ceiling }
 import ./figures { Figures }
@@ -20,7 +20,7 @@ fn expected(model: Sunshine, date: Date, is_wet: Bool, measure: fn(F64) -> F64) 
 }
 
 // A climate whose months have these shares of the most that they can.
-fn with_shares(shares: [F64; 12], latitude: F64, figures: Figures = temperate) -> Climate {
+fn with_shares(shares: [F64; 12], latitude: F64, figures: Figures = farm) -> Climate {
   var sunshine = shares
   for i, month in Month.all { sunshine[i] *= mean_ceiling(latitude, month) }
   Climate(with_sunshine(sunshine, figures), latitude)
@@ -36,7 +36,7 @@ test "a month averages its figure, or its ceiling if leap years make that less" 
 ) {
   (latitude, wet_days) = ([0.0, 51.5, -66.0, 90.0][place], [0.0, 1e-12, 10.0, 29.0][wetness])
   figures = Figures {
-    ..temperate,
+    ..farm,
     rain: wet_days,
     wet_days,
     wet_sunshine_ratio: [0.1, 0.3, 0.6, 1.0][ratio],
@@ -68,7 +68,7 @@ const midsummer = Date { year: 2027, month: 6, day: 21 }
 
 test "the variation is the standard deviation of shares that average a half" {
   variation = each(0.0, 0.17, 0.4)
-  figures = Figures { ..temperate, wet_sunshine_ratio: 1.0, sunshine_variation: variation }
+  figures = Figures { ..farm, wet_sunshine_ratio: 1.0, sunshine_variation: variation }
   model = model_of(with_shares([0.5; 12], 0.0, figures))
   expect expected(model, midsummer, false, x => (x - 0.5).powi(2)).sqrt().is_near(variation, 1e-3)
 }
@@ -92,13 +92,13 @@ test "a clearing sky clears through each month, with no jump between them" {
 }
 
 test "a climate with no latitude has no model" {
-  expect Sunshine.of(Climate([temperate; 12])) is none
+  expect Sunshine.of(Climate([farm; 12])) is none
   expect Sunshine.of(london())?.latitude == 51.5
 }
 
 test "the variance that a fit goes by is the model's" {
   (share, variation) = (each(0.001, 0.1, 0.5, 0.8), each(0.05, 0.17, 0.4))
-  figures = Figures { ..temperate, wet_sunshine_ratio: 1.0, sunshine_variation: variation }
+  figures = Figures { ..farm, wet_sunshine_ratio: 1.0, sunshine_variation: variation }
   model = model_of(with_shares([share; 12], 0.0, figures))
   actual = expected(model, midsummer, false, x => (x - share).powi(2))
   expect variance(share, variation).is_near(actual, 0.05 * actual)

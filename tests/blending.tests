@@ -1,6 +1,6 @@
 import random
 import weather { Date, Day, Generator }
-import ./helpers/climates { mild_sites, monsoon }
+import ./helpers/climates { mild, seasonal, sites_along }
 import ./helpers/measures { mean }
 import ./helpers/runs { new_year, one_site }
 
@@ -11,7 +11,7 @@ const at = 19
 
 // Returns 60 days at each site, for each of many seeds.
 fn runs(kilometres: [F64], scripts: [(Int, Day)], count: Size = 400) -> List<List<List<Day>>> {
-  sites = mild_sites(kilometres)
+  sites = sites_along(kilometres, mild)
   var all = List<List<List<Day>>>()
   for seed in 0..count {
     var generator = Generator(sites, new_year, random.new(seed))
@@ -92,10 +92,10 @@ test "a script changes nothing before its lead-in, and wears off" {
 }
 
 test "a script in the next month is judged by that month's usual weather" {
-  // An ordinary 1 June in the monsoon, which is far hotter than 1 May.
+  // An ordinary 1 June, as the rains begin, which is far hotter than 1 May.
   ordinary = Day(Date { ..new_year, month: 6 }, 0.0, 27.5, 39.5)
   shifts = List.filled_by(100, seed => {
-    var plain = one_site(monsoon, seed), scripted = one_site(monsoon, seed)
+    var plain = one_site(seasonal, seed), scripted = one_site(seasonal, seed)
     scripted.script(0, ordinary)
     scripted.run(151)[0][150].middle() - plain.run(151)[0][150].middle()
   })

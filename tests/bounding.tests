@@ -1,13 +1,11 @@
 // A month's record low and record high.
 import random
 import weather { Climate, Day, Figures, Generator, Month, Place, Site }
-import ./helpers/climates { monsoon, temperate, with_sunshine }
+import ./helpers/climates { desert, farm, seasonal, with_sunshine }
 import ./helpers/measures { in_month, mean }
 import ./helpers/runs { july, july_runs, new_year, years_in, years_of }
 
-const desert = [Figures { rain: 2.0, wet_days: 0.5, low: 32.0, high: 47.0 }; 12]
-const farm = [temperate; 12]
-const bounded_farm = with_records(farm, :may, -1.0, 24.0)
+const bounded_farm = with_records([farm; 12], :may, -1.0, 24.0)
 
 fn with_records(months: [Figures; 12], month: Month, low: F64?, high: F64?) -> [Figures; 12] {
   var bounded = months
@@ -22,7 +20,7 @@ fn refusal(months: [Figures; 12]) -> Text {
 }
 
 fn refusal_in_march(low: F64?, high: F64?) -> Text {
-  refusal(with_records(farm, :march, low, high))
+  refusal(with_records([farm; 12], :march, low, high))
 }
 
 test refusal_in_march {
@@ -36,7 +34,7 @@ test refusal_in_march {
 }
 
 test "the earliest month with any fault is named, whether or not that's a record" {
-  var months = with_records(farm, :march, 7.1, each(none, some(14.9)))
+  var months = with_records([farm; 12], :march, 7.1, each(none, some(14.9)))
   months[3].wet_days = 0.0
   expect refusal(months) == "March: the record low is above the average low"
 
@@ -45,7 +43,7 @@ test "the earliest month with any fault is named, whether or not that's a record
 }
 
 test "a desert's record high limits July, and not the months beside it" {
-  days = years_of(with_records(desert, :july, none, 55.0), 1000, 1)
+  days = years_of(with_records([desert; 12], :july, none, 55.0), 1000, 1)
   expect in_month(days, 6).all(day => day.high <= 55.0)
   expect in_month(days, 6).any(day => day.high > 54.0)
   for index in [5, 7] { expect in_month(days, index).any(day => day.high > 55.0) }
@@ -58,7 +56,10 @@ test "a farm's May stays within both records, and comes near them" {
 }
 
 fn beside_plain_farm(months: [Figures; 12]) -> List<Site> {
-  [Site { climate: Climate(months) }, Site { climate: Climate(farm), place: Place { east: 2.0 } }]
+  [
+    Site { climate: Climate(months) },
+    Site { climate: Climate([farm; 12]), place: Place { east: 2.0 } },
+  ]
 }
 
 test "a record doesn't limit a neighbor" {
@@ -77,7 +78,7 @@ test "records change no rain or sunshine" {
 
 test "a script that breaks a record appears, and the days that it pulls stop at the record" {
   scripted = each(Day(july(15), 0.0, 35.0, 45.0), Day(july(15), 9.0, -30.0, -20.0))
-  sites = beside_plain_farm(with_records(farm, :july, -1.0, 24.0))
+  sites = beside_plain_farm(with_records([farm; 12], :july, -1.0, 24.0))
   for run in july_runs(sites, [(0, scripted)], 20) {
     expect run[0].filter(day => day.low < -1.0 or day.high > 24.0) == [scripted]
     expect run[0][13].low == -1.0 or run[0][13].high == 24.0
@@ -93,7 +94,7 @@ test "a fit gives no records" {
 test "a comparison takes days beyond the records like any others" {
   days = Month.all.flat_map(month => month.dates_in(2027)).map(date => Day(date, 0.0, -5.0, 30.0))
   expect "{weather.compare(Climate(bounded_farm), days)}"
-    == "{weather.compare(Climate(farm), days)}"
+    == "{weather.compare(Climate([farm; 12]), days)}"
 }
 
 // Gives every month records that are these many degrees beyond its averages.
@@ -119,12 +120,12 @@ fn expect_averages(months: [Figures; 12], tolerance: F64) {
 // The tolerance is the one for this climate without records.
 test "each month keeps its averages, however near its records are" {
   (below, above) = (each(none, some(0.5), some(3.0)), each(some(0.1), some(2.0)))
-  expect_averages(with_margins(monsoon, below, above), 0.27)
+  expect_averages(with_margins(seasonal, below, above), 0.27)
 }
 
 // With no persistence, chance moves these averages by only about 0.02 degrees.
 test "averages are kept whatever takes days to a record" {
-  steady = Figures { ..temperate, drift: 0.0, persistence: 0.0, wet_warming: 0.0 }
+  steady = Figures { ..farm, drift: 0.0, persistence: 0.0, wet_warming: 0.0 }
   var months = [steady; 12]
   months[1] = each(
     Figures { ..steady, drift: 2.0 },
@@ -139,24 +140,24 @@ test "averages are kept whatever takes days to a record" {
 }
 
 test "averages are kept in a month that still has the drift of the one before" {
-  var months = [Figures { ..temperate, drift: 6.0 }; 12]
-  months[0] = Figures { ..temperate, drift: 0.0, persistence: 0.9, record_high: 16.0 }
+  var months = [Figures { ..farm, drift: 6.0 }; 12]
+  months[0] = Figures { ..farm, drift: 0.0, persistence: 0.9, record_high: 16.0 }
   expect mean(in_month(years_of(months, 1000, 1), 0).map(day => day.high)).is_near(15.0, 0.15)
 }
 
 test "a record that's right at its average is reached every day" {
-  for day in years_of(with_margins(monsoon, 0.0, none), 20, 1) {
-    expect day.low == monsoon[day.date.month - 1].low
+  for day in years_of(with_margins(seasonal, 0.0, none), 20, 1) {
+    expect day.low == seasonal[day.date.month - 1].low
   }
 
-  for day in years_of(with_margins(monsoon, none, 0.0), 20, 1) {
-    expect day.high == monsoon[day.date.month - 1].high
+  for day in years_of(with_margins(seasonal, none, 0.0), 20, 1) {
+    expect day.high == seasonal[day.date.month - 1].high
   }
 }
 
 test "records that no day comes near change nothing but rounding" {
-  plain = years_of(monsoon, 20, 1)
-  for i, day in years_of(with_margins(monsoon, 50.0, 50.0), 20, 1) {
+  plain = years_of(seasonal, 20, 1)
+  for i, day in years_of(with_margins(seasonal, 50.0, 50.0), 20, 1) {
     expect day.low.is_near(plain[i].low, 1e-9) and day.high.is_near(plain[i].high, 1e-9)
   }
 }

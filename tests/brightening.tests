@@ -2,11 +2,12 @@
 import random
 import weather { Day, Figures, Generator, Site }
 import /model/sunshine { Sunshine }
-import ./helpers/climates { site_at, temperate }
+import ./helpers/climates { farm, rainless_farm, site_at }
+import ./helpers/draws { Level }
 import ./helpers/measures { ceiling_at, deviation, mean, mean_sunshine, sunshine_of }
 import ./helpers/runs { july, july_days, replayed }
 
-const sunny = Figures { rain: 0.0, wet_days: 0.0, low: 7.0, high: 15.0, sunshine: 7.0 }
+const sunny = Figures { ..rainless_farm, sunshine: 7.0 }
 
 fn varied(figures: Figures) -> Figures { Figures { ..figures, sunshine_variation: 0.4 } }
 
@@ -21,7 +22,7 @@ test "a bright script where sunshine varies a lot dulls neither the neighbor nor
 }
 
 test "a dark script there doesn't brighten the neighbor" {
-  sites = varied_and_plain(Figures { ..temperate, sunshine: 1.5 })
+  sites = varied_and_plain(Figures { ..farm, sunshine: 1.5 })
   expect mean_sunshine(july_days(sites, [(0, Day(july(16), 5.0, 7.0, 15.0, 0.3))], 1, 16)) < 1.0
 }
 
@@ -29,7 +30,6 @@ test "a site's own weather doesn't brighten a neighbor whose sunshine varies mor
   expect 6.7 <= mean_sunshine(replayed([site_at(sunny), site_at(varied(sunny), 2.0)])) <= 7.3
 }
 
-type Level = Int where 0 <= it <= 3
 type Eighths = Int where -8 <= it <= 8
 type Sky { sunshine: Level, variation: Level, persistence: Level, has_rain: Bool }
 
@@ -41,7 +41,7 @@ const usual_sunshine = [4.5, 1.5, 3.0, 7.0]
 
 fn site_with(sky: Sky, east: F64) -> Site {
   figures = Figures {
-    ..if sky.has_rain { temperate } else { sunny },
+    ..if sky.has_rain { farm } else { sunny },
     sunshine: usual_sunshine[sky.sunshine],
     sunshine_variation: [0.0, 0.17, 0.3, 0.4][sky.variation],
     sunshine_persistence: [0.4, 0.0, 0.6, 0.7][sky.persistence],
@@ -125,7 +125,7 @@ test "a fog that's a freak at a dull site reaches a sunny one next door" {
 
 test "a month with no wet days is dulled by its own scripted rain, and by a freak next door" {
   (site, rain, expected) = each((1, 5.0, 4.1), (0, 80.0, 4.1), (0, 5.0, 7.0))
-  sites = [site_at(temperate), site_at(sunny, 2.0)]
+  sites = [site_at(farm), site_at(sunny, 2.0)]
   days = july_days(sites, [(site, Day(july(16), rain, 7.0, 15.0))], 1, 16, 200)
   expect mean_sunshine(days).is_near(expected, 0.4)
 }

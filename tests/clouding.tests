@@ -1,7 +1,7 @@
 // Scripts at sites that have sunshine.
 import random
 import weather { Climate, Date, Day, Figures, Generator, InvalidScript, Place, Site }
-import ./helpers/climates { arctic, london, london_sunshine, temperate }
+import ./helpers/climates { arctic, farm, london, london_sunshine }
 import ./helpers/measures { in_month, mean_sunshine, sunshine_of, without_sunshine }
 import ./helpers/runs { new_year, years_in }
 
@@ -9,7 +9,7 @@ fn june(day: Int) -> Date { Date { year: 2027, month: 6, day } }
 
 fn dry(day: Int, sunshine: F64? = none) -> Day { Day(june(day), 0.0, 12.0, 20.0, sunshine) }
 
-fn londons(kilometres: [F64], figures: Figures = temperate) -> List<Site> {
+fn londons(kilometres: [F64], figures: Figures = farm) -> List<Site> {
   kilometres.map(east => Site { climate: london(figures), place: Place { east } })
 }
 
@@ -41,7 +41,7 @@ test "sunshine is refused above the ceiling, and at a site that has none" {
   expect refusal(london(), dry(21, 9.86))
     == "can't script 2027-06-21 at site 0: the sunshine is above that day's ceiling of 9.8561 kWh/m²"
   expect refusal(london(), dry(21, 9.8561)) is none
-  expect refusal(Climate([temperate; 12]), dry(21, each(0.0, 0.5)))
+  expect refusal(Climate([farm; 12]), dry(21, each(0.0, 0.5)))
     == "can't script 2027-06-21 at site 0: the site has no sunshine"
 }
 
@@ -100,7 +100,7 @@ test "scripted cloud reaches nearby sites, and thins out with distance" {
 }
 
 test "scripted cloud reaches a neighbor whose sunshine doesn't vary" {
-  steady = Figures { ..temperate, sunshine_variation: 0.0 }
+  steady = Figures { ..farm, sunshine_variation: 0.0 }
   all = runs(londons([0.0, 2.0], steady), [(0, dry(21, 0.5))])
   expect mean_sunshine(on(all, 1, 21)) < 0.7 and mean_sunshine(on(all, 0, 20)) < 3.5
 }
@@ -113,8 +113,8 @@ test "a script without sunshine doesn't hide the next one that has it" {
 }
 
 test "a dull week doesn't pile up at a neighbor where dullness persists" {
-  sites = londons([0.0], Figures { ..temperate, sunshine_persistence: 0.0 })
-    + londons([2.0], Figures { ..temperate, sunshine_persistence: 0.99 })
+  sites = londons([0.0], Figures { ..farm, sunshine_persistence: 0.0 })
+    + londons([2.0], Figures { ..farm, sunshine_persistence: 0.99 })
   all = runs(sites, List.filled_by(7, i => (0, dry(15 + i, 3.0))))
   expect mean_sunshine(on(all, 1, 21)).is_near(3.0, 0.7)
 }

@@ -1,5 +1,6 @@
 import weather { Climate, Comparison, Day, Figures, Row, Summary }
-import ./helpers/climates { mild, monsoon }
+import ./helpers/climates { mild, seasonal }
+import ./helpers/draws { Level }
 import ./helpers/runs { new_year, years_of }
 
 fn is_within(actual: F64?, requested: F64?, share: F64) -> Bool {
@@ -31,8 +32,8 @@ test "spells come out as long as was asked" {
 }
 
 test "the year's figures agree with a plain count" {
-  record = years_of(monsoon, 400, 4)
-  comparison = weather.compare(Climate(monsoon), record)
+  record = years_of(seasonal, 400, 4)
+  comparison = weather.compare(Climate(seasonal), record)
   year = comparison.year.actual else panic("the record has every month")
   expect year.rain.is_near(record.sum(day => day.rain) / 400.0, 1e-6)
   expect year.wet_days.is_near(F64(record.count(day => day.is_wet)) / 400.0, 1e-6)
@@ -46,7 +47,7 @@ test "the year's figures agree with a plain count" {
 }
 
 test "a comparison prints as a table, with a dash for what isn't known" {
-  text = "{weather.compare(Climate(monsoon), [Day(new_year, 0.0, 7.0, 20.5)])}"
+  text = "{weather.compare(Climate(seasonal), [Day(new_year, 0.0, 7.0, 20.5)])}"
   lines = text.lines()
   expect lines[..4] == [
     "got (asked)     rain mm   wet days  wet spell  dry spell     low °C      high °C",
@@ -61,7 +62,7 @@ test "a comparison prints as a table, with a dash for what isn't known" {
 }
 
 test "an empty record has no actual figures" {
-  comparison = weather.compare(Climate(monsoon), [])
+  comparison = weather.compare(Climate(seasonal), [])
   expect comparison.months.all(row => row.actual is none) and comparison.year.actual is none
   expect comparison.year.requested.rain == 1595.0 and comparison.longest_dry_spell == 0
 }
@@ -121,8 +122,6 @@ test "a February of 29 wet days takes no dry days from the rest of the year" {
     1e-9,
   )
 }
-
-type Level = Int where 0 <= it <= 3
 
 test "the year asks for no shorter spells than any of its months" (levels: [Level; 12]) {
   var months = [mild; 12]

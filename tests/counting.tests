@@ -2,7 +2,7 @@
 import random
 import time
 import weather { Climate, Date, Day, Figures, RepeatedDate }
-import ./helpers/climates { mild, monsoon }
+import ./helpers/climates { mild, seasonal }
 import ./helpers/measures { mean }
 import ./helpers/runs { years_of }
 
@@ -11,7 +11,7 @@ type Tenths = Int where 0 <= it <= 6
 const mean_lengths = [31.0, 28.2425, 31.0, 30.0, 31.0, 30.0, 31.0, 31.0, 30.0, 31.0, 30.0, 31.0]
 
 // Four years in any order, with about this many tenths of their days missing.
-fn ragged(missing: Tenths, seed: Int, months: [Figures; 12] = monsoon) -> List<Day> {
+fn ragged(missing: Tenths, seed: Int, months: [Figures; 12] = seasonal) -> List<Day> {
   var rng = random.new(seed), days = years_of(months, 4, seed)
   rng.shuffle(edit days)
   days.truncate(days.size * (10 - missing) / 10)
@@ -53,7 +53,7 @@ fn longest_spell(is_wet: Bool, known: Map<Int, Bool>) -> Int {
 
 test "each month of a comparison agrees with a plain count" (missing: Tenths, seed: Int) {
   record = ragged(missing, seed)
-  (comparison, known) = (weather.compare(Climate(monsoon), record), wetness(record))
+  (comparison, known) = (weather.compare(Climate(seasonal), record), wetness(record))
   for i, row in comparison.months {
     days = record.filter(day => day.date.month == i + 1)
     actual = row.actual else panic("the record has every month")
@@ -98,7 +98,7 @@ test "a date is repeated even if its two days differ, and that's named before a 
   date = record[7].date
   mixed = record + [Day(date, 99.0, 0.0, 1.0)]
   expect weather.fit(mixed) fails RepeatedDate { date: named } and named == date
-  expect weather.compare(Climate(monsoon), mixed) fails RepeatedDate { date: named }
+  expect weather.compare(Climate(seasonal), mixed) fails RepeatedDate { date: named }
     and named == date
 }
 
@@ -112,9 +112,9 @@ test "the year's spells end no more or less often than those of the months that 
   missing: Tenths,
   seed: Int,
 ) {
-  record = ragged(missing, seed, each(monsoon, [mild; 12]))
+  record = ragged(missing, seed, each(seasonal, [mild; 12]))
     .filter(day => not is_thinned[day.date.month - 1] or number(day.date) % 2 == 0)
-  (comparison, known) = (weather.compare(Climate(monsoon), record), wetness(record))
+  (comparison, known) = (weather.compare(Climate(seasonal), record), wetness(record))
   for is_wet in [true, false] {
     var chances = List<F64>()
     for month in 1..=12 {

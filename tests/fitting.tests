@@ -1,5 +1,6 @@
 import weather { Date, Day, Figures, MissingMonth, RepeatedDate }
-import ./helpers/climates { mild, monsoon }
+import ./helpers/climates { mild, seasonal }
+import ./helpers/draws { DayNumber }
 import ./helpers/runs { one_site, years_of }
 
 // None of these is a default.
@@ -31,19 +32,18 @@ test "fitting a long record recovers the figures that made it, even with gaps" {
 }
 
 test "the seasons aren't mistaken for drift" {
-  for i, fitted in weather.fit(years_of(monsoon, 100, 7)).months {
-    expect fitted.drift.is_near(monsoon[i].drift, 0.1 * monsoon[i].drift + 0.1)
+  for i, fitted in weather.fit(years_of(seasonal, 100, 7)).months {
+    expect fitted.drift.is_near(seasonal[i].drift, 0.1 * seasonal[i].drift + 0.1)
   }
 }
 
 test "one year is enough, and a month with few wet days keeps the default variety" (seed: Int) {
-  months = weather.fit(years_of(monsoon, 1, seed)).months
+  months = weather.fit(years_of(seasonal, 1, seed)).months
   expect months[2].wet_days == 0.0 and months[6].wet_days == 31.0
   expect months.all(month => month.wet_days > 4.5 or month.rain_variation == mild.rain_variation)
 }
 
 type MonthNumber = Int where 1 <= it <= 2
-type DayNumber = Int where 1 <= it <= 28
 
 test "a ragged record is never found to contradict itself" (
   readings: List<(MonthNumber, DayNumber, Bool, u16, i8, u8)>,
@@ -86,7 +86,7 @@ test "a gap can hide the long wet spells" {
 }
 
 test "a record that lacks a month, or repeats a date, is refused" {
-  record = years_of(monsoon, 1, 1)
+  record = years_of(seasonal, 1, 1)
   expect weather.fit(record.filter(day => day.date.month != 9)) fails MissingMonth {
     month: :september,
   }

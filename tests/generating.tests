@@ -1,12 +1,12 @@
 import random
 import weather { Climate, Date, Day, Generator, Site }
-import ./helpers/climates { mild, monsoon }
+import ./helpers/climates { mild, seasonal }
 import ./helpers/measures { correlation, mean }
 import ./helpers/runs { new_year, one_site, years_of }
 
 test "over 400 years, each month averages what was asked for" {
-  record = years_of(monsoon, 400, 1)
-  for index, asked in monsoon {
+  record = years_of(seasonal, 400, 1)
+  for index, asked in seasonal {
     days = record.filter(day => day.date.month == index + 1)
 
     // Each tolerance is about four standard errors.
@@ -34,18 +34,18 @@ test "a day's temperatures are linked to each other, and to yesterday's" {
 }
 
 test "the same random numbers give the same weather, however it's asked for" (seed: Int) {
-  var whole = one_site(monsoon, seed), piecemeal = one_site(monsoon, seed)
+  var whole = one_site(seasonal, seed), piecemeal = one_site(seasonal, seed)
   var record = copy piecemeal.run(10)[0]
   for _ in 0..30 { record.append(piecemeal.next()) }
   expect record == whole.run(40)[0]
 }
 
 test "other random numbers give other weather" {
-  expect years_of(monsoon, 1, 1) != years_of(monsoon, 1, 2)
+  expect years_of(seasonal, 1, 1) != years_of(seasonal, 1, 2)
 }
 
 test "a copy of a generator is a forecast" {
-  var generator = one_site(monsoon, 3)
+  var generator = one_site(seasonal, 3)
   var forecast = copy generator
   expect forecast.run(7) == generator.run(7)
 }
@@ -63,7 +63,7 @@ test "the first day is as varied as any other" {
 
 test "the weather goes on after the year 9999" {
   start = Date { year: 9999, month: 12, day: 31 }
-  var generator = Generator([Site { climate: Climate(monsoon) }], start, random.new(1))
+  var generator = Generator([Site { climate: Climate(seasonal) }], start, random.new(1))
   expect generator.run(2)[0].map(day => "{day.date}") == ["9999-12-31", "10000-01-01"]
 }
 

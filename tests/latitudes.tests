@@ -1,8 +1,6 @@
 // Which figures for sunshine a climate accepts.
 import weather { Climate, Figures, InvalidLatitude, InvalidMonth, Month }
-import ./helpers/climates {
-  arctic, arctic_sunshine, london, london_sunshine, temperate, with_sunshine,
-}
+import ./helpers/climates { arctic, arctic_sunshine, farm, london, london_sunshine, with_sunshine }
 
 fn london_with(month: Month, sunshine: F64?) -> [Figures; 12] {
   var months = with_sunshine(london_sunshine)
@@ -17,7 +15,7 @@ fn refusal(months: [Figures; 12], latitude: F64? = 51.5) -> Text? {
 
 test "a climate keeps its latitude, if it has one" {
   expect london().latitude == 51.5 and arctic().latitude == 78.0
-  expect Climate([temperate; 12]).latitude is none
+  expect Climate([farm; 12]).latitude is none
 }
 
 test "a month's sunshine is from zero to its mean ceiling" {

@@ -1,11 +1,11 @@
 import random
 import weather { Day, Generator, Reach }
-import ./helpers/climates { mild_sites }
+import ./helpers/climates { mild, sites_along }
 import ./helpers/measures { correlation, mean }
 import ./helpers/runs { new_year }
 
 fn records(kilometres: [F64], reach: Reach = Reach {}) -> List<List<Day>> {
-  var generator = Generator(mild_sites(kilometres), new_year, random.new(5), reach)
+  var generator = Generator(sites_along(kilometres, mild), new_year, random.new(5), reach)
   generator.run(20_000)
 }
 

@@ -1,14 +1,10 @@
 // How rain that's ordinary where it's scripted reaches another climate.
 import weather { Day, Figures }
 import /model/rain { Rain }
-import ./helpers/climates { site_at, temperate }
+import ./helpers/climates { desert, farm, monsoon, rainless_farm, site_at }
+import ./helpers/draws { Level }
 import ./helpers/measures { mean }
 import ./helpers/runs { july, july_days, replayed }
-
-const farm = temperate
-const monsoon = Figures { ..farm, rain: 800.0, wet_days: 25.0 }
-const desert = Figures { rain: 2.0, wet_days: 0.5, low: 32.0, high: 47.0 }
-const rainless = Figures { ..farm, rain: 0.0, wet_days: 0.0 }
 
 // Returns a month's mean rain, 2 km from a site that's scripted with a century of its own weather.
 fn monthly_rain(own: Figures, neighbor: Figures) -> F64 {
@@ -39,11 +35,10 @@ test "a monsoon's rain becomes a freak between 300 and 350 mm" {
 test "freak rain crosses in millimetres, and so does any rain to a month with no wet days" {
   expect 70.0 <= rain_next_door(desert, 80.0, farm) <= 90.0
   expect 70.0 <= rain_next_door(farm, 80.0, farm) <= 90.0
-  expect 4.5 <= rain_next_door(farm, 5.0, rainless) <= 5.5
+  expect 4.5 <= rain_next_door(farm, 5.0, rainless_farm) <= 5.5
 }
 
 type WetDays = Int where 1 <= it <= 28
-type Level = Int where 0 <= it <= 3
 type Rainy { wet_days: WetDays, heaviness: Level, variation: Level }
 type PerThousand = Int where 1 <= it <= 999
 

@@ -1,12 +1,10 @@
 // Several scripts together take no day further from the usual than the most unusual of them is.
 import random
 import weather { Date, Day, Figures, Generator, Site }
-import ./helpers/climates { site_at }
+import ./helpers/climates { site_at, steppe }
+import ./helpers/draws { Degrees, Percent }
 import ./helpers/measures { mean, mean_sunshine, sunshine_of }
 import ./helpers/runs { july, july_days }
-
-// With no rain, the usual middle temperature is exactly 20.
-const rainless = Figures { rain: 0.0, wet_days: 0.0, low: 15.0, high: 25.0 }
 
 // One site, with four more to its east, west, north and south.
 fn ring(middle: Figures, outer: Figures, radius: F64) -> List<Site> {
@@ -21,7 +19,7 @@ fn wave(low: F64, high: F64, sunshine: F64? = none) -> List<(Int, Day)> {
 }
 
 fn persistent_ring() -> List<Site> {
-  ring(Figures { ..rainless, persistence: 0.8 }, Figures { ..rainless, persistence: 0.6 }, 400.0)
+  ring(Figures { ..steppe, persistence: 0.8 }, Figures { ..steppe, persistence: 0.6 }, 400.0)
 }
 
 fn mean_high(days: [Day]) -> F64 { mean(days.map(day => day.high)) }
@@ -37,18 +35,18 @@ test "nor does a cold spell" {
 
 test "nor does a dull spell" {
   set_time_limit(120s)
-  sunny = Figures { ..rainless, sunshine: 4.5 }
-  sites = ring(Figures { ..sunny, sunshine_persistence: 0.7 }, sunny, 100.0)
+  outer = Figures { ..steppe, sunshine: 4.5 }
+  sites = ring(Figures { ..outer, sunshine_persistence: 0.7 }, outer, 100.0)
   expect 2.2 <= mean_sunshine(july_days(sites, wave(15.0, 25.0, 2.5), 0, 24)) <= 3.2
 }
 
 test "a site gets all of a heat wave from four like it" {
-  sites = ring(rainless, rainless, 400.0)
+  sites = ring(steppe, steppe, 400.0)
   expect 34.0 <= mean_high(july_days(sites, wave(25.0, 35.0), 0, 24)) <= 36.0
 }
 
 test "a sudden warming next door isn't added to a site that was warm already" {
-  sites = [site_at(rainless), site_at(rainless, 1.0)]
+  sites = [site_at(steppe), site_at(steppe, 1.0)]
   scripts = [
     (0, Day(july(15), 0.0, 7.0, 17.0)),
     (0, Day(july(16), 0.0, 23.0, 33.0)),
@@ -57,11 +55,9 @@ test "a sudden warming next door isn't added to a site that was warm already" {
   expect 30.0 <= mean_high(july_days(sites, scripts, 1, 16)) <= 34.0
 }
 
-type Percent = Int where 0 <= it <= 99
 type SiteNumber = Int where 0 <= it <= 4
 type Offset = Int where 0 <= it <= 6
 type Days = Int where 0 <= it <= 14
-type Degrees = Int where -10 <= it <= 10
 
 type Spot { east: Offset, north: Offset, persistence: Percent, sunshine_persistence: Percent }
 
@@ -76,7 +72,7 @@ const sunshine_step = 0.07
 // With no drift or variation, a day is its own average.
 fn steady_site(spot: Spot) -> Site {
   figures = Figures {
-    ..rainless,
+    ..steppe,
     drift: 0.0,
     persistence: F64(spot.persistence) / 100.0,
     sunshine: 4.5,
@@ -129,7 +125,7 @@ test "whatever is scripted, no day is warmer, colder, brighter or duller than ev
 
 test "a hotter script that's far off, long past or well ahead doesn't let a heat wave pile up" {
   (site, day) = each((5, july(24)), (0, july(1)), (0, Date { year: 2027, month: 8, day: 6 }))
-  sites = persistent_ring() + [site_at(rainless, 2000.0)]
+  sites = persistent_ring() + [site_at(steppe, 2000.0)]
   scripts = wave(25.0, 35.0) + [(site, Day(day, 0.0, 45.0, 55.0))]
   expect 32.0 <= mean_high(july_days(sites, scripts, 0, 24, 100)) <= 36.0
 }

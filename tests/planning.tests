@@ -1,7 +1,7 @@
 // Sunshine in a comparison.
 import random
 import weather { Climate, Date, Day, Week }
-import ./helpers/climates { london, london_sunshine, temperate }
+import ./helpers/climates { farm, london, london_sunshine }
 import ./helpers/measures { mean, mean_sunshine }
 import ./helpers/readings { two_dull_weeks, year_of_readings }
 import ./helpers/runs { years_in }
@@ -50,7 +50,7 @@ test "sunshine on either side alone is printed" {
   asked = "{weather.compare(london(), year_of_readings(_ => none))}"
   expect asked.lines()[1].ends_with(" - (0.75)") and asked.ends_with("\nDarkest week: -")
 
-  got = "{weather.compare(Climate([temperate; 12]), year_of_readings(_ => 0.0))}"
+  got = "{weather.compare(Climate([farm; 12]), year_of_readings(_ => 0.0))}"
   expect got.lines()[1].ends_with(" 0.00 (-)") and got.lines()[13].ends_with(" 0.00 (-)")
   expect got.ends_with("\nDarkest week: 0.00 kWh/m², from 2027-01-01")
 }

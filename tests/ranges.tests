@@ -1,8 +1,9 @@
 // How a script's range from low to high reaches other days and sites.
 import random
-import weather { Climate, Day, Figures, Generator, Place, Site }
+import weather { Day, Figures, Generator, Site }
 import /model/temperature { Temperature }
-import ./helpers/climates { site_at }
+import ./helpers/climates { changing_site, farm, site_at }
+import ./helpers/draws { Grade }
 import ./helpers/measures { deviation, mean }
 import ./helpers/runs { july, july_days, replayed }
 
@@ -28,17 +29,15 @@ test "a wide day inland widens the coast's in proportion" {
   expect mean(days.map(day => day.high)).is_near(23.7, 0.2)
 }
 
-type Level = Int where 0 <= it <= 4
-
 const ranges = [4.0, 18.0, 0.0, 0.5, 60.0]
 
-// A site with one range up to July, and another after that.
-fn changing_site(east: F64, early: Level, late: Level, ratio: Level) -> Site {
-  wet_range_ratio = [0.7, 1.0, 0.1, 2.0, 10.0][ratio]
-  var months =
-    [Figures { rain: 50.0, wet_days: 10.0, low: 0.0, high: ranges[early], wet_range_ratio }; 12]
-  for i in 7..12 { months[i].high = ranges[late] }
-  Site { climate: Climate(months), place: Place { east } }
+fn with_range(range: Grade, ratio: Grade) -> Figures {
+  Figures {
+    ..farm,
+    low: 0.0,
+    high: ranges[range],
+    wet_range_ratio: [0.7, 1.0, 0.1, 2.0, 10.0][ratio],
+  }
 }
 
 // Returns how many degrees wider a day of July or August is than a usual one that's as wet or dry.
@@ -48,15 +47,16 @@ fn widening(site: Site, day: Day) -> F64 {
 }
 
 test "whatever their ranges, no day or site is widened or narrowed by more than the script is" (
-  levels: [(Level, Level, Level); 2],
-  distance: Level,
-  range: Level,
+  levels: [(Grade, Grade, Grade); 2],
+  distance: Grade,
+  range: Grade,
   is_wet: Bool,
 ) {
   set_time_limit(120s)
   sites = List.filled_by(2, i => {
     (early, late, ratio) = levels[i]
-    changing_site(F64(i) * [0.0, 2.0, 10.0, 50.0, 300.0][distance], early, late, ratio)
+    east = F64(i) * [0.0, 2.0, 10.0, 50.0, 300.0][distance]
+    changing_site(with_range(early, ratio), with_range(late, ratio), east)
   })
 
   scripted = Day(july(31), if is_wet { 5.0 } else { 0.0 }, 0.0, ranges[range])

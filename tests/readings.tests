@@ -1,7 +1,8 @@
 // Sunshine in a fit.
 import weather { Date, Day, Figures, InvalidLatitude, InvalidMonth, TooFewDays, TooFewReadings }
 import /model/daylight { ceiling }
-import ./helpers/climates { arctic, london, temperate }
+import ./helpers/climates { arctic, farm, london }
+import ./helpers/draws { Level }
 import ./helpers/measures { correlation_with_eve, deviation, london_share, without_sunshine }
 import ./helpers/readings { two_dull_weeks, year_of_readings }
 import ./helpers/runs { years_in }
@@ -73,7 +74,7 @@ test "a fit names the earliest month with a fault, in its sunshine or its rain" 
 
 test "weather made from a fit is like the weather that was fitted" {
   set_time_limit(120s)
-  first = years_in(london(Figures { ..temperate, wet_sunshine_ratio: 0.4 }), 300, 1)
+  first = years_in(london(Figures { ..farm, wet_sunshine_ratio: 0.4 }), 300, 1)
   fitted = weather.fit(first, 51.5)
   expect fitted.months.all(month => 0.35 <= month.wet_sunshine_ratio <= 0.45)
 
@@ -86,7 +87,7 @@ test "a fit recovers how much sunshine varies and persists, even with gaps" {
   set_time_limit(120s)
   (variation, persistence) = each((0.05, 0.7), (0.25, 0.1), (0.36, 0.5))
   figures = Figures {
-    ..temperate,
+    ..farm,
     wet_sunshine_ratio: 0.8,
     sunshine_variation: variation,
     sunshine_persistence: persistence,
@@ -140,8 +141,6 @@ test "a fitted figure for sunshine that's outside its range is brought into it" 
   flickering = fit_may(List.filled_by(30, i => (false, F64(i % 2 * 15))))
   expect flickering.sunshine_variation.is_near(0.4, 1e-9) and flickering.sunshine_persistence == 0.0
 }
-
-type Level = Int where 0 <= it <= 3
 
 test "a fit is never refused for the optional figures of sunshine" (
   pattern: [(Bool, Level); 13],

@@ -2,7 +2,7 @@
 // weather in games that have been saved.
 import random
 import weather { Day, Figures, Generator }
-import ./helpers/climates { london, mild_sites, monsoon, site_at, temperate }
+import ./helpers/climates { farm, london, mild, monsoon, seasonal, site_at, sites_along }
 import ./helpers/measures { sunshine_of }
 import ./helpers/runs { july, new_year, years_in, years_of }
 
@@ -13,9 +13,9 @@ fn totals(record: [Day]) -> Text {
 }
 
 test "a seed gives the weather that it always has" {
-  expect "{years_of(monsoon, 1, 1)[190]}" == "2001-07-10: 25.7 to 33.0 °C, 8.3 mm"
+  expect "{years_of(seasonal, 1, 1)[190]}" == "2001-07-10: 25.7 to 33.0 °C, 8.3 mm"
 
-  var generator = Generator(mild_sites([0.0, 30.0, 400.0]), new_year, random.new(1))
+  var generator = Generator(sites_along([0.0, 30.0, 400.0], mild), new_year, random.new(1))
   expect generator.run(365).map(record => totals(record)) == [
     "731.055127 1700.765371 5440.676016",
     "679.066945 1832.945030 5576.225970",
@@ -31,11 +31,10 @@ test "a seed gives the sunshine that it always has" {
 
 // Three unlike sites, with a freak storm at one, a hot day at the next and a shower at the last.
 fn scripted_july(is_reversed: Bool = false) -> Generator {
-  wetter = Figures { ..temperate, rain: 800.0, wet_days: 25.0 }
   sites = [
-    site_at(Figures { ..temperate, sunshine: 4.5 }),
-    site_at(Figures { ..wetter, sunshine: 3.0, persistence: 0.5 }, 2.0),
-    site_at(Figures { ..temperate, record_high: 18.0 }, 100.0),
+    site_at(Figures { ..farm, sunshine: 4.5 }),
+    site_at(Figures { ..monsoon, sunshine: 3.0, persistence: 0.5 }, 2.0),
+    site_at(Figures { ..farm, record_high: 18.0 }, 100.0),
   ]
   var scripts = [
     (0, Day(july(10), 80.0, 6.0, 10.0, 0.3)),

@@ -1,6 +1,6 @@
 import random
 import weather { Date, Day, Generator, InvalidScript }
-import ./helpers/climates { mild_sites, monsoon }
+import ./helpers/climates { mild, seasonal, sites_along }
 import ./helpers/runs { new_year, one_site }
 
 type SiteNumber = Int where 0 <= it <= 2
@@ -10,7 +10,7 @@ type Step = script(SiteNumber, January, u8, i8, u8) | next
 fn january(day: Int) -> Date { Date { ..new_year, day } }
 
 test "scripts agree with a plain list, whenever they're added" (steps: List<Step>, seed: Int) {
-  var generator = Generator(mild_sites([0.0, 0.0, 20.0]), new_year, random.new(seed))
+  var generator = Generator(sites_along([0.0, 0.0, 20.0], mild), new_year, random.new(seed))
   var accepted = List<(Int, Day)>(), made = List<List<Day>>()
   for step in steps {
     match step {
@@ -37,7 +37,7 @@ test "scripts agree with a plain list, whenever they're added" (steps: List<Step
 }
 
 test "a script appears even where the climate would never have it" {
-  var generator = one_site(monsoon, 1)
+  var generator = one_site(seasonal, 1)
   blizzard = Day(Date { year: 2001, month: 3, day: 10 }, 80.0, -30.0, -30.0)
   drought = Day(Date { year: 2001, month: 7, day: 10 }, 0.0, 0.1, 55.3)
   generator.script(0, drought)
@@ -49,7 +49,7 @@ test "a script appears even where the climate would never have it" {
 }
 
 test "a script for a site that isn't there is refused" {
-  var generator = one_site(monsoon, 1)
+  var generator = one_site(seasonal, 1)
   site = each(-1, 1)
   generator.script(site, Day(new_year, 0.0, 1.0, 2.0)) catch e {
     expect "{e}" == "can't script 2001-01-01 at site {site}: there is no such site"
@@ -61,7 +61,7 @@ test "a script for a site that isn't there is refused" {
 
 test "a script in the calendar's last two weeks appears" {
   start = Date { year: Int.max_value(), month: 12, day: 10 }
-  var generator = Generator(mild_sites([0.0, 2.0]), start, random.new(1))
+  var generator = Generator(sites_along([0.0, 2.0], mild), start, random.new(1))
   christmas = Day(Date { ..start, day: 25 }, 0.0, 1.0, 2.0)
   generator.script(0, christmas)
   expect generator.run(21)[0][15] == christmas

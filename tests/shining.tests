@@ -1,7 +1,7 @@
 // Sunshine with no scripts.
 import random
 import weather { Climate, Date, Day, Figures, Generator, Place, Reach, Site }
-import ./helpers/climates { arctic, london, london_sunshine, temperate, with_sunshine }
+import ./helpers/climates { arctic, farm, london, london_sunshine, rainless_farm, with_sunshine }
 import ./helpers/measures {
   ceiling_at, correlation, correlation_with_eve, deviation, in_month, london_share, mean,
   mean_sunshine, sunshine_of, without_sunshine,
@@ -27,12 +27,12 @@ test "a thousand years of London have the sunshine that was asked for" {
   (first, last) = (march.filter(day => day.date.day <= 7), march.filter(day => day.date.day >= 25))
   expect mean_sunshine(last) >= 1.3 * mean_sunshine(first)
 
-  expect record.map(without_sunshine) == years_of([temperate; 12], 1000, 1)
+  expect record.map(without_sunshine) == years_of([farm; 12], 1000, 1)
 }
 
 test "London's solstices stay under their ceilings" (seed: Int) {
   (month, most) = each((6, 9.857), (12, 1.554))
-  climate = london(Figures { ..temperate, sunshine_variation: each(0.17, 0.4) })
+  climate = london(Figures { ..farm, sunshine_variation: each(0.17, 0.4) })
   var generator =
     Generator([Site { climate }], Date { year: 2027, month, day: 19 }, random.new(seed))
   expect 0.0 <= sunshine_of(generator.run(3)[0][2]) <= most
@@ -68,8 +68,8 @@ fn beyond_season(record: [Day]) -> List<F64> {
 
 test "dull days come in runs even where it never rains" {
   persistence = each(0.0, 0.4, 0.8)
-  desert = Figures { ..temperate, rain: 0.0, wet_days: 0.0, sunshine_persistence: persistence }
-  shares = beyond_season(years_in(london(desert), 40, 4))
+  figures = Figures { ..rainless_farm, sunshine_persistence: persistence }
+  shares = beyond_season(years_in(london(figures), 40, 4))
   expect correlation_with_eve(shares).is_near(persistence, 0.03)
 }
 
@@ -80,7 +80,7 @@ test "among dry days, brighter ones have a wider range" {
 
 test "sites share cloud as far as they share rain" {
   // Wet days are as bright as dry ones here, so that sharing rain explains nothing.
-  climate = london(Figures { ..temperate, wet_sunshine_ratio: 1.0 })
+  climate = london(Figures { ..farm, wet_sunshine_ratio: 1.0 })
   reach = each(150.0, 10.0)
   distances = [0.0, 0.0, 10.0, 150.0, 9000.0]
   sites = distances.map(east => Site { climate, place: Place { east } })
@@ -93,7 +93,7 @@ test "sites share cloud as far as they share rain" {
 }
 
 test "a site with no sunshine has none, even beside one that has" {
-  sites = [Site { climate: Climate([temperate; 12]) }, Site { climate: london() }]
+  sites = [Site { climate: Climate([farm; 12]) }, Site { climate: london() }]
   var generator = Generator(sites, new_year, random.new(7))
   records = generator.run(400)
   expect records[0].all(day => day.sunshine is none)
@@ -102,7 +102,7 @@ test "a site with no sunshine has none, even beside one that has" {
 }
 
 test "the first day's sunshine is as varied as any" {
-  sites = [Site { climate: london(Figures { ..temperate, sunshine_persistence: 0.95 }) }]
+  sites = [Site { climate: london(Figures { ..farm, sunshine_persistence: 0.95 }) }]
   shares = List.filled_by(400, seed => {
     var generator = Generator(sites, new_year, random.new(seed))
     london_share(generator.next()[0])

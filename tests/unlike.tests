@@ -1,33 +1,23 @@
 // How a script's temperatures reach a site whose figures differ from those of the script's own.
 import random
-import weather { Climate, Day, Figures, Generator, Place, Site }
-import ./helpers/climates { sites_along }
+import weather { Day, Figures, Generator }
+import ./helpers/climates { changing_site, site_at, sites_along, steppe }
+import ./helpers/draws { Degrees, Grade, Percent }
 import ./helpers/measures { mean }
 import ./helpers/runs { july, july_runs }
 
-// With no rain, the usual middle temperature is exactly 20.
-const rainless = Figures { rain: 0.0, wet_days: 0.0, low: 15.0, high: 25.0 }
-
 test "a heat wave doesn't pile up at a more persistent site next door" {
-  sites = sites_along([0.0], Figures { ..rainless, persistence: 0.5 })
-    + sites_along([2.0], Figures { ..rainless, persistence: 0.8 })
+  sites = [
+    site_at(Figures { ..steppe, persistence: 0.5 }),
+    site_at(Figures { ..steppe, persistence: 0.8 }, 2.0),
+  ]
   wave = List.filled_by(10, i => (0, Day(july(12 + i), 0.0, 25.0, 35.0)))
   expect mean(july_runs(sites, wave, 100).map(records => records[1][20].high)).is_near(35.0, 0.5)
 }
 
-type Percent = Int where 0 <= it <= 99
-type Degrees = Int where -10 <= it <= 10
-
-// A site with one month's figures up to July, and another's after that.
-fn changing_site(east: F64, early: Figures, late: Figures) -> Site {
-  var months = [early; 12]
-  for i in 7..12 { months[i] = late }
-  Site { climate: Climate(months), place: Place { east } }
-}
-
 // With no drift, all of a day's warmth comes from the scripts.
 fn steady(persistence: Percent) -> Figures {
-  Figures { ..rainless, drift: 0.0, persistence: F64(persistence) / 100.0 }
+  Figures { ..steppe, drift: 0.0, persistence: F64(persistence) / 100.0 }
 }
 
 test "whatever their persistence, sites follow a script as closely as they're near, and never pass it" (
@@ -37,7 +27,7 @@ test "whatever their persistence, sites follow a script as closely as they're ne
 ) {
   kilometres = [0.0, 2.0, 50.0, 400.0, 2000.0]
   sites = List.filled_by(5, i => {
-    changing_site(kilometres[i], steady(persistences[i].0), steady(persistences[i].1))
+    changing_site(steady(persistences[i].0), steady(persistences[i].1), kilometres[i])
   })
 
   var generator = Generator(sites, july(15), random.new(1)), made = List<List<Day>>()
@@ -63,7 +53,7 @@ test "whatever their persistence, sites follow a script as closely as they're ne
 }
 
 test "a script that a hotter one overshadowed still counts once that has faded" {
-  sites = sites_along([0.0], steady(11)) + sites_along([2.0], steady(12))
+  sites = [site_at(steady(11)), site_at(steady(12), 2.0)]
   scripts = [(8, 9.0), (9, 4.0), (12, 5.0)].map(
     ((day, warmth)) => (0, Day(july(day), 0.0, 15.0 + warmth, 25.0 + warmth))
   )
@@ -76,24 +66,24 @@ fn scatter(all: [List<List<Day>>], site: Int, day: Int) -> F64 {
 }
 
 test "an ordinary scripted day doesn't unsettle a calmer site next door" {
-  sites = sites_along([0.0], Figures { ..rainless, drift: 5.0 })
-    + sites_along([2.0], Figures { ..rainless, drift: 1.5 })
+  sites = [
+    site_at(Figures { ..steppe, drift: 5.0 }),
+    site_at(Figures { ..steppe, drift: 1.5 }, 2.0),
+  ]
   expect scatter(july_runs(sites, [(0, Day(july(16), 0.0, 15.0, 25.0))], 100), 1, 16) < 0.3
 }
-
-type Level = Int where 0 <= it <= 4
 
 const drifts = [0.001, 1.0, 3.0, 6.0, 1000.0]
 
 test "whatever their drift, ordinary scripted days calm each site by the same share" (
-  levels: [Level; 4],
+  levels: [Grade; 4],
   persistence: Percent,
   is_scripted: [(Bool, Bool); 21],
 ) {
   kilometres = [0.0, 300.0, 2.0, 100.0]
   figures = Figures { ..steady(persistence), drift: 1.0 }
   sites = List.filled_by(4, i => {
-    sites_along([kilometres[i]], Figures { ..figures, drift: drifts[levels[i]] })[0]
+    site_at(Figures { ..figures, drift: drifts[levels[i]] }, kilometres[i])
   })
 
   var scripts = List<(Int, Day)>()
@@ -113,14 +103,14 @@ test "whatever their drift, ordinary scripted days calm each site by the same sh
 }
 
 test "ordinary scripted days give no site a freak day, even as the figures change with the month" (
-  months: [(Level, Percent); 2],
+  months: [(Grade, Percent); 2],
   persistence: Percent,
   is_scripted: [Bool; 20],
 ) {
   [early, late] = months.map(((level, kept)) => Figures { ..steady(kept), drift: drifts[level] })
     else panic("there are two")
   neighbor = Figures { ..steady(persistence), drift: 1.0 }
-  sites = [changing_site(0.0, early, late), changing_site(2.0, neighbor, neighbor)]
+  sites = [changing_site(early, late, 0.0), site_at(neighbor, 2.0)]
   var generator = Generator(sites, july(22), random.new(1))
   for has_script in is_scripted {
     if has_script { generator.script(0, Day(generator.date, 0.0, 15.0, 25.0)) }
@@ -129,8 +119,10 @@ test "ordinary scripted days give no site a freak day, even as the figures chang
 }
 
 test "a scripted hot day reaches the site next door in degrees, whatever their drift" {
-  sites = sites_along([0.0], Figures { ..rainless, drift: each(0.0, 1.0, 6.0) })
-    + sites_along([2.0], Figures { ..rainless, drift: each(0.0, 1.0, 3.0) })
+  sites = [
+    site_at(Figures { ..steppe, drift: each(0.0, 1.0, 6.0) }),
+    site_at(Figures { ..steppe, drift: each(0.0, 1.0, 3.0) }, 2.0),
+  ]
   all = july_runs(sites, [(0, Day(july(16), 0.0, 25.0, 35.0))], 200)
   expect mean(all.map(records => records[1][15].middle())).is_near(30.0, 0.7)
 }

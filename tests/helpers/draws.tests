@@ -2,14 +2,21 @@
 import weather { Climate, Date, Figures, Month }
 import /model/daylight { ceiling, mean_ceiling }
 
+// A Level picks one of four values, and a Grade one of five.
 pub type Level = Int where 0 <= it <= 3
-pub type Levels = [Level; 10]
+pub type Grade = Int where 0 <= it <= 4
+
 pub type DayNumber = Int where 1 <= it <= 28
+pub type Percent = Int where 0 <= it <= 99
+pub type Degrees = Int where -10 <= it <= 10
 
 pub fn temperatures(a: Level, b: Level) -> (F64, F64) {
   degrees = [10.0, 10.000_000_000_000_002, -273.15, 1e6]
   (min(degrees[a], degrees[b]), max(degrees[a], degrees[b]))
 }
+
+// A Level for each of a month's figures.
+pub type Levels = [Level; 10]
 
 pub fn extreme_figures(levels: Levels) -> Figures {
   wet_days = [0.0, 1e-300, 14.0, 29.0][levels[0]]
