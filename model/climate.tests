@@ -1,18 +1,13 @@
-import /tests/helpers/climates { mild }
+import /tests/helpers/climates { climate_refusal, mild }
 import ./figures {
   max_persistence, max_rain_variation, max_range_ratio, max_sunshine_variation, min_range_ratio,
   min_sunshine_ratio,
 }
 
-fn with_month(month: Month, figures: Figures) -> Climate {
+fn refusal_in(month: Month, figures: Figures) -> Text {
   var months = [mild; 12]
   months[Int(month)] = figures
-  Climate(months)
-}
-
-fn refusal(month: Month, figures: Figures) -> Text {
-  _ = with_month(month, figures) catch e { return "{e}" }
-  "accepted"
+  climate_refusal(months)
 }
 
 test "a contradiction is refused in whichever month it's in" {
@@ -34,7 +29,7 @@ test "a contradiction is refused in whichever month it's in" {
     ),
   )
 
-  expect refusal(month, figures) == "{month.title}: {reason}"
+  expect refusal_in(month, figures) == "{month.title}: {reason}"
 }
 
 test "a figure that's out of range is named" {
@@ -59,7 +54,7 @@ test "a figure that's out of range is named" {
     (Figures { ..mild, record_high: bad }, "record_high"),
   )
 
-  expect refusal(:may, figures).starts_with("May: {name} must be ")
+  expect refusal_in(:may, figures).starts_with("May: {name} must be ")
 }
 
 test "the first month with a fault is the one that's named" {
@@ -69,7 +64,7 @@ test "the first month with a fault is the one that's named" {
   }
 }
 
-test refusal {
+test refusal_in {
   :june, Figures { rain: 0.0, wet_days: 0.0, low: 20.0, high: 20.0 } => "accepted"
   :july, Figures { ..mild, wet_days: 31.0, wet_spell: 31.0 }         => "accepted"
   :july, Figures { ..mild, wet_days: 16.0, wet_spell: 1.0 }          => "accepted"
@@ -97,7 +92,7 @@ test "whole wet spells are accepted exactly when they fit in the month" {
           "{month.title}: there are too few dry days to separate wet spells that short"
         }
 
-        expect refusal(month, figures) == expected
+        expect refusal_in(month, figures) == expected
       }
     }
   }

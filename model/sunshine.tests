@@ -1,9 +1,7 @@
-import /tests/helpers/climates { farm, london, with_sunshine }
+import /tests/helpers/climates { farm, london, model_of, with_sunshine }
 import /tests/helpers/draws { Level }
 import ./daylight { mean_ceiling }
 import ./figures { Figures }
-
-fn model_of(climate: Climate) -> Sunshine { Sunshine.of(climate) else panic("it has a latitude") }
 
 // Averages over every brightness, by integrating and not by sampling.
 fn expected(model: Sunshine, date: Date, is_wet: Bool, measure: fn(F64) -> F64) -> F64 {

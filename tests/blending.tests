@@ -1,90 +1,78 @@
-import random
-import weather { Date, Day, Generator }
-import ./helpers/climates { mild, seasonal, sites_along }
-import ./helpers/measures { mean }
-import ./helpers/runs { new_year, one_site }
+import weather { Date, Day }
+import ./helpers/climates { mild, seasonal, site_at, sites_along }
+import ./helpers/measures { deviation, mean, mean_middle }
+import ./helpers/runs { july, july_days, july_runs, new_year, on, one_site }
 
-// The usual middle temperature is 10.
-const hot_day = Day(Date { ..new_year, day: 20 }, 0.0, 20.0, 30.0)
-const storm = Day(Date { ..new_year, day: 20 }, 40.0, 6.0, 12.0)
-const at = 19
+// The usual middle temperature of a mild day is 10.
+const hot_day = Day(july(20), 0.0, 20.0, 30.0)
+const storm = Day(july(20), 40.0, 6.0, 12.0)
 
-// Returns 60 days at each site, for each of many seeds.
-fn runs(kilometres: [F64], scripts: [(Int, Day)], count: Size = 400) -> List<List<List<Day>>> {
-  sites = sites_along(kilometres, mild)
-  var all = List<List<List<Day>>>()
-  for seed in 0..count {
-    var generator = Generator(sites, new_year, random.new(seed))
-    for (site, day) in scripts { generator.script(site, day) }
-    all.push(generator.run(60))
-  }
+fn mild_warmth(days: [Day]) -> F64 { mean_middle(days) - 10.0 }
 
-  all
-}
-
-fn warmth(all: [List<List<Day>>], site: Int, index: Int) -> F64 {
-  mean(all.map(records => records[site][index].middle())) - 10.0
-}
-
-fn wet_share(all: [List<List<Day>>], site: Int, index: Int) -> F64 {
-  F64(all.count(records => records[site][index].is_wet)) / F64(all.size)
-}
+fn wet_share(days: [Day]) -> F64 { F64(days.count(day => day.is_wet)) / F64(days.size) }
 
 test "heat builds before a scripted hot day, and fades after it" {
-  all = runs([0.0], [(0, hot_day)])
+  all = july_runs([site_at(mild)], [(0, hot_day)], 400, 31)
   for gap in 1..10 {
     expected = 14.7 * 0.7.powi(gap)
-    expect warmth(all, 0, at - gap).is_near(expected, 0.55)
-    expect warmth(all, 0, at + gap).is_near(expected, 0.55)
+    expect mild_warmth(on(all, 0, 20 - gap)).is_near(expected, 0.55)
+    expect mild_warmth(on(all, 0, 20 + gap)).is_near(expected, 0.55)
   }
 
   // The day before is still random, with a variance of 1 - 0.7² of the usual.
-  eve = all.map(records => records[0][at - 1].middle())
-  center = mean(eve)
-  expect mean(eve.map(x => (x - center).powi(2))).sqrt().is_near(2.18, 0.3)
+  expect deviation(on(all, 0, 19).map(day => day.middle())).is_near(2.18, 0.3)
 }
 
 test "a scripted storm tends to be part of a wet spell, and a dry day of a dry one" {
-  (stormy, fair) = (runs([0.0], [(0, storm)]), runs([0.0], [(0, hot_day)]))
-  for index in [at - 1, at + 1] {
-    expect wet_share(stormy, 0, index).is_near(0.49, 0.08)
-    expect wet_share(fair, 0, index).is_near(0.24, 0.07)
+  stormy = july_runs([site_at(mild)], [(0, storm)], 400)
+  fair = july_runs([site_at(mild)], [(0, Day(storm.date, 0.0, 20.0, 30.0))], 400)
+  for day in [19, 21] {
+    expect wet_share(on(stormy, 0, day)).is_near(0.49, 0.08)
+    expect wet_share(on(fair, 0, day)).is_near(0.24, 0.07)
   }
 }
 
-test "a script reaches the neighbors, but not distant sites" {
-  stormy = runs([5.0, 0.0, 9000.0], [(1, storm)])
-  expect wet_share(stormy, 0, at) > 0.99
-  expect 25.0 < mean(stormy.map(records => records[0][at].rain)) < 50.0
-  expect wet_share(stormy, 2, at).is_near(0.32, 0.08)
+test "a storm or a dry day reaches the neighbors, but not distant sites" {
+  sites = sites_along([5.0, 0.0, 9000.0], mild)
+  stormy = july_runs(sites, [(1, storm)], 400)
+  expect wet_share(on(stormy, 0, 20)) > 0.99
+  expect 25.0 < mean(on(stormy, 0, 20).map(day => day.rain)) < 50.0
+  expect wet_share(on(stormy, 2, 20)).is_near(0.32, 0.08)
+  expect wet_share(july_days(sites, [(1, Day(storm.date, 0.0, 20.0, 30.0))], 0, 20, 400)) < 0.1
+}
 
-  hot = runs([5.0, 0.0, 9000.0], [(1, hot_day)])
-  expect wet_share(hot, 0, at) < 0.1
-  expect warmth(hot, 0, at).is_near(14.9, 0.3)
-  expect warmth(hot, 2, at).is_near(0.0, 0.55)
+test "a hot day reaches the neighbors, but not distant sites" {
+  all = july_runs(sites_along([5.0, 0.0, 9000.0], mild), [(1, hot_day)], 400)
+  expect mild_warmth(on(all, 0, 20)).is_near(14.9, 0.3)
+  expect mild_warmth(on(all, 2, 20)).is_near(0.0, 0.55)
 }
 
 test "a day that's scripted at two sites doesn't count double at a third" {
-  expect warmth(runs([0.0, 5.0, 10.0], [(0, hot_day), (2, hot_day)], 50), 1, at).is_near(14.9, 0.5)
+  days = july_days(sites_along([0.0, 5.0, 10.0], mild), [(0, hot_day), (2, hot_day)], 1, 20, 50)
+  expect mild_warmth(days).is_near(14.9, 0.5)
 }
 
 test "a site's own later script doesn't hide its neighbor's" {
-  later = Day(Date { ..new_year, day: 28 }, 0.0, 5.0, 15.0)
-  expect warmth(runs([0.0, 5.0], [(0, hot_day), (1, later)], 50), 1, at).is_near(14.9, 0.5)
+  later = Day(july(28), 0.0, 5.0, 15.0)
+  days = july_days(sites_along([0.0, 5.0], mild), [(0, hot_day), (1, later)], 1, 20, 50)
+  expect mild_warmth(days).is_near(14.9, 0.5)
 }
 
 test "sites at one place with opposite scripts each carry on from their own" {
   cold_day = Day(hot_day.date, 0.0, -10.0, 0.0)
-  all = runs([0.0, 0.0], [(0, hot_day), (1, cold_day)], 50)
-  expect warmth(all, 0, at + 1) > 9.0 and warmth(all, 1, at + 1) < -9.0
+  all = july_runs(sites_along([0.0, 0.0], mild), [(0, hot_day), (1, cold_day)], 50)
+  expect mild_warmth(on(all, 0, 21)) > 9.0 and mild_warmth(on(all, 1, 21)) < -9.0
 }
 
 test "a script changes nothing before its lead-in, and wears off" {
-  (plain, scripted) = (runs([0.0, 30.0], [], 20), runs([0.0, 30.0], [(0, hot_day)], 20))
+  sites = sites_along([0.0, 30.0], mild)
+  plain = july_runs(sites, [], 20, 60)
+  scripted = july_runs(sites, [(0, Day(july(20), 0.0, 20.0, 30.0))], 20, 60)
   for seed, records in plain {
     for site, record in records {
-      expect scripted[seed][site][..at - 14] == record[..at - 14]
-      expect scripted[seed][site][at - 14] != record[at - 14]
+      // The lead-in begins on 6 July.
+      expect scripted[seed][site][..5] == record[..5]
+      expect scripted[seed][site][5] != record[5]
       expect scripted[seed][site][59].rain == record[59].rain
       expect scripted[seed][site][59].high.is_near(record[59].high, 1e-4)
     }

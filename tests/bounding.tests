@@ -1,7 +1,7 @@
 // A month's record low and record high.
 import random
 import weather { Climate, Day, Figures, Generator, Month, Place, Site }
-import ./helpers/climates { desert, farm, seasonal, with_sunshine }
+import ./helpers/climates { climate_refusal, desert, farm, seasonal, with_sunshine }
 import ./helpers/measures { in_month, mean }
 import ./helpers/runs { july, july_runs, new_year, years_in, years_of }
 
@@ -14,13 +14,8 @@ fn with_records(months: [Figures; 12], month: Month, low: F64?, high: F64?) -> [
   bounded
 }
 
-fn refusal(months: [Figures; 12]) -> Text {
-  _ = Climate(months) catch e { return "{e}" }
-  "accepted"
-}
-
 fn refusal_in_march(low: F64?, high: F64?) -> Text {
-  refusal(with_records([farm; 12], :march, low, high))
+  climate_refusal(with_records([farm; 12], :march, low, high))
 }
 
 test refusal_in_march {
@@ -36,10 +31,10 @@ test refusal_in_march {
 test "the earliest month with any fault is named, whether or not that's a record" {
   var months = with_records([farm; 12], :march, 7.1, each(none, some(14.9)))
   months[3].wet_days = 0.0
-  expect refusal(months) == "March: the record low is above the average low"
+  expect climate_refusal(months) == "March: the record low is above the average low"
 
   months[1].wet_days = 0.0
-  expect refusal(months) == "February: there is rainfall but no wet days"
+  expect climate_refusal(months) == "February: there is rainfall but no wet days"
 }
 
 test "a desert's record high limits July, and not the months beside it" {

@@ -2,7 +2,7 @@
 import random
 import weather { Day, Figures, Generator, Site }
 import /model/sunshine { Sunshine }
-import ./helpers/climates { farm, rainless_farm, site_at }
+import ./helpers/climates { farm, model_of, rainless_farm, site_at }
 import ./helpers/draws { Level }
 import ./helpers/measures { ceiling_at, deviation, mean, mean_sunshine, sunshine_of }
 import ./helpers/runs { july, july_days, replayed }
@@ -31,15 +31,15 @@ test "a site's own weather doesn't brighten a neighbor whose sunshine varies mor
 }
 
 type Eighths = Int where -8 <= it <= 8
-type Sky { sunshine: Level, variation: Level, persistence: Level, has_rain: Bool }
+type Sunlight { sunshine: Level, variation: Level, persistence: Level, has_rain: Bool }
 
-fn pair(skies: [Sky; 2], distance: Level) -> [Site; 2] {
+fn pair(skies: [Sunlight; 2], distance: Level) -> [Site; 2] {
   [site_with(skies[0], 0.0), site_with(skies[1], [0.0, 2.0, 30.0, 150.0][distance])]
 }
 
 const usual_sunshine = [4.5, 1.5, 3.0, 7.0]
 
-fn site_with(sky: Sky, east: F64) -> Site {
+fn site_with(sky: Sunlight, east: F64) -> Site {
   figures = Figures {
     ..if sky.has_rain { farm } else { sunny },
     sunshine: usual_sunshine[sky.sunshine],
@@ -50,8 +50,6 @@ fn site_with(sky: Sky, east: F64) -> Site {
   site_at(figures, east)
 }
 
-fn model_of(site: Site) -> Sunshine { Sunshine.of(site.climate) else panic("it has a latitude") }
-
 // Returns how much more sunshine a day has than an average wet or dry one.
 fn extra(model: Sunshine, day: Day, is_wet: Bool) -> F64 {
   sunshine_of(day) - ceiling_at(0.0, day.date) * model.usual_share(day.date, is_wet)
@@ -59,14 +57,14 @@ fn extra(model: Sunshine, day: Day, is_wet: Bool) -> F64 {
 
 // Such scripts are repeated every 8 days, in place of many runs.
 test "whatever their sunshine, days and sites go a script's way, and no further if they're as sunny" (
-  skies: [Sky; 2],
+  skies: [Sunlight; 2],
   distance: Level,
   toward_ceiling: Eighths,
   is_wet: Bool,
 ) {
   set_time_limit(120s)
   sites = pair(skies, distance)
-  models = sites.map(model_of)
+  models = sites.map(site => model_of(site.climate))
   var generator = Generator(sites, july(1), random.new(1)), date = july(1), scripted = List<F64>()
   for _ in 0..256 {
     usual = models[0].usual_share(date, is_wet)
@@ -97,7 +95,7 @@ test "whatever their sunshine, days and sites go a script's way, and no further 
 }
 
 test "whatever their sunshine, scripting a site's own weather leaves a neighbor with its average" (
-  skies: [Sky; 2],
+  skies: [Sunlight; 2],
   distance: Level,
 ) {
   set_time_limit(120s)

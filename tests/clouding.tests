@@ -3,7 +3,7 @@ import random
 import weather { Climate, Date, Day, Figures, Generator, InvalidScript, Place, Site }
 import ./helpers/climates { arctic, farm, london, london_sunshine }
 import ./helpers/measures { in_month, mean_sunshine, sunshine_of, without_sunshine }
-import ./helpers/runs { new_year, years_in }
+import ./helpers/runs { Runs, new_year, on, runs_from, years_in }
 
 fn june(day: Int) -> Date { Date { year: 2027, month: 6, day } }
 
@@ -14,19 +14,11 @@ fn londons(kilometres: [F64], figures: Figures = farm) -> List<Site> {
 }
 
 // Returns 11 to 30 June at each site, for each of 200 seeds.
-fn runs(sites: [Site], scripts: [(Int, Day)]) -> List<List<List<Day>>> {
-  List.filled_by(200, seed => {
-    var generator = Generator(sites, june(11), random.new(seed))
-    for (site, day) in scripts { generator.script(site, day) }
-    generator.run(20)
-  })
+fn june_runs(sites: [Site], scripts: [(Int, Day)]) -> Runs {
+  runs_from(june(11), sites, scripts, 200, 20)
 }
 
-fn on(all: [List<List<Day>>], site: Int, day: Int) -> List<Day> {
-  all.map(records => records[site][day - 11])
-}
-
-fn refusal(climate: Climate, day: Day) -> Text? {
+fn script_refusal(climate: Climate, day: Day) -> Text? {
   var generator = Generator([Site { climate }], june(1), random.new(1))
   generator.script(0, day) catch e { return "{e}" }
   none
@@ -34,21 +26,21 @@ fn refusal(climate: Climate, day: Day) -> Text? {
 
 test "scripted sunshine appears exactly" {
   scripted = dry(21, each(0.0, 0.5, 9.85))
-  expect on(runs(londons([0.0]), [(0, scripted)]), 0, 21).all(day => day == scripted)
+  expect on(june_runs(londons([0.0]), [(0, scripted)]), 0, 21).all(day => day == scripted)
 }
 
 test "sunshine is refused above the ceiling, and at a site that has none" {
-  expect refusal(london(), dry(21, 9.86))
+  expect script_refusal(london(), dry(21, 9.86))
     == "can't script 2027-06-21 at site 0: the sunshine is above that day's ceiling of 9.8561 kWh/m²"
-  expect refusal(london(), dry(21, 9.8561)) is none
-  expect refusal(Climate([farm; 12]), dry(21, each(0.0, 0.5)))
+  expect script_refusal(london(), dry(21, 9.8561)) is none
+  expect script_refusal(Climate([farm; 12]), dry(21, each(0.0, 0.5)))
     == "can't script 2027-06-21 at site 0: the site has no sunshine"
 }
 
 test "a script in polar night can have only zero" {
   midwinter = Date { year: 2027, month: 12, day: 21 }
-  expect refusal(arctic(), Day(midwinter, 0.0, -20.0, -10.0, each(none, 0.0))) is none
-  expect refusal(arctic(), Day(midwinter, 0.0, -20.0, -10.0, 1e-300)) is not none
+  expect script_refusal(arctic(), Day(midwinter, 0.0, -20.0, -10.0, each(none, 0.0))) is none
+  expect script_refusal(arctic(), Day(midwinter, 0.0, -20.0, -10.0, 1e-300)) is not none
 }
 
 test "sunshine is checked last, and a refused script leaves its day free" {
@@ -66,20 +58,20 @@ test "sunshine is checked last, and a refused script leaves its day free" {
 
 test "a script without sunshine gets some that suits its being wet or dry" {
   storm = Day(june(21), 20.0, 12.0, 16.0)
-  wet = on(runs(londons([0.0]), [(0, storm)]), 0, 21)
+  wet = on(june_runs(londons([0.0]), [(0, storm)]), 0, 21)
   expect wet.all(day => without_sunshine(day) == storm and 0.0 <= sunshine_of(day) <= 9.857)
 
   // A third of June's days are wet, so its 5.1 is 3.55 on those and 5.9 on the rest.
-  fine = on(runs(londons([0.0]), [(0, Day(june(21), 0.0, 12.0, 16.0))]), 0, 21)
+  fine = on(june_runs(londons([0.0]), [(0, Day(june(21), 0.0, 12.0, 16.0))]), 0, 21)
   expect mean_sunshine(wet).is_near(3.55, 0.35) and mean_sunshine(fine).is_near(5.9, 0.35)
 }
 
 test "the days around a dull script are duller, and those around a bright one are brighter" {
   sites = londons([0.0])
   (plain, dull, bright) = (
-    runs(sites, [(0, dry(21))]),
-    runs(sites, [(0, dry(21, 0.5))]),
-    runs(sites, [(0, dry(21, 9.5))]),
+    june_runs(sites, [(0, dry(21))]),
+    june_runs(sites, [(0, dry(21, 0.5))]),
+    june_runs(sites, [(0, dry(21, 9.5))]),
   )
   for day in [20, 22] {
     usual = mean_sunshine(on(plain, 0, day))
@@ -93,7 +85,7 @@ test "the days around a dull script are duller, and those around a bright one ar
 }
 
 test "scripted cloud reaches nearby sites, and thins out with distance" {
-  all = runs(londons([0.0, 2.0, 150.0, 9000.0]), [(0, dry(21, 0.5))])
+  all = june_runs(londons([0.0, 2.0, 150.0, 9000.0]), [(0, dry(21, 0.5))])
   expect mean_sunshine(on(all, 1, 21)) < 0.7 and on(all, 1, 21).all(day => sunshine_of(day) < 2.0)
   expect 2.5 < mean_sunshine(on(all, 2, 21)) < 3.7
   expect mean_sunshine(on(all, 3, 21)).is_near(5.1, 0.4)
@@ -101,21 +93,23 @@ test "scripted cloud reaches nearby sites, and thins out with distance" {
 
 test "scripted cloud reaches a neighbor whose sunshine doesn't vary" {
   steady = Figures { ..farm, sunshine_variation: 0.0 }
-  all = runs(londons([0.0, 2.0], steady), [(0, dry(21, 0.5))])
+  all = june_runs(londons([0.0, 2.0], steady), [(0, dry(21, 0.5))])
   expect mean_sunshine(on(all, 1, 21)) < 0.7 and mean_sunshine(on(all, 0, 20)) < 3.5
 }
 
 test "a script without sunshine doesn't hide the next one that has it" {
   sites = londons([0.0])
-  (plain, dull) =
-    (runs(sites, [(0, dry(20)), (0, dry(21))]), runs(sites, [(0, dry(20)), (0, dry(21, 0.5))]))
+  (plain, dull) = (
+    june_runs(sites, [(0, dry(20)), (0, dry(21))]),
+    june_runs(sites, [(0, dry(20)), (0, dry(21, 0.5))]),
+  )
   expect mean_sunshine(on(dull, 0, 20)) < mean_sunshine(on(plain, 0, 20)) - 1.5
 }
 
 test "a dull week doesn't pile up at a neighbor where dullness persists" {
   sites = londons([0.0], Figures { ..farm, sunshine_persistence: 0.0 })
     + londons([2.0], Figures { ..farm, sunshine_persistence: 0.99 })
-  all = runs(sites, List.filled_by(7, i => (0, dry(15 + i, 3.0))))
+  all = june_runs(sites, List.filled_by(7, i => (0, dry(15 + i, 3.0))))
   expect mean_sunshine(on(all, 1, 21)).is_near(3.0, 0.7)
 }
 

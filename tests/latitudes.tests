@@ -1,16 +1,13 @@
 // Which figures for sunshine a climate accepts.
 import weather { Climate, Figures, InvalidLatitude, InvalidMonth, Month }
-import ./helpers/climates { arctic, arctic_sunshine, farm, london, london_sunshine, with_sunshine }
+import ./helpers/climates {
+  arctic, arctic_sunshine, climate_refusal, farm, london, london_sunshine, with_sunshine,
+}
 
 fn london_with(month: Month, sunshine: F64?) -> [Figures; 12] {
   var months = with_sunshine(london_sunshine)
   months[Int(month)].sunshine = sunshine
   months
-}
-
-fn refusal(months: [Figures; 12], latitude: F64? = 51.5) -> Text? {
-  _ = Climate(months, latitude) catch e { return "{e}" }
-  none
 }
 
 test "a climate keeps its latitude, if it has one" {
@@ -19,32 +16,34 @@ test "a climate keeps its latitude, if it has one" {
 }
 
 test "a month's sunshine is from zero to its mean ceiling" {
-  expect refusal(london_with(:december, each(0.0, 1.6, 1.6030))) is none
-  expect refusal(london_with(:december, each(1.7, 1.6031, -0.1, F64.nan(), F64.infinity())))
-    == "December: sunshine must be from 0 to about 1.60 kWh/m² (1.6030 at this latitude)"
+  expect climate_refusal(london_with(:december, each(0.0, 1.6, 1.6030)), 51.5) == "accepted"
+  expect climate_refusal(
+    london_with(:december, each(1.7, 1.6031, -0.1, F64.nan(), F64.infinity())),
+    51.5,
+  ) == "December: sunshine must be from 0 to about 1.60 kWh/m² (1.6030 at this latitude)"
 }
 
 test "London's sunshine doesn't fit the south" {
-  expect refusal(london().months, -51.5)
+  expect climate_refusal(london().months, -51.5)
     == "April: sunshine must be from 0 to about 3.74 kWh/m² (3.7387 at this latitude)"
 }
 
 test "a month of polar night can only have zero" {
   var months = with_sunshine(arctic_sunshine)
   months[10].sunshine = 0.01
-  expect refusal(months, 78.0) == "November: sunshine must be 0, as the sun doesn't rise"
+  expect climate_refusal(months, 78.0) == "November: sunshine must be 0, as the sun doesn't rise"
 }
 
 test "with a latitude, every month needs sunshine" {
-  expect refusal(london_with(:june, none))
+  expect climate_refusal(london_with(:june, none), 51.5)
     == "June: sunshine is missing, and must be from 0 to about 9.79 kWh/m² (9.7943 at this latitude)"
 }
 
 test "sunshine needs a latitude, which is from -90 to 90" {
-  expect refusal(london().months, none) == "January: there is sunshine but no latitude"
-  expect refusal(london().months, 91.0) == "the latitude must be from -90 to 90, and not 91"
+  expect climate_refusal(london().months, none) == "January: there is sunshine but no latitude"
+  expect climate_refusal(london().months, 91.0) == "the latitude must be from -90 to 90, and not 91"
   expect Climate(london().months, each(-90.1, F64.nan())) fails InvalidLatitude { .. }
-  expect refusal(with_sunshine([0.0; 12]), each(-90.0, 0.0, 90.0)) is none
+  expect climate_refusal(with_sunshine([0.0; 12]), each(-90.0, 0.0, 90.0)) == "accepted"
 }
 
 test "the earliest month is named, whichever kind of fault it has" {

@@ -1,11 +1,10 @@
 // How a script's range from low to high reaches other days and sites.
-import random
-import weather { Day, Figures, Generator, Site }
+import weather { Day, Figures, Site }
 import /model/temperature { Temperature }
 import ./helpers/climates { changing_site, farm, site_at }
 import ./helpers/draws { Grade }
 import ./helpers/measures { deviation, mean }
-import ./helpers/runs { july, july_days, replayed }
+import ./helpers/runs { july, july_days, replayed, runs_from }
 
 const coast = Figures { rain: 0.0, wet_days: 0.0, low: 15.0, high: 19.0 }
 const inland = Figures { ..coast, low: 12.0, high: 30.0 }
@@ -61,12 +60,7 @@ test "whatever their ranges, no day or site is widened or narrowed by more than 
 
   scripted = Day(july(31), if is_wet { 5.0 } else { 0.0 }, 0.0, ranges[range])
   own = widening(sites[0], scripted)
-  runs = List.filled_by(64, seed => {
-    var generator = Generator(sites, july(29), random.new(seed))
-    generator.script(0, scripted)
-    generator.run(5)
-  })
-
+  runs = runs_from(july(29), sites, [(0, scripted)], 64, 5)
   for i, site in sites {
     for day in 0..5 {
       widenings = runs.map(records => widening(site, records[i][day]))

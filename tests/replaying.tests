@@ -4,7 +4,7 @@ import random
 import weather { Day, Figures, Generator }
 import ./helpers/climates { farm, london, mild, monsoon, seasonal, site_at, sites_along }
 import ./helpers/measures { sunshine_of }
-import ./helpers/runs { july, new_year, years_in, years_of }
+import ./helpers/runs { july, new_year, with_scripts, years_in, years_of }
 
 // Adds up the rain, the lows and the highs.
 fn totals(record: [Day]) -> Text {
@@ -43,9 +43,7 @@ fn scripted_july(is_reversed: Bool = false) -> Generator {
   ]
   if is_reversed { scripts.reverse() }
 
-  var generator = Generator(sites, july(1), random.new(7))
-  for (site, day) in scripts { generator.script(site, day) }
-  generator
+  with_scripts(sites, scripts, july(1), 7)
 }
 
 test "a seed and some scripts give the weather that they did" {

@@ -17,13 +17,13 @@ fn days_until(last: Date, step: Int = 1) -> List<Day> {
 
 fn december(day: Int, year: Int = 2027) -> Date { Date { year, month: 12, day } }
 
-fn refusal(days: [Day]) -> Text? {
+fn fit_refusal(days: [Day]) -> Text? {
   _ = weather.fit(days) catch e { return "{e}" }
   none
 }
 
 test "a record that stops before 10 December is refused" {
-  expect refusal(days_until(december(each(1, 9))))
+  expect fit_refusal(days_until(december(each(1, 9))))
     == "December: the record has fewer than 10 days in this month"
 }
 
@@ -34,18 +34,19 @@ test "ten days of December are enough" {
 
 test "a month's days count over all years, and needn't be in a row" {
   expect weather.fit(days_until(december(31), step: 7)) fails TooFewDays { month: :january }
-  expect refusal(days_until(december(31, 2029), step: 7)) is none
+  expect fit_refusal(days_until(december(31, 2029), step: 7)) is none
 }
 
 test "a missing month is named before an earlier one with too few days" {
   days = days_until(december(31))
     .filter(day => day.date.month != 8 and (day.date.month != 3 or day.date.day <= 3))
-  expect refusal(days) == "August: the record has no days in this month"
+  expect fit_refusal(days) == "August: the record has no days in this month"
 }
 
 test "a repeated date is named before a month with too few days" {
   again = Day(Date { year: 2027, month: 6, day: 5 }, 0.0, 5.0, 15.0)
-  expect refusal(days_until(december(1)) + [again]) == "the record has 2027-06-05 more than once"
+  expect fit_refusal(days_until(december(1)) + [again])
+    == "the record has 2027-06-05 more than once"
 }
 
 test "too few days are named before an earlier month's figures" {
@@ -80,7 +81,7 @@ test "an unsorted record is refused for its first missing month, or else its fir
   } else if counts.find_where(count => count < 10) is some(i) {
     expect weather.fit(days) fails TooFewDays { month } and Int(month) == i
   } else {
-    expect refusal(days) is none
+    expect fit_refusal(days) is none
   }
 }
 

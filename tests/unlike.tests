@@ -4,7 +4,7 @@ import weather { Day, Figures, Generator }
 import ./helpers/climates { changing_site, site_at, sites_along, steppe }
 import ./helpers/draws { Degrees, Grade, Percent }
 import ./helpers/measures { mean }
-import ./helpers/runs { july, july_runs }
+import ./helpers/runs { Runs, july, july_runs }
 
 test "a heat wave doesn't pile up at a more persistent site next door" {
   sites = [
@@ -61,7 +61,7 @@ test "a script that a hotter one overshadowed still counts once that has faded" 
 }
 
 // Returns how far a site's middle temperature typically is from the usual 20, on a day of July.
-fn scatter(all: [List<List<Day>>], site: Int, day: Int) -> F64 {
+fn scatter(all: Runs, site: Int, day: Int) -> F64 {
   mean(all.map(records => (records[site][day - 1].middle() - 20.0).powi(2))).sqrt()
 }
 

@@ -1,5 +1,6 @@
 // The climates and sites that the tests share.
 import weather { Climate, Figures, Place, Site }
+import /model/sunshine { Sunshine }
 
 // Each of these is one month's figures, which a test usually gives to all twelve.
 pub const farm = Figures { rain: 50.0, wet_days: 10.0, low: 7.0, high: 15.0 }
@@ -44,6 +45,15 @@ pub fn london(figures: Figures = farm) -> Climate {
 }
 
 pub fn arctic() -> Climate { Climate(with_sunshine(arctic_sunshine), 78.0) }
+
+pub fn climate_refusal(months: [Figures; 12], latitude: F64? = none) -> Text {
+  _ = Climate(months, latitude) catch e { return "{e}" }
+  "accepted"
+}
+
+pub fn model_of(climate: Climate) -> Sunshine {
+  Sunshine.of(climate) else panic("it has a latitude")
+}
 
 // A site with the same figures all year. If they have sunshine, it's on the equator.
 pub fn site_at(figures: Figures, east: F64 = 0.0, north: F64 = 0.0) -> Site {

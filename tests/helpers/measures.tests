@@ -11,6 +11,8 @@ pub fn sunshine_of(day: Day) -> F64 { day.sunshine else panic("{day} has no suns
 
 pub fn without_sunshine(day: Day) -> Day { Day(day.date, day.rain, day.low, day.high) }
 
+pub fn mean_middle(days: [Day]) -> F64 { mean(days.map(day => day.middle())) }
+
 pub fn mean_sunshine(days: [Day]) -> F64 { mean(days.map(sunshine_of)) }
 
 // The owner's formula, written apart from the package's own.

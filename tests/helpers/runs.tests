@@ -19,18 +19,36 @@ pub fn years_in(climate: Climate, years: Size, seed: Int) -> List<Day> {
   generator.run(years * 146_097 / 400)[0]
 }
 
-// Returns the first days of July at each site, for each of `count` seeds.
-pub fn july_runs(
+pub fn with_scripts(sites: [Site], scripts: [(Int, Day)], start: Date, seed: Int) -> Generator {
+  var generator = Generator(sites, start, random.new(seed))
+  for (site, day) in scripts { generator.script(site, day) }
+  generator
+}
+
+// For each of several seeds, a record for each site.
+pub type Runs = List<List<List<Day>>>
+
+// Runs the sites with each of `count` seeds.
+pub fn runs_from(
+  start: Date,
   sites: [Site],
   scripts: [(Int, Day)],
   count: Size,
-  days: Size = 21,
-) -> List<List<List<Day>>> {
+  days: Size,
+) -> Runs {
   List.filled_by(count, seed => {
-    var generator = Generator(sites, july(1), random.new(seed))
-    for (site, day) in scripts { generator.script(site, day) }
+    var generator = with_scripts(sites, scripts, start, seed)
     generator.run(days)
   })
+}
+
+pub fn july_runs(sites: [Site], scripts: [(Int, Day)], count: Size, days: Size = 21) -> Runs {
+  runs_from(july(1), sites, scripts, count, days)
+}
+
+// Returns what one site has in each run, on a day of the month that they start in.
+pub fn on(all: Runs, site: Int, day: Int) -> List<Day> {
+  all.map(records => records[site][day - records[site][0].date.day])
 }
 
 // Returns one day of July at one site, for each of `count` seeds.
@@ -41,7 +59,7 @@ pub fn july_days(
   day: Size,
   count: Size = 1000,
 ) -> List<Day> {
-  july_runs(sites, scripts, count, day).map(records => records[site][day - 1])
+  on(july_runs(sites, scripts, count, day), site, day)
 }
 
 // Scripts the first site with weather that it made alone, and returns what the second then has.
