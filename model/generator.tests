@@ -1,34 +1,24 @@
 import /tests/helpers/draws {
-  DayNumber, Level, Levels, extreme_figures, sunlit, sunshine_for, temperatures,
+  ExtremeScript, Level, Levels, extreme_figures, extreme_place, extreme_year, scripts_for, sunlit,
 }
+import /tests/helpers/runs { with_scripts }
 import ./climate { Climate }
-import ./neighbors { Place }
+
+const start = Date { year: 2028, month: 1, day: 15 }
 
 // From outside, a NaN that's been tamed looks like an ordinary day, so this looks before that.
 test "nothing has to be tamed, however extreme the figures and the scripts are" (
   levels: [Levels; 4],
   distances: [Level; 4],
-  scripts: List<(Level, DayNumber, Level, Level, Level)>,
+  drawn: List<ExtremeScript>,
   seed: Int,
 ) {
-  sites = List.filled_by(4, site => {
-    var months = [extreme_figures(levels[0]); 12]
-    for i in 0..12 { months[i] = extreme_figures(levels[(i + site) % 4]) }
-    Site {
-      climate: Climate(months),
-      place: Place { east: [0.0, 1e-9, 50.0, 1e308][distances[site]] },
-    }
+  sites = List.filled_by(4, site => Site {
+    climate: Climate(extreme_year(levels, first: site)),
+    place: extreme_place(distances[site]),
   })
 
-  var generator = Generator(sites, Date { year: 2028, month: 1, day: 15 }, random.new(seed))
-  for (site, day, rain, a, b) in scripts {
-    date = Date { year: 2028, month: 2, day }
-    (low, high) = temperatures(a, b)
-    if generator.scripted(site, date) is none {
-      generator.script(site, Day(date, [0.0, 5e-324, 5.0, 1e6][rain], low, high))
-    }
-  }
-
+  var generator = with_scripts(sites, scripts_for(sites, drawn), start, seed)
   for _ in 0..60 {
     var rng = copy generator.rng
     scores = generator.fields.draw(edit rng)
@@ -59,23 +49,15 @@ test "brightness stays finite, however extreme the figures and the scripts are" 
   levels: [Levels; 4],
   places: [Level; 4],
   distances: [Level; 4],
-  scripts: List<(Level, DayNumber, Bool, Level)>,
+  drawn: List<ExtremeScript>,
   seed: Int,
 ) {
   sites = List.filled_by(4, site => Site {
     climate: sunlit([extreme_figures(levels[site]); 12], places[site], levels),
-    place: Place { east: [0.0, 1e-9, 50.0, 1e308][distances[site]] },
+    place: extreme_place(distances[site]),
   })
 
-  var generator = Generator(sites, Date { year: 2028, month: 1, day: 15 }, random.new(seed))
-  for (site, day, is_wet, level) in scripts {
-    date = Date { year: 2028, month: 2, day }
-    sunshine = sunshine_for(sites[site].climate, date, level)
-    if generator.scripted(site, date) is none {
-      generator.script(site, Day(date, if is_wet { 5.0 } else { 0.0 }, 1.0, 9.0, sunshine))
-    }
-  }
-
+  var generator = with_scripts(sites, scripts_for(sites, drawn), start, seed)
   for _ in 0..60 {
     _ = generator.next()
     for site, brightness in generator.skies.brightness {

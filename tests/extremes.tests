@@ -1,42 +1,39 @@
 // Tries the ends of every range together, where a division by zero or an overflow would be.
-import random
-import weather { Climate, Date, Day, Generator, Place, Site }
+import weather { Climate, Date, Place, Site }
 import ./helpers/draws {
-  DayNumber, Level, Levels, extreme_figures, sunlit, sunshine_for, temperatures,
-  with_extreme_records,
+  ExtremeScript, Level, Levels, extreme_year, scripts_for, sunlit, with_extreme_records,
 }
-import ./helpers/measures { ceiling_at }
+import ./helpers/measures { ceiling_at, without_sunshine }
+import ./helpers/runs { with_scripts }
+
+const start = Date { year: 2028, month: 1, day: 1 }
 
 test "any sunshine that's accepted stays under its ceiling, and changes no rain or temperature" (
   levels: [Levels; 4],
   places: [Level; 3],
-  scripts: List<(Bool, DayNumber, Level, Level)>,
+  drawn: List<ExtremeScript>,
   seed: Int,
 ) {
-  var months = [extreme_figures(levels[0]); 12]
-  for i in 0..12 { months[i] = extreme_figures(levels[i % 4]) }
+  months = extreme_year(levels)
   sites = List.filled_by(3, i => Site {
     climate: sunlit(months, places[i], levels),
     place: Place { east: F64(i * i) },
   })
 
-  start = Date { year: 2028, month: 1, day: 1 }
-  var lit = Generator(sites, start, random.new(seed))
-  var plain =
-    Generator(sites.map(site => Site { ..site, climate: Climate(months) }), start, random.new(seed))
-  var given = List<(Int, Day)>()
-  for (is_first, day, rain, sunshine) in scripts {
-    (site, date) = (if is_first { 0 } else { 1 }, Date { year: 2028, month: 2, day })
-    if lit.scripted(site, date) is not none { continue }
-    amount = [0.0, 5e-324, 5.0, 1e6][rain]
-    scripted = Day(date, amount, 1.0, 9.0, sunshine_for(sites[site].climate, date, sunshine))
-    lit.script(site, scripted)
-    plain.script(site, Day(date, amount, 1.0, 9.0))
-    if scripted.sunshine is not none { given.push((site, scripted)) }
-  }
+  scripts = scripts_for(sites, drawn)
+  var lit = with_scripts(sites, scripts, start, seed)
+  var plain = with_scripts(
+    sites.map(site => Site { ..site, climate: Climate(months) }),
+    scripts.map(((site, day)) => (site, without_sunshine(day))),
+    start,
+    seed,
+  )
 
   (records, expected) = (lit.run(121), plain.run(121))
-  for (site, scripted) in given { expect records[site].has(scripted) }
+  for (site, scripted) in scripts {
+    if scripted.sunshine is not none { expect records[site].has(scripted) }
+  }
+
   for site, record in records {
     expect record.map(day => (day.rain, day.low, day.high))
       == expected[site].map(day => (day.rain, day.low, day.high))
@@ -54,29 +51,15 @@ test "any sunshine that's accepted stays under its ceiling, and changes no rain 
 
 test "any figures and scripts that are accepted give sound days" (
   levels: [Levels; 4],
-  scripts: List<(Bool, DayNumber, Level, Level, Level)>,
+  drawn: List<ExtremeScript>,
   seed: Int,
 ) {
   // The two sites have the same months, one month apart.
-  var months = [extreme_figures(levels[0]); 12], shifted = [extreme_figures(levels[0]); 12]
-  for i in 0..12 {
-    months[i] = extreme_figures(levels[i % 4])
-    shifted[i] = extreme_figures(levels[(i + 1) % 4])
-  }
-
   sites = [
-    Site { climate: Climate(months) },
-    Site { climate: Climate(shifted), place: Place { north: 1.0 } },
+    Site { climate: Climate(extreme_year(levels)) },
+    Site { climate: Climate(extreme_year(levels, first: 1)), place: Place { north: 1.0 } },
   ]
-  var generator = Generator(sites, Date { year: 2028, month: 1, day: 1 }, random.new(seed))
-  for (is_first, day, rain, a, b) in scripts {
-    (site, date) = (if is_first { 0 } else { 1 }, Date { year: 2028, month: 2, day })
-    (low, high) = temperatures(a, b)
-    if generator.scripted(site, date) is none {
-      generator.script(site, Day(date, [0.0, 5e-324, 5.0, 1e6][rain], low, high))
-    }
-  }
-
+  var generator = with_scripts(sites, scripts_for(sites, drawn), start, seed)
   for site, record in generator.run(121) {
     for day in record {
       expect day.low.is_finite() and day.high.is_finite() and day.low <= day.high
@@ -94,34 +77,25 @@ test "any records hold, and change only the unscripted temperatures of their own
   levels: [Levels; 4],
   records: [(Level, Level); 4],
   place: Level,
-  scripts: List<(Bool, DayNumber, Level, Level, Level)>,
+  drawn: List<ExtremeScript>,
   seed: Int,
 ) {
-  var months = [extreme_figures(levels[0]); 12]
-  for i in 0..12 { months[i] = extreme_figures(levels[i % 4]) }
+  months = extreme_year(levels)
   var limited = months
   for i, (low, high) in records { limited[i] = with_extreme_records(months[i], low, high) }
 
   neighbor = Site { climate: sunlit(months, place, levels), place: Place { north: 1.0 } }
+  scripts = scripts_for([neighbor, neighbor], drawn)
   runs = [limited, months].map(own => {
     sites = [Site { climate: sunlit(own, place, levels) }, neighbor]
-    var generator = Generator(sites, Date { year: 2028, month: 1, day: 1 }, random.new(seed))
-    for (is_first, day, rain, a, b) in scripts {
-      (site, date) = (if is_first { 0 } else { 1 }, Date { year: 2028, month: 2, day })
-      (low, high) = temperatures(a, b)
-      if generator.scripted(site, date) is none {
-        generator.script(site, Day(date, [0.0, 5e-324, 5.0, 1e6][rain], low, high))
-      }
-    }
-
+    var generator = with_scripts(sites, scripts, start, seed)
     generator.run(152)
   })
 
   expect runs[0][1] == runs[1][1]
   for i, day in runs[0][0] {
     (plain, month) = (runs[1][0][i], limited[day.date.month - 1])
-    is_scripted =
-      day.date.month == 2 and scripts.any(script => script.0 and script.1 == day.date.day)
+    is_scripted = scripts.any(((site, scripted)) => site == 0 and scripted.date == day.date)
     if is_scripted or (month.record_low is none and month.record_high is none) {
       expect day == plain
     } else {
