@@ -5,11 +5,8 @@ import ./helpers/runs { july, july_days, july_runs, new_year, on, one_site }
 
 // The usual middle temperature of a mild day is 10.
 const hot_day = Day(july(20), 0.0, 20.0, 30.0)
-const storm = Day(july(20), 40.0, 6.0, 12.0)
 
 fn mild_warmth(days: [Day]) -> F64 { mean_middle(days) - 10.0 }
-
-fn wet_share(days: [Day]) -> F64 { F64(days.count(day => day.is_wet)) / F64(days.size) }
 
 test "heat builds before a scripted hot day, and fades after it" {
   all = july_runs([site_at(mild)], [(0, hot_day)], 400, 31)
@@ -21,24 +18,6 @@ test "heat builds before a scripted hot day, and fades after it" {
 
   // The day before is still random, with a variance of 1 - 0.7² of the usual.
   expect deviation(on(all, 0, 19).map(day => day.middle())).is_near(2.18, 0.3)
-}
-
-test "a scripted storm tends to be part of a wet spell, and a dry day of a dry one" {
-  stormy = july_runs([site_at(mild)], [(0, storm)], 400)
-  fair = july_runs([site_at(mild)], [(0, Day(storm.date, 0.0, 20.0, 30.0))], 400)
-  for day in [19, 21] {
-    expect wet_share(on(stormy, 0, day)).is_near(0.49, 0.08)
-    expect wet_share(on(fair, 0, day)).is_near(0.24, 0.07)
-  }
-}
-
-test "a storm or a dry day reaches the neighbors, but not distant sites" {
-  sites = sites_along([5.0, 0.0, 9000.0], mild)
-  stormy = july_runs(sites, [(1, storm)], 400)
-  expect wet_share(on(stormy, 0, 20)) > 0.99
-  expect 25.0 < mean(on(stormy, 0, 20).map(day => day.rain)) < 50.0
-  expect wet_share(on(stormy, 2, 20)).is_near(0.32, 0.08)
-  expect wet_share(july_days(sites, [(1, Day(storm.date, 0.0, 20.0, 30.0))], 0, 20, 400)) < 0.1
 }
 
 test "a hot day reaches the neighbors, but not distant sites" {

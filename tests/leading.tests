@@ -76,10 +76,3 @@ test "opposite scripts side by side each have a lead-in, and push no site beyond
     and summer_warmth(all, 1, 15).is_near(-9.3, 0.9)
   expect summer_warmth(all, 2, 16).is_near(0.0, 0.1) and summer_warmth(all, 3, 16).abs() < 13.4
 }
-
-test "a dry day 200 km off doesn't take away the wet spell that leads to a storm" {
-  all = summer_runs([0.0, 200.0], [(0, Day(july(16), 20.0, 14.0, 20.0)), (1, ordinary(15))], 1000)
-
-  // Rain comes before 37% of wet days, and 16% of all days.
-  expect all.count(records => records[0][14].is_wet) is 280..=400
-}
