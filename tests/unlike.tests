@@ -5,6 +5,7 @@ import ./helpers/climates { changing_site, site_at, sites_along, steppe }
 import ./helpers/draws { Degrees, Grade, Percent }
 import ./helpers/measures { mean }
 import ./helpers/runs { Runs, july, july_runs }
+import ./helpers/waves { wave }
 
 test "a heat wave doesn't pile up at a more persistent site next door" {
   sites = [
