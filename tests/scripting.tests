@@ -1,7 +1,8 @@
+// Which scripts are accepted, that they appear as given, and that they wear off.
 import random
 import weather { Date, Day, Generator, InvalidScript }
 import ./helpers/climates { mild, seasonal, sites_along }
-import ./helpers/runs { new_year, one_site }
+import ./helpers/runs { july, july_runs, new_year, one_site }
 
 type SiteNumber = Int where 0 <= it <= 2
 type January = Int where 1 <= it <= 20
@@ -65,4 +66,19 @@ test "a script in the calendar's last two weeks appears" {
   christmas = Day(Date { ..start, day: 25 }, 0.0, 1.0, 2.0)
   generator.script(0, christmas)
   expect generator.run(21)[0][15] == christmas
+}
+
+test "a script changes nothing before its lead-in, and wears off" {
+  sites = sites_along([0.0, 30.0], mild)
+  plain = july_runs(sites, [], 20, 60)
+  scripted = july_runs(sites, [(0, Day(july(20), 0.0, 20.0, 30.0))], 20, 60)
+  for seed, records in plain {
+    for site, record in records {
+      // The lead-in begins on 6 July.
+      expect scripted[seed][site][..5] == record[..5]
+      expect scripted[seed][site][5] != record[5]
+      expect scripted[seed][site][59].rain == record[59].rain
+      expect scripted[seed][site][59].high.is_near(record[59].high, 1e-4)
+    }
+  }
 }
