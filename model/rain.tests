@@ -1,4 +1,4 @@
-type Percent = Int where 0 <= it <= 100
+type WetPercent = Int where 0 <= it <= 100
 
 fn april(rain: F64, wet_days: F64, wet_spell: F64? = none, rain_variation: F64 = 1.2) -> Rain {
   Rain(Figures { rain, wet_days, low: 5.0, high: 15.0, wet_spell, rain_variation }, :april)
@@ -17,8 +17,8 @@ test "with no spell given, rain follows rain more often than it follows a dry da
 }
 
 test "a month's first day has its own share of rain, whatever the month before had" (
-  before: Percent,
-  share: Percent,
+  before: WetPercent,
+  share: WetPercent,
   spell: u8,
 ) {
   rain = april(F64(share), 30.0 * F64(share) / 100.0, 1.0 + F64(spell) / 4.0)

@@ -1,3 +1,4 @@
+// Rain and temperatures in a comparison, and how it prints.
 import weather { Climate, Comparison, Day, Figures, Row, Summary }
 import ./helpers/climates { mild, seasonal }
 import ./helpers/draws { Level }

@@ -1,3 +1,4 @@
+// Rain and temperatures in a fit.
 import weather { Date, Day, Figures, MissingMonth, RepeatedDate }
 import ./helpers/climates { mild, seasonal }
 import ./helpers/draws { DayNumber }

@@ -1,3 +1,4 @@
+// Rain and temperatures at one site, with no scripts.
 import random
 import weather { Climate, Date, Day, Generator, Site }
 import ./helpers/climates { mild, seasonal }

@@ -1,3 +1,4 @@
+// How sites share their rain and temperatures, with no scripts.
 import random
 import weather { Day, Generator, Reach }
 import ./helpers/climates { mild, sites_along }

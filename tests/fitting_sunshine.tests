@@ -114,7 +114,7 @@ test "polar night keeps the defaults, and the months at its edges are fitted" {
 
 // Fits a year whose May has readings on just these days, each given as whether it's wet and its
 // sunshine. The first `in_a_row` follow one another, and the rest are each in a year of their own.
-fn fit_may(may: [(Bool, F64)], in_a_row: Int = 31) -> Figures {
+fn fit_sunny_may(may: [(Bool, F64)], in_a_row: Int = 31) -> Figures {
   var days = may_readings(0)
   for i, (is_wet, sunshine) in may {
     date = Date { year: if i < in_a_row { 2030 } else { 2030 + i }, month: 5, day: i + 1 }
@@ -126,19 +126,21 @@ fn fit_may(may: [(Bool, F64)], in_a_row: Int = 31) -> Figures {
 
 test "a figure for sunshine is fitted exactly when it has five readings to go on" {
   (wet, in_a_row) = (each(0, 4, 5, 6, 10), each(5, 6))
-  may = fit_may(List.filled_by(10, i => (i < wet, 2.0 + F64(i) / 2.0)), in_a_row)
+  may = fit_sunny_may(List.filled_by(10, i => (i < wet, 2.0 + F64(i) / 2.0)), in_a_row)
   expect (may.wet_sunshine_ratio != 0.6) == (wet == 5)
   expect (may.sunshine_persistence != 0.4) == (in_a_row - 1 >= 5)
   expect may.sunshine_variation != 0.17
 }
 
 test "a fitted figure for sunshine that's outside its range is brought into it" {
-  expect fit_may(List.filled_by(10, i => (i < 5, if i < 5 { 0.0 } else { 5.0 }))).wet_sunshine_ratio
-    == 0.1
-  expect fit_may(List.filled_by(10, i => (i < 5, if i < 5 { 5.0 } else { 0.0 }))).wet_sunshine_ratio
-    == 1.0
+  expect fit_sunny_may(
+    List.filled_by(10, i => (i < 5, if i < 5 { 0.0 } else { 5.0 }))
+  ).wet_sunshine_ratio == 0.1
+  expect fit_sunny_may(
+    List.filled_by(10, i => (i < 5, if i < 5 { 5.0 } else { 0.0 }))
+  ).wet_sunshine_ratio == 1.0
 
-  flickering = fit_may(List.filled_by(30, i => (false, F64(i % 2 * 15))))
+  flickering = fit_sunny_may(List.filled_by(30, i => (false, F64(i % 2 * 15))))
   expect flickering.sunshine_variation.is_near(0.4, 1e-9) and flickering.sunshine_persistence == 0.0
 }
 
